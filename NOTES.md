@@ -1,0 +1,15 @@
+# Notes
+
+## Open questions about the spec
+- **What renders a frame?** The spec names no renderer and no way to reach the computers. The worker runs a program of the artist's for each picture, and tells it which computer to use.
+- **What if a submission changes the shot's length?** Cutting a frame discards it, and an edit may discard only the frames in its changed ranges. So a cut is refused unless the changed ranges cover the frames that go.
+- **Should a shot that's already late still be favored?** It is, even if that makes a later shot late too. The artist can move or remove its deadline.
+
+## Rules that must always hold
+1. An edit costs me only the frames in its changed ranges, whether they're done or being rendered.
+2. I'm never shown a picture from before the last edit that changed its frame.
+3. A rough frame never replaces a valid final one.
+4. A shot is called finished only when every frame has a final picture made since the last edit affecting it.
+5. I can always play the whole shot, with the best picture that each frame has.
+6. I get widely spaced rough frames first, then the gaps, and then final ones.
+7. No computer starts on a shot that can wait while a shot that's at risk of missing its deadline has work for it.
