@@ -1,0 +1,58 @@
+// Frame numbers, and the ranges of them that the artist writes, as in 10-20,35.
+
+pub type Frame = Int where 0 <= it < 1 << 32
+
+// Both ends are included.
+pub data Range { first: Frame, last: Frame } where first <= last
+
+pub Range is Shown {
+  fn text(self) -> Text {
+    if @first == @last { "{@first}" } else { "{@first}-{@last}" }
+  }
+}
+
+pub Range is FromText {
+  misfit = "must be a frame such as 35, or a rising range such as 10-20"
+
+  fn read(text: Str) -> Range? {
+    (start, end) = text.cut('-')
+    first = try parse_frame(start)
+    last = try parse_frame(end else start)
+    if first <= last { Range { first, last } } else { none }
+  }
+}
+
+fn parse_frame(text: Str) -> Frame? { Frame.of(try text.parse_digits(10)) }
+
+// Reads ranges that are separated by commas. They may overlap, and be in any order.
+pub fn parse_ranges(text: Str) -> List<Range>? {
+  var ranges = List<Range>()
+  for part in text.split(',') { ranges.push(try Range.read(part)) }
+  ranges
+}
+
+pub fn Range.size(self) -> Int { @last - @first + 1 }
+
+pub fn Range.has(self, frame: Int) -> Bool { @first <= frame <= @last }
+
+pub fn Range.overlaps(self, other: Range) -> Bool { @first <= other.last and other.first <= @last }
+
+// Returns the first frame of this range that's in none of the others. It steps over a range at a
+// time, so it doesn't matter how long they are.
+pub fn Range.first_outside(self, others: [Range]) -> Frame? {
+  claim if result is some(found) { @has(found) and not others.any(other => other.has(found)) }
+  claim if result is none {
+    every frame in @first..=@last { others.any(other => other.has(frame)) }
+  }
+
+  var next = @first
+  while others.first_where(other => other.has(next)) is some(covering) {
+    invariant @has(next)
+    invariant every frame in @first..next { others.any(other => other.has(frame)) }
+
+    if covering.last >= @last { return none }
+    next = covering.last + 1
+  }
+
+  next
+}
