@@ -1,4 +1,4 @@
-pub fn range(first: Frame, last: Frame) -> Range { Range { first, last } }
+import ./samples { range }
 
 test "ranges are read as they're written" {
   expect parse_ranges("10-20,35,0-12") == [range(10, 20), range(35, 35), range(0, 12)]

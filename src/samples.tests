@@ -1,0 +1,21 @@
+// Shots for the other tests to start from.
+import ./frames { Frame, Range }
+import ./shot { Details, Job, Quality, Shot }
+
+pub fn range(first: Frame, last: Frame) -> Range { Range { first, last } }
+
+pub fn details(frames: Range, due: Moment? = none) -> Details {
+  Details { scene_name: "walk.blend", frames, frame_rate: 25, due }
+}
+
+pub fn new_shot(first: Frame, last: Frame) -> Shot { Shot.new(1, details(range(first, last))) }
+
+pub fn job_for(of: Shot, frame: Frame, quality: Quality) -> Job {
+  Job { shot_id: of.id, version: of.version, frame, quality }
+}
+
+pub fn render(edit target: Shot, numbers: [Frame], quality: Quality, took: Duration = 1s) {
+  for frame in numbers {
+    expect target.add_picture(job_for(target, frame, quality), took)
+  }
+}

@@ -1,0 +1,142 @@
+// A shot: its versions, and the best picture that each of its frames has. Only this module can
+// change one, so the rules about which pictures are kept are all here.
+import time
+import ./frames { Frame, Range }
+
+pub type Version = Int where it >= 1
+pub type FrameRate = Int where 1 <= it <= 1_000_000  // A playlist counts in microseconds.
+pub type Quality = rough | final
+
+// What the latest submission said about the shot as a whole.
+pub data Details { scene_name: Text, frames: Range, frame_rate: FrameRate, due: Moment? }
+
+// A resubmission: the version that it made, and the frames that differ from the version before.
+pub data Edit { version: Version, changed: List<Range> }
+
+// `version` is the one that it was rendered from.
+pub data Picture { quality: Quality, version: Version, took: time.Milliseconds }
+
+// An order to render one frame from one version of a shot.
+pub data Job { shot_id: Int, version: Version, frame: Frame, quality: Quality }
+
+pub type Shot {
+  // Tells this shot from a removed one of the same name, whose renders may still be running.
+  pub readonly id: Int,
+  pub readonly details: Details,
+  pub readonly version: Version = 1,
+  pub readonly edits: List<Edit> = [],
+  pub readonly pictures: Map<Frame, Picture> = Map(),
+}
+  claim every change in @edits { change.version <= @version }
+  claim every frame, picture in @pictures {
+    @details.frames.has(frame) and picture.version <= @version
+  }
+
+  // No picture is from before an edit that changed its frame.
+  claim every frame, picture in @pictures {
+    every change in @edits {
+      if covers(change.changed, frame) { picture.version >= change.version }
+    }
+  }
+
+// A submission would cut this frame from the shot, but doesn't say that it changed.
+pub data UnlistedCut { frame: Frame }
+
+fn covers(ranges: [Range], frame: Int) -> Bool {
+  claim result == any range in ranges { range.first <= frame <= range.last }
+
+  ranges.any(range => range.has(frame))
+}
+
+pub fn Shot.new(id: Int, take details: Details) -> Shot { Shot { id, details } }
+
+// Makes the next version of the shot.
+pub fn Shot.revise(edit self, take details: Details, changed: [Range]) {
+  // It discards the pictures in the changed ranges, and no others.
+  claim if succeeds {
+    every frame: Frame {
+      @pictures.get(frame) == if covers(changed, frame) { none } else { (old @pictures).get(frame) }
+    }
+  }
+
+  // Of the renders that are under way, it outdates those in the changed ranges, and no others.
+  claim if succeeds {
+    every job: Job {
+      if (old self).wants(job) { @wants(job) == not covers(changed, job.frame) }
+    }
+  }
+
+  claim if succeeds {
+    @id == old @id and @version == old @version + 1 and @details == old details
+  }
+
+  claim if succeeds { @edits == old @edits + [Edit { version: @version, changed }] }
+  claim fails == any frame in (old @details).frames.first..=(old @details).frames.last {
+    not (old details).frames.has(frame) and not covers(changed, frame)
+  }
+
+  claim if fails { identical(self, old self) }
+
+  if @details.frames.first_outside(changed + [details.frames]) is some(frame) {
+    fail UnlistedCut { frame }
+  }
+
+  @pictures.retain((frame, _) => not covers(changed, frame))
+  @version += 1
+  @edits.push(Edit { version: @version, changed })
+  @details = details
+}
+
+// Whether the frame has no picture of this quality, nor a better one.
+pub fn Shot.lacks(self, frame: Frame, quality: Quality) -> Bool {
+  picture = @pictures.get(frame) else return true
+  picture.quality is :rough and quality is :final
+}
+
+// Whether the job's picture would show its frame as it is in the latest version.
+pub fn Shot.is_current(self, job: Job) -> Bool {
+  job.shot_id == @id
+    and job.version <= @version
+    and @details.frames.has(job.frame)
+    and not @edits.any(change => change.version > job.version and covers(change.changed, job.frame))
+}
+
+// Whether the job is still worth finishing.
+pub fn Shot.wants(self, job: Job) -> Bool { @is_current(job) and @lacks(job.frame, job.quality) }
+
+// Keeps a finished job's picture if it's still wanted, and returns whether it was.
+pub fn Shot.add_picture(edit self, job: Job, took: Duration) -> Bool {
+  claim result == (old self).wants(job)
+  claim if result {
+    @pictures.get(job.frame) == Picture { quality: job.quality, version: job.version, took }
+  }
+
+  claim if not result { identical(self, old self) }
+  claim every other: Frame {
+    other == job.frame or @pictures.get(other) == (old @pictures).get(other)
+  }
+
+  // Nothing replaces a final picture.
+  claim every frame, picture in old @pictures {
+    if picture.quality is :final { @pictures.get(frame) == picture }
+  }
+
+  if not @wants(job) { return false }
+  @pictures[job.frame] = Picture { quality: job.quality, version: job.version, took }
+  true
+}
+
+pub fn Shot.is_finished(self) -> Bool {
+  // Every frame has a final picture that was made since the last edit affecting it.
+  claim result == every frame in @details.frames.first..=@details.frames.last {
+    @pictures.get(frame) is some(picture) and picture.quality is :final and every change in @edits {
+      if covers(change.changed, frame) { picture.version >= change.version }
+    }
+  }
+
+  for frame in @details.frames.first..=@details.frames.last {
+    if @lacks(frame, :final) { return false }
+  }
+
+  true
+}
