@@ -13,3 +13,10 @@
 5. I can always play the whole shot, with the best picture that each frame has.
 6. I get widely spaced rough frames first, then the gaps, and then final ones.
 7. No computer starts on a shot that can wait while a shot that's at risk of missing its deadline has work for it.
+
+## Other rules
+- A resubmission has to say what changed. A changed range that's wholly outside the shot is refused as a typo.
+- Every submission that isn't refused makes a new version, even if the scene is the same.
+- A submission that leaves out the frames, the deadline or the frame rate keeps the earlier ones.
+- A picture whose file is removed counts as missing. Files in rough/ and final/ that aren't named like pictures are left alone.
+- A shot's record that can't be read is reported, and never overwritten.

@@ -8,6 +8,12 @@ data Clip { frame: Frame, quality: Quality, span: Range }
 // Final pictures are a plain numbered sequence, which other programs can import.
 pub fn picture_name(frame: Frame) -> Text { "{frame.zero_pad(4)}.png" }
 
+// Returns none for a file that isn't named as a picture is.
+pub fn frame_of(file_name: Str) -> Frame? {
+  frame = try Frame.of(try file_name.strip_suffix(".png")?.parse_digits(10))
+  if picture_name(frame) == file_name { frame } else { none }
+}
+
 // Holds each picture until the next one, so that a sparse preview plays at the shot's real speed.
 // The first picture also stands in for the frames before it.
 fn clips(of: Shot) -> List<Clip> {

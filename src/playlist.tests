@@ -35,3 +35,8 @@ test "two seconds of frames play for two seconds, whichever are there" (
     text(walk).lines().filter_map(line => line.strip_prefix("duration ")?.replace(".", ""))
   expect durations.sum(micros => micros.to_int() else panic("not a number")) == 2_000_000
 }
+
+test "a picture's frame is read from its name, and no other file has one" (frame: Frame) {
+  expect frame_of(picture_name(frame)) == frame
+  expect frame_of(each("12.png", "00012.png", "0012.jpg", "notes.png", ".png")) is none
+}

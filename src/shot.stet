@@ -1,5 +1,6 @@
 // A shot: its versions, and the best picture that each of its frames has. Only this module can
 // change one, so the rules about which pictures are kept are all here.
+import json { Json }
 import time
 import ./frames { Frame, Range }
 
@@ -33,11 +34,14 @@ pub type Shot {
   }
 
   // No picture is from before an edit that changed its frame.
+  // allow(slow-guard): it's tested at each load, and a thousand edits take milliseconds.
   claim every frame, picture in @pictures {
     every change in @edits {
       if covers(change.changed, frame) { picture.version >= change.version }
     }
   }
+
+pub Shot is Json { is_saved = true }
 
 // A submission would cut this frame from the shot, but doesn't say that it changed.
 pub data UnlistedCut { frame: Frame }
@@ -124,6 +128,15 @@ pub fn Shot.add_picture(edit self, job: Job, took: Duration) -> Bool {
   if not @wants(job) { return false }
   @pictures[job.frame] = Picture { quality: job.quality, version: job.version, took }
   true
+}
+
+// Forgets the pictures whose files have been removed, so that they're rendered again.
+pub fn Shot.forget_pictures(edit self, lost: Set<Frame>) {
+  claim every frame: Frame {
+    @pictures.get(frame) == if lost.has(frame) { none } else { (old @pictures).get(frame) }
+  }
+
+  @pictures.retain((frame, _) => not lost.has(frame))
 }
 
 pub fn Shot.is_finished(self) -> Bool {

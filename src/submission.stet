@@ -15,7 +15,7 @@ pub data Submission {
 }
 
 pub type Changed = everything | ranges(List<Range>)
-pub type Due = no_deadline | at(Moment) | after(Duration)
+pub type Due = no_deadline | at(Moment)
 
 pub type Refusal = needs_frames | needs_changed | outside_shot(Range) | unlisted_cut(Int)
 
@@ -38,36 +38,35 @@ pub fn Changed.parse(text: Str) -> Changed? {
   }
 }
 
-pub fn Due.parse(text: Str) -> Due? {
+// Reads a time, a length of time from now, or "none".
+pub fn Due.parse(text: Str, now: Moment) -> Due? {
   if text == "none" { return :no_deadline }
-  if time.parse(text) is some(moment) { return :at(moment) }
-  :after(try time.parse_duration(text))
+  moment = time.parse(text) else (now + try time.parse_duration(text))
+
+  // A time past the year 9999 would be saved as another.
+  if time.parse(time.format(moment)) == moment { :at(moment) } else { none }
 }
 
-fn Due.moment(self, now: Moment) -> Moment? {
-  match self {
-    :no_deadline => none
-    :at(moment) => moment
-    :after(delay) => now + delay
-  }
+fn Due.moment(self) -> Moment? {
+  if self is :at(moment) { moment } else { none }
 }
 
-pub fn Submission.first_version(self, id: Int, now: Moment) -> Shot {
+pub fn Submission.first_version(self, id: Int) -> Shot {
   Shot.new(id, Details {
     scene_name: @scene_name,
     frames: @frames else fail Refusal.needs_frames,
     frame_rate: @frame_rate else usual_frame_rate,
-    due: if @due is some(due) { due.moment(now) } else { none },
+    due: @due?.moment(),
   })
 }
 
-pub fn Submission.revise(self, edit target: Shot, now: Moment) {
+pub fn Submission.revise(self, edit target: Shot) {
   before = copy target.details
   after = Details {
     scene_name: @scene_name,
     frames: @frames else before.frames,
     frame_rate: @frame_rate else before.frame_rate,
-    due: if @due is some(due) { due.moment(now) } else { before.due },
+    due: if @due is some(due) { due.moment() } else { before.due },
   }
 
   changed: List<Range> = match @changed else fail Refusal.needs_changed {

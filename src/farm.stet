@@ -1,0 +1,124 @@
+// The folder that the artist's commands and the worker share. In shots/NAME it has:
+//
+//   shot.json        the record, which says which pictures are valid
+//   play.ffconcat    the playlist
+//   scenes/          copies of the submitted scene, which later saves can't change
+//   rough/, final/   the pictures
+//
+// Every change takes the farm's lock and starts from the saved record. So a picture and an edit
+// that arrive together are dealt with one after the other, whichever process has them.
+import io
+import json
+import ./frames { Frame }
+import ./playlist { picture_name }
+import ./shot { Quality, Shot, Version }
+import ./submission { Submission }
+
+pub type Farm { top: Path }
+
+// The name of a shot or a computer, which becomes the name of a file.
+pub type Name = Text
+  where is_name(it), "may have only letters, digits, _, - and ., and can't begin with - or ."
+
+pub data Receipt { version: Version, kept: Int, discarded: Int }
+
+pub data Damaged { shot_name: Text, cause: json.Error }
+
+pub Damaged is Shown {
+  fn text(self) -> LogLine { "the record of {@shot_name} is damaged: {@cause}" }
+}
+
+const name_bytes = ascii_set_where(c => c is 'a'..='z' | 'A'..='Z' | '0'..='9' | '_' | '-' | '.')
+
+fn is_name(text: Str) -> Bool {
+  text.get(0) is some(first)
+    and first is not '-' | '.'
+    and text.bytes.all(byte => byte >= 0x80 or name_bytes.has(byte))
+}
+
+pub fn Farm.create(top: Path) -> Farm {
+  io.make_folders("{top}/shots")
+  Farm { top }
+}
+
+fn Farm.lock(self) -> io.Lock { io.lock("{@top}/lock") }
+fn Farm.folder(self, name: Str) -> Path { "{@top}/shots/{name}" }
+fn Farm.record_file(self, name: Str) -> Path { "{@folder(name)}/shot.json" }
+
+fn Farm.picture_folder(self, name: Str, quality: Quality) -> Path {
+  "{@folder(name)}/{quality.name}"
+}
+
+// The copy of the scene that the shot's latest version is rendered from.
+pub fn Farm.scene_file(self, name: Str, of: Shot) -> Path {
+  "{@folder(name)}/scenes/v{of.version}-{of.details.scene_name}"
+}
+
+fn read_if_there(file: Path) -> List<u8>? {
+  io.read(file) catch io.Error { reason: :missing | :not_folder, .. } { return none }
+}
+
+fn list_if_there(folder: Path) -> List<Text> {
+  io.list_names(folder) catch io.Error { reason: :missing, .. } { [] }
+}
+
+// Returns none if the shot hasn't been submitted. The caller holds the lock.
+fn Farm.load(self, name: Str) -> Shot? {
+  record = try read_if_there(@record_file(name))
+  var loaded = json.decode_saved<Shot>(record) catch cause {
+    fail Damaged { shot_name: name, cause }
+  }
+
+  var lost = Set<Frame>()
+  for quality in Quality.all {
+    files = Set.of(list_if_there(@picture_folder(name, quality)))
+    for frame, picture in loaded.pictures {
+      if picture.quality == quality and not files.has(picture_name(frame)) { lost.add(frame) }
+    }
+  }
+
+  loaded.forget_pictures(lost)
+  loaded
+}
+
+// The caller holds the lock. The playlist goes first and the files last, so that wherever this
+// is interrupted, the playlist names no picture that's outdated or gone.
+fn Farm.store(self, name: Str, stored: Shot) {
+  save_if_different("{@folder(name)}/play.ffconcat", playlist.text(stored))
+  save_if_different(@record_file(name), json.encode(stored))
+  for quality in Quality.all { @remove_discarded(name, stored, quality) }
+}
+
+fn save_if_different(file: Path, contents: [u8]) {
+  // A process that saved the same contents may have been killed before they were durable.
+  if read_if_there(file) == contents { io.sync_parent(file) } else { io.save(file, contents) }
+}
+
+// A rough picture stays beside its final one, since a player may still have the earlier playlist.
+fn Farm.remove_discarded(self, name: Str, stored: Shot, quality: Quality) {
+  folder = @picture_folder(name, quality)
+  discarded = list_if_there(folder).filter(file => {
+    playlist.frame_of(file) is some(frame) and stored.lacks(frame, quality)
+  })
+
+  for file in discarded { io.remove("{folder}/{file}", durable: false) }
+  if not discarded.is_empty() { io.sync(folder) }
+}
+
+pub fn Farm.submit(self, name: Name, scene: Path, submitted: Submission) -> Receipt {
+  _lock = @lock()
+  var previous = @load(name)
+  pictures_before = previous?.pictures.size else 0
+  latest = if edit previous is some(existing) {
+    submitted.revise(edit existing)
+    copy existing
+  } else {
+    submitted.first_version(Random.below(1 << 53))
+  }
+
+  io.make_folders("{@folder(name)}/scenes")
+  io.copy_file(scene, @scene_file(name, latest))
+  @store(name, latest)
+  kept = latest.pictures.size
+  Receipt { version: latest.version, kept, discarded: pictures_before - kept }
+}
