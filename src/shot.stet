@@ -27,6 +27,8 @@ pub type Shot {
   pub readonly version: Version = 1,
   pub readonly edits: List<Edit> = [],
   pub readonly pictures: Map<Frame, Picture> = Map(),
+  // How long the latest render of each quality took, even if its picture has been discarded since.
+  pub readonly latest_times: Map<Quality, time.Milliseconds> = Map(),
 }
   claim every change in @edits { change.version <= @version }
   claim every frame, picture in @pictures {
@@ -127,6 +129,7 @@ pub fn Shot.add_picture(edit self, job: Job, took: Duration) -> Bool {
 
   if not @wants(job) { return false }
   @pictures[job.frame] = Picture { quality: job.quality, version: job.version, took }
+  @latest_times[job.quality] = took
   true
 }
 
