@@ -1,0 +1,63 @@
+// Which shots are at risk of missing their deadlines, and which shot gets the next computer.
+import ./costs { Estimate }
+import ./passes { Pass }
+
+pub type ComputerCount = Int where it >= 1
+
+// An unfinished shot. One that hasn't been timed yet has an empty estimate.
+pub data Load { due: Moment?, estimate: Estimate }
+
+// When all the work that's due by `due` would end, with a quarter added in case the estimates are
+// low. It allows for one slow render too, since a computer isn't taken from a render that it has
+// begun.
+fn expected_end(loads: [Load], due: Moment, computers: ComputerCount, now: Moment) -> Moment {
+  var work = 0s, longest = 0s
+  for load in loads {
+    if load.due is some(other) and other <= due { work += load.estimate.work }
+    longest = max(longest, load.estimate.longest)
+  }
+
+  needed = work / computers + longest
+  now + needed + needed / 4
+}
+
+pub fn is_at_risk(due: Moment?, loads: [Load], computers: ComputerCount, now: Moment) -> Bool {
+  due is some(deadline) and expected_end(loads, deadline, computers, now) >= deadline
+}
+
+// A shot that has work for a free computer, and the pass which that work is in.
+pub data Offer { due: Moment?, pass: Pass }
+
+// Returns the position of the offer to take. `at_risk` has the deadlines that are at risk.
+//
+// The shots that are due by one of those go first, soonest first. That includes those that are safe
+// by themselves, since they'd otherwise be made late for the sake of a shot that's due after them.
+// The rest go pass by pass, so that every shot has a preview before any has final pictures.
+pub fn choose(offers: [Offer], at_risk: [Moment]) -> Int? {
+  claim (result is none) == offers.is_empty()
+  claim if result is some(chosen) { 0 <= chosen < offers.size }
+
+  // A shot that's at risk never waits for one that's due later, or has no deadline.
+  claim if result is some(chosen) {
+    every offer in offers {
+      if offer.due is some(due) and at_risk.has(due) {
+        offers[chosen].due is some(chosen_due) and chosen_due <= due
+      }
+    }
+  }
+
+  // If nothing is at risk, no shot's preview waits for another shot's later pass.
+  claim if result is some(chosen) and at_risk.is_empty() {
+    every offer in offers { Int(offers[chosen].pass) <= Int(offer.pass) }
+  }
+
+  offers.find_min_by(offer => priority(offer, at_risk))
+}
+
+// The lowest goes first.
+fn priority(offer: Offer, at_risk: [Moment]) -> (Int, Int, Int) {
+  pass = Int(offer.pass)
+  due = offer.due else return (1 + pass, Int.max_value(), pass)
+  is_urgent = at_risk.any(deadline => due <= deadline)
+  (if is_urgent { 0 } else { 1 + pass }, due.micros(), pass)
+}
