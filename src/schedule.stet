@@ -1,0 +1,83 @@
+// What each computer is doing, and what it should do next. It knows nothing of files or processes.
+import ./costs { Estimate }
+import ./deadlines { ComputerCount, Load, Offer }
+import ./passes { Task }
+import ./shot { Job, Shot }
+
+pub data Render { shot_name: Text, job: Job }
+
+// The estimate is kept because every choice needs every shot's. It's none once the shot is
+// finished.
+type Tracked { shot: Shot, load: Load? }
+
+pub type Schedule {
+  pub readonly computers: List<Text>,
+  shots: Map<Text, Tracked> = Map(),
+  // By computer. An outdated render stays here, and keeps its computer busy, until it has stopped.
+  pub readonly running: Map<Text, Render> = Map(),
+}
+
+pub fn Schedule.new(take computers: List<Text>) -> Schedule { Schedule { computers } }
+
+// Returns none for a finished shot.
+pub fn load_of(of: Shot) -> Load? {
+  if of.is_finished() { return none }
+  Load { due: of.details.due, estimate: costs.estimate(of) else Estimate {} }
+}
+
+pub fn Schedule.get(self, name: Str) -> read Shot? { @shots.get(name)?.shot }
+
+// Adds a shot, or replaces what was known of it.
+pub fn Schedule.track(edit self, name: Str, take latest: Shot) {
+  load = load_of(latest)
+  @shots[name] = Tracked { shot: latest, load }
+}
+
+pub fn Schedule.forget(edit self, name: Str) { @shots.retain((other, _) => other != name) }
+
+// False once an edit has changed the render's frame, a better picture has come, or the shot is
+// gone.
+pub fn Schedule.is_wanted(self, render: Render) -> Bool {
+  @get(render.shot_name) is some(latest) and latest.wants(render.job)
+}
+
+// How many computers the deadlines can count on.
+pub fn Schedule.capacity(self) -> ComputerCount { max(@computers.size, 1) }
+
+// Returns the names of the shots that are at risk, with their deadlines.
+pub fn Schedule.at_risk(self, now: Moment) -> Map<Text, Moment> {
+  loads = @shots.filter_map((_, tracked) => tracked.load)
+  computers = @capacity()
+  Map.of_pairs(@shots.filter_map((name, tracked) => {
+    due = try tracked.load?.due
+    if deadlines.is_at_risk(due, loads, computers, now) { (copy name, due) } else { none }
+  }))
+}
+
+fn Schedule.under_way(self, name: Str) -> Set<Task> {
+  Set.of(@running.filter_map((_, render) => {
+    if render.shot_name != name or not @is_wanted(render) { return none }
+    Task { frame: render.job.frame, quality: render.job.quality }
+  }))
+}
+
+// Gives the computer its next render, unless it's busy or there's nothing for it to do.
+pub fn Schedule.start_next(edit self, computer: Str, now: Moment) -> Render? {
+  if @running.has(computer) { return none }
+  var offers = List<Offer>(), renders = List<Render>()
+  for name, tracked in @shots {
+    if tracked.load is none { continue }
+    of = tracked.shot
+    task = passes.next_task(of, @under_way(name)) else continue
+    offers.push(Offer { due: of.details.due, pass: task.pass(of) })
+    job = Job { shot_id: of.id, version: of.version, frame: task.frame, quality: task.quality }
+    renders.push(Render { shot_name: name, job })
+  }
+
+  chosen = renders[try deadlines.choose(offers, @at_risk(now).values())]
+  @running[computer] = chosen
+  chosen
+}
+
+// Frees the computer once its render has ended, however that was.
+pub fn Schedule.release(edit self, computer: Str) { @running.swap_remove(computer) }
