@@ -2,13 +2,21 @@
 import ./costs { Estimate }
 import ./deadlines { ComputerCount, Load, Offer }
 import ./passes { Task }
+import ./setbacks { Setbacks }
 import ./shot { Job, Shot }
 
 pub data Render { shot_name: Text, job: Job }
 
-// The estimate is kept because every choice needs every shot's. It's none once the shot is
-// finished.
-type Tracked { shot: Shot, load: Load? }
+fn Render.task(self) -> Task { Task { frame: @job.frame, quality: @job.quality } }
+
+pub type Outcome = succeeded | failed | canceled
+
+type Tracked {
+  shot: Shot,
+  // This is kept because every choice needs every shot's. It's none once the shot is finished.
+  load: Load?,
+  setbacks: Map<Text, Setbacks>,  // by computer
+}
 
 pub type Schedule {
   pub readonly computers: List<Text>,
@@ -27,10 +35,19 @@ pub fn load_of(of: Shot) -> Load? {
 
 pub fn Schedule.get(self, name: Str) -> read Shot? { @shots.get(name)?.shot }
 
-// Adds a shot, or replaces what was known of it.
+// Adds a shot, or replaces what was known of it. A new version may have mended whatever made its
+// renders fail, so it starts with no setbacks.
 pub fn Schedule.track(edit self, name: Str, take latest: Shot) {
   load = load_of(latest)
-  @shots[name] = Tracked { shot: latest, load }
+  if edit @shots.get(name) is some(tracked) {
+    if (tracked.shot.id, tracked.shot.version) != (latest.id, latest.version) {
+      tracked.setbacks.clear()
+    }
+
+    (tracked.shot, tracked.load) = (latest, load)
+  } else {
+    @shots[name] = Tracked { shot: latest, load, setbacks: Map() }
+  }
 }
 
 pub fn Schedule.forget(edit self, name: Str) { @shots.retain((other, _) => other != name) }
@@ -41,8 +58,20 @@ pub fn Schedule.is_wanted(self, render: Render) -> Bool {
   @get(render.shot_name) is some(latest) and latest.wants(render.job)
 }
 
-// How many computers the deadlines can count on.
-pub fn Schedule.capacity(self) -> ComputerCount { max(@computers.size, 1) }
+// How many computers the deadlines can count on. One that fails at every unfinished shot is
+// probably off. If they all are, the estimates assume that one will come back.
+pub fn Schedule.capacity(self) -> ComputerCount {
+  unfinished = @shots.count((_, tracked) => tracked.load is not none)
+  working = @computers.count(computer => {
+    failing = @shots.count((_, tracked) => {
+      tracked.load is not none and tracked.setbacks.get(computer)?.is_failing() == true
+    })
+
+    failing == 0 or failing < unfinished
+  })
+
+  max(working, 1)
+}
 
 // Returns the names of the shots that are at risk, with their deadlines.
 pub fn Schedule.at_risk(self, now: Moment) -> Map<Text, Moment> {
@@ -56,28 +85,40 @@ pub fn Schedule.at_risk(self, now: Moment) -> Map<Text, Moment> {
 
 fn Schedule.under_way(self, name: Str) -> Set<Task> {
   Set.of(@running.filter_map((_, render) => {
-    if render.shot_name != name or not @is_wanted(render) { return none }
-    Task { frame: render.job.frame, quality: render.job.quality }
+    if render.shot_name == name and @is_wanted(render) { render.task() } else { none }
   }))
 }
 
 // Gives the computer its next render, unless it's busy or there's nothing for it to do.
-pub fn Schedule.start_next(edit self, computer: Str, now: Moment) -> Render? {
+pub fn Schedule.start_next(edit self, computer: Str, date: Moment, now: MonotonicTime) -> Render? {
   if @running.has(computer) { return none }
   var offers = List<Offer>(), renders = List<Render>()
   for name, tracked in @shots {
     if tracked.load is none { continue }
     of = tracked.shot
-    task = passes.next_task(of, @under_way(name)) else continue
+    history = tracked.setbacks.get(computer) else Setbacks.new()
+    task = history.next_task(of, @under_way(name), now) else continue
     offers.push(Offer { due: of.details.due, pass: task.pass(of) })
     job = Job { shot_id: of.id, version: of.version, frame: task.frame, quality: task.quality }
     renders.push(Render { shot_name: name, job })
   }
 
-  chosen = renders[try deadlines.choose(offers, @at_risk(now).values())]
+  chosen = renders[try deadlines.choose(offers, @at_risk(date).values())]
   @running[computer] = chosen
   chosen
 }
 
-// Frees the computer once its render has ended, however that was.
-pub fn Schedule.release(edit self, computer: Str) { @running.swap_remove(computer) }
+// Frees the computer once its render has ended.
+pub fn Schedule.release(edit self, computer: Str, outcome: Outcome, now: MonotonicTime) {
+  ended = @running.swap_remove(computer) else panic("only a busy computer is released")
+  edit tracked = @shots.get(ended.shot_name) else return
+
+  // What happened to an earlier version says nothing about the latest.
+  if (tracked.shot.id, tracked.shot.version) != (ended.job.shot_id, ended.job.version) { return }
+  edit history = tracked.setbacks.get_or_insert(computer, Setbacks.new())
+  match outcome {
+    :succeeded => history.note_success()
+    :failed => history.note_failure(ended.task(), now)
+    :canceled => {}
+  }
+}

@@ -1,9 +1,10 @@
 import ./samples { details, new_shot, range, render }
 
 const now = Moment.from_seconds(1_800_000_000)
+const steady = MonotonicTime.distant_past()
 
 fn Schedule.next(edit self, computer: Str, after: Duration = 0s) -> Text {
-  started = @start_next(computer, now + after) else return "nothing"
+  started = @start_next(computer, now + after, steady + after) else return "nothing"
   "{started.shot_name} v{started.job.version} {started.job.quality.name} {started.job.frame}"
 }
 
@@ -22,7 +23,7 @@ test "an outdated render keeps its computer until it stops, but its frame is giv
   plan.track("walk", walk)
   expect plan.is_wanted(plan.running["a"]) and not plan.is_wanted(plan.running["b"])
   expect plan.next("b") == "nothing" and plan.next("c") == "walk v2 rough 8"
-  plan.release("b")
+  plan.release("b", :canceled, steady)
   expect plan.next("b") == "walk v2 rough 4"
 }
 
@@ -42,4 +43,29 @@ test "a shot waits for another's preview, until its deadline comes close" {
   plan.track("promised", promised)
   expect plan.next("a", after: 69m) == "walk v1 rough 1"
   expect plan.next("b", after: 70m) == "promised v1 final 3"
+}
+
+test "a frame that fails on one computer goes to the next, and the first isn't counted on" {
+  var plan = Schedule.new(["off", "b", "c"])
+  plan.track("walk", new_shot(1, 9))
+  expect plan.next("off") == "walk v1 rough 1" and plan.capacity() == 3
+  plan.release("off", :failed, steady)
+  expect plan.next("off") == "nothing" and plan.capacity() == 2
+  expect plan.next("b") == "walk v1 rough 1"
+  expect plan.next("off", after: 1s) == "walk v1 rough 9"
+  plan.release("off", :succeeded, steady + 2s)
+  expect plan.capacity() == 3
+}
+
+test "a broken shot doesn't keep a computer from the others, and a new version is tried at once" {
+  var plan = Schedule.new(["a", "b"]), broken = new_shot(1, 9)
+  plan.track("broken", broken)
+  plan.track("walk", new_shot(1, 9))
+  expect plan.next("a") == "broken v1 rough 1"
+  plan.release("a", :failed, steady)
+  expect plan.next("a") == "walk v1 rough 1" and plan.capacity() == 2
+  plan.release("a", :succeeded, steady)
+  broken.revise(broken.details, [])
+  plan.track("broken", broken)
+  expect plan.next("a") == "broken v2 rough 1"
 }

@@ -1,0 +1,30 @@
+import ./samples { new_shot, render }
+
+test "the rest doubles with each failure in a row, up to a minute" {
+  walk = new_shot(1, 1)
+  task = Task { frame: 1, quality: :rough }
+  var setbacks = Setbacks.new(), now = Clock.monotonic()
+  for rest in [1s, 2s, 4s, 8s, 16s, 32s, 1m, 1m] {
+    setbacks.note_failure(task, now)
+    now += rest
+    expect setbacks.next_task(walk, Set(), now - 1ms) is none
+    expect setbacks.next_task(walk, Set(), now) is not none
+  }
+
+  setbacks.note_success()
+  setbacks.note_failure(task, now)
+  expect setbacks.next_task(walk, Set(), now + 1s) is not none
+}
+
+test "failed tasks wait for all the others, and then take turns" {
+  var walk = new_shot(1, 3), setbacks = Setbacks.new(), now = Clock.monotonic(), tried = List<Int>()
+  render(edit walk, [1, 2, 3], :rough)
+  for _ in 0..7 {
+    task = setbacks.next_task(walk, Set(), now) else panic("there's work left")
+    tried.push(task.frame)
+    if task.frame == 2 { render(edit walk, [2], :final) } else { setbacks.note_failure(task, now) }
+    now += 1m
+  }
+
+  expect tried == [1, 3, 2, 1, 3, 1, 3]
+}
