@@ -22,3 +22,6 @@
 - A shot's record that can't be read is reported, and never overwritten.
 - Until a shot has had a final render, one is taken to cost ten rough ones. All computers are taken to be equally fast, and one that fails at every unfinished shot isn't counted on.
 - A computer that fails at a shot leaves that shot alone for a second, and twice as long after each further failure, up to a minute. It retries a frame only when the shot has nothing else for it, and never gives up. A new version starts afresh.
+- The worker notices a submission within a second, and a removed picture within a minute. A canceled render gets SIGTERM, and SIGKILL three seconds later.
+- A render counts only if it exits with 0 and leaves a file that isn't empty. If the render program can't be run at all, the worker stops.
+- A shot whose files can't be read or saved is paused until they can, and the others carry on.

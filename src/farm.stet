@@ -11,16 +11,19 @@ import io
 import json
 import ./frames { Frame }
 import ./playlist { picture_name }
-import ./shot { Quality, Shot, Version }
+import ./shot { Job, Quality, Shot, Version }
 import ./submission { Submission }
 
-pub type Farm { top: Path }
+pub type Farm { pub readonly top: Path }
 
 // The name of a shot or a computer, which becomes the name of a file.
 pub type Name = Text
   where is_name(it), "may have only letters, digits, _, - and ., and can't begin with - or ."
 
 pub data Receipt { version: Version, kept: Int, discarded: Int }
+
+// A shot, and the bytes of its record, which show cheaply whether it has changed since.
+pub data Saved { shot: Shot, record: List<u8> }
 
 pub data Damaged { shot_name: Text, cause: json.Error }
 
@@ -62,9 +65,14 @@ fn list_if_there(folder: Path) -> List<Text> {
   io.list_names(folder) catch io.Error { reason: :missing, .. } { [] }
 }
 
+// Some of these may have no record, if their first submission failed or is under way.
+pub fn Farm.shot_names(self) -> List<Text> { io.list_names("{@top}/shots").filter(is_name) }
+
+pub fn Farm.record(self, name: Str) -> List<u8>? { read_if_there(@record_file(name)) }
+
 // Returns none if the shot hasn't been submitted. The caller holds the lock.
 fn Farm.load(self, name: Str) -> Shot? {
-  record = try read_if_there(@record_file(name))
+  record = try @record(name)
   var loaded = json.decode_saved<Shot>(record) catch cause {
     fail Damaged { shot_name: name, cause }
   }
@@ -83,10 +91,12 @@ fn Farm.load(self, name: Str) -> Shot? {
 
 // The caller holds the lock. The playlist goes first and the files last, so that wherever this
 // is interrupted, the playlist names no picture that's outdated or gone.
-fn Farm.store(self, name: Str, stored: Shot) {
+fn Farm.store(self, name: Str, take stored: Shot) -> Saved {
+  record = json.encode(stored).into_bytes()
   save_if_different("{@folder(name)}/play.ffconcat", playlist.text(stored))
-  save_if_different(@record_file(name), json.encode(stored))
+  save_if_different(@record_file(name), record)
   for quality in Quality.all { @remove_discarded(name, stored, quality) }
+  Saved { shot: stored, record }
 }
 
 fn save_if_different(file: Path, contents: [u8]) {
@@ -118,7 +128,28 @@ pub fn Farm.submit(self, name: Name, scene: Path, submitted: Submission) -> Rece
 
   io.make_folders("{@folder(name)}/scenes")
   io.copy_file(scene, @scene_file(name, latest))
-  @store(name, latest)
+  _ = @store(name, latest)
   kept = latest.pictures.size
   Receipt { version: latest.version, kept, discarded: pictures_before - kept }
+}
+
+// Reads the shot, and puts right whatever an interrupted change left undone. Returns none if
+// there's no such shot.
+pub fn Farm.refresh(self, name: Str) -> Saved? {
+  _lock = @lock()
+  @store(name, try @load(name))
+}
+
+// Moves a job's picture into the shot, unless the shot no longer wants it. Then it returns none,
+// and leaves the file where it is.
+pub fn Farm.add_picture(self, name: Str, job: Job, took: Duration, picture: Path) -> Saved? {
+  claim before io.rename(_, _) { Shot.add_picture returned true }
+
+  _lock = @lock()
+  var latest = try @load(name)
+  if not latest.add_picture(job, took) { return none }
+  folder = @picture_folder(name, job.quality)
+  io.make_folders(folder)
+  io.rename(picture, "{folder}/{picture_name(job.frame)}")
+  @store(name, latest)
 }

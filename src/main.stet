@@ -1,15 +1,20 @@
 // roughly submit FARM SHOT SCENE [--frames RANGE] [--changed RANGES] [--due WHEN] [--fps N]
+// roughly work FARM --renderer PROGRAM [--on COMPUTER]... [--timeout DURATION]
 import cli
 import io
+import sockets
 import ./farm { Farm, Name }
 import ./frames { Range }
 import ./shot { FrameRate }
 import ./submission { Changed, Due, Refusal, Submission }
+import ./renderer
+import ./worker
 
 // Renders animation shots from sparse previews to full quality, and keeps every frame that an edit
 // didn't touch.
 type Command =
   | submit(farm: cli.File, shot: Name, scene: cli.File, Submit)  // hand in a version of a shot
+  | work(farm: cli.File, Work)  // render the shots, until it's stopped
 
 data Submit {
   frames: Range?,   // the shot's frames, as in 1-120, which a new shot needs
@@ -18,7 +23,21 @@ data Submit {
   fps: FrameRate?,  // frames per second, 24 for a new shot
 }
 
+data Work {
+  renderer: cli.Setting,  // the program that's run as PROGRAM COMPUTER SCENE FRAME QUALITY OUTPUT
+  on: List<Name>,         // a computer to render on, or "local" if there's none
+  timeout: Timeout?,      // the time limit for one render
+} where Set.of(on).size == on.size, "--on names a computer twice"
+
+type Timeout = Duration where it > 0s, "has to be more than 0s"
+
 Command is cli.Cli
+
+Work is cli.Cli {
+  renderer as "--renderer PROGRAM"
+  on as "--on COMPUTER"
+  timeout as "--timeout DURATION"
+}
 
 Submit is cli.Cli {
   frames as "--frames RANGE"
@@ -60,9 +79,29 @@ fn submit(top: Path, name: Name, scene: cli.File, options: Submit) -> u8 {
   0
 }
 
+fn work(top: Path, options: Work) -> u8 {
+  computers: List<Text> = if options.on.is_empty() {
+    ["local"]
+  } else {
+    options.on.map(name => copy name)
+  }
+
+  setup = renderer.Setup { program: options.renderer, time_limit: options.timeout else forever }
+
+  // A signal cancels the work, which then needs long enough to stop its renders.
+  (exit_code, received) = sockets.until_signal([:int, :term, :hup], renderer.grace * 2, () => {
+    worker.run(Farm.create(top), computers, setup) catch e { return io.report(1, "roughly: {e}") }
+    0
+  })
+
+  if received is some(signal) { Signals.exit_with_signal(signal) }
+  exit_code
+}
+
 fn main() -> u8 {
   command = cli.read<Command>("roughly") catch e { return cli.report(e) }
   match command {
     :submit(top, name, scene, options) => submit(top.path(), name, scene, options)
+    :work(top, options) => work(top.path(), options)
   }
 }

@@ -13,7 +13,8 @@ pub type Outcome = succeeded | failed | canceled
 
 type Tracked {
   shot: Shot,
-  // This is kept because every choice needs every shot's. It's none once the shot is finished.
+  // This is kept because every choice needs every shot's. It's none if the shot is finished or
+  // paused.
   load: Load?,
   setbacks: Map<Text, Setbacks>,  // by computer
 }
@@ -48,6 +49,11 @@ pub fn Schedule.track(edit self, name: Str, take latest: Shot) {
   } else {
     @shots[name] = Tracked { shot: latest, load, setbacks: Map() }
   }
+}
+
+// Starts no more of the shot's renders until it's tracked again. Those under way carry on.
+pub fn Schedule.pause(edit self, name: Str) {
+  if edit @shots.get(name) is some(tracked) { tracked.load = none }
 }
 
 pub fn Schedule.forget(edit self, name: Str) { @shots.retain((other, _) => other != name) }

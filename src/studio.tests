@@ -1,0 +1,62 @@
+// A simulated studio, in which the real main runs with a fake render program.
+//
+// A scene has a letter for each frame, from frame 0, and the frame's picture is that letter and its
+// quality. So a test can tell whether a picture is outdated without asking the program.
+import io
+import tasks
+import server/scenarios { HostProcess, read_file, run_command, start_command, write_file }
+import ./main
+
+// A rough render takes 10 s, and a final one 100 s. The computer "slow" takes a hundred times as
+// long, and "off" always fails. So does a frame drawn as !, and one drawn as ? writes no picture.
+fn fake_renderer() -> u8 {
+  [computer, scene, frame, quality, output] = Env.args() else panic("wrong arguments")
+  drawings = io.read_text("{scene}") catch _ { return 4 }
+  at = frame.to_int() else panic("the frame is a number")
+  drawing = drawings[at..at + 1]
+  if computer == "off" or drawing == "!" { return io.report(3, "no luck") }
+  if drawing == "?" { return 0 }
+
+  io.save("{output}", "half a picture", durable: false) catch _ { return 4 }
+  cost = if quality == "rough" { 10s } else { 100s }
+  if tasks.sleep(if computer == "slow" { cost * 100 } else { cost }) is not :woke { return 4 }
+  io.save("{output}", "{drawing} {quality}", durable: false) catch _ { return 4 }
+  0
+}
+
+pub fn with_studio(scene: fn()) {
+  scenarios.run(main.main, autostart: false, other_programs: _ => fake_renderer(), scene)
+}
+
+pub fn submit(name: Str, drawings: Str, options: Str) {
+  write_file("{name}.scene", drawings)
+  expect run_command("submit farm {name} {name}.scene {options}").exit_code == 0
+}
+
+pub fn start_worker(options: Str) -> HostProcess {
+  start_command("work farm --renderer render {options}")
+}
+
+// What a player shows, with a letter for each frame: a capital for a final picture.
+pub fn played(name: Str) -> Text {
+  list = read_file("farm/shots/{name}/play.ffconcat") else return ""
+  var shown = "", picture = ""
+  for line in list.lines() {
+    if line.strip_prefix("file ") is some(file) {
+      contents =
+        read_file("farm/shots/{name}/{file}") else panic("the playlist's {file} is missing")
+      expect contents[2..] == file[..5]
+      picture = if file.starts_with("final") {
+        contents[..1].upper_ascii()
+      } else {
+        copy contents[..1]
+      }
+    } else if line.strip_prefix("duration ")?.to_float() is some(seconds) {
+      shown.add(picture.repeat((seconds * 24.0).round().to_int() else panic("it's a duration")))
+    }
+  }
+
+  shown
+}
+
+pub fn logged(worker: HostProcess, words: Str) -> Int { worker.stderr().count(words) }

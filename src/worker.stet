@@ -1,0 +1,153 @@
+// The worker's loop, which follows the submissions and keeps the computers busy.
+import io
+import system { unquoted_line }
+import tasks
+import ./farm { Farm, Saved }
+import ./renderer { Ended, Renderer }
+import ./schedule { Outcome, Render, Schedule }
+
+// It polls, since a watch doesn't see what another computer writes to a shared drive.
+const poll_interval = 1s
+
+// A removed picture doesn't change its shot's record, so every shot is read in full this often.
+const full_check_interval = 1m
+
+pub data AlreadyRunning {}
+
+pub AlreadyRunning is Shown {
+  fn text(self) -> LogLine { "another worker is using this farm" }
+}
+
+type Worker {
+  farm: Farm,
+  plan: Schedule,
+  renderer: Renderer,
+  // Each shot's record, as it was when the schedule last heard of it.
+  records: Map<Text, List<u8>> = Map(),
+  // The latest error of each shot that can't be read or saved, so that it's logged only once.
+  errors: Map<Text, Text> = Map(),
+}
+
+// Works until the task is canceled.
+pub fn run(shared_farm: Farm, computers: [Text], setup: renderer.Setup) {
+  _lock = io.lock("{shared_farm.top}/worker.lock", 0s) catch io.Error { reason: :busy, .. } {
+    fail AlreadyRunning {}
+  }
+
+  var worker = Worker {
+    farm: shared_farm,
+    plan: Schedule.new(computers),
+    renderer: Renderer.new(setup, shared_farm.top),
+  }
+
+  worker.work() catch e {
+    worker.renderer.stop_all()
+
+    // Canceling the task also makes its file calls fail, which isn't worth reporting.
+    if not tasks.is_canceled() { fail e }
+  }
+
+  worker.renderer.stop_all()
+}
+
+fn Worker.work(edit self) {
+  var next_full_check = Clock.monotonic()
+  while not tasks.is_canceled() {
+    is_full_check = Clock.monotonic() >= next_full_check
+    if is_full_check { next_full_check = Clock.monotonic() + full_check_interval }
+    @follow_shots(is_full_check)
+    for computer, render in @plan.running {
+      if not @plan.is_wanted(render) { @renderer.cancel(computer) }
+    }
+
+    for computer in copy @plan.computers { @start_render(computer) }
+    for ended in @renderer.wait(poll_interval) { @finish_render(ended) }
+  }
+}
+
+fn Worker.follow_shots(edit self, is_full_check: Bool) {
+  // A shared drive may be away for a while, and one shot's trouble mustn't stop the others.
+  listed = @farm.shot_names() catch e {
+    if is_full_check { Log.line("can't look for new shots: {e}") }
+    []
+  }
+
+  for name in Set.of(listed + @records.keys()) {
+    @follow(name, is_full_check or @errors.has(name)) catch e {
+      if tasks.is_canceled() { return }
+      @plan.pause(name)
+      if @errors.put(name, "{e}") != "{e}" { Log.line("{unquoted_line(name)}: paused: {e}") }
+      continue
+    }
+
+    if @errors.swap_remove(name) is not none { Log.line("{unquoted_line(name)}: resumed") }
+  }
+}
+
+fn Worker.follow(edit self, name: Str, is_full_check: Bool) {
+  if not is_full_check and @farm.record(name) == @records.get(name) { return }
+  if @farm.refresh(name) is some(saved) {
+    @adopt(name, saved)
+  } else if @records.swap_remove(name) is not none {
+    @plan.forget(name)
+    Log.line("{unquoted_line(name)}: removed")
+  }
+}
+
+fn Worker.adopt(edit self, name: Str, take saved: Saved) {
+  Saved { shot: latest, record } = take saved
+  if @records.get(name) != record and latest.is_finished() {
+    Log.line("{unquoted_line(name)} v{latest.version}: finished")
+  }
+
+  @records[name] = record
+  @plan.track(name, latest)
+}
+
+fn Worker.start_render(edit self, computer: Str) {
+  render = @plan.start_next(computer, Clock.now(), Clock.monotonic()) else return
+  latest = @plan.get(render.shot_name) else panic("a render is of a tracked shot")
+  @renderer.start(computer, @farm.scene_file(render.shot_name, latest), render.job) catch e {
+    log_render(render, computer, "didn't start: {e}")
+    @plan.release(computer, :failed, Clock.monotonic())
+  }
+}
+
+fn Worker.finish_render(edit self, ended: Ended) {
+  render = copy @plan.running[ended.computer]
+  outcome: Outcome = match ended.ending {
+    :rendered => @keep_picture(render, ended)
+    :canceled => {
+      log_render(render, ended.computer, "canceled")
+      :canceled
+    }
+    :failed(reason) => {
+      log_render(render, ended.computer, "failed: {reason}")
+      :failed
+    }
+  }
+
+  @plan.release(ended.computer, outcome, Clock.monotonic())
+  @renderer.clean_up(ended) catch e { log_render(render, ended.computer, "wasn't cleaned up: {e}") }
+}
+
+fn Worker.keep_picture(edit self, render: Render, ended: Ended) -> Outcome {
+  added = @farm.add_picture(render.shot_name, render.job, ended.took, ended.output) catch e {
+    log_render(render, ended.computer, "wasn't saved: {e}")
+    return :failed
+  }
+
+  if added is some(saved) {
+    log_render(render, ended.computer, "took {ended.took.round_up(1ms)}")
+    @adopt(render.shot_name, saved)
+  } else {
+    log_render(render, ended.computer, "came too late")
+  }
+
+  :succeeded
+}
+
+fn log_render(render: Render, computer: Str, news: LogLine) {
+  (name, on, job) = (unquoted_line(render.shot_name), unquoted_line(computer), render.job)
+  Log.line("{name} v{job.version}: {job.quality} {job.frame} on {on} {news}")
+}

@@ -1,0 +1,91 @@
+import server/scenarios { becomes_true, read_file, run_command, wait }
+import ./studio { logged, played, start_worker, submit, with_studio }
+
+test "a shot goes from a sparse preview to finished" with scenarios {
+  with_studio(() => {
+    submit("walk", "abcdefghi", "--frames 0-8")
+    worker = start_worker("--on a --on b")
+    wait(15s)
+    expect played("walk") == "aaaaaaaai"
+    wait(10s)
+    expect played("walk") == "aacceeeei"
+    wait(35s)
+    expect played("walk") == "abcdefghi"
+    wait(100s)
+    expect played("walk") == "AbcdefghI" and logged(worker, "finished") == 0
+    wait(400s)
+    expect played("walk") == "ABCDEFGHI" and logged(worker, "walk v1: finished") == 1
+  })
+}
+
+test "an edit cancels the render of a changed frame, and lets the other finish" with scenarios {
+  with_studio(() => {
+    submit("walk", "ab", "--frames 0-1")
+    worker = start_worker("--on a --on b")
+    wait(50s)
+    submit("walk", "ax", "--changed 1")
+    expect played("walk") == "aa"
+    wait(2s)
+    expect logged(worker, "canceled") == 1 and logged(worker, "v1: final 1 on b canceled") == 1
+    wait(65s)
+    expect played("walk") == "Ax"
+    wait(50s)
+    expect played("walk") == "AX" and logged(worker, "walk v2: finished") == 1
+  })
+}
+
+test "a slow computer's rough render is canceled when the final picture comes" with scenarios {
+  with_studio(() => {
+    submit("walk", "a", "--frames 0")
+    worker = start_worker("--on slow --on b")
+    wait(2m)
+    expect played("walk") == "A" and logged(worker, "rough 0 on slow canceled") == 1
+  })
+}
+
+test "a shot at risk is finished before another gets its preview" with scenarios {
+  with_studio(() => {
+    submit("rush", "ab", "--frames 0-1 --due 5m")
+    worker = start_worker("")
+    wait(15s)
+    submit("idle", "abcdefghijklmnop", "--frames 0-15")
+    wait(210s)
+    expect logged(worker, "rush v1: finished") == 1 and played("idle") == ""
+  })
+}
+
+test "a computer that's off and a broken frame hold up nothing else" with scenarios {
+  with_studio(() => {
+    submit("walk", "!b?", "--frames 0-2")
+    worker = start_worker("--on off --on b")
+    wait(3m)
+    expect played("walk") == "BBB" and logged(worker, "finished") == 0
+    expect logged(worker, "it wrote no picture") > 0
+    expect read_file("farm/logs/off.failed") == "no luck\n"
+    submit("walk", "abc", "--changed 0,2")
+    wait(4m)
+    expect played("walk") == "ABC"
+  })
+}
+
+test "a render that hangs is stopped, and another computer does it" with scenarios {
+  with_studio(() => {
+    submit("walk", "ab", "--frames 0-1")
+    worker = start_worker("--on b --on slow --timeout 2m")
+    expect becomes_true(10m, () => played("walk") == "AB")
+    expect logged(worker, "on slow failed: it took too long") > 0
+  })
+}
+
+test "a worker that can't work says why" with scenarios {
+  with_studio(() => {
+    expect run_command("work farm --renderer render --on a --on a").exit_code == 2
+    first = start_worker("")
+    wait(1s)
+    second = run_command("work farm --renderer render")
+    expect second.exit_code == 1 and second.stderr.contains("another worker")
+    Exec.only_scripts = true
+    submit("walk", "a", "--frames 0")
+    expect first.wait_for_exit(5s) == 1 and logged(first, "can't run render") == 1
+  })
+}
