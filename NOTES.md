@@ -25,3 +25,4 @@
 - The worker notices a submission within a second, and a removed picture within a minute. A canceled render gets SIGTERM, and SIGKILL three seconds later.
 - A render counts only if it exits with 0 and leaves a file that isn't empty. If the render program can't be run at all, the worker stops.
 - A shot whose files can't be read or saved is paused until they can, and the others carry on.
+- The worker removes the copy of an old version's scene within a minute of its last render's end.

@@ -134,10 +134,12 @@ pub fn Farm.submit(self, name: Name, scene: Path, submitted: Submission) -> Rece
 }
 
 // Reads the shot, and puts right whatever an interrupted change left undone. Returns none if
-// there's no such shot.
-pub fn Farm.refresh(self, name: Str) -> Saved? {
+// there's no such shot. `in_use` has the versions that are being rendered.
+pub fn Farm.refresh(self, name: Str, in_use: [Version]) -> Saved? {
   _lock = @lock()
-  @store(name, try @load(name))
+  saved = @store(name, try @load(name))
+  @remove_old_scenes(name, saved.shot, in_use)
+  saved
 }
 
 // Moves a job's picture into the shot, unless the shot no longer wants it. Then it returns none,
@@ -152,4 +154,15 @@ pub fn Farm.add_picture(self, name: Str, job: Job, took: Duration, picture: Path
   io.make_folders(folder)
   io.rename(picture, "{folder}/{picture_name(job.frame)}")
   @store(name, latest)
+}
+
+// Removes the copies of the scene that no render will read again.
+fn Farm.remove_old_scenes(self, name: Str, of: Shot, in_use: [Version]) {
+  folder: Path = "{@folder(name)}/scenes"
+  for file in list_if_there(folder) {
+    version = file.cut('-').0.strip_prefix("v")?.to_int() else continue
+    if version < of.version and not in_use.any(used => used == version) {
+      io.remove("{folder}/{file}", durable: false)
+    }
+  }
 }

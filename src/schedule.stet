@@ -3,7 +3,7 @@ import ./costs { Estimate }
 import ./deadlines { ComputerCount, Load, Offer }
 import ./passes { Task }
 import ./setbacks { Setbacks }
-import ./shot { Job, Shot }
+import ./shot { Job, Shot, Version }
 
 pub data Render { shot_name: Text, job: Job }
 
@@ -87,6 +87,10 @@ pub fn Schedule.at_risk(self, now: Moment) -> Map<Text, Moment> {
     due = try tracked.load?.due
     if deadlines.is_at_risk(due, loads, computers, now) { (copy name, due) } else { none }
   }))
+}
+
+pub fn Schedule.versions_in_use(self, name: Str) -> List<Version> {
+  @running.values().filter(render => render.shot_name == name).map(render => render.job.version)
 }
 
 fn Schedule.under_way(self, name: Str) -> Set<Task> {

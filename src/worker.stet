@@ -86,7 +86,7 @@ fn Worker.follow_shots(edit self, is_full_check: Bool) {
 
 fn Worker.follow(edit self, name: Str, is_full_check: Bool) {
   if not is_full_check and @farm.record(name) == @records.get(name) { return }
-  if @farm.refresh(name) is some(saved) {
+  if @farm.refresh(name, @plan.versions_in_use(name)) is some(saved) {
     @adopt(name, saved)
   } else if @records.swap_remove(name) is not none {
     @plan.forget(name)

@@ -89,3 +89,20 @@ test "a worker that can't work says why" with scenarios {
     expect first.wait_for_exit(5s) == 1 and logged(first, "can't run render") == 1
   })
 }
+
+test "an old version's scene is removed, but not while it's being rendered" with scenarios {
+  with_studio(() => {
+    submit("walk", "ab", "--frames 0-1")
+    _ = start_worker("")
+    wait(30s)
+    for drawings in ["ac", "ad"] { submit("walk", drawings, "--changed 1") }
+    wait(2s)
+    expect has_scene(1) and not has_scene(2) and has_scene(3)
+    wait(4m)
+    expect not has_scene(1) and has_scene(3)
+  })
+}
+
+fn has_scene(version: Int) -> Bool {
+  read_file("farm/shots/walk/scenes/v{version}-walk.scene") is not none
+}
