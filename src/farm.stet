@@ -9,6 +9,7 @@
 // that arrive together are dealt with one after the other, whichever process has them.
 import io
 import json
+import ./deadlines { ComputerCount }
 import ./frames { Frame }
 import ./playlist { picture_name }
 import ./shot { Job, Quality, Shot, Version }
@@ -38,6 +39,8 @@ fn is_name(text: Str) -> Bool {
     and first is not '-' | '.'
     and text.bytes.all(byte => byte >= 0x80 or name_bytes.has(byte))
 }
+
+pub fn Farm.at(top: Path) -> Farm { Farm { top } }
 
 pub fn Farm.create(top: Path) -> Farm {
   io.make_folders("{top}/shots")
@@ -165,4 +168,23 @@ fn Farm.remove_old_scenes(self, name: Str, of: Shot, in_use: [Version]) {
       io.remove("{folder}/{file}", durable: false)
     }
   }
+}
+
+// Reads a shot and changes nothing. Returns none if it hasn't been submitted.
+pub fn Farm.look(self, name: Str) -> Shot? {
+  _lock = io.lock("{@top}/lock", shared: true)
+  @load(name)
+}
+
+// The worker notes how many computers it counts on, so that status judges deadlines as it does.
+pub fn Farm.save_capacity(self, computers: ComputerCount) {
+  io.save("{@top}/capacity", "{computers}\n")
+}
+
+// Before any worker has run, it's 1.
+pub fn Farm.capacity(self) -> ComputerCount {
+  file: Path = "{@top}/capacity"
+  saved = read_if_there(file) else return 1
+  if saved.trim().to_int() is some(count) and count >= 1 { return count }
+  fail io.error(file, :invalid)
 }

@@ -1,13 +1,15 @@
 // roughly submit FARM SHOT SCENE [--frames RANGE] [--changed RANGES] [--due WHEN] [--fps N]
 // roughly work FARM --renderer PROGRAM [--on COMPUTER]... [--timeout DURATION]
+// roughly status FARM
 import cli
 import io
 import sockets
 import ./farm { Farm, Name }
 import ./frames { Range }
-import ./shot { FrameRate }
+import ./shot { FrameRate, Shot }
 import ./submission { Changed, Due, Refusal, Submission }
 import ./renderer
+import ./status
 import ./worker
 
 // Renders animation shots from sparse previews to full quality, and keeps every frame that an edit
@@ -15,6 +17,7 @@ import ./worker
 type Command =
   | submit(farm: cli.File, shot: Name, scene: cli.File, Submit)  // hand in a version of a shot
   | work(farm: cli.File, Work)  // render the shots, until it's stopped
+  | status(farm: cli.File)  // show each shot's progress
 
 data Submit {
   frames: Range?,   // the shot's frames, as in 1-120, which a new shot needs
@@ -98,10 +101,25 @@ fn work(top: Path, options: Work) -> u8 {
   exit_code
 }
 
+// A shot that can't be read is reported, and the others are still shown.
+fn print_status(of: Farm) -> u8 {
+  var shots = Map<Text, Shot>(), exit_code: u8 = 0
+  for name in of.shot_names() {
+    shots[name] = (of.look(name) catch e {
+      exit_code = io.report(1, "roughly: {e}")
+      continue
+    }) else continue
+  }
+
+  Console.print(status.table_of(shots, of.capacity(), Clock.now()).trim_end())
+  exit_code
+}
+
 fn main() -> u8 {
   command = cli.read<Command>("roughly") catch e { return cli.report(e) }
   match command {
     :submit(top, name, scene, options) => submit(top.path(), name, scene, options)
     :work(top, options) => work(top.path(), options)
+    :status(top) => print_status(Farm.at(top.path())) catch e { io.report(1, "roughly: {e}") }
   }
 }

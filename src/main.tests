@@ -61,3 +61,16 @@ test "a damaged record is reported, and isn't overwritten" with scenarios {
     expect read_file("farm/shots/walk/shot.json") == "\{"
   })
 }
+
+test "status shows the other shots if one is damaged, and needs a farm" with scenarios {
+  with_tool(() => {
+    expect run_command("status farm").exit_code == 1
+    expect submit_walk("--frames 1-9").exit_code == 0
+    expect run_command("submit farm run art/walk.blend --frames 1").exit_code == 0
+    expect run_command("status farm").exit_code == 0
+    write_file("farm/shots/run/shot.json", "")
+    shown = run_command("status farm")
+    expect shown.exit_code == 1 and shown.stderr.contains("the record of run is damaged")
+    expect shown.stdout.contains("walk v1  .........")
+  })
+}

@@ -26,6 +26,9 @@ type Worker {
   records: Map<Text, List<u8>> = Map(),
   // The latest error of each shot that can't be read or saved, so that it's logged only once.
   errors: Map<Text, Text> = Map(),
+  // What was last reported about the deadlines.
+  at_risk: Set<Text> = Set(),
+  capacity: Int? = none,
 }
 
 // Works until the task is canceled.
@@ -56,6 +59,7 @@ fn Worker.work(edit self) {
     is_full_check = Clock.monotonic() >= next_full_check
     if is_full_check { next_full_check = Clock.monotonic() + full_check_interval }
     @follow_shots(is_full_check)
+    @report_deadlines()
     for computer, render in @plan.running {
       if not @plan.is_wanted(render) { @renderer.cancel(computer) }
     }
@@ -102,6 +106,19 @@ fn Worker.adopt(edit self, name: Str, take saved: Saved) {
 
   @records[name] = record
   @plan.track(name, latest)
+}
+
+fn Worker.report_deadlines(edit self) {
+  at_risk = Set.of(@plan.at_risk(Clock.now()).keys())
+  for name in at_risk.difference(@at_risk) {
+    Log.line("{unquoted_line(name)}: at risk of missing its deadline")
+  }
+
+  @at_risk = at_risk
+  capacity = @plan.capacity()
+  if replace(edit @capacity, capacity) != capacity {
+    @farm.save_capacity(capacity) catch e { Log.line("status may misjudge the deadlines: {e}") }
+  }
 }
 
 fn Worker.start_render(edit self, computer: Str) {

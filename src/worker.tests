@@ -50,6 +50,7 @@ test "a shot at risk is finished before another gets its preview" with scenarios
     wait(15s)
     submit("idle", "abcdefghijklmnop", "--frames 0-15")
     wait(210s)
+    expect logged(worker, "rush: at risk") == 1
     expect logged(worker, "rush v1: finished") == 1 and played("idle") == ""
   })
 }
@@ -105,4 +106,14 @@ test "an old version's scene is removed, but not while it's being rendered" with
 
 fn has_scene(version: Int) -> Bool {
   read_file("farm/shots/walk/scenes/v{version}-walk.scene") is not none
+}
+
+test "status counts only the computers that work" with scenarios {
+  with_studio(() => {
+    submit("walk", "abcdefghi", "--frames 0-8 --due 16m")
+    _ = start_worker("--on a --on {each("b", "off")}")
+    wait(15s)
+    is_short = read_file("farm/logs/off.failed") is not none
+    expect run_command("status farm").stdout.contains("at risk") == is_short
+  })
 }

@@ -1,0 +1,76 @@
+// The table that `roughly status` prints.
+import unicode
+import ./costs
+import ./deadlines { ComputerCount, Load }
+import ./schedule
+import ./shot { Shot }
+
+const strip_width = 24
+
+pub fn table_of(shots: Map<Text, Shot>, computers: ComputerCount, now: Moment) -> Text {
+  loads = shots.filter_map((_, of) => schedule.load_of(of))
+  var rows: List<List<Text>> = [["SHOT", "FRAMES", "FINAL", "ROUGH", "WORK LEFT", "DUE", "STATE"]]
+  for name, of in shots {
+    finals = of.pictures.count((_, picture) => picture.quality is :final)
+    rows.push([
+      "{name} v{of.version}",
+      strip(of),
+      "{finals}/{of.details.frames.size()}",
+      "{of.pictures.size - finals}",
+      if costs.estimate(of) is some(estimate) { brief(estimate.work) } else { "unknown" },
+      if of.details.due is some(due) { relative(due, now) } else { "-" },
+      state(of, loads, computers, now),
+    ])
+  }
+
+  unicode.format_table(rows, [:left, :left, :right, :right, :right, :right, :left])
+}
+
+fn state(of: Shot, loads: [Load], computers: ComputerCount, now: Moment) -> Text {
+  // This is the only place where status declares a shot finished.
+  claim (result == "finished") == of.is_finished()
+
+  if of.is_finished() { return "finished" }
+  if of.details.due is some(due) and due < now { return "late" }
+  if deadlines.is_at_risk(of.details.due, loads, computers, now) { "at risk" } else { "unfinished" }
+}
+
+// The shot from left to right. A mark is # if all of its frames are final, + if they all have
+// pictures, : if only some do, and . if none does.
+fn strip(of: Shot) -> Text {
+  frames = of.details.frames
+  width = min(frames.size(), strip_width)
+  var pictured = List.filled(width, 0), final = List.filled(width, 0), marks = ""
+  for frame, picture in of.pictures {
+    cell = (frame - frames.first) * width / frames.size()
+    pictured[cell] += 1
+    if picture.quality is :final { final[cell] += 1 }
+  }
+
+  for cell in 0..width {
+    size = ((cell + 1) * frames.size()).ceil_div(width) - (cell * frames.size()).ceil_div(width)
+    marks.push(mark(final[cell] == size, pictured[cell] == size, pictured[cell] > 0))
+  }
+
+  marks
+}
+
+table mark(all_final: Bool, all_pictured: Bool, any_pictured: Bool) -> u8 {
+  true  | _     | _     => '#'
+  false | true  | _     => '+'
+  false | false | true  => ':'
+  false | false | false => '.'
+}
+
+fn relative(due: Moment, now: Moment) -> Text {
+  if due < now { "{brief(now - due)} ago" } else { "in {brief(due - now)}" }
+}
+
+// Two units at most, as in 3h05m.
+fn brief(length: Duration) -> Text {
+  seconds = length.round_up(1s).seconds()
+  (minutes, hours) = (seconds / 60, seconds / 3600)
+  if minutes == 0 { return "{seconds}s" }
+  if hours == 0 { return "{minutes}m{(seconds % 60).zero_pad(2)}s" }
+  if hours < 48 { "{hours}h{(minutes % 60).zero_pad(2)}m" } else { "{hours / 24}d{hours % 24}h" }
+}
