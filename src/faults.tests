@@ -1,0 +1,190 @@
+// What happens when things go wrong, or happen at the same time.
+import sim
+import tasks
+import server/scenarios {
+  becomes_true, check_all_or_nothing, check_concurrent, main_host, read_file, remove_file,
+  run_command, set_disk_fault, wait, write_file,
+}
+import ./studio { logged, played, start_worker, submit, with_studio }
+
+fn is_finished() -> Bool { run_command("status farm").stdout.contains("  finished") }
+
+// Leaves a finished shot of three frames, and no worker.
+fn finish_walk() {
+  submit("walk", "abc", "--frames 0-2")
+  worker = start_worker("--on a --on b --on c")
+  wait(2m)
+  worker.signal(:term)
+  _ = worker.wait_for_exit(10s)
+  expect played("walk") == "ABC"
+}
+
+table Concurrent | arguments: Str {
+  change_first   | "submit farm walk walk.scene --changed 0"
+  change_last    | "submit farm walk walk.scene --changed 2"
+  look           | "status farm"
+}
+
+test "two commands at once act as if one ran after the other" (
+  first: Concurrent,
+  second: Concurrent,
+) with scenarios {
+  set_time_limit(120s)
+  with_studio(() => {
+    finish_walk()
+    check_concurrent(first.arguments, second.arguments, reads: ["status farm"])
+  })
+}
+
+test "whatever fails, a submission is made in full or not at all" with scenarios {
+  set_time_limit(120s)
+  with_studio(() => {
+    finish_walk()
+    write_file("walk.scene", "axc")
+    check_all_or_nothing("submit farm walk walk.scene --changed 1", reads: ["status farm"])
+  })
+}
+
+test "whatever fails while it works, the next worker finishes the right pictures" with scenarios {
+  set_time_limit(120s)
+  with_studio(() => {
+    finish_walk()
+    submit("walk", "axc", "--changed 1")
+    simulate(() => {
+      worker = start_worker("--on a --on b")
+      wait(105s)
+      worker.signal(:term)
+      _ = worker.wait_for_exit(10s)
+    })
+
+    expect played("walk") is "AAC" | "AxC" | "AXC"
+    if is_finished() { expect played("walk") == "AXC" }
+    next = start_worker("--on a --on b")
+    wait(2m)
+    expect played("walk") == "AXC" and is_finished()
+    expect logged(next, "final 0") == 0 and logged(next, "final 2") == 0
+  })
+}
+
+test "an edit that meets its frame's picture is never lost" with scenarios {
+  set_time_limit(120s)
+  with_studio(() => {
+    submit("walk", "a", "--frames 0")
+    worker = start_worker("--on a --on b")
+    wait(99s)
+    write_file("walk.scene", "x")
+
+    // The submission stops at each of its steps in turn, for long enough that the render ends.
+    operation = each(1..=60)
+    (submitted, paused) = sim.pause_at_file_operation(
+      operation,
+      3s,
+      () => run_command("submit farm walk walk.scene --changed 0"),
+      _ => wait(2s),
+    )
+
+    if operation == 60 { expect paused is none }
+    expect submitted.exit_code == 0 and played("walk") == "" and not is_finished()
+    wait(2m)
+    expect played("walk") == "X" and logged(worker, "walk v2: finished") == 1
+  })
+}
+
+type FewFrames = Int where 0 <= it <= 3
+type Pause = Int where 0 <= it <= 120
+type Step = change(FewFrames, FewFrames) | pass(seconds: Pause) | restart
+type Steps = List<Step> where it.size <= 12
+
+test "however the artist edits, what's played is current, and no final is lost" (steps: Steps)
+    with scenarios {
+  set_time_limit(120s)
+  with_studio(() => {
+    var drawings = copy "aaaa".bytes, finals = Set<Int>()
+    submit("walk", "aaaa", "--frames 0-3")
+    var worker = start_worker("--on a --on b --on c")
+    for number, step in steps {
+      match step {
+        :change(a, b) => {
+          for frame in min(a, b)..=max(a, b) {
+            drawings[frame] = 'b' + u8(number)
+            finals.swap_remove(frame)
+          }
+
+          submit("walk", drawings.utf8_lossy(), "--changed {min(a, b)}-{max(a, b)}")
+        }
+        :pass(seconds) => wait(1s * seconds)
+        :restart => {
+          worker.signal(:kill)
+          _ = worker.wait_for_exit(1s)
+          worker = start_worker("--on a --on b --on c")
+        }
+      }
+
+      for frame in 0..=3 {
+        for quality in ["rough", "final"] {
+          picture = read_file("farm/shots/walk/{quality}/000{frame}.png")
+          expect picture is none or picture == "{Char(drawings[frame])} {quality}"
+          if quality == "final" and picture is not none { finals.add(frame) }
+          if quality == "final" and finals.has(frame) { expect picture is not none }
+        }
+      }
+    }
+
+    wait(4m)
+    expect played("walk") == drawings.utf8_lossy().upper_ascii() and is_finished()
+  })
+}
+
+test "a picture that's removed is rendered again" with scenarios {
+  with_studio(() => {
+    finish_walk()
+    _ = start_worker("")
+    wait(1s)
+    remove_file("farm/shots/walk/final/0001.png")
+    expect not is_finished()
+    wait(3m)
+    expect played("walk") == "ABC" and is_finished()
+  })
+}
+
+test "a shot that's removed and submitted anew gets none of its namesake's pictures"
+    with scenarios {
+  with_studio(() => {
+    submit("walk", "a", "--frames 0")
+    _ = start_worker("--on a --on b")
+    wait(50s)
+    remove_file("farm/shots/walk/shot.json")
+    submit("walk", "x", "--frames 0")
+    wait(1m)
+    expect played("walk") == "x"
+    wait(1m)
+    expect played("walk") == "X"
+  })
+}
+
+test "the work carries on after the disk has been full" with scenarios {
+  with_studio(() => {
+    submit("walk", "abc", "--frames 0-2")
+    worker = start_worker("--on a --on b")
+    wait(15s)
+    set_disk_fault(:full)
+    wait(5m)
+    set_disk_fault(:ok)
+    wait(5m)
+    expect played("walk") == "ABC" and worker.exit_code() is none
+  })
+}
+
+test "a damaged record pauses its shot until it's restored, and no other" with scenarios {
+  with_studio(() => {
+    for name in ["run", "walk"] { submit(name, "a", "--frames 0") }
+    record = read_file("farm/shots/run/shot.json") else panic("it was submitted")
+    write_file("farm/shots/run/shot.json", "damaged")
+    worker = start_worker("")
+    wait(2m)
+    expect played("walk") == "A" and logged(worker, "run: paused") == 1
+    write_file("farm/shots/run/shot.json", record)
+    wait(2m)
+    expect played("run") == "A" and logged(worker, "run: resumed") == 1
+  })
+}
