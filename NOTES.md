@@ -26,3 +26,4 @@
 - A render counts only if it exits with 0 and leaves a file that isn't empty. If the render program can't be run at all, the worker stops.
 - A shot whose files can't be read or saved is paused until they can, and the others carry on.
 - The worker removes the copy of an old version's scene within a minute of its last render's end.
+- The worker warns once about each deadline that comes to be at risk. Status shows whether it still is.

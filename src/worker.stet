@@ -26,9 +26,10 @@ type Worker {
   records: Map<Text, List<u8>> = Map(),
   // The latest error of each shot that can't be read or saved, so that it's logged only once.
   errors: Map<Text, Text> = Map(),
-  // What was last reported about the deadlines.
-  at_risk: Set<Text> = Set(),
-  capacity: Int? = none,
+  // The deadline that each shot was last warned about. A favored shot catches up and falls back
+  // again and again, which isn't news.
+  warnings: Map<Text, Moment> = Map(),
+  capacity: Int? = none,  // as it was last saved
 }
 
 // Works until the task is canceled.
@@ -109,12 +110,12 @@ fn Worker.adopt(edit self, name: Str, take saved: Saved) {
 }
 
 fn Worker.report_deadlines(edit self) {
-  at_risk = Set.of(@plan.at_risk(Clock.now()).keys())
-  for name in at_risk.difference(@at_risk) {
-    Log.line("{unquoted_line(name)}: at risk of missing its deadline")
+  for name, due in @plan.at_risk(Clock.now()) {
+    if @warnings.put(name, due) != due {
+      Log.line("{unquoted_line(name)}: at risk of missing its deadline")
+    }
   }
 
-  @at_risk = at_risk
   capacity = @plan.capacity()
   if replace(edit @capacity, capacity) != capacity {
     @farm.save_capacity(capacity) catch e { Log.line("status may misjudge the deadlines: {e}") }

@@ -117,3 +117,14 @@ test "status counts only the computers that work" with scenarios {
     expect run_command("status farm").stdout.contains("at risk") == is_short
   })
 }
+
+test "a shot shares the computers while it can, meets its deadline, and warns once" with scenarios {
+  with_studio(() => {
+    submit("promised", "abcdefgh", "--frames 0-7 --due 14m")
+    submit("long", "a".repeat(400), "--frames 0-399")
+    worker = start_worker("--on a --on b")
+    for _ in 0..14 { wait(1m) }
+    expect played("promised") == "ABCDEFGH" and logged(worker, "promised: at risk") == 1
+    expect worker.stderr().cut_text("promised v1: finished").0.count("long v1: rough") > 30
+  })
+}
