@@ -108,7 +108,17 @@ pub fn Shot.is_current(self, job: Job) -> Bool {
 }
 
 // Whether the job is still worth finishing.
-pub fn Shot.wants(self, job: Job) -> Bool { @is_current(job) and @lacks(job.frame, job.quality) }
+pub fn Shot.wants(self, job: Job) -> Bool {
+  // A render of the latest version isn't thrown away if it would improve its frame.
+  claim if job.shot_id == @id and job.version == @version and @details.frames.has(job.frame) {
+    result == match @pictures.get(job.frame) {
+      none => true
+      some(picture) => picture.quality is :rough and job.quality is :final
+    }
+  }
+
+  @is_current(job) and @lacks(job.frame, job.quality)
+}
 
 // Keeps a finished job's picture if it's still wanted, and returns whether it was.
 pub fn Shot.add_picture(edit self, job: Job, took: Duration) -> Bool {
