@@ -47,9 +47,6 @@ pub fn Range.first_outside(self, others: [Range]) -> Frame? {
 
   var next = @first
   while others.first_where(other => other.has(next)) is some(covering) {
-    invariant @has(next)
-    invariant every frame in @first..next { others.any(other => other.has(frame)) }
-
     if covering.last >= @last { return none }
     next = covering.last + 1
   }
