@@ -1,4 +1,4 @@
-// roughly submit FARM SHOT SCENE [--frames RANGE] [--changed RANGES] [--due WHEN] [--fps N]
+// roughly submit FARM SHOT SCENE [--frames RANGE] [--changed RANGES]... [--due WHEN] [--fps N]
 // roughly work FARM --renderer PROGRAM [--on COMPUTER]... [--timeout DURATION]
 // roughly status FARM
 import cli
@@ -20,10 +20,10 @@ type Command =
   | status(farm: cli.File)  // show each shot's progress
 
 data Submit {
-  frames: Range?,   // the shot's frames, as in 1-120, which a new shot needs
-  changed: Text?,   // what differs from the last version, as in 10-20,35, or all, or none
-  due: Text?,       // the deadline, as in 6h or 2027-01-15T17:00:00+01:00, or none
-  fps: FrameRate?,  // frames per second, 24 for a new shot
+  frames: Range?,       // the shot's frames, as in 1-120, which a new shot needs
+  changed: List<Text>,  // what differs from the last version, as in 10-20,35, or all, or none
+  due: Text?,           // the deadline, as in 6h or 2027-01-15T17:00:00+01:00, or none
+  fps: FrameRate?,      // frames per second, 24 for a new shot
 }
 
 data Work {
@@ -56,8 +56,9 @@ fn Submit.submission(self, scene: cli.File) -> Submission {
     frame_rate: @fps,
   }
 
-  if @changed is some(text) {
-    submitted.changed = Changed.parse(text) else fail cli.invalid(
+  // If only the last --changed counted, the frames in the others would stay outdated.
+  if not @changed.is_empty() {
+    submitted.changed = Changed.parse(@changed.join(",")) else fail cli.invalid(
       "roughly",
       "--changed has to be ranges such as 10-20,35, or all, or none",
     )

@@ -22,6 +22,7 @@ test "each submission keeps its own copy of the scene" with scenarios {
 table Mistake  | options: Str                 | message: Str {
   no_changed   | ""                           | "say which frames changed"
   bad_changed  | "--changed 5-2"              | "--changed has to be"
+  none_and_one | "--changed 5 --changed none" | "--changed has to be"
   outside      | "--changed 12-20"            | "12-20, which isn't in the shot"
   unlisted_cut | "--changed 9 --frames 1-7"   | "cuts frame 8"
   bad_frames   | "--changed all --frames 9-1" | "rising range"

@@ -34,6 +34,17 @@ test "an edit cancels the render of a changed frame, and lets the other finish" 
   })
 }
 
+test "every --changed counts, if there are several" with scenarios {
+  with_studio(() => {
+    submit("walk", "abcd", "--frames 0-3")
+    _ = start_worker("--on a --on b")
+    wait(4m)
+    submit("walk", "xbyz", "--changed 0 --changed 2-3")
+    wait(4m)
+    expect played("walk") == "XBYZ"
+  })
+}
+
 test "a slow computer's rough render is canceled when the final picture comes" with scenarios {
   with_studio(() => {
     submit("walk", "a", "--frames 0")
