@@ -43,6 +43,14 @@ pub type Shot {
     }
   }
 
+  // An edit is never forgotten or rewritten, since "the last edit of a frame" is read from these.
+  claim every method { @id == old @id and (old @edits).is_prefix_of(@edits) }
+
+  // A picture is only ever added by `add_picture`.
+  claim every method except [add_picture] {
+    every frame, picture in @pictures { (old @pictures).get(frame) == picture }
+  }
+
 pub Shot is Json { is_saved = true }
 
 // A submission would cut this frame from the shot, but doesn't say that it changed.
@@ -54,7 +62,12 @@ fn covers(ranges: [Range], frame: Int) -> Bool {
   ranges.any(range => range.has(frame))
 }
 
-pub fn Shot.new(id: Int, take details: Details) -> Shot { Shot { id, details } }
+pub fn Shot.new(id: Int, take details: Details) -> Shot {
+  claim result.id == id and result.details == old details
+  claim result.version == 1 and result.pictures.is_empty()
+
+  Shot { id, details }
+}
 
 // Makes the next version of the shot.
 pub fn Shot.revise(edit self, take details: Details, changed: [Range]) {
@@ -95,6 +108,8 @@ pub fn Shot.revise(edit self, take details: Details, changed: [Range]) {
 
 // Whether the frame has no picture of this quality, nor a better one.
 pub fn Shot.lacks(self, frame: Frame, quality: Quality) -> Bool {
+  claim result == not (@pictures.get(frame)?.quality is some(had) and Int(had) >= Int(quality))
+
   picture = @pictures.get(frame) else return true
   picture.quality is :rough and quality is :final
 }
@@ -109,6 +124,12 @@ pub fn Shot.is_current(self, job: Job) -> Bool {
 
 // Whether the job is still worth finishing.
 pub fn Shot.wants(self, job: Job) -> Bool {
+  // A render from before an edit of its frame is never wanted, nor is another shot's.
+  claim if result { job.shot_id == @id and @details.frames.has(job.frame) }
+  claim every change in @edits {
+    if result and covers(change.changed, job.frame) { job.version >= change.version }
+  }
+
   // A render of the latest version isn't thrown away if it would improve its frame.
   claim if job.shot_id == @id and job.version == @version and @details.frames.has(job.frame) {
     result == match @pictures.get(job.frame) {
@@ -128,6 +149,7 @@ pub fn Shot.add_picture(edit self, job: Job, took: Duration) -> Bool {
   }
 
   claim if not result { identical(self, old self) }
+  claim @edits == old @edits and @version == old @version and @details == old @details
   claim every other: Frame {
     other == job.frame or @pictures.get(other) == (old @pictures).get(other)
   }
@@ -148,6 +170,8 @@ pub fn Shot.forget_pictures(edit self, lost: Set<Frame>) {
   claim every frame: Frame {
     @pictures.get(frame) == if lost.has(frame) { none } else { (old @pictures).get(frame) }
   }
+
+  claim identical(self, Shot { ..old self, pictures: @pictures })
 
   @pictures.retain((frame, _) => not lost.has(frame))
 }

@@ -40,6 +40,19 @@ test "a shot can grow freely, but a cut has to be listed as a change" {
   expect walk.pictures.keys().sorted() == [1, 2] and not walk.is_finished()
 }
 
+test "a long history is read back from its record, and still outdates an early render" {
+  var walk = new_shot(1, 300)
+  early = job_for(walk, 1, :final)
+  for frame in 1..=300 {
+    walk.revise(walk.details, [range(frame, frame)])
+    if frame > 1 { render(edit walk, [frame], :final) }
+  }
+
+  walk.forget_pictures(Set.of([2]))
+  var loaded = json.decode_saved<Shot>(json.encode(walk))
+  expect loaded == walk and not loaded.add_picture(early, 1s)
+}
+
 type FewFrames = Int where 0 <= it <= 3
 type Step = change(FewFrames, FewFrames) | start(FewFrames, Quality) | finish(u8)
 
