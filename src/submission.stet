@@ -1,7 +1,7 @@
 // What the artist says when they submit a shot, and the version that it makes.
 import time
-import ./frames { Range }
-import ./shot { Details, FrameRate, Shot }
+import ./frames { Frame, Range }
+import ./shot { Details, FrameRate, Job, Shot }
 
 const usual_frame_rate = 24
 
@@ -30,7 +30,22 @@ pub Refusal is Shown {
   }
 }
 
+// Whether the artist has said that the frame changed.
+pub spec fn Changed.has(self, frame: Frame) -> Bool {
+  match self {
+    :everything => true
+    :ranges(listed) => listed.any(range => range.has(frame))
+  }
+}
+
 pub fn Changed.parse(text: Str) -> Changed? {
+  claim (result is not none) == (text == "all" or text == "none" or frames.is_list_of_ranges(text))
+  claim if result is some(changed) {
+    every frame: Frame {
+      changed.has(frame) == (text == "all" or (text != "none" and frames.lists(text, frame)))
+    }
+  }
+
   match text {
     "all" => :everything
     "none" => :ranges([])
@@ -52,6 +67,14 @@ fn Due.moment(self) -> Moment? {
 }
 
 pub fn Submission.first_version(self, id: Int) -> Shot {
+  claim fails == (@frames is none)
+  claim if succeeds { result.id == id and result.pictures.is_empty() }
+  claim if succeeds {
+    result.details.frames == @frames
+      and result.details.frame_rate == (@frame_rate else 24)
+      and result.details.due == if @due is some(:at(moment)) { moment } else { none }
+  }
+
   Shot.new(id, Details {
     scene_name: @scene_name,
     frames: @frames else fail Refusal.needs_frames,
@@ -61,6 +84,50 @@ pub fn Submission.first_version(self, id: Int) -> Shot {
 }
 
 pub fn Submission.revise(self, edit target: Shot) {
+  spec was = old target
+  spec old_frames = was.details.frames
+  spec new_frames = @frames else old_frames
+
+  // It discards the pictures of the frames that the artist said had changed, and no others.
+  claim if succeeds and @changed is some(said) {
+    every frame: Frame {
+      target.pictures.get(frame) == if said.has(frame) { none } else { was.pictures.get(frame) }
+    }
+  }
+
+  // It outdates the renders of those frames, and no others.
+  claim if succeeds and @changed is some(said) {
+    every job: Job {
+      if was.wants(job) { target.wants(job) == not said.has(job.frame) }
+    }
+  }
+
+  // It's accepted if it says what changed, each range touches the shot, and each frame that it
+  // cuts is listed. So `all` is never refused.
+  claim succeeds == match @changed {
+    none => false
+    some(:everything) => true
+    some(:ranges(listed)) => {
+      listed.all(range => range.overlaps(old_frames) or range.overlaps(new_frames))
+        and every frame in old_frames.first..=old_frames.last {
+          new_frames.has(frame) or listed.any(range => range.has(frame))
+        }
+    }
+  }
+
+  claim if fails { identical(target, was) }
+
+  // A detail is as it was given, or else as it was before.
+  claim if succeeds {
+    target.details.frames == new_frames
+      and target.details.frame_rate == (@frame_rate else was.details.frame_rate)
+      and target.details.due == match @due {
+        none => was.details.due
+        some(:no_deadline) => none
+        some(:at(moment)) => moment
+      }
+  }
+
   before = copy target.details
   after = Details {
     scene_name: @scene_name,

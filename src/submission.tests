@@ -34,6 +34,32 @@ test "a range that misses the shot is refused, and so is a cut that isn't listed
   Submission { ..changing("10-20"), frames: range(1, 20) }.revise(edit walk)
 }
 
+test "`all` lets a shot be cut, or moved to other frames" {
+  var walk = new_shot(1, 9)
+  render(edit walk, [1, 5, 9], :final)
+  frames = each(range(1, 5), range(5, 12), range(20, 30))
+  Submission { ..changing("all"), frames }.revise(edit walk)
+  expect walk.details.frames == frames and walk.pictures.is_empty()
+}
+
+type InShot = Int where 1 <= it <= 40
+
+test "every range that's typed is discarded, however many there are" (
+  one: InShot,
+  others: List<(InShot, InShot)>,
+) {
+  var walk = new_shot(1, 40), typed = "{one}", changed = Set.of([one])
+  for frame in 1..=40 { render(edit walk, [frame], :final) }
+  for (start, length) in others {
+    last = min(start + length % 3, 40)
+    typed.add(",{start}-{last}")
+    for frame in start..=last { changed.add(frame) }
+  }
+
+  changing(typed).revise(edit walk)
+  for frame in 1..=40 { expect walk.pictures.has(frame) == not changed.has(frame) }
+}
+
 test "details stay as they were until they're given again" {
   first = Submission {
     scene_name: "a",
@@ -48,6 +74,8 @@ test "details stay as they were until they're given again" {
     == Details { scene_name: "walk.blend", frames: range(1, 9), frame_rate: 30, due: now + 90m }
   Submission { ..changing("none"), due: Due.parse("none", now) }.revise(edit walk)
   expect walk.details.due is none
+  Submission { ..changing("none"), frame_rate: 60 }.revise(edit walk)
+  expect walk.details.frame_rate == 60
 }
 
 test "a deadline may be a time with its zone" {
