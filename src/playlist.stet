@@ -5,6 +5,9 @@ import ./shot { FrameRate, Quality, Shot }
 // The picture of `frame`, which stays on the screen for all of `span`.
 data Clip { frame: Frame, quality: Quality, span: Range }
 
+// A clip, and how long it lasts in microseconds.
+data Entry { clip: Clip, micros: Int }
+
 // Final pictures are a plain numbered sequence, which other programs can import.
 pub fn picture_name(frame: Frame) -> Text { "{frame.zero_pad(4)}.png" }
 
@@ -40,30 +43,91 @@ fn clips(of: Shot) -> List<Clip> {
   })
 }
 
+// Players may ignore the last entry's duration, so the last frame gets a clip of its own.
+fn with_last_frame_apart(take all: List<Clip>) -> List<Clip> {
+  clip = all.pop() else return all
+  Range { first, last } = clip.span
+  if first < last {
+    all.push(Clip { ..clip, span: Range { first, last: last - 1 } })
+  }
+
+  all.push(Clip { ..clip, span: Range { first: last, last } })
+  all
+}
+
+// Whether `micros` is how long the frames before `end` take to play, rounded down.
+spec fn is_time_until(of: Shot, end: Int, micros: Int) -> Bool {
+  rate = of.details.frame_rate
+  micros * rate <= (end - of.details.frames.first) * 1_000_000 < (micros + 1) * rate
+}
+
+fn entries(of: Shot) -> List<Entry> {
+  // Each frame that has a picture shows that one, and nothing else is shown.
+  claim every frame, _ in of.pictures {
+    any entry in result { entry.clip.frame == frame and entry.clip.span.has(frame) }
+  }
+
+  claim every entry in result {
+    of.pictures.get(entry.clip.frame)?.quality == entry.clip.quality
+  }
+
+  // The entries cover the shot from end to end, with no gap or overlap.
+  claim if result.first() is some(entry) { entry.clip.span.first == of.details.frames.first }
+  claim if result.last() is some(entry) { entry.clip.span.last == of.details.frames.last }
+  claim every i in 1..result.size {
+    result[i].clip.span.first == result[i - 1].clip.span.last + 1
+  }
+
+  // Played one after another, each ends when its last frame does at the shot's frame rate.
+  claim every at, entry in result {
+    is_time_until(of, entry.clip.span.last + 1, result[..at + 1].sum(played => played.micros))
+  }
+
+  // Each end is rounded by itself, so that rounding errors don't add up along the shot.
+  var timed = List<Entry>(), elapsed = 0
+  spaced = with_last_frame_apart(clips(of))
+  for at, clip in spaced {
+    invariant timed.size == at and elapsed == timed.sum(played => played.micros)
+    invariant every i, entry in timed {
+      entry.clip == spaced[i]
+        and is_time_until(of, entry.clip.span.last + 1, timed[..i + 1].sum(played => played.micros))
+    }
+
+    end = play_micros(clip.span.last + 1 - of.details.frames.first, of.details.frame_rate)
+    timed.push(Entry { clip, micros: end - elapsed })
+    elapsed = end
+  }
+
+  timed
+}
+
+fn play_micros(frame_count: Int, rate: FrameRate) -> Int { frame_count * 1_000_000 / rate }
+
+// An entry as FFmpeg's format has it, with the duration in seconds.
+spec fn written(entry: Entry) -> [u8] {
+  folder = if entry.clip.quality is :final { "final" } else { "rough" }
+  "file "
+    + folder
+    + "/"
+    + zero_padded(entry.clip.frame, 4)
+    + ".png\nduration "
+    + signed_decimal(entry.micros / 1_000_000)
+    + "."
+    + zero_padded(entry.micros % 1_000_000, 6)
+    + "\n"
+}
+
 // The paths in it are relative to the shot's folder.
 pub fn text(of: Shot) -> Text {
+  claim result == "ffconcat version 1.0\n" + entries(of).flat_map(entry => written(entry))
+
   var list = "ffconcat version 1.0\n"
-  for clip in clips(of) {
-    // Players may ignore the last entry's duration, so the last frame gets an entry of its own.
-    if clip.span.last == of.details.frames.last and clip.span.size() > 1 {
-      list.add(entry(of, clip, Range { first: clip.span.first, last: clip.span.last - 1 }))
-      list.add(entry(of, clip, Range { first: clip.span.last, last: clip.span.last }))
-    } else {
-      list.add(entry(of, clip, clip.span))
-    }
+  for entry in entries(of) {
+    seconds = "{entry.micros / 1_000_000}.{(entry.micros % 1_000_000).zero_pad(6)}"
+    list.add(
+      "file {entry.clip.quality.name}/{picture_name(entry.clip.frame)}\nduration {seconds}\n"
+    )
   }
 
   list
 }
-
-fn entry(of: Shot, clip: Clip, span: Range) -> Text {
-  start = span.first - of.details.frames.first
-  rate = of.details.frame_rate
-
-  // Each end is rounded by itself, so that rounding errors don't add up along the shot.
-  micros = play_micros(start + span.size(), rate) - play_micros(start, rate)
-  seconds = "{micros / 1_000_000}.{(micros % 1_000_000).zero_pad(6)}"
-  "file {clip.quality.name}/{picture_name(clip.frame)}\nduration {seconds}\n"
-}
-
-fn play_micros(frame_count: Int, rate: FrameRate) -> Int { frame_count * 1_000_000 / rate }

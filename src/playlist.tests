@@ -36,6 +36,13 @@ test "two seconds of frames play for two seconds, whichever are there" (
   expect durations.sum(micros => micros.to_int() else panic("not a number")) == 2_000_000
 }
 
+test "the shot's frame rate sets how long each frame lasts" {
+  (frame_rate, seconds) = each((1, "1.000000"), (60, "0.016666"), (1_000_000, "0.000001"))
+  var walk = Shot.new(1, Details { ..details(range(7, 7)), frame_rate })
+  render(edit walk, [7], :final)
+  expect text(walk) == "ffconcat version 1.0\nfile final/0007.png\nduration {seconds}\n"
+}
+
 test "a picture's frame is read from its name, and no other file has one" (frame: Frame) {
   expect frame_of(picture_name(frame)) == frame
   expect frame_of(each("12.png", "00012.png", "0012.jpg", "notes.png", ".png")) is none

@@ -38,7 +38,7 @@ pub fn start_worker(options: Str) -> HostProcess {
 }
 
 // What a player shows, with a letter for each frame: a capital for a final picture.
-pub fn played(name: Str) -> Text {
+pub fn played(name: Str, frame_rate: Int = 24) -> Text {
   list = read_file("farm/shots/{name}/play.ffconcat") else return ""
   var shown = "", picture = ""
   for line in list.lines() {
@@ -52,7 +52,9 @@ pub fn played(name: Str) -> Text {
         copy contents[..1]
       }
     } else if line.strip_prefix("duration ")?.to_float() is some(seconds) {
-      shown.add(picture.repeat((seconds * 24.0).round().to_int() else panic("it's a duration")))
+      frames = seconds * F64(frame_rate)
+      expect (frames - frames.round()).abs() < 0.001
+      shown.add(picture.repeat(frames.round().to_int() else panic("it's a duration")))
     }
   }
 

@@ -45,6 +45,17 @@ test "every --changed counts, if there are several" with scenarios {
   })
 }
 
+test "--fps sets the playlist's speed, and a change of speed costs no pictures" with scenarios {
+  with_studio(() => {
+    submit("walk", "ab", "--frames 0-1 --fps 60")
+    _ = start_worker("--on a --on b")
+    wait(2m)
+    expect played("walk", frame_rate: 60) == "AB"
+    submit("walk", "ab", "--changed none --fps 12")
+    expect played("walk", frame_rate: 12) == "AB"
+  })
+}
+
 test "a slow computer's rough render is canceled when the final picture comes" with scenarios {
   with_studio(() => {
     submit("walk", "a", "--frames 0")
