@@ -11,8 +11,16 @@ pub type Pass = sparse | fill | final
 pub data Task { frame: Frame, quality: Quality }
 
 pub fn Task.pass(self, of: Shot) -> Pass {
+  claim (result is :final) == (@quality is :final)
+  claim (result is :sparse) == (@quality is :rough and (@frame - of.details.frames.first) % 8 == 0)
+
   if @quality is :final { return :final }
   if is_spaced(of, @frame, sparse_spacing) { :sparse } else { :fill }
+}
+
+// Whether its frame is in the shot, and would be the better for it.
+pub fn Task.is_needed(self, of: Shot) -> Bool {
+  of.details.frames.has(@frame) and of.lacks(@frame, @quality)
 }
 
 fn is_spaced(of: Shot, frame: Frame, spacing: Int) -> Bool {

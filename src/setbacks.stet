@@ -16,11 +16,23 @@ pub type Setbacks {
   rests_until: MonotonicTime = MonotonicTime.distant_past(),
 }
 
-pub fn Setbacks.new() -> Setbacks { Setbacks {} }
+pub fn Setbacks.new() -> Setbacks {
+  claim every task: Task { not result.has_failed(task) }
+  claim every now: MonotonicTime { not result.is_resting(now) }
+
+  Setbacks {}
+}
 
 pub fn Setbacks.is_failing(self) -> Bool { @rest > 0s }
 
 pub fn Setbacks.note_failure(edit self, task: Task, now: MonotonicTime) {
+  claim every other: Task {
+    @has_failed(other) == (other == task or (old self).has_failed(other))
+  }
+
+  // However often it fails, the computer is back at the shot within a minute.
+  claim not @is_resting(now + 1m)
+
   @failures.increment(task)
   @rest = min(max(@rest * 2, first_rest), longest_rest)
   @rests_until = now + @rest
@@ -28,12 +40,31 @@ pub fn Setbacks.note_failure(edit self, task: Task, now: MonotonicTime) {
 
 pub fn Setbacks.note_success(edit self) { @rest = 0s }
 
+pub spec fn Setbacks.is_resting(self, now: MonotonicTime) -> Bool { now < @rests_until }
+
+pub spec fn Setbacks.has_failed(self, task: Task) -> Bool { @failures.has(task) }
+
 // A task that has failed is never given up on, but it waits until there's nothing else to do.
 pub fn Setbacks.next_task(self, of: Shot, under_way: Set<Task>, now: MonotonicTime) -> Task? {
+  claim if result is some(task) {
+    not @is_resting(now) and task.is_needed(of) and not under_way.has(task)
+  }
+
+  // Unless the computer is resting, it gets a task if any is left. No task that hasn't failed is
+  // passed over for one that has, or for one of a later pass.
+  claim every other: Task {
+    if not @is_resting(now) and other.is_needed(of) and not under_way.has(other) {
+      result is some(task)
+        and if not @has_failed(other) {
+          not @has_failed(task) and Int(task.pass(of)) <= Int(other.pass(of))
+        }
+    }
+  }
+
   if now < @rests_until { return none }
   failed = @failures.keys()
   if passes.next_task(of, under_way.union(Set.of(failed))) is some(fresh) { return fresh }
   failed
-    .filter(task => of.lacks(task.frame, task.quality) and not under_way.has(task))
+    .filter(task => task.is_needed(of) and not under_way.has(task))
     .min_by(task => @failures[task])
 }

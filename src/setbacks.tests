@@ -1,4 +1,4 @@
-import ./samples { new_shot, render }
+import ./samples { details, new_shot, range, render }
 
 test "the rest doubles with each failure in a row, up to a minute" {
   walk = new_shot(1, 1)
@@ -14,6 +14,18 @@ test "the rest doubles with each failure in a row, up to a minute" {
   setbacks.note_success()
   setbacks.note_failure(task, now)
   expect setbacks.next_task(walk, Set(), now + 1s) is not none
+}
+
+test "a failed task isn't retried if it's under way, or its frame has been cut" {
+  var walk = new_shot(1, 2), setbacks = Setbacks.new(), now = Clock.monotonic()
+  render(edit walk, [1], :final)
+  render(edit walk, [2], :rough)
+  task = Task { frame: 2, quality: :final }
+  setbacks.note_failure(task, now)
+  expect setbacks.next_task(walk, Set(), now + 1m) == task
+  expect setbacks.next_task(walk, Set.of([task]), now + 1m) is none
+  walk.revise(details(range(1, 1)), [range(2, 2)])
+  expect setbacks.next_task(walk, Set(), now + 1m) is none
 }
 
 test "failed tasks wait for all the others, and then take turns" {
