@@ -22,7 +22,11 @@ fn expected_end(loads: [Load], due: Moment, computers: ComputerCount, now: Momen
 }
 
 pub fn is_at_risk(due: Moment?, loads: [Load], computers: ComputerCount, now: Moment) -> Bool {
-  due is some(deadline) and expected_end(loads, deadline, computers, now) >= deadline
+  // A shot that's late is at risk whatever the estimates say, and one with no deadline never is.
+  claim if due is some(deadline) { result or now < deadline } else { not result }
+
+  deadline = due else return false
+  deadline <= now or expected_end(loads, deadline, computers, now) >= deadline
 }
 
 // A shot that has work for a free computer, and the pass which that work is in.

@@ -16,8 +16,10 @@ type Tracked {
   // This is kept because every choice needs every shot's. It's none if the shot is finished or
   // paused.
   load: Load?,
+  is_paused: ProofOnly<Bool>,
   setbacks: Map<Text, Setbacks>,  // by computer
 }
+  claim @load == if @is_paused { none } else { load_of(@shot) }
 
 pub type Schedule {
   pub readonly computers: List<Text>,
@@ -30,6 +32,9 @@ pub fn Schedule.new(take computers: List<Text>) -> Schedule { Schedule { compute
 
 // Returns none for a finished shot.
 pub fn load_of(of: Shot) -> Load? {
+  claim (result is none) == of.is_finished()
+  claim if result is some(load) { load.due == of.details.due }
+
   if of.is_finished() { return none }
   Load { due: of.details.due, estimate: costs.estimate(of) else Estimate {} }
 }
@@ -39,21 +44,30 @@ pub fn Schedule.get(self, name: Str) -> read Shot? { @shots.get(name)?.shot }
 // Adds a shot, or replaces what was known of it. A new version may have mended whatever made its
 // renders fail, so it starts with no setbacks.
 pub fn Schedule.track(edit self, name: Str, take latest: Shot) {
+  claim @shots.get(name) is some(tracked)
+    and identical(tracked.shot, old latest)
+    and not tracked.is_paused
+  claim every other: Text {
+    other == name or identical(@shots.get(other), (old @shots).get(other))
+  }
+
   load = load_of(latest)
   if edit @shots.get(name) is some(tracked) {
     if (tracked.shot.id, tracked.shot.version) != (latest.id, latest.version) {
       tracked.setbacks.clear()
     }
 
-    (tracked.shot, tracked.load) = (latest, load)
+    (tracked.shot, tracked.load, tracked.is_paused) = (latest, load, proof_only(false))
   } else {
-    @shots[name] = Tracked { shot: latest, load, setbacks: Map() }
+    @shots[name] = Tracked { shot: latest, load, is_paused: proof_only(false), setbacks: Map() }
   }
 }
 
 // Starts no more of the shot's renders until it's tracked again. Those under way carry on.
 pub fn Schedule.pause(edit self, name: Str) {
-  if edit @shots.get(name) is some(tracked) { tracked.load = none }
+  if edit @shots.get(name) is some(tracked) {
+    (tracked.load, tracked.is_paused) = (none, proof_only(true))
+  }
 }
 
 pub fn Schedule.forget(edit self, name: Str) { @shots.retain((other, _) => other != name) }
@@ -79,9 +93,22 @@ pub fn Schedule.capacity(self) -> ComputerCount {
   max(working, 1)
 }
 
+fn Schedule.loads(self) -> List<Load> { @shots.filter_map((_, tracked) => tracked.load) }
+
+// Only claims use this. It's what `at_risk` works out for all the shots at once.
+fn Schedule.is_at_risk(self, tracked: Tracked, now: Moment) -> Bool {
+  tracked.load is not none
+    and deadlines.is_at_risk(tracked.shot.details.due, @loads(), @capacity(), now)
+}
+
 // Returns the names of the shots that are at risk, with their deadlines.
 pub fn Schedule.at_risk(self, now: Moment) -> Map<Text, Moment> {
-  loads = @shots.filter_map((_, tracked) => tracked.load)
+  claim every name, _ in result { @shots.has(name) }
+  claim every name, tracked in @shots {
+    result.get(name) == if @is_at_risk(tracked, now) { tracked.shot.details.due } else { none }
+  }
+
+  loads = @loads()
   computers = @capacity()
   Map.of_pairs(@shots.filter_map((name, tracked) => {
     due = try tracked.load?.due
@@ -93,7 +120,20 @@ pub fn Schedule.versions_in_use(self, name: Str) -> List<Version> {
   @running.values().filter(render => render.shot_name == name).map(render => render.job.version)
 }
 
+// Whether a computer is on this task, and its picture will be kept.
+spec fn Schedule.is_under_way(self, name: Str, task: Task) -> Bool {
+  any _, render in @running {
+    render.shot_name == name
+      and render.job.frame == task.frame
+      and render.job.quality == task.quality
+      and @shots.get(name) is some(tracked)
+      and tracked.shot.wants(render.job)
+  }
+}
+
 fn Schedule.under_way(self, name: Str) -> Set<Task> {
+  claim every task: Task { result.has(task) == @is_under_way(name, task) }
+
   Set.of(@running.filter_map((_, render) => {
     if render.shot_name == name and @is_wanted(render) { render.task() } else { none }
   }))

@@ -45,6 +45,19 @@ test "a shot waits for another's preview, until its deadline comes close" {
   expect plan.next("b", after: 70m) == "promised v1 final 3"
 }
 
+test "a late shot is at risk until it's finished, but not while it's paused" {
+  var plan = Schedule.new(["a"]), late = Shot.new(2, details(range(1, 1), now - 1h))
+  plan.track("late", late)
+  expect plan.at_risk(now).keys() == ["late"]
+  plan.pause("late")
+  expect plan.at_risk(now).is_empty() and plan.next("a") == "nothing"
+  plan.track("late", late)
+  expect plan.at_risk(now).keys() == ["late"]
+  render(edit late, [1], :final)
+  plan.track("late", late)
+  expect plan.at_risk(now).is_empty()
+}
+
 test "a frame that fails on one computer goes to the next, and the first isn't counted on" {
   var plan = Schedule.new(["off", "b", "c"])
   plan.track("walk", new_shot(1, 9))
