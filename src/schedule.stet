@@ -1,7 +1,7 @@
 // What each computer is doing, and what it should do next. It knows nothing of files or processes.
 import ./costs { Estimate }
 import ./deadlines { ComputerCount, Load, Offer }
-import ./passes { Task }
+import ./passes { Pass, Task }
 import ./setbacks { Setbacks }
 import ./shot { Job, Shot, Version }
 
@@ -139,23 +139,145 @@ fn Schedule.under_way(self, name: Str) -> Set<Task> {
   }))
 }
 
-// Gives the computer its next render, unless it's busy or there's nothing for it to do.
-pub fn Schedule.start_next(edit self, computer: Str, date: Moment, now: MonotonicTime) -> Render? {
-  if @running.has(computer) { return none }
-  var offers = List<Offer>(), renders = List<Render>()
-  for name, tracked in @shots {
-    if tracked.load is none { continue }
-    of = tracked.shot
-    history = tracked.setbacks.get(computer) else Setbacks.new()
-    task = history.next_task(of, @under_way(name), now) else continue
-    offers.push(Offer { due: of.details.due, pass: task.pass(of) })
-    job = Job { shot_id: of.id, version: of.version, frame: task.frame, quality: task.quality }
-    renders.push(Render { shot_name: name, job })
+// Whether the shot has this task for the computer: it's needed, no other computer is on it, the
+// shot isn't paused, and the computer isn't resting from a failure at it.
+spec fn Schedule.has_task(self, name: Str, task: Task, computer: Str, now: MonotonicTime) -> Bool {
+  @shots.get(name) is some(tracked)
+    and task.is_needed(tracked.shot)
+    and not @is_under_way(name, task)
+    and not tracked.is_paused
+    and not (tracked.setbacks.get(computer) is some(history) and history.is_resting(now))
+}
+
+spec fn Schedule.has_work(self, name: Str, computer: Str, now: MonotonicTime) -> Bool {
+  any task: Task { @has_task(name, task, computer, now) }
+}
+
+// Whether the shot has no task for the computer in an earlier pass, but for those that failed
+// there.
+spec fn Schedule.has_reached(
+  self,
+  name: Str,
+  pass: Pass,
+  computer: Str,
+  now: MonotonicTime,
+) -> Bool {
+  every task: Task {
+    if @has_task(name, task, computer, now) and @shots.get(name) is some(tracked) {
+      Int(pass) <= Int(task.pass(tracked.shot))
+        or (tracked.setbacks.get(computer) is some(history) and history.has_failed(task))
+    }
+  }
+}
+
+// Whether the render is one that its shot has for the computer, from the shot's latest version.
+spec fn Schedule.can_start(self, render: Render, computer: Str, now: MonotonicTime) -> Bool {
+  @has_task(render.shot_name, render.task(), computer, now)
+    and @shots.get(render.shot_name) is some(tracked)
+    and render.job.shot_id == tracked.shot.id
+    and render.job.version == tracked.shot.version
+}
+
+// What a shot would give a free computer.
+data Candidate { render: Render, offer: Offer }
+
+spec fn Schedule.is_next(self, next: Candidate, computer: Str, now: MonotonicTime) -> Bool {
+  @can_start(next.render, computer, now)
+    and @has_reached(next.render.shot_name, next.offer.pass, computer, now)
+    and @shots.get(next.render.shot_name) is some(tracked)
+    and next.offer.due == tracked.shot.details.due
+    and next.offer.pass == next.render.task().pass(tracked.shot)
+}
+
+fn Schedule.candidate(self, name: Str, computer: Str, now: MonotonicTime) -> Candidate? {
+  claim if result is some(next) {
+    next.render.shot_name == name and @is_next(next, computer, now)
+  } else {
+    not @has_work(name, computer, now)
   }
 
-  chosen = renders[try deadlines.choose(offers, @at_risk(date).values())]
-  @running[computer] = chosen
-  chosen
+  tracked = try @shots.get(name)
+  if tracked.load is none { return none }
+  of = tracked.shot
+  history = tracked.setbacks.get(computer) else Setbacks.new()
+  task = try history.next_task(of, @under_way(name), now)
+  job = Job { shot_id: of.id, version: of.version, frame: task.frame, quality: task.quality }
+  Candidate {
+    render: Render { shot_name: name, job },
+    offer: Offer { due: of.details.due, pass: task.pass(of) },
+  }
+}
+
+fn Schedule.candidates(self, computer: Str, now: MonotonicTime) -> List<Candidate> {
+  claim every next in result { @is_next(next, computer, now) }
+  claim every name, _ in @shots {
+    if @has_work(name, computer, now) {
+      any next in result { next.render.shot_name == name }
+    }
+  }
+
+  @shots.filter_map((name, _) => @candidate(name, computer, now))
+}
+
+// Gives the computer its next render, unless it's busy or there's nothing for it to do.
+pub fn Schedule.start_next(edit self, computer: Str, date: Moment, now: MonotonicTime) -> Render? {
+  spec was = old self
+
+  // A computer gets one render at a time, and is never left idle while a shot has work for it.
+  claim if result is some(render) {
+    not was.running.has(computer) and was.can_start(render, computer, now)
+  } else {
+    was.running.has(computer)
+      or every name, _ in was.shots { not was.has_work(name, computer, now) }
+  }
+
+  // A shot that's late or at risk, and has work, never waits for one that's due later or not at
+  // all.
+  claim every name, tracked in was.shots {
+    if result is some(render)
+        and was.has_work(name, computer, now)
+        and tracked.shot.details.due is some(due)
+        and (due <= date or was.is_at_risk(tracked, date)) {
+      was.shots[render.shot_name].shot.details.due is some(chosen_due) and chosen_due <= due
+    }
+  }
+
+  // No earlier pass has work left in the render's shot, nor in any other if none is at risk.
+  claim if result is some(render) {
+    pass = render.task().pass(was.shots[render.shot_name].shot)
+    was.has_reached(render.shot_name, pass, computer, now)
+      and if every _, tracked in was.shots { not was.is_at_risk(tracked, date) } {
+        every name, _ in was.shots { was.has_reached(name, pass, computer, now) }
+      }
+  }
+
+  // It notes that the computer is on that render, and changes nothing else.
+  claim identical(self, Schedule { ..was, running: @running })
+  claim every other: Text {
+    @running.get(other)
+      == if other == computer and result is not none { result } else { was.running.get(other) }
+  }
+
+  if @running.has(computer) { return none }
+  candidates = @candidates(computer, now)
+  offers = candidates.map(next => next.offer)
+  at_risk = @at_risk(date)
+  chosen = candidates[try deadlines.choose(offers, at_risk.values())]
+  spec is_calm = every _, tracked in @shots { not @is_at_risk(tracked, date) }
+  prove if is_calm { at_risk.values().is_empty() } by {
+    if at_risk.keys().first() is some(name) { prove at_risk.has(name) and @shots.has(name) }
+  }
+
+  prove if is_calm {
+    every next in candidates { Int(chosen.offer.pass) <= Int(next.offer.pass) }
+  }
+
+  prove if is_calm {
+    every name, _ in @shots { @has_reached(name, chosen.offer.pass, computer, now) }
+  }
+
+  @running[computer] = chosen.render
+  chosen.render
 }
 
 // Frees the computer once its render has ended.

@@ -45,6 +45,16 @@ test "a shot waits for another's preview, until its deadline comes close" {
   expect plan.next("b", after: 70m) == "promised v1 final 3"
 }
 
+test "a shot that's due this instant, or long ago, goes before a preview and a later deadline" {
+  due = each(now, now - 1s, now - 24h * 365 * 3000)
+  var plan = Schedule.new(["a"]), late = Shot.new(2, details(range(1, 1), due))
+  render(edit late, [1], :rough, 0s)
+  plan.track("walk", new_shot(1, 9))
+  plan.track("next", Shot.new(3, details(range(1, 9), now + each(1s, 24h * 365 * 7000))))
+  plan.track("late", late)
+  expect plan.next("a") == "late v1 final 1"
+}
+
 test "a late shot is at risk until it's finished, but not while it's paused" {
   var plan = Schedule.new(["a"]), late = Shot.new(2, details(range(1, 1), now - 1h))
   plan.track("late", late)
