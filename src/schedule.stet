@@ -65,16 +65,29 @@ pub fn Schedule.track(edit self, name: Str, take latest: Shot) {
 
 // Starts no more of the shot's renders until it's tracked again. Those under way carry on.
 pub fn Schedule.pause(edit self, name: Str) {
+  claim identical(@get(name), (old self).get(name))
+  claim every other: Text {
+    other == name or identical(@shots.get(other), (old @shots).get(other))
+  }
+
   if edit @shots.get(name) is some(tracked) {
     (tracked.load, tracked.is_paused) = (none, proof_only(true))
   }
 }
 
-pub fn Schedule.forget(edit self, name: Str) { @shots.retain((other, _) => other != name) }
+pub fn Schedule.forget(edit self, name: Str) {
+  claim every other: Text {
+    identical(@shots.get(other), if other == name { none } else { (old @shots).get(other) })
+  }
+
+  @shots.retain((other, _) => other != name)
+}
 
 // False once an edit has changed the render's frame, a better picture has come, or the shot is
 // gone.
 pub fn Schedule.is_wanted(self, render: Render) -> Bool {
+  claim result == (@shots.get(render.shot_name) is some(tracked) and tracked.shot.wants(render.job))
+
   @get(render.shot_name) is some(latest) and latest.wants(render.job)
 }
 
@@ -280,8 +293,32 @@ pub fn Schedule.start_next(edit self, computer: Str, date: Moment, now: Monotoni
   chosen.render
 }
 
+spec fn Schedule.holds_back(
+  self,
+  name: Str,
+  task: Task,
+  computer: Str,
+  now: MonotonicTime,
+) -> Bool {
+  @shots.get(name) is some(tracked)
+    and tracked.setbacks.get(computer) is some(history)
+    and (history.has_failed(task) or history.is_resting(now))
+}
+
 // Frees the computer once its render has ended.
 pub fn Schedule.release(edit self, computer: Str, outcome: Outcome, now: MonotonicTime) {
+  claim every other: Text {
+    @running.get(other) == if other == computer { none } else { (old @running).get(other) }
+  }
+
+  // Only a failure holds work back, and only from that computer and in that shot.
+  claim every name: Text, task: Task, other: Text, later: MonotonicTime {
+    if @holds_back(name, task, other, later)
+        and not (old self).holds_back(name, task, other, later) {
+      outcome is :failed and other == computer and (old @running).get(computer)?.shot_name == name
+    }
+  }
+
   ended = @running.swap_remove(computer) else panic("only a busy computer is released")
   edit tracked = @shots.get(ended.shot_name) else return
 

@@ -5,6 +5,7 @@ import tasks
 import ./farm { Farm, Saved }
 import ./renderer { Ended, Renderer }
 import ./schedule { Outcome, Render, Schedule }
+import ./shot { Shot }
 
 // It polls, since a watch doesn't see what another computer writes to a shared drive.
 const poll_interval = 1s
@@ -55,6 +56,21 @@ pub fn run(shared_farm: Farm, computers: [Text], setup: renderer.Setup) {
 }
 
 fn Worker.work(edit self) {
+  // A render is canceled only when the schedule no longer wants it.
+  claim before Renderer.cancel(_, computer) {
+    last Schedule.is_wanted(plan, render) returned false and plan.running.get(computer) == render
+  }
+
+  // Each render that's started is the one that the schedule chose for that computer.
+  claim before Renderer.start(_, computer, _, job) {
+    last Schedule.start_next(_, asked, _, _) returned some(render)
+      and asked == computer
+      and render.job == job
+  }
+
+  // The log calls a shot finished only if its record does.
+  claim before log_finished(_, of) { of.is_finished() }
+
   var next_full_check = Clock.monotonic()
   while not tasks.is_canceled() {
     is_full_check = Clock.monotonic() >= next_full_check
@@ -101,10 +117,7 @@ fn Worker.follow(edit self, name: Str, is_full_check: Bool) {
 
 fn Worker.adopt(edit self, name: Str, take saved: Saved) {
   Saved { shot: latest, record } = take saved
-  if @records.get(name) != record and latest.is_finished() {
-    Log.line("{unquoted_line(name)} v{latest.version}: finished")
-  }
-
+  if @records.get(name) != record and latest.is_finished() { log_finished(name, latest) }
   @records[name] = record
   @plan.track(name, latest)
 }
@@ -164,6 +177,8 @@ fn Worker.keep_picture(edit self, render: Render, ended: Ended) -> Outcome {
 
   :succeeded
 }
+
+fn log_finished(name: Str, of: Shot) { Log.line("{unquoted_line(name)} v{of.version}: finished") }
 
 fn log_render(render: Render, computer: Str, news: LogLine) {
   (name, on, job) = (unquoted_line(render.shot_name), unquoted_line(computer), render.job)

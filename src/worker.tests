@@ -1,4 +1,4 @@
-import server/scenarios { becomes_true, read_file, run_command, wait }
+import server/scenarios { becomes_true, read_file, remove_file, run_command, wait }
 import ./studio { logged, played, start_worker, submit, with_studio }
 
 test "a shot goes from a sparse preview to finished" with scenarios {
@@ -74,6 +74,30 @@ test "a shot at risk is finished before another gets its preview" with scenarios
     wait(210s)
     expect logged(worker, "rush: at risk") == 1
     expect logged(worker, "rush v1: finished") == 1 and played("idle") == ""
+  })
+}
+
+test "a shot that's already late is finished before another gets its preview" with scenarios {
+  with_studio(() => {
+    submit("idle", "ab", "--frames 0-1")
+    submit("late", "ab", "--frames 0-1 --due 1m")
+    wait(2m)
+    worker = start_worker("")
+    wait(225s)
+    expect played("late") == "AB" and played("idle") == "" and logged(worker, "late: at risk") == 1
+  })
+}
+
+test "removing a shot cancels its render, and the computer goes on to the next" with scenarios {
+  with_studio(() => {
+    submit("gone", "a", "--frames 0")
+    worker = start_worker("")
+    wait(30s)
+    submit("walk", "b", "--frames 0")
+    remove_file("farm/shots/gone/shot.json")
+    wait(15s)
+    expect logged(worker, "gone: removed") == 1 and logged(worker, "final 0 on local canceled") == 1
+    expect played("walk") == "b"
   })
 }
 
