@@ -12,7 +12,7 @@ import json
 import ./deadlines { ComputerCount }
 import ./frames { Frame }
 import ./playlist { picture_name }
-import ./shot { Job, Quality, Shot, Version }
+import ./shot { Job, Picture, Quality, Shot, Version }
 import ./submission { Submission }
 
 pub type Farm { pub readonly top: Path }
@@ -95,6 +95,15 @@ fn Farm.load(self, name: Str) -> Shot? {
 // The caller holds the lock. The playlist goes first and the files last, so that wherever this
 // is interrupted, the playlist names no picture that's outdated or gone.
 fn Farm.store(self, name: Str, take stored: Shot) -> Saved {
+  claim if succeeds { identical(result.shot, old stored) }
+
+  // It saves this shot's playlist and its record, and both before it removes any picture.
+  claim before Farm.remove_discarded(_, _, of, _) {
+    identical(of, old stored)
+      and any save_if_different(_, contents) returned _ { contents == playlist.text(of).bytes }
+      and any save_if_different(_, contents) returned _ { contents == json.encode(of).bytes }
+  }
+
   record = json.encode(stored).into_bytes()
   save_if_different("{@folder(name)}/play.ffconcat", playlist.text(stored))
   save_if_different(@record_file(name), record)
@@ -109,16 +118,41 @@ fn save_if_different(file: Path, contents: [u8]) {
 
 // A rough picture stays beside its final one, since a player may still have the earlier playlist.
 fn Farm.remove_discarded(self, name: Str, stored: Shot, quality: Quality) {
-  folder = @picture_folder(name, quality)
-  discarded = list_if_there(folder).filter(file => {
-    playlist.frame_of(file) is some(frame) and stored.lacks(frame, quality)
-  })
+  // It removes no picture that the record has.
+  claim before remove_picture(_, frame) { stored.lacks(frame, quality) }
+  claim never uses files except [files.read, remove_picture, io.sync]
 
-  for file in discarded { io.remove("{folder}/{file}", durable: false) }
+  folder = @picture_folder(name, quality)
+  discarded = list_if_there(folder)
+    .filter_map(file => playlist.frame_of(file))
+    .filter(frame => stored.lacks(frame, quality))
+  for frame in discarded { remove_picture(folder, frame) }
   if not discarded.is_empty() { io.sync(folder) }
 }
 
+fn remove_picture(folder: Path, frame: Frame) {
+  io.remove("{folder}/{picture_name(frame)}", durable: false)
+}
+
 pub fn Farm.submit(self, name: Name, scene: Path, submitted: Submission) -> Receipt {
+  // What it stores is the shot that it loaded, less the pictures that the artist said had changed.
+  claim before Farm.store(_, stored_name, stored) {
+    stored_name == name
+      and last Farm.load(_, loaded_name) returned loaded
+      and loaded_name == name
+      and if loaded is some(was) {
+        submitted.changed is some(said) and every frame: Frame {
+          stored.pictures.get(frame) == if said.has(frame) { none } else { was.pictures.get(frame) }
+        }
+      } else {
+        stored.pictures.is_empty()
+      }
+  }
+
+  // No version is recorded until its scene has been copied.
+  claim before Farm.store(_, _, _) { io.copy_file returned _ }
+  claim if succeeds { Farm.store returned _ }
+
   _lock = @lock()
   var previous = @load(name)
   pictures_before = previous?.pictures.size else 0
@@ -139,6 +173,10 @@ pub fn Farm.submit(self, name: Name, scene: Path, submitted: Submission) -> Rece
 // Reads the shot, and puts right whatever an interrupted change left undone. Returns none if
 // there's no such shot. `in_use` has the versions that are being rendered.
 pub fn Farm.refresh(self, name: Str, in_use: [Version]) -> Saved? {
+  claim before Farm.store(_, _, stored) {
+    last Farm.load returned some(loaded) and identical(stored, loaded)
+  }
+
   _lock = @lock()
   saved = @store(name, try @load(name))
   @remove_old_scenes(name, saved.shot, in_use)
@@ -149,6 +187,22 @@ pub fn Farm.refresh(self, name: Str, in_use: [Version]) -> Saved? {
 // and leaves the file where it is.
 pub fn Farm.add_picture(self, name: Str, job: Job, took: Duration, picture: Path) -> Saved? {
   claim before io.rename(_, _) { Shot.add_picture returned true }
+
+  // What it stores is the shot that it loaded, with this picture, which that shot wanted.
+  claim before Farm.store(_, _, stored) {
+    io.rename returned _
+      and last Farm.load returned some(was)
+      and was.wants(job)
+      and stored.edits == was.edits
+      and every frame: Frame {
+        stored.pictures.get(frame)
+          == if frame == job.frame {
+            Picture { quality: job.quality, version: job.version, took }
+          } else {
+            was.pictures.get(frame)
+          }
+      }
+  }
 
   _lock = @lock()
   var latest = try @load(name)

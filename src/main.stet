@@ -72,7 +72,17 @@ fn Submit.submission(self, scene: cli.File) -> Submission {
   submitted
 }
 
+// Only claims use this.
+fn Submit.said_changed(self) -> Changed? { Changed.parse(@changed.join(",")) }
+
 fn submit(top: Path, name: Name, scene: cli.File, options: Submit) -> u8 {
+  // The farm is given what was typed.
+  claim before Farm.submit(_, _, _, submitted) {
+    submitted.frames == options.frames
+      and submitted.frame_rate == options.fps
+      and submitted.changed == options.said_changed()
+  }
+
   submitted = options.submission(scene) catch e { return cli.report(e) }
   receipt = Farm.create(top).submit(name, scene.path(), submitted) catch e {
     return io.report(if e is Refusal(_) { 2 } else { 1 }, "roughly: {e}")
