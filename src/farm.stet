@@ -80,16 +80,31 @@ fn Farm.load(self, name: Str) -> Shot? {
     fail Damaged { shot_name: name, cause }
   }
 
-  var lost = Set<Frame>()
   for quality in Quality.all {
-    files = Set.of(list_if_there(@picture_folder(name, quality)))
-    for frame, picture in loaded.pictures {
-      if picture.quality == quality and not files.has(picture_name(frame)) { lost.add(frame) }
-    }
+    forget_missing(edit loaded, quality, Set.of(list_if_there(@picture_folder(name, quality))))
   }
 
-  loaded.forget_pictures(lost)
   loaded
+}
+
+// `files` has the names in that quality's folder.
+fn forget_missing(edit of: Shot, quality: Quality, files: Set<Text>) {
+  // It forgets exactly the pictures whose files aren't there.
+  claim every frame, picture in (old of).pictures {
+    of.pictures.has(frame) == (picture.quality != quality or files.has(picture_name(frame)))
+  }
+
+  var lost = Set<Frame>()
+  for frame, picture in of.pictures {
+    invariant every done, its in of.pictures {
+      lost.has(done)
+        == (not _rest.has(done) and its.quality == quality and not files.has(picture_name(done)))
+    }
+
+    if picture.quality == quality and not files.has(picture_name(frame)) { lost.add(frame) }
+  }
+
+  of.forget_pictures(lost)
 }
 
 // The caller holds the lock. The playlist goes first and the files last, so that wherever this
@@ -112,6 +127,8 @@ fn Farm.store(self, name: Str, take stored: Shot) -> Saved {
 }
 
 fn save_if_different(file: Path, contents: [u8]) {
+  claim if succeeds { io.save returned _ or io.sync_parent returned _ }
+
   // A process that saved the same contents may have been killed before they were durable.
   if read_if_there(file) == contents { io.sync_parent(file) } else { io.save(file, contents) }
 }

@@ -3,7 +3,7 @@ import sim
 import tasks
 import server/scenarios {
   becomes_true, check_all_or_nothing, check_concurrent, main_host, read_file, remove_file,
-  run_command, set_disk_fault, wait, write_file,
+  run_command, set_disk_fault, start_command, wait, write_file,
 }
 import ./studio { logged, played, start_worker, submit, with_studio }
 
@@ -90,6 +90,47 @@ test "an edit that meets its frame's picture is never lost" with scenarios {
   })
 }
 
+test "an edit isn't lost if it comes while the worker is reading or saving the shot"
+    with scenarios {
+  set_time_limit(120s)
+  with_studio(() => {
+    submit("walk", "a", "--frames 0")
+    write_file("walk.scene", "x")
+
+    // The worker stops at each of its steps in turn, from its start until it has saved a picture.
+    operation = each(1..=250)
+    (worker, submitter) = sim.pause_at_file_operation(
+      operation,
+      3s,
+      () => {
+        started = start_worker("")
+        wait(12s)
+        started
+      },
+      _ => {
+        started = start_command("submit farm walk walk.scene --changed 0")
+        wait(2s)
+        started
+      },
+    )
+
+    if operation == 250 { expect submitter is none }
+    edited = submitter else start_command("submit farm walk walk.scene --changed 0")
+    expect edited.wait_for_exit(5s) == 0
+    wait(2m)
+    expect played("walk") == "X" and logged(worker, "walk v2: finished") == 1
+  })
+}
+
+test "a discarded picture doesn't come back after a power cut" with scenarios {
+  with_studio(() => {
+    finish_walk()
+    submit("walk", "axc", "--changed 1")
+    main_host().edit_disk(disk => disk.restart(each(0..10)))
+    expect read_file("farm/shots/walk/final/0001.png") is none and played("walk") == "AAC"
+  })
+}
+
 type FewFrames = Int where 0 <= it <= 3
 type Pause = Int where 0 <= it <= 120
 type Step = change(FewFrames, FewFrames) | pass(seconds: Pause) | restart
@@ -144,6 +185,18 @@ test "a picture that's removed is rendered again" with scenarios {
     expect not is_finished()
     wait(3m)
     expect played("walk") == "ABC" and is_finished()
+  })
+}
+
+test "a rough picture that's removed leaves the playlist within a minute" with scenarios {
+  with_studio(() => {
+    submit("walk", "ab", "--frames 0-1")
+    _ = start_worker("")
+    wait(21s)
+    expect played("walk") == "ab"
+    remove_file("farm/shots/walk/rough/0001.png")
+    wait(40s)
+    expect played("walk") == "aa"
   })
 }
 

@@ -1,5 +1,5 @@
 // These tests run the real main on a simulated machine.
-import server/scenarios { CommandResult, read_file, run_command, write_file }
+import server/scenarios { CommandResult, main_host, read_file, run_command, write_file }
 
 fn with_tool(scene: fn()) {
   scenarios.run(main, autostart: false, files: [("art/walk.blend", "first")], scene)
@@ -60,6 +60,16 @@ test "a damaged record is reported, and isn't overwritten" with scenarios {
     refused = submit_walk("--frames 1-9 --changed all")
     expect refused.exit_code == 1 and refused.stderr.contains("the record of walk is damaged")
     expect read_file("farm/shots/walk/shot.json") == "\{"
+  })
+}
+
+test "a record that can't be opened isn't taken for a missing one" with scenarios {
+  with_tool(() => {
+    expect submit_walk("--frames 1-9").exit_code == 0
+    main_host().edit_disk(disk => disk.denied = ["farm/shots/walk/shot.json"])
+    for refused in [submit_walk("--changed 1"), run_command("status farm")] {
+      expect refused.exit_code == 1 and refused.stderr.contains("shot.json")
+    }
   })
 }
 

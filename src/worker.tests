@@ -1,4 +1,4 @@
-import server/scenarios { becomes_true, read_file, remove_file, run_command, wait }
+import server/scenarios { becomes_true, read_file, remove_file, run_command, wait, write_file }
 import ./studio { logged, played, start_worker, submit, with_studio }
 
 test "a shot goes from a sparse preview to finished" with scenarios {
@@ -53,6 +53,19 @@ test "--fps sets the playlist's speed, and a change of speed costs no pictures" 
     expect played("walk", frame_rate: 60) == "AB"
     submit("walk", "ab", "--changed none --fps 12")
     expect played("walk", frame_rate: 12) == "AB"
+  })
+}
+
+test "frame numbers may outgrow their four digits, and other files are left alone" with scenarios {
+  with_studio(() => {
+    submit("walk", "{".".repeat(9999)}ab", "--frames 9999-10000")
+    _ = start_worker("--on a --on b")
+    wait(2m)
+    write_file("farm/shots/walk/final/010000.png", "mine")
+    submit("walk", "{".".repeat(9999)}ax", "--changed 10000")
+    expect played("walk") == "AA"
+    wait(2m)
+    expect played("walk") == "AX" and read_file("farm/shots/walk/final/010000.png") == "mine"
   })
 }
 
