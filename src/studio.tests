@@ -3,12 +3,15 @@
 // A scene has a letter for each frame, from frame 0, and the frame's picture is that letter and its
 // quality. So a test can tell whether a picture is outdated without asking the program.
 import io
+import sockets
 import tasks
 import server/scenarios { HostProcess, read_file, run_command, start_command, write_file }
 import ./main
 
 // A rough render takes 10 s, and a final one 100 s. The computer "slow" takes a hundred times as
 // long, and "off" always fails. So does a frame drawn as !, and one drawn as ? writes no picture.
+// One drawn as _ leaves an empty file. % fails halfway through its picture, and * is killed there.
+// The computer "remote" notes where it's to write, and then hangs and ignores SIGTERM.
 fn fake_renderer() -> u8 {
   [computer, scene, frame, quality, output] = Env.args() else panic("wrong arguments")
   drawings = io.read_text("{scene}") catch _ { return 4 }
@@ -16,8 +19,19 @@ fn fake_renderer() -> u8 {
   drawing = drawings[at..at + 1]
   if computer == "off" or drawing == "!" { return io.report(3, "no luck") }
   if drawing == "?" { return 0 }
+  if computer == "remote" {
+    io.save("remote-output", "{output}") catch _ { return 4 }
+    _ = sockets.receive_signals([:term], _ => tasks.sleep(1h))
+  }
 
-  io.save("{output}", "half a picture", durable: false) catch _ { return 4 }
+  io.save("{output}", if drawing == "_" { "" } else { "half a picture" }, durable: false) catch _ {
+    return 4
+  }
+
+  if drawing == "_" { return 0 }
+  if drawing == "*" { Signals.exit_with_signal(:term) }
+  if drawing is "%" | "*" { return 3 }
+
   cost = if quality == "rough" { 10s } else { 100s }
   if tasks.sleep(if computer == "slow" { cost * 100 } else { cost }) is not :woke { return 4 }
   io.save("{output}", "{drawing} {quality}", durable: false) catch _ { return 4 }

@@ -1,4 +1,6 @@
-import server/scenarios { becomes_true, read_file, remove_file, run_command, wait, write_file }
+import server/scenarios {
+  becomes_true, consistently, read_file, remove_file, run_command, wait, write_file,
+}
 import ./studio { logged, played, start_worker, submit, with_studio }
 
 test "a shot goes from a sparse preview to finished" with scenarios {
@@ -125,6 +127,57 @@ test "a computer that's off and a broken frame hold up nothing else" with scenar
     submit("walk", "abc", "--changed 0,2")
     wait(4m)
     expect played("walk") == "ABC"
+  })
+}
+
+test "a render that fails partway, or leaves an empty file, gives no picture" with scenarios {
+  with_studio(() => {
+    (drawing, reason) = each(("%", "exit code 3"), ("*", "killed by signal"), ("_", "it wrote no"))
+    submit("walk", drawing, "--frames 0")
+    worker = start_worker("")
+    wait(5s)
+    expect logged(worker, "final 0 on local failed: {reason}") > 0
+    expect played("walk") == "" and logged(worker, "finished") == 0
+  })
+}
+
+test "a canceled render that ignores SIGTERM is killed three seconds later" with scenarios {
+  with_studio(() => {
+    submit("walk", "a", "--frames 0")
+    worker = start_worker("--on remote")
+    wait(50s)
+    submit("walk", "x", "--changed 0")
+    expect consistently(2.9s, () => logged(worker, "canceled") == 0)
+    expect becomes_true(1.3s, () => logged(worker, "canceled") == 1)
+  })
+}
+
+test "a canceled render that carries on elsewhere can't write to a later one's file"
+    with scenarios {
+  with_studio(() => {
+    submit("walk", "a", "--frames 0")
+    worker = start_worker("--on remote")
+    wait(5s)
+    outdated = read_file("remote-output")
+    submit("walk", "x", "--changed 0")
+    if each(false, true) {
+      worker.signal(:kill)
+      _ = worker.wait_for_exit(1s)
+      _ = start_worker("--on remote")
+    }
+
+    wait(6s)
+    expect outdated is not none and read_file("remote-output") != outdated
+  })
+}
+
+test "a submission is noticed within a second, whenever it comes" with scenarios {
+  with_studio(() => {
+    submit("walk", "a", "--frames 0")
+    worker = start_worker("")
+    wait(20s + 250ms * each(0..8))
+    submit("walk", "x", "--changed 0")
+    expect becomes_true(1.1s, () => logged(worker, "canceled") == 1)
   })
 }
 
