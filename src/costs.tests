@@ -24,6 +24,12 @@ test "before any final picture, the rough ones are scaled up" {
   expect estimate(walk) == Estimate { work: 2s + (10s + 20s + 30s), longest: 30s }
 }
 
+test "before any rough picture, the final ones are scaled down" {
+  var walk = new_shot(1, 3)
+  render(edit walk, [1], :final, 50s)
+  expect estimate(walk) == Estimate { work: (5s + 50s) * 2, longest: 50s }
+}
+
 test "after an edit of every frame, the latest times serve until there are new ones" {
   var walk = new_shot(1, 4)
   render(edit walk, [1], :rough, 2s)

@@ -241,3 +241,15 @@ test "a damaged record pauses its shot until it's restored, and no other" with s
     expect played("run") == "A" and logged(worker, "run: resumed") == 1
   })
 }
+
+test "a paused shot takes no computer from the others, even if it's late" with scenarios {
+  with_studio(() => {
+    submit("late", "abc", "--frames 0-2 --due 1s")
+    submit("walk", "a", "--frames 0")
+    worker = start_worker("")
+    wait(5s)
+    write_file("farm/shots/late/shot.json", "damaged")
+    wait(2m)
+    expect played("walk") == "A" and logged(worker, "late v1:") == 1
+  })
+}

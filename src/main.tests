@@ -19,6 +19,13 @@ test "each submission keeps its own copy of the scene" with scenarios {
   })
 }
 
+test "a deadline is counted from when the shot is submitted" with scenarios {
+  with_tool(() => {
+    expect submit_walk("--frames 1-9 --due 90s").exit_code == 0
+    expect run_command("status farm").stdout.contains("in 1m30s")
+  })
+}
+
 table Mistake  | options: Str                 | message: Str {
   no_changed   | ""                           | "say which frames changed"
   bad_changed  | "--changed 5-2"              | "--changed has to be"

@@ -106,7 +106,14 @@ pub fn Schedule.capacity(self) -> ComputerCount {
   max(working, 1)
 }
 
-fn Schedule.loads(self) -> List<Load> { @shots.filter_map((_, tracked) => tracked.load) }
+fn Schedule.loads(self) -> List<Load> {
+  // The work of every unfinished shot counts against the deadlines, unless the shot is paused.
+  claim every _, tracked in @shots {
+    if tracked.load is some(load) { result.has(load) }
+  }
+
+  @shots.filter_map((_, tracked) => tracked.load)
+}
 
 // Only claims use this. It's what `at_risk` works out for all the shots at once.
 fn Schedule.is_at_risk(self, tracked: Tracked, now: Moment) -> Bool {

@@ -92,3 +92,36 @@ test "a broken shot doesn't keep a computer from the others, and a new version i
   plan.track("broken", broken)
   expect plan.next("a") == "broken v2 rough 1"
 }
+
+test "a computer is counted on until it fails at every unfinished shot" {
+  var plan = Schedule.new(["off", "b"])
+  for name in ["jump", "run", "walk"] { plan.track(name, new_shot(1, 9)) }
+  for name in ["jump", "run", "walk"] {
+    expect plan.capacity() == 2 and plan.next("off") == "{name} v1 rough 1"
+    plan.release("off", :failed, steady)
+  }
+
+  expect plan.capacity() == 1
+}
+
+test "the failure of an earlier version's render doesn't hold back the latest" {
+  var plan = Schedule.new(["a"]), walk = new_shot(1, 9)
+  plan.track("walk", walk)
+  expect plan.next("a") == "walk v1 rough 1"
+  walk.revise(walk.details, [range(1, 1)])
+  plan.track("walk", walk)
+  plan.release("a", :failed, steady)
+  expect plan.next("a") == "walk v2 rough 1"
+}
+
+test "shots that would each be in time alone are at risk together" {
+  var plan = Schedule.new(["a"]), promised = Shot.new(2, details(range(1, 2), now + 2h))
+  render(edit promised, [1, 2], :rough)
+  render(edit promised, [1], :final, 10m)
+  for count in 1..=9 {
+    expect plan.at_risk(now).is_empty()
+    plan.track("shot {count}", promised)
+  }
+
+  expect plan.at_risk(now).size == 9
+}

@@ -8,6 +8,13 @@ import ./shot { Shot }
 const strip_width = 24
 
 pub fn table_of(shots: Map<Text, Shot>, computers: ComputerCount, now: Moment) -> Text {
+  // Each shot has a row, whose last cell says "finished" exactly when it is.
+  claim before unicode.format_table(rows, _) {
+    rows.size == shots.size + 1 and every at, entry in shots.entry_list() {
+      (rows[at + 1].last() == "finished") == entry.value.is_finished()
+    }
+  }
+
   loads = shots.filter_map((_, of) => schedule.load_of(of))
   var rows: List<List<Text>> = [["SHOT", "FRAMES", "FINAL", "ROUGH", "WORK LEFT", "DUE", "STATE"]]
   for name, of in shots {

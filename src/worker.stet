@@ -68,6 +68,9 @@ fn Worker.work(edit self) {
       and render.job == job
   }
 
+  // Deadlines are judged by the time that it is.
+  claim before Schedule.start_next(_, _, date, _) { last Clock.now returned now and date == now }
+
   // The log calls a shot finished only if its record does.
   claim before log_finished(_, of) { of.is_finished() }
 
