@@ -16,7 +16,7 @@
 
 ## Other rules
 - A resubmission has to say what changed. A changed range that's wholly outside the shot is refused as a typo.
-- `--changed` may be given several times, and all of its ranges count. `all` and `none` have to stand alone.
+- `all` and `none` are refused beside another `--changed`.
 - Every submission that isn't refused makes a new version, even if the scene is the same.
 - A submission that leaves out the frames, the deadline or the frame rate keeps the earlier ones.
 - A picture whose file is removed counts as missing. Files in rough/ and final/ that aren't named like pictures are left alone.

@@ -28,7 +28,7 @@ The worker logs `ball v2: finished` when it's done, and waits for more. Ctrl-C s
 | Option | Takes |
 |-|-|
 | `--frames` | The shot's frames, as in `1-120`. A new shot needs it |
-| `--changed` | What differs from the last version, as in `10-20,35`, or `all`, or `none`. Every later version needs it |
+| `--changed` | What differs from the last version, as in `10-20,35`, or `all`, or `none`. Every later version needs it. Ranges may also be given in several `--changed` options |
 | `--due` | A deadline, as in `6h` or `2027-01-15T17:00:00+01:00`, or `none` |
 | `--fps` | The playlist's speed, as a whole number. It's 24 at first |
 
@@ -42,15 +42,27 @@ For each picture, the worker runs `PROGRAM COMPUTER SCENE FRAME QUALITY OUTPUT` 
 A render that fails, or runs past `--timeout`, is tried again, by another computer if there's one free. What it printed is in farm/logs/COMPUTER.failed.
 
 ## What's proved
-In a shot's record:
-- An edit discards exactly the pictures in its changed ranges, and outdates exactly the renders in them.
-- No picture is from before the last edit of its frame.
+Of a submission:
+- It discards exactly the pictures of the frames that you typed after `--changed`, and outdates exactly their renders. That's proved from the option's text to the record that's saved.
+- A resubmission is accepted exactly when it says what changed, each range touches the shot, and each frame that it cuts is listed. So `all` is never refused. A disk can still fail.
+- The frames, frame rate and deadline are the ones that you gave, or else the earlier ones. Reading the command line, and the text of `--due`, is only tested.
+
+Of a shot's record:
+- No edit is ever forgotten, and no picture is from before the last edit of its frame. The second is also checked whenever a record is read.
 - A final picture is never replaced, by a rough one or any other, and a render of the latest version that improves its frame is kept. The worker moves a file into the shot only after the record has taken it.
-- A shot counts as finished, and status says so, exactly when every frame has a final picture made since the last edit affecting it.
+- A shot counts as finished, and its row in status says so, exactly when every frame has a final picture made since the last edit affecting it. The worker logs it only then.
+- The playlist and the record are saved before any picture is removed, and tidying up removes no picture that the record has. Which file is read or written for each is only tested.
 
-In what's worked out from the record:
-- Once there's a picture, the playlist's clips cover the shot from end to end, and each frame that has a picture shows its own. Writing them as text is only tested.
-- A shot's next render is from the earliest pass (every eighth frame, the other rough ones, final) that has any left to hand out, apart from those that have failed on that computer.
-- Of the shots that have work for a computer, one that's at risk never waits for one that's due later or not at all. If none is at risk, earlier passes go first. Estimating costs, and so deciding what's at risk, is only tested.
+Of the playlist's text:
+- Once there's a picture, it covers the shot from end to end, and each frame that has a picture shows its own.
+- Its durations add up to the shot's frame rate, to within a microsecond at the end of every entry.
 
-The rest is only tested: the spread of frames within a pass, retries, canceling processes, and keeping the files in step with the record. The tests cover kills, power cuts, a full disk and edits that race with renders. The playlist hasn't been tried in a real player, nor the worker on a network drive.
+Of each render that the worker starts, where a shot *has work* for a computer if it needs a render that no other is on, it isn't paused, and that computer isn't resting from a failure at it:
+- It's one that its shot needs, from the latest version. The schedule has one for a free computer whenever any shot has work for it.
+- A shot that's late or at risk, and has work, never waits for one that's due later or not at all. For a shot that isn't late yet, estimating costs, and so deciding that it's at risk, is only tested.
+- It's from the earliest pass (every eighth frame, the other rough ones, final) that has work in its shot, and in any shot if none is at risk. Renders that have failed on that computer are left out of this.
+- Until the worker stops, it cancels a render only if its shot is gone or no longer wants it. The time limit of `--timeout` is apart from that.
+
+Those are about the shots as the worker last read them. That it notices a change is only tested.
+
+The rest is only tested too: the spread of frames within a pass, retries, running and stopping processes, locking, and keeping the files in step with the record. The tests cover kills, power cuts, a full disk and edits that race with renders. The playlist hasn't been tried in a real player, nor the worker on a network drive.
