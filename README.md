@@ -44,18 +44,18 @@ A render that fails, or runs past `--timeout`, is tried again, by another comput
 ## What's proved
 Of a submission:
 - It discards exactly the pictures of the frames that you typed after `--changed`, and outdates exactly their renders. That's proved from the option's text to the record that's saved.
-- A resubmission is accepted exactly when it says what changed, each range touches the shot, and each frame that it cuts is listed. So `all` is never refused. A disk can still fail.
-- The frames, frame rate and deadline are the ones that you gave, or else the earlier ones. Reading the command line, and the text of `--due`, is only tested.
+- The rules accept a resubmission exactly when it says what changed, each range touches the shot, and each frame that it cuts is listed. So they never refuse `all`.
+- They give the version the frames, frame rate and deadline that were submitted, or else the earlier ones. Reading `--due`, saving those details, and splitting the command line into options are only tested.
 
 Of a shot's record:
-- No edit is ever forgotten, and no picture is from before the last edit of its frame. The second is also checked whenever a record is read.
+- No edit is ever forgotten, and no picture is from before the last edit of its frame. The second is also checked whenever a record is read. That a render is given its version's copy of the scene is only tested.
 - A final picture is never replaced, by a rough one or any other, and a render of the latest version that improves its frame is kept. The worker moves a file into the shot only after the record has taken it.
 - A shot counts as finished, and its row in status says so, exactly when every frame has a final picture made since the last edit affecting it. The worker logs it only then.
 - The playlist and the record are saved before any picture is removed, and tidying up removes no picture that the record has. Which file is read or written for each is only tested.
 
 Of the playlist's text:
 - Once there's a picture, it covers the shot from end to end, and each frame that has a picture shows its own.
-- Its durations add up to the shot's frame rate, to within a microsecond at the end of every entry.
+- It plays at the shot's frame rate: each entry ends within a microsecond of when its last frame should.
 
 Of each render that the worker starts, where a shot *has work* for a computer if it needs a render that no other is on, it isn't paused, and that computer isn't resting from a failure at it:
 - It's one that its shot needs, from the latest version. The schedule has one for a free computer whenever any shot has work for it.

@@ -166,6 +166,15 @@ pub fn Farm.submit(self, name: Name, scene: Path, submitted: Submission) -> Rece
       }
   }
 
+  // The renders of those frames are outdated, and no others.
+  claim before Farm.store(_, _, stored) {
+    if last Farm.load returned some(was) and submitted.changed is some(said) {
+      every job: Job {
+        if was.wants(job) { stored.wants(job) == not said.has(job.frame) }
+      }
+    }
+  }
+
   // No version is recorded until its scene has been copied.
   claim before Farm.store(_, _, _) { io.copy_file returned _ }
   claim if succeeds { Farm.store returned _ }
