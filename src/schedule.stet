@@ -65,6 +65,7 @@ pub fn Schedule.track(edit self, name: Str, take latest: Shot) {
 
 // Starts no more of the shot's renders until it's tracked again. Those under way carry on.
 pub fn Schedule.pause(edit self, name: Str) {
+  claim if @shots.get(name) is some(tracked) { tracked.is_paused }
   claim identical(@get(name), (old self).get(name))
   claim every other: Text {
     other == name or identical(@shots.get(other), (old @shots).get(other))
