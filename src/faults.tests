@@ -215,6 +215,21 @@ test "a shot that's removed and submitted anew gets none of its namesake's pictu
   })
 }
 
+test "a shot that's removed while its picture is being saved doesn't come back" with scenarios {
+  with_studio(() => {
+    submit("walk", "ab", "--frames 0-1")
+    worker = start_worker("")
+    wait(5s)
+    set_disk_fault(:stalled("farm/shots/walk/play.ffconcat"))
+    wait(6s)
+    remove_file("farm/shots/walk/shot.json")
+    set_disk_fault(:ok)
+    wait(5s)
+    expect not run_command("status farm").stdout.contains("walk")
+    expect logged(worker, "walk: removed") == 1
+  })
+}
+
 test "the work carries on after the disk has been full" with scenarios {
   with_studio(() => {
     submit("walk", "abc", "--frames 0-2")
