@@ -1,4 +1,5 @@
 // What happens when things go wrong, or happen at the same time.
+import io
 import sim
 import tasks
 import server/scenarios {
@@ -227,6 +228,37 @@ test "a shot that's removed while its picture is being saved doesn't come back" 
     wait(5s)
     expect not run_command("status farm").stdout.contains("walk")
     expect logged(worker, "walk: removed") == 1
+  })
+}
+
+test "whatever the worker is doing, it brings back nothing of a removed shot" with scenarios {
+  set_time_limit(120s)
+  run_as_written()
+  with_studio(() => {
+    // The worker has a record to put right as it starts, and then a picture to save.
+    finish_walk()
+    main_host().run_function(() => io.remove_tree("farm/shots/walk/rough"))
+    remove_file("farm/shots/walk/final/0001.png")
+
+    // A folder is removed a file at a time, so the record may be gone before the rest.
+    removed: Path = if each(true, false) { "farm/shots/walk" } else { "farm/shots/walk/shot.json" }
+    operation = each(1..=300)
+    (worker, paused) = sim.pause_at_file_operation(
+      operation,
+      3s,
+      () => {
+        started = start_worker("")
+        wait(11s)
+        started
+      },
+      _ => main_host().run_function(() => io.remove_tree(removed)),
+    )
+
+    if operation == 300 { expect paused is none }
+    if paused is none { return }
+    wait(15s)
+    expect not main_host().run_function(() => io.exists(removed))
+    expect worker.exit_code() is none
   })
 }
 
