@@ -20,6 +20,7 @@
 - Every submission that isn't refused makes a new version, even if the scene is the same.
 - A submission that leaves out the frames, the deadline or the frame rate keeps the earlier ones.
 - A picture whose file is removed counts as missing. Files in rough/ and final/ that aren't named like pictures are left alone.
+- A shot is dropped once its shot.json is gone, even if `rm` then finds that the worker has put something else in the folder. On a disk that can't swap two files, such as NFS, a removal in the instant before a save can still be undone.
 - A shot's record that can't be read is reported, and never overwritten.
 - Until a shot has had a final render, one is taken to cost ten rough ones. All computers are taken to be equally fast, and one that fails at every unfinished shot isn't counted on.
 - A computer that fails at a shot leaves that shot alone for a second, and twice as long after each further failure, up to a minute. It retries a frame only when the shot has nothing else for it, and never gives up. A new version starts afresh.

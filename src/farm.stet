@@ -7,6 +7,10 @@
 //
 // Every change takes the farm's lock and starts from the saved record. So a picture and an edit
 // that arrive together are dealt with one after the other, whichever process has them.
+//
+// The artist drops a shot by removing its folder, which takes no lock. So only a submission makes
+// a shot's folder, and only the first one makes its record.
+import file_details
 import io
 import json
 import ./deadlines { ComputerCount }
@@ -109,19 +113,19 @@ fn forget_missing(edit of: Shot, quality: Quality, files: Set<Text>) {
 
 // The caller holds the lock. The playlist goes first and the files last, so that wherever this
 // is interrupted, the playlist names no picture that's outdated or gone.
-fn Farm.store(self, name: Str, take stored: Shot) -> Saved {
+fn Farm.store(self, name: Str, take stored: Shot, is_new: Bool = false) -> Saved {
   claim if succeeds { identical(result.shot, old stored) }
 
   // It saves this shot's playlist and its record, and both before it removes any picture.
   claim before Farm.remove_discarded(_, _, of, _) {
     identical(of, old stored)
       and any save_if_different(_, contents) returned _ { contents == playlist.text(of).bytes }
-      and any save_if_different(_, contents) returned _ { contents == json.encode(of).bytes }
+      and any Farm.save_record(_, _, contents, _) returned _ { contents == json.encode(of).bytes }
   }
 
   record = json.encode(stored).into_bytes()
   save_if_different("{@folder(name)}/play.ffconcat", playlist.text(stored))
-  save_if_different(@record_file(name), record)
+  @save_record(name, record, is_new)
   for quality in Quality.all { @remove_discarded(name, stored, quality) }
   Saved { shot: stored, record }
 }
@@ -131,6 +135,46 @@ fn save_if_different(file: Path, contents: [u8]) {
 
   // A process that saved the same contents may have been killed before they were durable.
   if read_if_there(file) == contents { io.sync_parent(file) } else { io.save(file, contents) }
+}
+
+// Unless the shot is new, this doesn't put back a record that has been removed.
+fn Farm.save_record(self, name: Str, record: [u8], is_new: Bool) {
+  claim if succeeds {
+    io.save returned _ or Farm.replace_record returned _ or io.sync_parent returned _
+  }
+
+  file = @record_file(name)
+  if is_new {
+    io.save(file, record)
+  } else if read_if_there(file) == record {
+    io.sync_parent(file)
+  } else {
+    @replace_record(name, record)
+  }
+}
+
+// Fails if there's no record to replace.
+fn Farm.replace_record(self, name: Str, record: [u8]) {
+  claim if succeeds { io.swap returned true or io.rename returned _ }
+
+  file = @record_file(name)
+  draft: Path = "{@folder(name)}/.draft"
+  io.remove(draft, durable: false)
+  io.stage(file, record, at: draft)
+  if not io.swap(draft, file) {
+    // This disk can't swap, so a removal between these two lines is missed.
+    if not io.exists(file) { fail io.error(file, :missing) }
+    io.rename(draft, file)
+  }
+
+  io.remove(draft, durable: false)
+}
+
+// Makes a folder if it's missing, but not the one that it's in.
+fn make_subfolder(folder: Path) {
+  file_details.make_folder(folder, 0x1ff) catch io.Error { reason: :exists, .. } {
+    io.sync_parent(folder)
+  }
 }
 
 // A rough picture stays beside its final one, since a player may still have the earlier playlist.
@@ -153,7 +197,7 @@ fn remove_picture(folder: Path, frame: Frame) {
 
 pub fn Farm.submit(self, name: Name, scene: Path, submitted: Submission) -> Receipt {
   // What it stores is the shot that it loaded, less the pictures that the artist said had changed.
-  claim before Farm.store(_, stored_name, stored) {
+  claim before Farm.store(_, stored_name, stored, _) {
     stored_name == name
       and last Farm.load(_, loaded_name) returned loaded
       and loaded_name == name
@@ -167,7 +211,7 @@ pub fn Farm.submit(self, name: Name, scene: Path, submitted: Submission) -> Rece
   }
 
   // The renders of those frames are outdated, and no others.
-  claim before Farm.store(_, _, stored) {
+  claim before Farm.store(_, _, stored, _) {
     if last Farm.load returned some(was) and submitted.changed is some(said) {
       every job: Job {
         if was.wants(job) { stored.wants(job) == not said.has(job.frame) }
@@ -176,7 +220,7 @@ pub fn Farm.submit(self, name: Name, scene: Path, submitted: Submission) -> Rece
   }
 
   // No version is recorded until its scene has been copied.
-  claim before Farm.store(_, _, _) { io.copy_file returned _ }
+  claim before Farm.store(_, _, _, _) { io.copy_file returned _ }
   claim if succeeds { Farm.store returned _ }
 
   _lock = @lock()
@@ -191,7 +235,7 @@ pub fn Farm.submit(self, name: Name, scene: Path, submitted: Submission) -> Rece
 
   io.make_folders("{@folder(name)}/scenes")
   io.copy_file(scene, @scene_file(name, latest))
-  _ = @store(name, latest)
+  _ = @store(name, latest, is_new: previous is none)
   kept = latest.pictures.size
   Receipt { version: latest.version, kept, discarded: pictures_before - kept }
 }
@@ -199,7 +243,7 @@ pub fn Farm.submit(self, name: Name, scene: Path, submitted: Submission) -> Rece
 // Reads the shot, and puts right whatever an interrupted change left undone. Returns none if
 // there's no such shot. `in_use` has the versions that are being rendered.
 pub fn Farm.refresh(self, name: Str, in_use: [Version]) -> Saved? {
-  claim before Farm.store(_, _, stored) {
+  claim before Farm.store(_, _, stored, _) {
     last Farm.load returned some(loaded) and identical(stored, loaded)
   }
 
@@ -215,7 +259,7 @@ pub fn Farm.add_picture(self, name: Str, job: Job, took: Duration, picture: Path
   claim before io.rename(_, _) { Shot.add_picture returned true }
 
   // What it stores is the shot that it loaded, with this picture, which that shot wanted.
-  claim before Farm.store(_, _, stored) {
+  claim before Farm.store(_, _, stored, _) {
     io.rename returned _
       and last Farm.load returned some(was)
       and was.wants(job)
@@ -234,7 +278,7 @@ pub fn Farm.add_picture(self, name: Str, job: Job, took: Duration, picture: Path
   var latest = try @load(name)
   if not latest.add_picture(job, took) { return none }
   folder = @picture_folder(name, job.quality)
-  io.make_folders(folder)
+  make_subfolder(folder)
   io.rename(picture, "{folder}/{picture_name(job.frame)}")
   @store(name, latest)
 }

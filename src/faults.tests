@@ -76,7 +76,7 @@ test "an edit that meets its frame's picture is never lost" with scenarios {
     write_file("walk.scene", "x")
 
     // The submission stops at each of its steps in turn, for long enough that the render ends.
-    operation = each(1..=60)
+    operation = each(1..=100)
     (submitted, paused) = sim.pause_at_file_operation(
       operation,
       3s,
@@ -84,7 +84,7 @@ test "an edit that meets its frame's picture is never lost" with scenarios {
       _ => wait(2s),
     )
 
-    if operation == 60 { expect paused is none }
+    if operation == 100 { expect paused is none }
     expect submitted.exit_code == 0 and played("walk") == "" and not is_finished()
     wait(2m)
     expect played("walk") == "X" and logged(worker, "walk v2: finished") == 1
@@ -218,6 +218,8 @@ test "a shot that's removed and submitted anew gets none of its namesake's pictu
 
 test "a shot that's removed while its picture is being saved doesn't come back" with scenarios {
   with_studio(() => {
+    can_swap = each(true, false)
+    main_host().edit_disk(disk => disk.supports_swaps = can_swap)
     submit("walk", "ab", "--frames 0-1")
     worker = start_worker("")
     wait(5s)
@@ -259,6 +261,17 @@ test "whatever the worker is doing, it brings back nothing of a removed shot" wi
     wait(15s)
     expect not main_host().run_function(() => io.exists(removed))
     expect worker.exit_code() is none
+  })
+}
+
+test "a shot is edited and finished on a disk that can't swap files, as NFS can't" with scenarios {
+  with_studio(() => {
+    main_host().edit_disk(disk => disk.supports_swaps = false)
+    finish_walk()
+    submit("walk", "axc", "--changed 1")
+    _ = start_worker("")
+    wait(2m)
+    expect played("walk") == "AXC" and is_finished()
   })
 }
 
