@@ -123,6 +123,21 @@ test "an edit isn't lost if it comes while the worker is reading or saving the s
   })
 }
 
+test "the worker carries on while a scene is slow to copy" with scenarios {
+  with_studio(() => {
+    submit("walk", "abcd", "--frames 0-3")
+    worker = start_worker("")
+    write_file("big.scene", "x")
+    wait(5s)
+    set_disk_fault(:stalled("big.scene"))
+    submitter = start_command("submit farm big big.scene --frames 0")
+    wait(40s)
+    expect played("walk") == "abcd" and logged(worker, "took 10") == 4
+    set_disk_fault(:ok)
+    expect submitter.wait_for_exit(5s) == 0
+  })
+}
+
 test "a discarded picture doesn't come back after a power cut" with scenarios {
   with_studio(() => {
     finish_walk()
