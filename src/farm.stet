@@ -219,6 +219,9 @@ pub fn Farm.submit(self, name: Name, scene: Path, submitted: Submission) -> Rece
     }
   }
 
+  // The worker never waits for a copy, which takes as long as the artist's file is big or far away.
+  claim before io.copy_file(_, _) { Farm.lock never called }
+
   // No version is recorded until its scene has been copied.
   claim before Farm.store(_, _, _, _) { io.copy_file returned _ }
   claim if succeeds { Farm.store returned _ }

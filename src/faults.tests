@@ -138,6 +138,30 @@ test "the worker carries on while a scene is slow to copy" with scenarios {
   })
 }
 
+test "a slow submission doesn't change what the worker does meanwhile, or what renders cost" (
+  begins: Pause,
+  lasts: Pause,
+  is_same_shot: Bool,
+) with scenarios {
+  set_time_limit(120s)
+  with_studio(() => {
+    submit("walk", "ab", "--frames 0-1")
+    worker = start_worker("--on a --on slow --timeout 101s")
+    write_file("big.scene", "ab")
+    wait(1s * begins)
+    set_disk_fault(:stalled("big.scene"))
+    name = if is_same_shot { "walk" } else { "big" }
+    submitter = start_command("submit farm {name} big.scene --frames 0-1 --changed none")
+    wait(1s * max(lasts + 1, 103 - begins))
+    expect logged(worker, "on slow failed: it took too long") > 0
+    expect run_command("status farm").stdout.contains("walk v1")
+    set_disk_fault(:ok)
+    expect submitter.wait_for_exit(5s) == 0
+    wait(2m)
+    expect logged(worker, "on a took") == logged(worker, "took 10.") + logged(worker, "took 1m40.")
+  })
+}
+
 test "a discarded picture doesn't come back after a power cut" with scenarios {
   with_studio(() => {
     finish_walk()
