@@ -18,6 +18,7 @@
 - A resubmission has to say what changed. A changed range that's wholly outside the shot is refused as a typo.
 - `all` and `none` are refused beside another `--changed`.
 - Every submission that isn't refused makes a new version, even if the scene is the same.
+- Submissions take turns. Each counts from when its scene has been copied, and the worker and status carry on meanwhile.
 - A submission that leaves out the frames, the deadline or the frame rate keeps the earlier ones.
 - A picture whose file is removed counts as missing. Files in rough/ and final/ that aren't named like pictures are left alone.
 - A shot is dropped once its shot.json is gone, even if `rm` then finds that the worker has put something else in the folder. On a disk that can't swap two files, such as NFS, a removal in the instant before a save can still be undone.

@@ -222,25 +222,34 @@ pub fn Farm.submit(self, name: Name, scene: Path, submitted: Submission) -> Rece
   // The worker never waits for a copy, which takes as long as the artist's file is big or far away.
   claim before io.copy_file(_, _) { Farm.lock never called }
 
-  // No version is recorded until its scene has been copied.
-  claim before Farm.store(_, _, _, _) { io.copy_file returned _ }
+  // No version is recorded until its scene has been copied and moved into the shot.
+  claim before Farm.store(_, _, _, _) { io.copy_file returned _ and io.rename returned _ }
   claim if succeeds { Farm.store returned _ }
 
-  _lock = @lock()
-  var previous = @load(name)
-  pictures_before = previous?.pictures.size else 0
-  latest = if edit previous is some(existing) {
-    submitted.revise(edit existing)
-    copy existing
-  } else {
-    submitted.first_version(Random.below(1 << 53))
-  }
+  // Submissions take turns, so that a slow one can't land on top of a later one.
+  _turn = io.lock("{@top}/submit.lock")
 
+  // A mistake is refused before the wait for the copy.
+  _ = next_version(@look(name), submitted)
+  incoming: Path = "{@top}/.incoming"
+  io.remove(incoming, durable: false)
+  io.copy_file(scene, incoming)
+
+  _lock = @lock()
+  previous = @load(name)
+  pictures_before = previous?.pictures.size else 0
+  latest = next_version(previous, submitted)
   io.make_folders("{@folder(name)}/scenes")
-  io.copy_file(scene, @scene_file(name, latest))
+  io.rename(incoming, @scene_file(name, latest))
   _ = @store(name, latest, is_new: previous is none)
   kept = latest.pictures.size
   Receipt { version: latest.version, kept, discarded: pictures_before - kept }
+}
+
+inline fn next_version(take previous: Shot?, submitted: Submission) -> Shot {
+  var latest = previous else return submitted.first_version(Random.below(1 << 53))
+  submitted.revise(edit latest)
+  latest
 }
 
 // Reads the shot, and puts right whatever an interrupted change left undone. Returns none if

@@ -158,7 +158,25 @@ test "a slow submission doesn't change what the worker does meanwhile, or what r
     set_disk_fault(:ok)
     expect submitter.wait_for_exit(5s) == 0
     wait(2m)
-    expect logged(worker, "on a took") == logged(worker, "took 10.") + logged(worker, "took 1m40.")
+    expect logged(worker, "on a took") == logged(worker, "took 10.") + logged(worker, "took 100.")
+  })
+}
+
+test "a slow submission doesn't land on top of a later one" with scenarios {
+  with_studio(() => {
+    submit("walk", "a", "--frames 0")
+    write_file("big.scene", "b")
+    write_file("walk.scene", "c")
+    set_disk_fault(:stalled("big.scene"))
+    slow = start_command("submit farm walk big.scene --changed 0")
+    wait(1s)
+    later = start_command("submit farm walk walk.scene --changed 0")
+    wait(1s)
+    set_disk_fault(:ok)
+    expect slow.wait_for_exit(5s) == 0 and later.wait_for_exit(5s) == 0
+    _ = start_worker("")
+    wait(2m)
+    expect played("walk") == "C"
   })
 }
 

@@ -45,6 +45,7 @@ test "a mistaken submission is explained, and changes nothing" (mistake: Mistake
     refused = submit_walk(mistake.options)
     expect refused.exit_code == 2 and refused.stderr.contains(mistake.message)
     expect read_file("farm/shots/walk/shot.json") == before
+    expect read_file("farm/.incoming") is none
   })
 }
 
