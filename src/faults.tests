@@ -1,4 +1,5 @@
 // What happens when things go wrong, or happen at the same time.
+import file_details
 import io
 import sim
 import tasks
@@ -368,5 +369,23 @@ test "a paused shot takes no computer from the others, even if it's late" with s
     write_file("farm/shots/late/shot.json", "damaged")
     wait(2m)
     expect played("walk") == "A" and logged(worker, "late v1:") == 1
+  })
+}
+
+fn set_mode(path: Path, mode: Int) {
+  main_host().run_function(() => file_details.chmod(path, mode))
+}
+
+test "a shot whose folder is read-only is paused, and doesn't use up the computers" with scenarios {
+  with_studio(() => {
+    submit("late", "abc", "--frames 0-2 --due 1s")
+    submit("walk", "ab", "--frames 0-1")
+    set_mode("farm/shots/late", 0o555)
+    worker = start_worker("")
+    wait(4m)
+    expect played("walk") == "AB" and logged(worker, "late: paused") == 1
+    set_mode("farm/shots/late", 0o755)
+    wait(6m)
+    expect played("late") == "ABC" and logged(worker, "late: resumed") == 1
   })
 }
