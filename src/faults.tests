@@ -389,3 +389,41 @@ test "a shot whose folder is read-only is paused, and doesn't use up the compute
     expect played("late") == "ABC" and logged(worker, "late: resumed") == 1
   })
 }
+
+test "whichever of a shot's files can't be saved, it wastes at most a render for each computer"
+    with scenarios {
+  set_time_limit(120s)
+  with_studio(() => {
+    finish_walk()
+    submit("walk", "xyz", "--changed all")
+    (part, mode) = each(
+      (".", 0o755),
+      ("rough", 0o755),
+      ("final", 0o755),
+      ("play.ffconcat", 0o644),
+      ("shot.json", 0o644),
+    )
+
+    shot: Path = "farm/shots/walk"
+    place = if part == "." { shot } else { shot.inside(part) else panic("it's a plain name") }
+    set_mode(place, mode & 0o555)
+    worker = start_worker("--on a --on b")
+    wait(10m)
+    expect logged(worker, "wasn't saved") <= 2
+    expect logged(worker, "walk: paused") == if is_finished() { 0 } else { 1 }
+    set_mode(place, mode)
+    wait(5m)
+    expect played("walk") == "XYZ" and is_finished()
+  })
+}
+
+test "a shot whose pictures can't be moved to its disk is paused" with scenarios {
+  with_studio(() => {
+    finish_walk()
+    submit("walk", "xyz", "--changed all")
+    main_host().edit_disk(disk => disk.mount("farm/shots/walk/{each("rough", "final")}"))
+    worker = start_worker("--on a --on b")
+    wait(10m)
+    expect 1 <= logged(worker, "wasn't saved") <= 2 and logged(worker, "walk: paused") == 1
+  })
+}
