@@ -27,6 +27,6 @@
 - A computer that fails at a shot leaves that shot alone for a second, and twice as long after each further failure, up to a minute. It retries a frame only when the shot has nothing else for it, and never gives up. A new version starts afresh.
 - The worker notices a submission within a second, and a removed picture within a minute. A canceled render gets SIGTERM, and SIGKILL three seconds later.
 - A render counts only if it exits with 0 and leaves a file that isn't empty. If the render program can't be run at all, the worker stops.
-- A shot whose files can't be read or saved is paused until they can, and the others carry on.
+- A shot whose files can't be read or saved is paused until they can, and the others carry on. A picture that can't be saved when its render ends is rendered again afterward.
 - The worker removes the copy of an old version's scene within a minute of its last render's end.
 - The worker warns once about each deadline that comes to be at risk. Status shows whether it still is.

@@ -54,6 +54,7 @@ pub fn Farm.create(top: Path) -> Farm {
 fn Farm.lock(self) -> io.Lock { io.lock("{@top}/lock") }
 fn Farm.folder(self, name: Str) -> Path { "{@top}/shots/{name}" }
 fn Farm.record_file(self, name: Str) -> Path { "{@folder(name)}/shot.json" }
+fn Farm.playlist_file(self, name: Str) -> Path { "{@folder(name)}/play.ffconcat" }
 
 fn Farm.picture_folder(self, name: Str, quality: Quality) -> Path {
   "{@folder(name)}/{quality.name}"
@@ -124,7 +125,7 @@ fn Farm.store(self, name: Str, take stored: Shot, is_new: Bool = false) -> Saved
   }
 
   record = json.encode(stored).into_bytes()
-  save_if_different("{@folder(name)}/play.ffconcat", playlist.text(stored))
+  save_if_different(@playlist_file(name), playlist.text(stored))
   @save_record(name, record, is_new)
   for quality in Quality.all { @remove_discarded(name, stored, quality) }
   Saved { shot: stored, record }
@@ -293,6 +294,31 @@ pub fn Farm.add_picture(self, name: Str, job: Job, took: Duration, picture: Path
   make_subfolder(folder)
   io.rename(picture, "{folder}/{picture_name(job.frame)}")
   @store(name, latest)
+}
+
+// Fails if a picture couldn't be added to the shot. It makes the same kinds of write, which is far
+// cheaper than finding out by a render.
+pub fn Farm.try_saving(self, name: Str) {
+  // It leaves the record as it was.
+  claim before Farm.replace_record(_, replaced, contents) {
+    replaced == name
+      and last Farm.record(_, read_name) returned some(was)
+      and read_name == name
+      and contents == was
+  }
+
+  _lock = @lock()
+  record = @record(name) else return
+  for quality in Quality.all {
+    folder = @picture_folder(name, quality)
+    make_subfolder(folder)
+    io.save("{@top}/.trial", "a picture", durable: false)
+    io.rename("{@top}/.trial", "{folder}/.trial", durable: false)
+    io.remove("{folder}/.trial", durable: false)
+  }
+
+  if read_if_there(@playlist_file(name)) is some(list) { io.save(@playlist_file(name), list) }
+  @replace_record(name, record)
 }
 
 // Removes the copies of the scene that no render will read again.

@@ -27,6 +27,8 @@ type Worker {
   records: Map<Text, List<u8>> = Map(),
   // The latest error of each shot that can't be read or saved, so that it's logged only once.
   errors: Map<Text, Text> = Map(),
+  // The shots that a picture couldn't be added to. Each is paused until a trial save works.
+  unsaved: Set<Text> = Set(),
   // The deadline that each shot was last warned about. A favored shot catches up and falls back
   // again and again, which isn't news.
   warnings: Map<Text, Moment> = Map(),
@@ -97,7 +99,10 @@ fn Worker.follow_shots(edit self, is_full_check: Bool) {
   }
 
   for name in Set.of(listed + @records.keys()) {
-    @follow(name, is_full_check or @errors.has(name)) catch e {
+    {
+      @follow(name, is_full_check or @errors.has(name))
+      @check_saving(name)
+    } catch e {
       if tasks.is_canceled() { return }
       @plan.pause(name)
       if @errors.put(name, "{e}") != "{e}" { Log.line("{unquoted_line(name)}: paused: {e}") }
@@ -116,6 +121,12 @@ fn Worker.follow(edit self, name: Str, is_full_check: Bool) {
     @plan.forget(name)
     Log.line("{unquoted_line(name)}: removed")
   }
+}
+
+fn Worker.check_saving(edit self, name: Str) {
+  if not @unsaved.has(name) { return }
+  @farm.try_saving(name)
+  @unsaved.swap_remove(name)
 }
 
 fn Worker.adopt(edit self, name: Str, take saved: Saved) {
@@ -168,6 +179,7 @@ fn Worker.finish_render(edit self, ended: Ended) {
 fn Worker.keep_picture(edit self, render: Render, ended: Ended) -> Outcome {
   added = @farm.add_picture(render.shot_name, render.job, ended.took, ended.output) catch e {
     log_render(render, ended.computer, "wasn't saved: {e}")
+    @unsaved.add(render.shot_name)
     return :failed
   }
 
