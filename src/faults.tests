@@ -427,3 +427,20 @@ test "a shot whose pictures can't be moved to its disk is paused" with scenarios
     expect 1 <= logged(worker, "wasn't saved") <= 2 and logged(worker, "walk: paused") == 1
   })
 }
+
+test "status counts all the computers, though the disk was full as the worker started"
+    with scenarios {
+  with_studio(() => {
+    finish_walk()
+    write_file("farm/capacity", "1\n")
+    set_disk_fault(:full)
+    _ = start_worker("--on a --on b --on c")
+    wait(5s)
+    set_disk_fault(:ok)
+    wait(1m)
+
+    // Three computers need 4m23s, with the margins, and one would need 8m58s.
+    submit("walk", "xyz", "--changed all --due 6m")
+    expect run_command("status farm").stdout.contains("unfinished")
+  })
+}
