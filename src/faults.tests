@@ -444,3 +444,24 @@ test "status counts all the computers, though the disk was full as the worker st
     expect run_command("status farm").stdout.contains("unfinished")
   })
 }
+
+test "whatever becomes of the count of computers, status has it right a minute later" (
+  contents: List<u8>?,
+  after: Pause,
+) with scenarios {
+  set_time_limit(120s)
+  with_studio(() => {
+    finish_walk()
+    _ = start_worker("--on a --on b --on c")
+    wait(1s + 1s * after)
+    if contents is some(bytes) {
+      write_file("farm/capacity", bytes)
+    } else {
+      remove_file("farm/capacity")
+    }
+
+    wait(62s)
+    submit("walk", "xyz", "--changed all --due 6m")
+    expect run_command("status farm").stdout.contains("unfinished")
+  })
+}
