@@ -340,7 +340,7 @@ pub fn Farm.look(self, name: Str) -> Shot? {
 
 // The worker notes how many computers it counts on, so that status judges deadlines as it does.
 pub fn Farm.save_capacity(self, computers: ComputerCount) {
-  io.save("{@top}/capacity", "{computers}\n")
+  save_if_different("{@top}/capacity", "{computers}\n")
 }
 
 // Before any worker has run, it's 1.

@@ -32,7 +32,7 @@ type Worker {
   // The deadline that each shot was last warned about. A favored shot catches up and falls back
   // again and again, which isn't news.
   warnings: Map<Text, Moment> = Map(),
-  capacity: Int? = none,  // as it was last saved
+  capacity: Int? = none,  // the last one that it tried to save
 }
 
 // Works until the task is canceled.
@@ -81,7 +81,7 @@ fn Worker.work(edit self) {
     is_full_check = Clock.monotonic() >= next_full_check
     if is_full_check { next_full_check = Clock.monotonic() + full_check_interval }
     @follow_shots(is_full_check)
-    @report_deadlines()
+    @report_deadlines(is_full_check)
     for computer, render in @plan.running {
       if not @plan.is_wanted(render) { @renderer.cancel(computer) }
     }
@@ -136,15 +136,16 @@ fn Worker.adopt(edit self, name: Str, take saved: Saved) {
   @plan.track(name, latest)
 }
 
-fn Worker.report_deadlines(edit self) {
+fn Worker.report_deadlines(edit self, is_full_check: Bool) {
   for name, due in @plan.at_risk(Clock.now()) {
     if @warnings.put(name, due) != due {
       Log.line("{unquoted_line(name)}: at risk of missing its deadline")
     }
   }
 
+  // A full check saves it again, in case the last save failed.
   capacity = @plan.capacity()
-  if replace(edit @capacity, capacity) != capacity {
+  if replace(edit @capacity, capacity) != capacity or is_full_check {
     @farm.save_capacity(capacity) catch e { Log.line("status may misjudge the deadlines: {e}") }
   }
 }
