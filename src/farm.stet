@@ -132,7 +132,11 @@ fn Farm.store(self, name: Str, take stored: Shot, is_new: Bool = false) -> Saved
 }
 
 fn save_if_different(file: Path, contents: [u8]) {
-  claim if succeeds { io.save returned _ or io.sync_parent returned _ }
+  // It saves these contents, unless it has found them there.
+  claim if succeeds {
+    (any io.save(_, saved) returned _ { saved == contents })
+      or (last read_if_there returned some(had) and had == contents and io.sync_parent returned _)
+  }
 
   // A process that saved the same contents may have been killed before they were durable.
   if read_if_there(file) == contents { io.sync_parent(file) } else { io.save(file, contents) }
@@ -141,7 +145,9 @@ fn save_if_different(file: Path, contents: [u8]) {
 // Unless the shot is new, this doesn't put back a record that has been removed.
 fn Farm.save_record(self, name: Str, record: [u8], is_new: Bool) {
   claim if succeeds {
-    io.save returned _ or Farm.replace_record returned _ or io.sync_parent returned _
+    (is_new and any io.save(_, saved) returned _ { saved == record })
+      or (any Farm.replace_record(_, _, saved) returned _ { saved == record })
+      or (last read_if_there returned some(had) and had == record and io.sync_parent returned _)
   }
 
   file = @record_file(name)
@@ -156,6 +162,10 @@ fn Farm.save_record(self, name: Str, record: [u8], is_new: Bool) {
 
 // Fails if there's no record to replace.
 fn Farm.replace_record(self, name: Str, record: [u8]) {
+  claim if succeeds {
+    any io.stage(_, staged, _) returned _ { staged == record }
+  }
+
   claim if succeeds { io.swap returned true or io.rename returned _ }
 
   file = @record_file(name)
@@ -270,6 +280,13 @@ pub fn Farm.refresh(self, name: Str, in_use: [Version]) -> Saved? {
 // and leaves the file where it is.
 pub fn Farm.add_picture(self, name: Str, job: Job, took: Duration, picture: Path) -> Saved? {
   claim before io.rename(_, _) { Shot.add_picture returned true }
+
+  // A picture that the saved shot wants is stored, unless the disk fails.
+  claim if succeeds {
+    last Farm.load returned loaded
+      and (result is not none) == (loaded is some(was) and was.wants(job))
+      and (result is none or Farm.store returned _)
+  }
 
   // What it stores is the shot that it loaded, with this picture, which that shot wanted.
   claim before Farm.store(_, _, stored, _) {
