@@ -4,6 +4,11 @@
 - **What renders a frame?** The spec names no renderer and no way to reach the computers. The worker runs a program of the artist's for each picture, and tells it which computer to use.
 - **What if a submission changes the shot's length?** Cutting a frame discards it, and an edit may discard only the frames in its changed ranges. So a cut is refused unless the changed ranges cover the frames that go.
 - **Should a shot that's already late still be favored?** It is, even if that makes a later shot late too. The artist can move or remove its deadline.
+- **Should rough times go on counting once a shot has a final picture?** They don't: a final render is then estimated from other finals alone. So one cheap final hides frames that the roughs showed to be heavy, and the shot can lose its favor and miss a deadline that it could have met. The alternative is to scale a neighbor's final time by the two frames' rough times, which the record would have to keep.
+- **Should a frame that fails slowly be retried for ever?** It is, after a rest of a minute at most, so one that crashes after twenty minutes can take much of a computer from the other shots. The alternative is a rest that grows with the time that was lost, or giving up until the next version.
+- **Should a finished picture be held while its shot can't be saved?** It's rendered again, which costs up to one render for each computer. The alternative is to keep it aside until the shot resumes.
+- **Should renders get SIGTERM if the worker itself is killed?** They're killed with it at once, so a script can't stop its remote render. That render's picture is never used, but its computer stays busy.
+- **Which player is the playlist for?** It's plain ffconcat with exact durations, and no player has been at hand to try it. FFmpeg may round the times of still images to 1/25 s, and so drop frames above 25 fps. Giving each entry a frame rate should avoid that, but the player would probably need `-safe 0`.
 
 ## Rules that must always hold
 1. An edit costs me only the frames in its changed ranges, whether they're done or being rendered.

@@ -48,8 +48,8 @@ Of a submission:
 - They give the version the frames, frame rate and deadline that were submitted, or else the earlier ones. Reading `--due`, saving those details, and splitting the command line into options are only tested.
 
 Of a shot's record:
-- No edit is ever forgotten, and no picture is from before the last edit of its frame. The second is also checked whenever a record is read. That a render is given its version's copy of the scene is only tested.
-- A final picture is never replaced, by a rough one or any other, and a render of the latest version that improves its frame is kept. The worker moves a file into the shot only after the record has taken it.
+- No edit is ever forgotten, and no picture is from before the last edit of its frame. The second is also checked whenever a record is read. That a render is given its version's copy of the scene, and that its picture is handed in under that version, is only tested.
+- A final picture is never replaced, by a rough one or any other, and a render that the shot still wants is kept when it's handed in, unless the disk fails. That includes any render of the latest version that improves its frame. The worker moves a file into the shot only after the record has taken it.
 - A shot counts as finished, and its row in status says so, exactly when every frame has a final picture made since the last edit affecting it. The worker logs it only then.
 - The playlist and the record are saved before any picture is removed, and tidying up removes no picture that the record has. Which file is read or written for each is only tested.
 
@@ -65,4 +65,4 @@ Of each render that the worker starts, where a shot *has work* for a computer if
 
 Those are about the shots as the worker last read them. That it notices a change is only tested.
 
-The rest is only tested too: the spread of frames within a pass, retries, running and stopping processes, locking, and keeping the files in step with the record. The tests cover kills, power cuts, a full disk and edits that race with renders. The playlist hasn't been tried in a real player, nor the worker on a network drive.
+The rest is only tested too: the spread of frames within a pass, retries, running and stopping processes, locking, and keeping the files in step with the record. The tests cover kills, power cuts, a full disk, read-only folders, scenes that are slow to copy, and edits and removals that race with renders. The playlist hasn't been tried in a real player, nor the worker on a network drive.
