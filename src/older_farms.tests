@@ -1,0 +1,104 @@
+// Farms from before a record kept the rough times of its final pictures.
+import server/scenarios { read_file, run_command, write_file }
+import ./frames { Frame }
+import ./shot { Quality }
+import ./studio { with_studio }
+
+// Writes a shot as that program did. Times are in milliseconds, and `latest` is rough, then final.
+fn write_shot(name: Str, frames: Str, pictures: [(Frame, Quality, Int)], latest: (Int, Int)) {
+  listed = pictures.map(((frame, quality, took)) => {
+    "[{frame},\{\"quality\":\"{quality.name}\",\"version\":1,\"took\":{took}}]"
+  })
+
+  write_file("farm/capacity", "1\n")
+  write_file("farm/shots/{name}/scenes/v1-s.txt", "scene\n")
+  write_file(
+    "farm/shots/{name}/shot.json",
+    [
+      "\{\"id\":7,\"details\":\{\"scene_name\":\"s.txt\",\"frames\":\"{frames}\",\"frame_rate\":24},",
+      "\"version\":1,\"edits\":[],\"pictures\":[{listed.join(",")}],",
+      "\"latest_times\":[[\"rough\",{latest.0}],[\"final\",{latest.1}]]}",
+    ].join(""),
+  )
+  for (frame, quality, _) in pictures {
+    write_file("farm/shots/{name}/{quality.name}/{frame.zero_pad(4)}.png", "picture\n")
+  }
+}
+
+fn status() -> Text {
+  shown = run_command("status farm")
+  expect shown.exit_code == 0
+  shown.stdout
+}
+
+test "a cheap final doesn't hide heavy frames from status, and every picture is kept"
+    with scenarios {
+  with_studio(() => {
+    write_shot(
+      "blast",
+      "1-4",
+      [(1, :final, 360_000), (2, :rough, 60_000), (3, :rough, 1_200_000), (4, :rough, 1_200_000)],
+      (1_200_000, 360_000),
+    )
+
+    expect status() == """
+      SHOT      FRAMES  FINAL  ROUGH  WORK LEFT  DUE  STATE
+      blast v1  #+++      1/4      3      4h06m    -  unfinished
+
+      """
+    write_file("s.txt", "scene\n")
+    expect run_command("submit farm blast s.txt --changed none --due 16245s").stdout
+      == "blast v2: kept 4 pictures, discarded 0\n"
+    expect status() == """
+      SHOT      FRAMES  FINAL  ROUGH  WORK LEFT       DUE  STATE
+      blast v2  #+++      1/4      3      4h06m  in 4h30m  at risk
+
+      """
+    expect read_file("farm/shots/blast/final/0001.png") == "picture\n"
+  })
+}
+
+test "a gap and an older final take their rough times from their neighbors" with scenarios {
+  with_studio(() => {
+    write_shot(
+      "walk",
+      "1-6",
+      [
+        (1, :final, 8000),
+        (2, :rough, 2000),
+        (4, :rough, 10_000),
+        (5, :rough, 5000),
+        (6, :final, 40_000),
+      ],
+      (5000, 40_000),
+    )
+
+    expect status() == """
+      SHOT     FRAMES  FINAL  ROUGH  WORK LEFT  DUE  STATE
+      walk v1  #+.++#    2/6      3      2m24s    -  unfinished
+
+      """
+  })
+}
+
+test "with only older finals, a frame costs what its neighbors did" with scenarios {
+  with_studio(() => {
+    write_shot("fix", "1-4", [(1, :final, 10_000), (4, :final, 30_000)], (2000, 30_000))
+    expect status() == """
+      SHOT    FRAMES  FINAL  ROUGH  WORK LEFT  DUE  STATE
+      fix v1  #..#      2/4      0        44s    -  unfinished
+
+      """
+  })
+}
+
+test "with no final left in an older farm, one costs ten rough ones" with scenarios {
+  with_studio(() => {
+    write_shot("redo", "1-3", [(1, :rough, 1000), (3, :rough, 3000)], (3000, 4000))
+    expect status() == """
+      SHOT     FRAMES  FINAL  ROUGH  WORK LEFT  DUE  STATE
+      redo v1  +.+       0/3      2      1m02s    -  unfinished
+
+      """
+  })
+}

@@ -1,0 +1,33 @@
+// Whether shots are finished in time, when the real main runs renders of many different lengths.
+import io
+import tasks
+import server/scenarios { becomes_true }
+import ./main
+import ./studio { logged, start_worker, submit }
+
+// A scene has a word for each frame, from frame 1, which is how many milliseconds its final render
+// takes. A rough one takes a tenth of that.
+fn timed_renderer() -> u8 {
+  [_, scene, frame, quality, output] = Env.args() else panic("wrong arguments")
+  words = io.read_text("{scene}") catch _ { return 4 }
+  at = frame.to_int() else panic("the frame is a number")
+  word = words.words().get(at - 1) else panic("the scene has the frame")
+  cost = 1ms * (word.to_int() else panic("it's a time"))
+  if tasks.sleep(if quality == "rough" { cost / 10 } else { cost }) is not :woke { return 4 }
+  io.save("{output}", "a picture", durable: false) catch _ { return 4 }
+  0
+}
+
+fn with_timed_studio(scene: fn()) {
+  scenarios.run(main.main, autostart: false, other_programs: _ => timed_renderer(), scene)
+}
+
+test "a shot with a light start and a heavy end meets its deadline" with scenarios {
+  set_time_limit(120s)
+  with_timed_studio(() => {
+    submit("blast", "100 ".repeat(10) + "2000 ".repeat(10), "--frames 1-20 --due 30s")
+    submit("long", "1000 ".repeat(400), "--frames 1-400")
+    worker = start_worker("")
+    expect becomes_true(30s, () => logged(worker, "blast v1: finished") == 1)
+  })
+}
