@@ -1,3 +1,4 @@
+import json
 import ./samples { new_shot, range, render }
 
 test "nothing is known before the first picture, and nothing is left after the last" {
@@ -59,4 +60,111 @@ test "if all renders cost the same, the estimate is exact" (done: List<(InShot, 
   }
 
   expect estimate(walk)?.work == left
+}
+
+type Weight = Int where 1 <= it <= 1000
+type Factor = Int where 1 <= it <= 50
+
+test "however uneven the frames, the roughs and any one final show just what's left" (
+  weights: [Weight; 12],
+  factor: Factor,
+  first: InShot,
+  others: List<InShot>,
+) {
+  var walk = new_shot(0, 11), left = 0s
+  finished = Set.of([first] + others)
+  for frame in 0..=11 {
+    rough = 1s * weights[frame]
+    render(edit walk, [frame], :rough, rough)
+    if finished.has(frame) {
+      render(edit walk, [frame], :final, rough * factor)
+    } else {
+      left += rough * factor
+    }
+  }
+
+  expect estimate(walk)?.work == left
+}
+
+// The rules of estimating, a frame at a time and in seconds.
+type Model {
+  roughs: Map<Int, F64> = Map(),
+  finals: Map<Int, F64> = Map(),
+  latest_rough: F64? = none,
+  latest_final: F64? = none,
+  latest_ratio: F64? = none,
+}
+
+// The frame's own value, or else the mean of the nearest on each side.
+fn around(known: Map<Int, F64>, frame: Int) -> F64? {
+  before = known.keys().filter(other => other <= frame).max()
+  after = known.keys().filter(other => other >= frame).min()
+  (known[try (before else after)] + known[try (after else before)]) / 2.0
+}
+
+// What the frame's rough render and its final one would cost.
+fn Model.costs(self, frame: Int) -> (F64, F64)? {
+  rough = around(@roughs, frame) else {
+    final = try (around(@finals, frame) else @latest_final else @latest_rough.map(t => t * 10.0))
+    return (@latest_rough else (final / 10.0), final)
+  }
+
+  var ratios = Map<Int, F64>()
+  for other, took in @finals { ratios[other] = took / (try around(@roughs, other)) }
+  (rough, rough * (around(ratios, frame) else @latest_ratio else 10.0))
+}
+
+fn Model.renders_left(self) -> List<F64>? {
+  var left = List<F64>()
+  for frame in 0..=11 {
+    (rough, final) = try @costs(frame)
+    if @finals.has(frame) { continue }
+    left.push(final)
+    if not @roughs.has(frame) { left.push(rough) }
+  }
+
+  left
+}
+
+fn Model.discard(edit self, frame: Int) {
+  @roughs.swap_remove(frame)
+  @finals.swap_remove(frame)
+}
+
+type Step = rough(InShot, Weight) | final(InShot, Weight) | change(InShot, InShot) | lose(InShot)
+
+test "matches a model of what each render costs, even from a saved record" (steps: List<Step>) {
+  var walk = new_shot(0, 11), model = Model {}
+  for step in steps {
+    match step {
+      :rough(frame, seconds) => if walk.lacks(frame, :rough) {
+        render(edit walk, [frame], :rough, 1s * seconds)
+        model.roughs[frame] = F64(seconds)
+        model.latest_rough = F64(seconds)
+      }
+      :final(frame, seconds) => if walk.lacks(frame, :final) {
+        render(edit walk, [frame], :final, 1s * seconds)
+        model.finals[frame] = F64(seconds)
+        model.latest_final = F64(seconds)
+        model.latest_ratio = around(model.roughs, frame).map(rough => F64(seconds) / rough)
+      }
+      :change(a, b) => {
+        walk.revise(walk.details, [range(min(a, b), max(a, b))])
+        for frame in min(a, b)..=max(a, b) { model.discard(frame) }
+      }
+      :lose(frame) => {
+        walk.forget_pictures(Set.of([frame]))
+        model.discard(frame)
+      }
+    }
+
+    walk = json.decode_saved<Shot>(json.encode(walk))
+    found = estimate(walk)
+    expect (found is none) == (model.renders_left() is none)
+    if found is some(total) and model.renders_left() is some(left) {
+      // Each render's cost is rounded to a microsecond.
+      expect (total.work.float_seconds() - left.sum()).abs() < 0.000_024
+      expect (total.longest.float_seconds() - (left.max() else 0.0)).abs() < 0.000_002
+    }
+  }
 }
