@@ -4,7 +4,6 @@
 - **What renders a frame?** The spec names no renderer and no way to reach the computers. The worker runs a program of the artist's for each picture, and tells it which computer to use.
 - **What if a submission changes the shot's length?** Cutting a frame discards it, and an edit may discard only the frames in its changed ranges. So a cut is refused unless the changed ranges cover the frames that go.
 - **Should a shot that's already late still be favored?** It is, even if that makes a later shot late too. The artist can move or remove its deadline.
-- **Should rough times go on counting once a shot has a final picture?** They don't: a final render is then estimated from other finals alone. So one cheap final hides frames that the roughs showed to be heavy, and the shot can lose its favor and miss a deadline that it could have met. The alternative is to scale a neighbor's final time by the two frames' rough times, which the record would have to keep.
 - **Should a frame that fails slowly be retried for ever?** It is, after a rest of a minute at most, so one that crashes after twenty minutes can take much of a computer from the other shots. The alternative is a rest that grows with the time that was lost, or giving up until the next version.
 - **Should a finished picture be held while its shot can't be saved?** It's rendered again, which costs up to one render for each computer. The alternative is to keep it aside until the shot resumes.
 - **Should renders get SIGTERM if the worker itself is killed?** They're killed with it at once, so a script can't stop its remote render. That render's picture is never used, but its computer stays busy.
@@ -18,6 +17,7 @@
 5. I can always play the whole shot, with the best picture that each frame has.
 6. I get widely spaced rough frames first, then the gaps, and then final ones.
 7. No computer starts on a shot that can wait while a shot that's at risk of missing its deadline has work for it.
+8. An older farm opens with every picture kept.
 
 ## Other rules
 - A resubmission has to say what changed. A changed range that's wholly outside the shot is refused as a typo.
@@ -28,7 +28,11 @@
 - A picture whose file is removed counts as missing. Files in rough/ and final/ that aren't named like pictures are left alone.
 - A shot is dropped once its shot.json is gone, even if `rm` then finds that the worker has put something else in the folder. On a disk that can't swap two files, such as NFS, a removal in the instant before a save can still be undone.
 - A shot's record that can't be read is reported, and never overwritten.
-- Until a shot has had a final render, one is taken to cost ten rough ones. All computers are taken to be equally fast, and one that fails at every unfinished shot isn't counted on.
+- A frame's rough time stays known after its final comes, until that picture is discarded or removed. Where it isn't known, it's the mean of the nearest known one on each side, or the one.
+- A final's ratio is its time divided by its frame's rough time. A missing final costs its frame's rough time multiplied by the mean ratio of the nearest final on each side, or the one. If a final's rough time is zero, its own time stands in for that product.
+- With no final left, the ratio is that of the last one made, as it was then, or ten if that isn't known.
+- If no frame's rough time is known, a final costs the mean of the nearest finals, or else what the latest did, and a rough what the latest did. If only one kind has been timed, a final is taken to cost ten roughs.
+- All computers are taken to be equally fast, and one that fails at every unfinished shot isn't counted on.
 - A computer that fails at a shot leaves that shot alone for a second, and twice as long after each further failure, up to a minute. It retries a frame only when the shot has nothing else for it, and never gives up. A new version starts afresh.
 - The worker notices a submission within a second, and a removed picture within a minute. A canceled render gets SIGTERM, and SIGKILL three seconds later.
 - A render counts only if it exits with 0 and leaves a file that isn't empty. If the render program can't be run at all, the worker stops.

@@ -1,70 +1,73 @@
 // Estimates what a shot's remaining renders will cost, from the finished ones beside them.
-import ./frames { Frame }
-import ./shot { Quality, Shot }
+import ./shot { Shot }
+import ./timings { Ratio, Sample, time_at }
 
-// How many rough renders a final one is taken to cost, until the shot has had one.
+// How many rough renders a final one is taken to cost, where nothing better is known.
 const assumed_ratio = 10
 
 // `work` is the time that one computer would need, and `longest` is the slowest single render.
 pub data Estimate { work: Duration = 0s, longest: Duration = 0s }
 
-data Sample { frame: Frame, took: Duration }
+// What each of a frame's two renders would cost.
+data Costs { rough: Duration, final: Duration }
 
 // Returns none if none of the shot's renders has been timed yet.
 pub fn estimate(of: Shot) -> Estimate? {
-  pictured = of.pictures.keys().sorted()
-  rough = samples(of, pictured, :rough)
-  var final = samples(of, pictured, :final)
-  if final.is_empty() {
-    final = rough.map(sample => Sample { ..sample, took: sample.took * assumed_ratio })
+  roughs = of.rough_times()
+  finals = of.final_times()
+  if roughs.is_empty() { return from_finals(of, finals) }
+
+  ratios = finals.map(sample => Sample {
+    frame: sample.frame,
+    value: Ratio { final: sample.value, rough: time_at(roughs, sample.frame) },
+  })
+
+  add_up(of, frame => {
+    rough = time_at(roughs, frame)
+    final = if ratios.is_empty() {
+      of.latest_ratio?.scale(rough) else (rough * assumed_ratio)
+    } else {
+      timings.mean_at(ratios, frame, ratio => ratio.scale(rough))
+    }
+
+    Costs { rough, final }
+  })
+}
+
+// For a shot in which no frame's rough time is known. If an edit has left no picture of a quality,
+// its latest time stands for the whole shot.
+fn from_finals(of: Shot, take finals: List<Sample<Duration>>) -> Estimate? {
+  rough = of.latest_times.get(:rough)
+  if finals.is_empty() {
+    latest = try (of.latest_times.get(:final) else rough.map(took => took * assumed_ratio))
+    finals.push(Sample { frame: of.details.frames.first, value: latest })
   }
 
-  if final.is_empty() { return none }
+  add_up(of, frame => {
+    final = time_at(finals, frame)
+    Costs { rough: rough else (final / assumed_ratio), final }
+  })
+}
 
-  // All the frames of a gap have the same neighbors, so they're counted together.
+// All the frames of a gap have the same neighbors, so they're counted together.
+fn add_up(of: Shot, costs_at: fn(Int) -> Costs) -> Estimate {
   var total = Estimate {}, gap_start: Int = of.details.frames.first
-  for frame in pictured {
-    total.add_gap(gap_start, frame, rough, final)
-    if of.lacks(frame, :final) { total.add(1, cost_at(final, frame)) }
+  for frame in of.pictures.keys().sorted() {
+    total.add_gap(gap_start, frame, costs_at)
+    if of.lacks(frame, :final) { total.add(1, costs_at(frame).final) }
     gap_start = frame + 1
   }
 
-  total.add_gap(gap_start, of.details.frames.last + 1, rough, final)
+  total.add_gap(gap_start, of.details.frames.last + 1, costs_at)
   total
 }
 
-// The times of the pictures of one quality, in order of frame. If an edit has left none, the latest
-// time stands for the whole shot.
-fn samples(of: Shot, pictured: [Frame], quality: Quality) -> List<Sample> {
-  timed = pictured
-    .filter(frame => of.pictures[frame].quality == quality)
-    .map(frame => Sample { frame, took: of.pictures[frame].took })
-  if timed.is_empty() and of.latest_times.get(quality) is some(took) {
-    return [Sample { frame: of.details.frames.first, took }]
-  }
-
-  timed
-}
-
-// The mean of the nearest sample on each side, or just the one if there's only one side.
-fn cost_at(known: [Sample], frame: Int) -> Duration {
-  require not known.is_empty()
-
-  at = known.partition_point(sample => sample.frame < frame)
-  if at == known.size { return known[at - 1].took }
-  if at == 0 or known[at].frame == frame { return known[at].took }
-  (known[at - 1].took + known[at].took) / 2
-}
-
 // Adds the frames from `start` up to `end`, which have no picture and so need both renders.
-fn Estimate.add_gap(edit self, start: Int, end: Int, rough: [Sample], final: [Sample]) {
+fn Estimate.add_gap(edit self, start: Int, end: Int, costs_at: fn(Int) -> Costs) {
   if start == end { return }
-  final_cost = cost_at(final, start)
-  @add(end - start, final_cost)
-  @add(
-    end - start,
-    if rough.is_empty() { final_cost / assumed_ratio } else { cost_at(rough, start) },
-  )
+  costs = costs_at(start)
+  @add(end - start, costs.final)
+  @add(end - start, costs.rough)
 }
 
 fn Estimate.add(edit self, count: Int, cost: Duration) {

@@ -1,5 +1,6 @@
 import json
 import ./samples { new_shot, range, render }
+import ./shot { Quality }
 
 test "nothing is known before the first picture, and nothing is left after the last" {
   var walk = new_shot(1, 2)
@@ -39,6 +40,32 @@ test "after an edit of every frame, the latest times serve until there are new o
   expect estimate(walk)?.work == 62s * 4
   render(edit walk, [2], :final, 5s)
   expect estimate(walk)?.work == 7s * 3
+}
+
+test "after an edit of every frame, new roughs are scaled as the last final was" {
+  var walk = new_shot(1, 2)
+  render(edit walk, [1, 2], :rough, 2s)
+  render(edit walk, [2], :final, 60s)
+  render(edit walk, [1], :final, 6s)
+  walk.revise(walk.details, [range(1, 2)])
+  render(edit walk, [1, 2], :rough, 5s)
+  expect estimate(walk)?.work == 15s * 2
+}
+
+test "a final whose rough took no time is taken as it is" {
+  var walk = new_shot(1, 3)
+  render(edit walk, [1, 2], :rough, 0s)
+  render(edit walk, [3], :rough, 1s)
+  render(edit walk, [1], :final, 7s)
+  expect estimate(walk)?.work == 7s * 2
+}
+
+test "a huge ratio gives a huge estimate" {
+  var walk = new_shot(1, 2)
+  render(edit walk, [1], :rough, 1us)
+  render(edit walk, [2], :rough, 9h)
+  render(edit walk, [1], :final, 9h)
+  expect estimate(walk) is some(total) and total.work > forever
 }
 
 type InShot = Int where 0 <= it <= 11

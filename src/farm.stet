@@ -297,7 +297,8 @@ pub fn Farm.add_picture(self, name: Str, job: Job, took: Duration, picture: Path
       and every frame: Frame {
         stored.pictures.get(frame)
           == if frame == job.frame {
-            Picture { quality: job.quality, version: job.version, took }
+            rough_took = was.pictures.get(frame)?.took
+            Picture { quality: job.quality, version: job.version, took, rough_took }
           } else {
             was.pictures.get(frame)
           }

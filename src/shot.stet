@@ -3,6 +3,7 @@
 import json { Json }
 import time
 import ./frames { Frame, Range }
+import ./timings { Ratio, Sample }
 
 pub type Version = Int where it >= 1
 pub type FrameRate = Int where 1 <= it <= 1_000_000  // A playlist counts in microseconds.
@@ -14,8 +15,13 @@ pub data Details { scene_name: Text, frames: Range, frame_rate: FrameRate, due: 
 // A resubmission: the version that it made, and the frames that differ from the version before.
 pub data Edit { version: Version, changed: List<Range> }
 
-// `version` is the one that it was rendered from.
-pub data Picture { quality: Quality, version: Version, took: time.Milliseconds }
+pub data Picture {
+  quality: Quality,
+  version: Version,  // the one that it was rendered from
+  took: time.Milliseconds,
+  // How long the rough picture took that this one replaced. An older farm didn't keep that.
+  rough_took: time.Milliseconds? = none,
+}
 
 // An order to render one frame from one version of a shot.
 pub data Job { shot_id: Int, version: Version, frame: Frame, quality: Quality }
@@ -29,6 +35,8 @@ pub type Shot {
   pub readonly pictures: Map<Frame, Picture> = Map(),
   // How long the latest render of each quality took, even if its picture has been discarded since.
   pub readonly latest_times: Map<Quality, time.Milliseconds> = Map(),
+  // The same for the latest final render's ratio. It's none if no rough time was known then.
+  pub readonly latest_ratio: Ratio? = none,
 }
   claim every change in @edits { change.version <= @version }
   claim every frame, picture in @pictures {
@@ -145,7 +153,12 @@ pub fn Shot.wants(self, job: Job) -> Bool {
 pub fn Shot.add_picture(edit self, job: Job, took: Duration) -> Bool {
   claim result == (old self).wants(job)
   claim if result {
-    @pictures.get(job.frame) == Picture { quality: job.quality, version: job.version, took }
+    @pictures.get(job.frame) == Picture {
+      quality: job.quality,
+      version: job.version,
+      took,
+      rough_took: (old @pictures).get(job.frame)?.took,
+    }
   }
 
   claim if not result { identical(self, old self) }
@@ -160,9 +173,32 @@ pub fn Shot.add_picture(edit self, job: Job, took: Duration) -> Bool {
   }
 
   if not @wants(job) { return false }
-  @pictures[job.frame] = Picture { quality: job.quality, version: job.version, took }
+  if job.quality is :final { @latest_ratio = @ratio_of(job.frame, took) }
+  rough_took = @pictures.get(job.frame)?.took
+  @pictures[job.frame] = Picture { quality: job.quality, version: job.version, took, rough_took }
   @latest_times[job.quality] = took
   true
+}
+
+fn Shot.ratio_of(self, frame: Frame, final: Duration) -> Ratio? {
+  known = @rough_times()
+  if known.is_empty() { none } else { Ratio { final, rough: timings.time_at(known, frame) } }
+}
+
+// A frame's rough time stays known after its final picture comes.
+pub fn Shot.rough_times(self) -> List<Sample<Duration>> {
+  @times(picture => if picture.quality is :rough { picture.took } else { picture.rough_took })
+}
+
+pub fn Shot.final_times(self) -> List<Sample<Duration>> {
+  @times(picture => if picture.quality is :final { picture.took } else { none })
+}
+
+fn Shot.times(self, time_of: fn(Picture) -> Duration?) -> List<Sample<Duration>> {
+  var known =
+    @pictures.filter_map((frame, picture) => Sample { frame, value: try time_of(picture) })
+  known.sort_by_int(sample => sample.frame)
+  known
 }
 
 // Forgets the pictures whose files have been removed, so that they're rendered again.

@@ -1,5 +1,6 @@
 // Whether shots are finished in time, when the real main runs renders of many different lengths.
 import io
+import sim
 import tasks
 import server/scenarios { becomes_true }
 import ./main
@@ -19,6 +20,8 @@ fn timed_renderer() -> u8 {
 }
 
 fn with_timed_studio(scene: fn()) {
+  // The simulation would add 8 ms to each render, and a short rough would no longer be a tenth.
+  sim.set_max_delay(0ms)
   scenarios.run(main.main, autostart: false, other_programs: _ => timed_renderer(), scene)
 }
 
