@@ -7,14 +7,15 @@ import ./main
 import ./studio { logged, start_worker, submit }
 
 // A scene has a word for each frame, from frame 1, which is how many milliseconds its final render
-// takes. A rough one takes a tenth of that.
+// takes. A rough one takes a tenth of that. With a ! before it, the final one then crashes.
 fn timed_renderer() -> u8 {
   [_, scene, frame, quality, output] = Env.args() else panic("wrong arguments")
   words = io.read_text("{scene}") catch _ { return 4 }
   at = frame.to_int() else panic("the frame is a number")
   word = words.words().get(at - 1) else panic("the scene has the frame")
-  cost = 1ms * (word.to_int() else panic("it's a time"))
+  cost = 1ms * (word.trim_prefix("!").to_int() else panic("it's a time"))
   if tasks.sleep(if quality == "rough" { cost / 10 } else { cost }) is not :woke { return 4 }
+  if quality == "final" and word.starts_with("!") { return 3 }
   io.save("{output}", "a picture", durable: false) catch _ { return 4 }
   0
 }
@@ -32,5 +33,18 @@ test "a shot with a light start and a heavy end meets its deadline" with scenari
     submit("long", "1000 ".repeat(400), "--frames 1-400")
     worker = start_worker("")
     expect becomes_true(30s, () => logged(worker, "blast v1: finished") == 1)
+  })
+}
+
+test "a late shot's slow crash costs another shot only two tries" with scenarios {
+  with_timed_studio(() => {
+    submit("late", "!4000", "--frames 1 --due 0s")
+    submit("walk", "1000 ".repeat(20), "--frames 1-20")
+    worker = start_worker("")
+    expect becomes_true(31s, () => logged(worker, "walk v1: finished") == 1)
+    expect logged(worker, "late v1: final 1 on local failed") == 2
+
+    // With nothing else to do, the computer goes straight back to it.
+    expect becomes_true(4.5s, () => logged(worker, "late v1: final 1 on local failed") == 3)
   })
 }
