@@ -2,7 +2,7 @@
 import io
 import sim
 import tasks
-import server/scenarios { becomes_true }
+import server/scenarios { becomes_true, wait }
 import ./main
 import ./studio { logged, start_worker, submit }
 
@@ -46,5 +46,25 @@ test "a late shot's slow crash costs another shot only two tries" with scenarios
 
     // With nothing else to do, the computer goes straight back to it.
     expect becomes_true(4.5s, () => logged(worker, "late v1: final 1 on local failed") == 3)
+  })
+}
+
+type Seconds = Int where 1 <= it <= 60
+type Crashes = List<Seconds> where 1 <= it.size <= 3
+
+test "after their first tries, crashes get a tenth of the time and one try more" (
+  crashes: Crashes,
+  due: Seconds?,
+) with scenarios {
+  set_time_limit(120s)
+  with_timed_studio(() => {
+    scene = crashes.map(seconds => "!{seconds * 1000}").join(" ")
+    deadline = if due is some(seconds) { "{seconds}s" } else { "none" }
+    submit("broken", scene, "--frames 1-{crashes.size} --due {deadline}")
+    submit("walk", "9000 ".repeat(10), "--frames 1-10")
+    worker = start_worker("")
+    (work, first_tries) = (99s, 1.1s * crashes.sum())
+    wait(work + first_tries + work / 9 + 1s * (crashes.max() else 0) + 1ms)
+    expect logged(worker, "walk v1: finished") == 1
   })
 }
