@@ -4,7 +4,6 @@
 - **What renders a frame?** The spec names no renderer and no way to reach the computers. The worker runs a program of the artist's for each picture, and tells it which computer to use.
 - **What if a submission changes the shot's length?** Cutting a frame discards it, and an edit may discard only the frames in its changed ranges. So a cut is refused unless the changed ranges cover the frames that go.
 - **Should a shot that's already late still be favored?** It is, even if that makes a later shot late too. The artist can move or remove its deadline.
-- **Should a frame that fails slowly be retried for ever?** It is, after a rest of a minute at most, so one that crashes after twenty minutes can take much of a computer from the other shots. The alternative is a rest that grows with the time that was lost, or giving up until the next version.
 - **Should a finished picture be held while its shot can't be saved?** It's rendered again, which costs up to one render for each computer. The alternative is to keep it aside until the shot resumes.
 - **Should renders get SIGTERM if the worker itself is killed?** They're killed with it at once, so a script can't stop its remote render. That render's picture is never used, but its computer stays busy.
 - **Which player is the playlist for?** It's plain ffconcat with exact durations, and no player has been at hand to try it. FFmpeg may round the times of still images to 1/25 s, and so drop frames above 25 fps. Giving each entry a frame rate should avoid that, but the player would probably need `-safe 0`.
@@ -16,8 +15,9 @@
 4. A shot is called finished only when every frame has a final picture made since the last edit affecting it.
 5. I can always play the whole shot, with the best picture that each frame has.
 6. I get widely spaced rough frames first, then the gaps, and then final ones.
-7. No computer starts on a shot that can wait while a shot that's at risk of missing its deadline has work for it.
-8. An older farm opens with every picture kept.
+7. No computer starts on a shot that can wait while a shot that's at risk of missing its deadline has work for it, apart from retries that are held back.
+8. No computer is left idle by holding back a retry.
+9. An older farm opens with every picture kept.
 
 ## Other rules
 - A resubmission has to say what changed. A changed range that's wholly outside the shot is refused as a typo.
@@ -33,7 +33,9 @@
 - With no final left, the ratio is that of the last one made, as it was then, or ten if that isn't known.
 - If no frame's rough time is known, a final costs the mean of the nearest finals, or else what the latest did, and a rough what the latest did. If only one kind has been timed, a final is taken to cost ten roughs.
 - All computers are taken to be equally fast, and one that fails at every unfinished shot isn't counted on.
-- A computer that fails at a shot leaves that shot alone for a second, and twice as long after each further failure, up to a minute. It retries a frame only when the shot has nothing else for it, and never gives up. A new version starts afresh.
+- A computer that fails at a shot leaves that shot alone for a second, and twice as long after each further failure, up to a minute. It retries a frame only when the shot has nothing else for it, and never gives up.
+- When a render fails on a computer where it has already failed, that computer holds back all of that shot's renders that have failed there, for nine times as long as this one ran, unless it has no other work. That holds for a shot at risk too. A later failure never shortens a hold, and a render whose picture couldn't be saved counts as failed.
+- A new version starts with no failures, rests or holds.
 - The worker notices a submission within a second, and a removed picture within a minute. A canceled render gets SIGTERM, and SIGKILL three seconds later.
 - A render counts only if it exits with 0 and leaves a file that isn't empty. If the render program can't be run at all, the worker stops.
 - A shot whose files can't be read or saved is paused until they can, and the others carry on. A picture that can't be saved when its render ends is rendered again afterward.

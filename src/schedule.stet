@@ -9,7 +9,7 @@ pub data Render { shot_name: Text, job: Job }
 
 fn Render.task(self) -> Task { Task { frame: @job.frame, quality: @job.quality } }
 
-pub type Outcome = succeeded | failed | canceled
+pub type Outcome = succeeded | failed(ran: Duration) | canceled
 
 type Tracked {
   shot: Shot,
@@ -174,6 +174,30 @@ spec fn Schedule.has_work(self, name: Str, computer: Str, now: MonotonicTime) ->
   any task: Task { @has_task(name, task, computer, now) }
 }
 
+// Whether the task is a retry that the computer is holding back.
+spec fn Schedule.is_held(self, name: Str, task: Task, computer: Str, now: MonotonicTime) -> Bool {
+  @shots.get(name) is some(tracked)
+    and tracked.setbacks.get(computer) is some(history)
+    and history.has_failed(task)
+    and history.is_holding(now)
+}
+
+spec fn Schedule.has_unheld_work(self, name: Str, computer: Str, now: MonotonicTime) -> Bool {
+  any task: Task {
+    @has_task(name, task, computer, now) and not @is_held(name, task, computer, now)
+  }
+}
+
+spec fn Schedule.has_only_held_work(self, computer: Str, now: MonotonicTime) -> Bool {
+  every name, _ in @shots { not @has_unheld_work(name, computer, now) }
+}
+
+// Whether the shot has work for the computer that needn't wait for the end of a hold.
+spec fn Schedule.has_ready_work(self, name: Str, computer: Str, now: MonotonicTime) -> Bool {
+  @has_unheld_work(name, computer, now)
+    or (@has_work(name, computer, now) and @has_only_held_work(computer, now))
+}
+
 // Whether the shot has no task for the computer in an earlier pass, but for those that failed
 // there.
 spec fn Schedule.has_reached(
@@ -200,7 +224,7 @@ spec fn Schedule.can_start(self, render: Render, computer: Str, now: MonotonicTi
 }
 
 // What a shot would give a free computer.
-data Candidate { render: Render, offer: Offer }
+data Candidate { render: Render, offer: Offer, is_held: Bool }
 
 spec fn Schedule.is_next(self, next: Candidate, computer: Str, now: MonotonicTime) -> Bool {
   @can_start(next.render, computer, now)
@@ -208,6 +232,8 @@ spec fn Schedule.is_next(self, next: Candidate, computer: Str, now: MonotonicTim
     and @shots.get(next.render.shot_name) is some(tracked)
     and next.offer.due == tracked.shot.details.due
     and next.offer.pass == next.render.task().pass(tracked.shot)
+    and next.is_held == @is_held(next.render.shot_name, next.render.task(), computer, now)
+    and next.is_held == not @has_unheld_work(next.render.shot_name, computer, now)
 }
 
 fn Schedule.candidate(self, name: Str, computer: Str, now: MonotonicTime) -> Candidate? {
@@ -226,6 +252,7 @@ fn Schedule.candidate(self, name: Str, computer: Str, now: MonotonicTime) -> Can
   Candidate {
     render: Render { shot_name: name, job },
     offer: Offer { due: of.details.due, pass: task.pass(of) },
+    is_held: history.holds_back(task, now),
   }
 }
 
@@ -240,6 +267,23 @@ fn Schedule.candidates(self, computer: Str, now: MonotonicTime) -> List<Candidat
   @shots.filter_map((name, _) => @candidate(name, computer, now))
 }
 
+// The candidates that aren't held back, or all of them if they all are.
+fn Schedule.ready(self, computer: Str, now: MonotonicTime) -> List<Candidate> {
+  claim every next in result {
+    @is_next(next, computer, now) and if next.is_held { @has_only_held_work(computer, now) }
+  }
+
+  claim every name, _ in @shots {
+    if @has_ready_work(name, computer, now) {
+      any next in result { next.render.shot_name == name }
+    }
+  }
+
+  var candidates = @candidates(computer, now)
+  if candidates.any(next => not next.is_held) { candidates.retain(next => not next.is_held) }
+  candidates
+}
+
 // Gives the computer its next render, unless it's busy or there's nothing for it to do.
 pub fn Schedule.start_next(edit self, computer: Str, date: Moment, now: MonotonicTime) -> Render? {
   spec was = old self
@@ -252,11 +296,16 @@ pub fn Schedule.start_next(edit self, computer: Str, date: Moment, now: Monotoni
       or every name, _ in was.shots { not was.has_work(name, computer, now) }
   }
 
-  // A shot that's late or at risk, and has work, never waits for one that's due later or not at
-  // all.
+  // A retry that's held back is started only if there's no other work.
+  claim if result is some(render) and was.is_held(render.shot_name, render.task(), computer, now) {
+    was.has_only_held_work(computer, now)
+  }
+
+  // A shot that's late or at risk, and has work ready, never waits for one that's due later or not
+  // at all.
   claim every name, tracked in was.shots {
     if result is some(render)
-        and was.has_work(name, computer, now)
+        and was.has_ready_work(name, computer, now)
         and tracked.shot.details.due is some(due)
         and (due <= date or was.is_at_risk(tracked, date)) {
       was.shots[render.shot_name].shot.details.due is some(chosen_due) and chosen_due <= due
@@ -280,7 +329,7 @@ pub fn Schedule.start_next(edit self, computer: Str, date: Moment, now: Monotoni
   }
 
   if @running.has(computer) { return none }
-  candidates = @candidates(computer, now)
+  candidates = @ready(computer, now)
   offers = candidates.map(next => next.offer)
   at_risk = @at_risk(date)
   chosen = candidates[try deadlines.choose(offers, at_risk.values())]
@@ -301,7 +350,7 @@ pub fn Schedule.start_next(edit self, computer: Str, date: Moment, now: Monotoni
   chosen.render
 }
 
-spec fn Schedule.holds_back(
+spec fn Schedule.is_set_back(
   self,
   name: Str,
   task: Task,
@@ -321,9 +370,19 @@ pub fn Schedule.release(edit self, computer: Str, outcome: Outcome, now: Monoton
 
   // Only a failure holds work back, and only from that computer and in that shot.
   claim every name: Text, task: Task, other: Text, later: MonotonicTime {
-    if @holds_back(name, task, other, later)
-        and not (old self).holds_back(name, task, other, later) {
-      outcome is :failed and other == computer and (old @running).get(computer)?.shot_name == name
+    if @is_set_back(name, task, other, later)
+        and not (old self).is_set_back(name, task, other, later) {
+      outcome is :failed(_)
+        and other == computer
+        and (old @running).get(computer)?.shot_name == name
+    }
+  }
+
+  claim every name: Text, task: Task, other: Text, later: MonotonicTime {
+    if @is_held(name, task, other, later) and not (old self).is_held(name, task, other, later) {
+      outcome is :failed(_)
+        and other == computer
+        and (old @running).get(computer)?.shot_name == name
     }
   }
 
@@ -335,7 +394,7 @@ pub fn Schedule.release(edit self, computer: Str, outcome: Outcome, now: Monoton
   edit history = tracked.setbacks.get_or_insert(computer, Setbacks.new())
   match outcome {
     :succeeded => history.note_success()
-    :failed => history.note_failure(ended.task(), now)
+    :failed(ran) => history.note_failure(ended.task(), ran, now)
     :canceled => {}
   }
 }

@@ -72,7 +72,7 @@ test "a frame that fails on one computer goes to the next, and the first isn't c
   var plan = Schedule.new(["off", "b", "c"])
   plan.track("walk", new_shot(1, 9))
   expect plan.next("off") == "walk v1 rough 1" and plan.capacity() == 3
-  plan.release("off", :failed, steady)
+  plan.release("off", :failed(0s), steady)
   expect plan.next("off") == "nothing" and plan.capacity() == 2
   expect plan.next("b") == "walk v1 rough 1"
   expect plan.next("off", after: 1s) == "walk v1 rough 9"
@@ -85,7 +85,7 @@ test "a broken shot doesn't keep a computer from the others, and a new version i
   plan.track("broken", broken)
   plan.track("walk", new_shot(1, 9))
   expect plan.next("a") == "broken v1 rough 1"
-  plan.release("a", :failed, steady)
+  plan.release("a", :failed(0s), steady)
   expect plan.next("a") == "walk v1 rough 1" and plan.capacity() == 2
   plan.release("a", :succeeded, steady)
   broken.revise(broken.details, [])
@@ -98,7 +98,7 @@ test "a computer is counted on until it fails at every unfinished shot" {
   for name in ["jump", "run", "walk"] { plan.track(name, new_shot(1, 9)) }
   for name in ["jump", "run", "walk"] {
     expect plan.capacity() == 2 and plan.next("off") == "{name} v1 rough 1"
-    plan.release("off", :failed, steady)
+    plan.release("off", :failed(0s), steady)
   }
 
   expect plan.capacity() == 1
@@ -110,7 +110,7 @@ test "the failure of an earlier version's render doesn't hold back the latest" {
   expect plan.next("a") == "walk v1 rough 1"
   walk.revise(walk.details, [range(1, 1)])
   plan.track("walk", walk)
-  plan.release("a", :failed, steady)
+  plan.release("a", :failed(0s), steady)
   expect plan.next("a") == "walk v2 rough 1"
 }
 
@@ -124,4 +124,62 @@ test "shots that would each be in time alone are at risk together" {
   }
 
   expect plan.at_risk(now).size == 9
+}
+
+// A late shot whose one final has crashed twice on "a", the second time after 10 s and at 1 m.
+fn after_two_crashes() -> Schedule {
+  var plan = Schedule.new(["a", "b"]), late = Shot.new(2, details(range(1, 1), now - 1h))
+  render(edit late, [1], :rough)
+  plan.track("late", late)
+  plan.track("walk", new_shot(1, 9))
+  expect plan.next("a") == "late v1 final 1"
+  plan.release("a", :failed(40s), steady + 40s)
+  expect plan.next("a", after: 50s) == "late v1 final 1"
+  plan.release("a", :failed(10s), steady + 1m)
+  plan
+}
+
+test "a second failure holds the retry back for nine times as long as it ran" {
+  var plan = after_two_crashes()
+  expect plan.next("a", after: 150s - 1ms) == "walk v1 rough 1"
+  plan.release("a", :succeeded, steady + 150s)
+  expect plan.next("a", after: 150s) == "late v1 final 1"
+}
+
+test "a hold doesn't apply to another computer, or to a new version" {
+  var plan = after_two_crashes()
+  if each(true, false) {
+    expect plan.next("b", after: 1m) == "late v1 final 1"
+  } else {
+    var late = copy (plan.get("late") else panic("it's tracked"))
+    late.revise(late.details, [])
+    plan.track("late", late)
+    expect plan.next("a", after: 1m) == "late v2 final 1"
+  }
+}
+
+test "with no other work a retry only waits for its rest, and a quick failure ends no hold" {
+  var plan = after_two_crashes()
+  plan.pause("walk")
+  expect plan.next("a", after: 61s) == "nothing" and plan.next("a", after: 62s) == "late v1 final 1"
+  plan.release("a", :failed(1s), steady + 63s)
+  plan.track("walk", new_shot(1, 9))
+  expect plan.next("a", after: 149s) == "walk v1 rough 1"
+}
+
+test "a hold covers all of the shot's failed renders, and none that are untried" {
+  var plan = Schedule.new(["a", "b"]), late = Shot.new(2, details(range(1, 2), now - 1h))
+  render(edit late, [1, 2], :rough)
+  plan.track("late", late)
+  plan.track("walk", new_shot(1, 9))
+  expect plan.next("a") == "late v1 final 1" and plan.next("b") == "late v1 final 2"
+  plan.release("a", :failed(1m), steady + 1m)
+  expect plan.next("a", after: 2m) == "late v1 final 1"
+  plan.release("a", :failed(1m), steady + 3m)
+
+  // Frame 2 has failed only on the other computer, so it's untried here.
+  plan.release("b", :failed(3m), steady + 3m)
+  expect plan.next("a", after: 4m) == "late v1 final 2"
+  plan.release("a", :failed(1m), steady + 5m)
+  expect plan.next("a", after: 6m) == "walk v1 rough 1"
 }

@@ -9,23 +9,27 @@ import ./shot { Shot }
 const first_rest = 1s
 const longest_rest = 1m
 
+// Retries wait this many times as long as a repeated failure ran, so they get a tenth of the time.
+const hold_factor = 9
+
 pub type Setbacks {
   failures: Map<Task, Int> = Map(),
   // How long it rested after its latest render, which is 0s if that succeeded.
   rest: Duration = 0s,
   rests_until: MonotonicTime = MonotonicTime.distant_past(),
+  holds_until: MonotonicTime = MonotonicTime.distant_past(),
 }
 
 pub fn Setbacks.new() -> Setbacks {
   claim every task: Task { not result.has_failed(task) }
-  claim every now: MonotonicTime { not result.is_resting(now) }
+  claim every now: MonotonicTime { not result.is_resting(now) and not result.is_holding(now) }
 
   Setbacks {}
 }
 
 pub fn Setbacks.is_failing(self) -> Bool { @rest > 0s }
 
-pub fn Setbacks.note_failure(edit self, task: Task, now: MonotonicTime) {
+pub fn Setbacks.note_failure(edit self, task: Task, ran: Duration, now: MonotonicTime) {
   claim every other: Task {
     @has_failed(other) == (other == task or (old self).has_failed(other))
   }
@@ -33,6 +37,13 @@ pub fn Setbacks.note_failure(edit self, task: Task, now: MonotonicTime) {
   // However often it fails, the computer is back at the shot within a minute.
   claim not @is_resting(now + 1m)
 
+  // Only a task that has failed before begins a hold, and it never cuts an earlier one short.
+  claim every later: MonotonicTime {
+    @is_holding(later)
+      == ((old self).is_holding(later) or ((old self).has_failed(task) and later < now + ran * 9))
+  }
+
+  if @failures.has(task) { @holds_until = max(@holds_until, now + ran * hold_factor) }
   @failures.increment(task)
   @rest = min(max(@rest * 2, first_rest), longest_rest)
   @rests_until = now + @rest
@@ -43,6 +54,15 @@ pub fn Setbacks.note_success(edit self) { @rest = 0s }
 pub spec fn Setbacks.is_resting(self, now: MonotonicTime) -> Bool { now < @rests_until }
 
 pub spec fn Setbacks.has_failed(self, task: Task) -> Bool { @failures.has(task) }
+
+pub spec fn Setbacks.is_holding(self, now: MonotonicTime) -> Bool { now < @holds_until }
+
+// Whether the task has to wait until the computer has no other work, in any shot.
+pub fn Setbacks.holds_back(self, task: Task, now: MonotonicTime) -> Bool {
+  claim result == (@has_failed(task) and @is_holding(now))
+
+  @failures.has(task) and now < @holds_until
+}
 
 // A task that has failed is never given up on, but it waits until there's nothing else to do.
 pub fn Setbacks.next_task(self, of: Shot, under_way: Set<Task>, now: MonotonicTime) -> Task? {

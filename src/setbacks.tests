@@ -5,14 +5,14 @@ test "the rest doubles with each failure in a row, up to a minute" {
   task = Task { frame: 1, quality: :rough }
   var setbacks = Setbacks.new(), now = Clock.monotonic()
   for rest in [1s, 2s, 4s, 8s, 16s, 32s, 1m, 1m] {
-    setbacks.note_failure(task, now)
+    setbacks.note_failure(task, 0s, now)
     now += rest
     expect setbacks.next_task(walk, Set(), now - 1ms) is none
     expect setbacks.next_task(walk, Set(), now) is not none
   }
 
   setbacks.note_success()
-  setbacks.note_failure(task, now)
+  setbacks.note_failure(task, 0s, now)
   expect setbacks.next_task(walk, Set(), now + 1s) is not none
 }
 
@@ -21,7 +21,7 @@ test "a failed task isn't retried if it's under way, or its frame has been cut" 
   render(edit walk, [1], :final)
   render(edit walk, [2], :rough)
   task = Task { frame: 2, quality: :final }
-  setbacks.note_failure(task, now)
+  setbacks.note_failure(task, 0s, now)
   expect setbacks.next_task(walk, Set(), now + 1m) == task
   expect setbacks.next_task(walk, Set.of([task]), now + 1m) is none
   walk.revise(details(range(1, 1)), [range(2, 2)])
@@ -34,7 +34,12 @@ test "failed tasks wait for all the others, and then take turns" {
   for _ in 0..7 {
     task = setbacks.next_task(walk, Set(), now) else panic("there's work left")
     tried.push(task.frame)
-    if task.frame == 2 { render(edit walk, [2], :final) } else { setbacks.note_failure(task, now) }
+    if task.frame == 2 {
+      render(edit walk, [2], :final)
+    } else {
+      setbacks.note_failure(task, 0s, now)
+    }
+
     now += 1m
   }
 

@@ -41,7 +41,9 @@ test "a late shot's slow crash costs another shot only two tries" with scenarios
     submit("late", "!4000", "--frames 1 --due 0s")
     submit("walk", "1000 ".repeat(20), "--frames 1-20")
     worker = start_worker("")
-    expect becomes_true(31s, () => logged(worker, "walk v1: finished") == 1)
+
+    // The renders take 30.4 s, and saving their pictures takes about a second.
+    expect becomes_true(32s, () => logged(worker, "walk v1: finished") == 1)
     expect logged(worker, "late v1: final 1 on local failed") == 2
 
     // With nothing else to do, the computer goes straight back to it.

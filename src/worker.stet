@@ -155,7 +155,7 @@ fn Worker.start_render(edit self, computer: Str) {
   latest = @plan.get(render.shot_name) else panic("a render is of a tracked shot")
   @renderer.start(computer, @farm.scene_file(render.shot_name, latest), render.job) catch e {
     log_render(render, computer, "didn't start: {e}")
-    @plan.release(computer, :failed, Clock.monotonic())
+    @plan.release(computer, :failed(0s), Clock.monotonic())
   }
 }
 
@@ -169,7 +169,7 @@ fn Worker.finish_render(edit self, ended: Ended) {
     }
     :failed(reason) => {
       log_render(render, ended.computer, "failed: {reason}")
-      :failed
+      :failed(ended.took)
     }
   }
 
@@ -181,7 +181,7 @@ fn Worker.keep_picture(edit self, render: Render, ended: Ended) -> Outcome {
   added = @farm.add_picture(render.shot_name, render.job, ended.took, ended.output) catch e {
     log_render(render, ended.computer, "wasn't saved: {e}")
     @unsaved.add(render.shot_name)
-    return :failed
+    return :failed(ended.took)
   }
 
   if added is some(saved) {
