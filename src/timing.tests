@@ -70,3 +70,13 @@ test "after their first tries, crashes get a tenth of the time and one try more"
     expect logged(worker, "walk v1: finished") == 1
   })
 }
+
+test "a hopeless shot doesn't sink a small one" with scenarios {
+  with_timed_studio(() => {
+    submit("big", "2000 ".repeat(50), "--frames 1-50 --due 5s")
+    submit("small", "1000 ".repeat(5), "--frames 1-5 --due 15s")
+    worker = start_worker("--on a --on b")
+    expect becomes_true(15s, () => logged(worker, "small v1: finished") == 1)
+    expect becomes_true(50s, () => logged(worker, "big v1: finished") == 1)
+  })
+}
