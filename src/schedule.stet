@@ -198,6 +198,30 @@ spec fn Schedule.has_ready_work(self, name: Str, computer: Str, now: MonotonicTi
     or (@has_work(name, computer, now) and @has_only_held_work(computer, now))
 }
 
+spec fn Tracked.work_left(self) -> Duration { @load?.estimate.work else 0s }
+
+// Whether the shot is late, or would be even if it had every computer that's counted on.
+spec fn Schedule.is_out_of_reach(self, tracked: Tracked, date: Moment) -> Bool {
+  tracked.shot.details.due is some(due)
+    and (due <= date or tracked.work_left() / @capacity() > due - date)
+}
+
+// Whether the shot is out of reach, while the computer could help a smaller one to be in time.
+spec fn Schedule.passes_over(
+  self,
+  tracked: Tracked,
+  computer: Str,
+  date: Moment,
+  now: MonotonicTime,
+) -> Bool {
+  @is_out_of_reach(tracked, date) and any name, other in @shots {
+    @has_ready_work(name, computer, now)
+      and @is_at_risk(other, date)
+      and not @is_out_of_reach(other, date)
+      and other.work_left() < tracked.work_left()
+  }
+}
+
 // Whether the shot has no task for the computer in an earlier pass, but for those that failed
 // there.
 spec fn Schedule.has_reached(
@@ -299,6 +323,11 @@ pub fn Schedule.start_next(edit self, computer: Str, date: Moment, now: Monotoni
   // A retry that's held back is started only if there's no other work.
   claim if result is some(render) and was.is_held(render.shot_name, render.task(), computer, now) {
     was.has_only_held_work(computer, now)
+  }
+
+  // No computer goes to a lost deadline while it could help a smaller shot to meet one.
+  claim if result is some(render) {
+    not was.passes_over(was.shots[render.shot_name], computer, date, now)
   }
 
   // A shot that's late or at risk, and has work ready, never waits for one that's due later or not
