@@ -3,7 +3,6 @@
 ## Open questions about the spec
 - **What renders a frame?** The spec names no renderer and no way to reach the computers. The worker runs a program of the artist's for each picture, and tells it which computer to use.
 - **What if a submission changes the shot's length?** Cutting a frame discards it, and an edit may discard only the frames in its changed ranges. So a cut is refused unless the changed ranges cover the frames that go.
-- **Should a shot that's already late still be favored?** It is, even if that makes a later shot late too. The artist can move or remove its deadline.
 - **Should a finished picture be held while its shot can't be saved?** It's rendered again, which costs up to one render for each computer. The alternative is to keep it aside until the shot resumes.
 - **Should renders get SIGTERM if the worker itself is killed?** They're killed with it at once, so a script can't stop its remote render. That render's picture is never used, but its computer stays busy.
 - **Which player is the playlist for?** It's plain ffconcat with exact durations, and no player has been at hand to try it. FFmpeg may round the times of still images to 1/25 s, and so drop frames above 25 fps. Giving each entry a frame rate should avoid that, but the player would probably need `-safe 0`.
@@ -16,7 +15,7 @@
 5. I can always play the whole shot, with the best picture that each frame has.
 6. I get widely spaced rough frames first, then the gaps, and then final ones.
 7. No computer starts on a shot that can wait while a shot that's at risk of missing its deadline has work for it, apart from retries that are held back.
-8. No computer is left idle by holding back a retry.
+8. No computer is left idle by passing over a shot or holding back a retry.
 9. An older farm opens with every picture kept.
 
 ## Other rules
@@ -33,6 +32,8 @@
 - With no final left, the ratio is that of the last one made, as it was then, or ten if that isn't known.
 - If no frame's rough time is known, a final costs the mean of the nearest finals, or else what the latest did, and a rough what the latest did. If only one kind has been timed, a final is taken to cost ten roughs.
 - All computers are taken to be equally fast, and one that fails at every unfinished shot isn't counted on.
+- A shot is out of reach if it's late, or if its own work left, divided among the computers that are counted on, exceeds the time to its deadline. It's late from the instant that it's due.
+- A computer passes over a shot that's out of reach while another has work for it that is at risk, isn't out of reach, and has strictly less work left. An untimed shot counts as having none, and a retry that's held back doesn't count as work here. The other shots keep their order.
 - A computer that fails at a shot leaves that shot alone for a second, and twice as long after each further failure, up to a minute. It retries a frame only when the shot has nothing else for it, and never gives up.
 - When a render fails on a computer where it has already failed, that computer holds back all of that shot's renders that have failed there, for nine times as long as this one ran, unless it has no other work. That holds for a shot at risk too. A later failure never shortens a hold, and a render whose picture couldn't be saved counts as failed.
 - A new version starts with no failures, rests or holds.

@@ -34,7 +34,7 @@ The worker logs `ball v2: finished` when it's done, and waits for more. Ctrl-C s
 
 In farm/shots/NAME, play.ffconcat lists the best pictures for FFmpeg and its player, and holds each one over the gap after it. final/ is a numbered sequence of PNG files. Copy them out and don't move them, since a missing picture is rendered again. To drop a shot, remove its folder.
 
-Every shot gets its previews before any gets final frames, unless a deadline is at risk. It is when the work that's due by then, with one slow render and a quarter to spare, no longer fits. The shots that are due by then go first, soonest first. A final frame is expected to cost its own rough time, scaled up as its finished neighbors' were.
+Every shot gets its previews before any gets final frames, unless a deadline is at risk. It is when the work that's due by then, with one slow render and a quarter to spare, no longer fits. The shots that are due by then go first, soonest first. But one that's late, or couldn't be in time even with every computer, is passed over for a smaller shot at risk that could. A final frame is expected to cost its own rough time, scaled up as its finished neighbors' were.
 
 ## Your renderer
 For each picture, the worker runs `PROGRAM COMPUTER SCENE FRAME QUALITY OUTPUT` on its own machine, one at a time for each `--on`. QUALITY is `rough` or `final`. The program is usually a script that reaches COMPUTER by ssh and starts your renderer there. It has to write a PNG to OUTPUT before it exits with 0, and should stop the remote render when it gets SIGTERM.

@@ -29,22 +29,37 @@ pub fn is_at_risk(due: Moment?, loads: [Load], computers: ComputerCount, now: Mo
   deadline <= now or expected_end(loads, deadline, computers, now) >= deadline
 }
 
-// A shot that has work for a free computer, and the pass which that work is in.
-pub data Offer { due: Moment?, pass: Pass }
+// A shot that has work for a free computer, the pass which that work is in, and all that the shot
+// has left.
+pub data Offer { due: Moment?, pass: Pass, work_left: Duration }
+
+fn Offer.is_at_risk(self, at_risk: [Moment]) -> Bool { @due is some(due) and at_risk.has(due) }
+
+fn Offer.is_out_of_reach(self, computers: ComputerCount, now: Moment) -> Bool {
+  @due is some(due) and (due <= now or @work_left / computers > due - now)
+}
 
 // Returns the position of the offer to take. `at_risk` has the deadlines that are at risk.
 //
 // The shots that are due by one of those go first, soonest first. That includes those that are safe
 // by themselves, since they'd otherwise be made late for the sake of a shot that's due after them.
 // The rest go pass by pass, so that every shot has a preview before any has final pictures.
-pub fn choose(offers: [Offer], at_risk: [Moment]) -> Int? {
+//
+// But a shot that's out of reach is passed over for a smaller one that can still be saved.
+pub fn choose(offers: [Offer], at_risk: [Moment], computers: ComputerCount, now: Moment) -> Int? {
   claim (result is none) == offers.is_empty()
   claim if result is some(chosen) { 0 <= chosen < offers.size }
+  claim if result is some(chosen) {
+    not is_passed_over(offers[chosen], offers, at_risk, computers, now)
+  }
 
-  // A shot that's at risk never waits for one that's due later, or has no deadline.
+  // Unless it's passed over, a shot that's at risk never waits for one that's due later, or has no
+  // deadline.
   claim if result is some(chosen) {
     every offer in offers {
-      if offer.due is some(due) and at_risk.has(due) {
+      if offer.due is some(due)
+          and at_risk.has(due)
+          and not is_passed_over(offer, offers, at_risk, computers, now) {
         offers[chosen].due is some(chosen_due) and chosen_due <= due
       }
     }
@@ -55,7 +70,29 @@ pub fn choose(offers: [Offer], at_risk: [Moment]) -> Int? {
     every offer in offers { Int(offers[chosen].pass) <= Int(offer.pass) }
   }
 
-  offers.find_min_by(offer => priority(offer, at_risk))
+  smallest_to_save = offers
+    .filter(offer => offer.is_at_risk(at_risk) and not offer.is_out_of_reach(computers, now))
+    .min_by(offer => offer.work_left)
+  offers.find_min_by(offer => {
+    gives_way = offer.is_out_of_reach(computers, now)
+      and smallest_to_save is some(other)
+      and other.work_left < offer.work_left
+    (gives_way, priority(offer, at_risk))
+  })
+}
+
+pub spec fn is_passed_over(
+  offer: Offer,
+  offers: [Offer],
+  at_risk: [Moment],
+  computers: ComputerCount,
+  now: Moment,
+) -> Bool {
+  offer.is_out_of_reach(computers, now) and any other in offers {
+    other.is_at_risk(at_risk)
+      and not other.is_out_of_reach(computers, now)
+      and other.work_left < offer.work_left
+  }
 }
 
 // The lowest goes first.

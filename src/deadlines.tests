@@ -4,8 +4,8 @@ fn load(due_in: Duration?, work: Duration, longest: Duration = 0s) -> Load {
   Load { due: due_in.map(delay => now + delay), estimate: Estimate { work, longest } }
 }
 
-fn offer(due_in: Duration?, pass: Pass) -> Offer {
-  Offer { due: due_in.map(delay => now + delay), pass }
+fn offer(due_in: Duration?, pass: Pass, work_left: Duration = 0s) -> Offer {
+  Offer { due: due_in.map(delay => now + delay), pass, work_left }
 }
 
 test "a shot is at risk once its work and a margin fill the time that's left" {
@@ -31,13 +31,38 @@ test "a late shot is at risk even if it's untimed, and one with no deadline neve
 }
 
 test "previews go first, and then the soonest deadline, and then the first offer" {
-  expect choose([offer(1h, :final), offer(none, :fill), offer(none, :sparse)], []) == 2
-  expect choose([offer(none, :final), offer(2h, :final), offer(1h, :final)], []) == 2
-  expect choose([offer(none, :final), offer(none, :final)], []) == 0
+  expect choose([offer(1h, :final), offer(none, :fill), offer(none, :sparse)], [], 1, now) == 2
+  expect choose([offer(none, :final), offer(2h, :final), offer(1h, :final)], [], 1, now) == 2
+  expect choose([offer(none, :final), offer(none, :final)], [], 1, now) == 0
 }
 
 test "a shot that's at risk goes before previews, but not before a shot that's due sooner" {
-  expect choose([offer(9h, :sparse), offer(2h, :final)], [now + 2h]) == 1
-  expect choose([offer(2h, :sparse), offer(1h, :final)], [now + 2h]) == 1
-  expect choose([offer(2h, :final), offer(2h, :fill)], [now + 2h]) == 1
+  expect choose([offer(9h, :sparse), offer(2h, :final)], [now + 2h], 1, now) == 1
+  expect choose([offer(2h, :sparse), offer(1h, :final)], [now + 2h], 1, now) == 1
+  expect choose([offer(2h, :final), offer(2h, :fill)], [now + 2h], 1, now) == 1
+}
+
+// Chooses between shots that are all at risk, given as when each is due and its work left.
+fn first_of(shots: [(Duration, Duration)], computers: ComputerCount = 2) -> Int? {
+  offers = shots.map(((due_in, work)) => offer(due_in, :final, work))
+  choose(offers, offers.filter_map(one => one.due), computers, now)
+}
+
+test "a shot is out of reach once its share of work exceeds its time, or it's late" {
+  expect first_of([(5h, 10h), (9h, 1h)]) == 0
+  expect first_of([(5h, 10h + 1ms), (9h, 1h)]) == 1
+  expect first_of([(5h, 10h + 1ms), (9h, 1h)], computers: 3) == 0
+  expect first_of([(each(0s, -1s, -24h * 365 * 3000), 2h), (9h, 1h)]) == 1
+}
+
+test "it's passed over only for a shot with strictly less work, that's at risk and in reach" {
+  expect first_of([(-1h, 1h), (9h, each(1h, 17h))]) == 0
+  expect first_of([(-1h, 9h), (1h, 3h)]) == 0
+  expect first_of([(-1h, 0s), (9h, 0s)]) == 0 and first_of([(-1h, 1ms), (9h, 0s)]) == 1
+  expect choose([offer(-1h, :final, 2h), offer(each(90h, none), :sparse)], [now - 1h], 2, now) == 0
+}
+
+test "the shots that aren't passed over keep their order" {
+  expect first_of([(-2h, 9h), (9h, 2h), (8h, 15h), (-1h, 1h)]) == 3
+  expect first_of([(-2h, 9h), (9h, 2h), (8h, 15h)]) == 2
 }

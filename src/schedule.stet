@@ -256,6 +256,7 @@ spec fn Schedule.is_next(self, next: Candidate, computer: Str, now: MonotonicTim
     and @shots.get(next.render.shot_name) is some(tracked)
     and next.offer.due == tracked.shot.details.due
     and next.offer.pass == next.render.task().pass(tracked.shot)
+    and next.offer.work_left == tracked.work_left()
     and next.is_held == @is_held(next.render.shot_name, next.render.task(), computer, now)
     and next.is_held == not @has_unheld_work(next.render.shot_name, computer, now)
 }
@@ -268,14 +269,14 @@ fn Schedule.candidate(self, name: Str, computer: Str, now: MonotonicTime) -> Can
   }
 
   tracked = try @shots.get(name)
-  if tracked.load is none { return none }
+  load = try tracked.load
   of = tracked.shot
   history = tracked.setbacks.get(computer) else Setbacks.new()
   task = try history.next_task(of, @under_way(name), now)
   job = Job { shot_id: of.id, version: of.version, frame: task.frame, quality: task.quality }
   Candidate {
     render: Render { shot_name: name, job },
-    offer: Offer { due: of.details.due, pass: task.pass(of) },
+    offer: Offer { due: of.details.due, pass: task.pass(of), work_left: load.estimate.work },
     is_held: history.holds_back(task, now),
   }
 }
@@ -294,7 +295,7 @@ fn Schedule.candidates(self, computer: Str, now: MonotonicTime) -> List<Candidat
 // The candidates that aren't held back, or all of them if they all are.
 fn Schedule.ready(self, computer: Str, now: MonotonicTime) -> List<Candidate> {
   claim every next in result {
-    @is_next(next, computer, now) and if next.is_held { @has_only_held_work(computer, now) }
+    @is_next(next, computer, now) and @has_ready_work(next.render.shot_name, computer, now)
   }
 
   claim every name, _ in @shots {
@@ -330,14 +331,28 @@ pub fn Schedule.start_next(edit self, computer: Str, date: Moment, now: Monotoni
     not was.passes_over(was.shots[render.shot_name], computer, date, now)
   }
 
-  // A shot that's late or at risk, and has work ready, never waits for one that's due later or not
-  // at all.
+  // Unless it's passed over, a shot that's late or at risk, and has work ready, never waits for one
+  // that's due later or not at all.
   claim every name, tracked in was.shots {
     if result is some(render)
         and was.has_ready_work(name, computer, now)
         and tracked.shot.details.due is some(due)
-        and (due <= date or was.is_at_risk(tracked, date)) {
+        and (due <= date or was.is_at_risk(tracked, date))
+        and not was.passes_over(tracked, computer, date, now) {
       was.shots[render.shot_name].shot.details.due is some(chosen_due) and chosen_due <= due
+    }
+  }
+
+  // Even if it's passed over, it never waits for a shot that can wait: the one that's chosen is due
+  // by a deadline that's at risk.
+  claim every name, tracked in was.shots {
+    if result is some(render)
+        and was.has_ready_work(name, computer, now)
+        and was.is_at_risk(tracked, date) {
+      was.shots[render.shot_name].shot.details.due is some(chosen_due)
+        and any _, other in was.shots {
+          was.is_at_risk(other, date) and other.shot.details.due is some(due) and chosen_due <= due
+        }
     }
   }
 
@@ -361,7 +376,7 @@ pub fn Schedule.start_next(edit self, computer: Str, date: Moment, now: Monotoni
   candidates = @ready(computer, now)
   offers = candidates.map(next => next.offer)
   at_risk = @at_risk(date)
-  chosen = candidates[try deadlines.choose(offers, at_risk.values())]
+  chosen = candidates[try deadlines.choose(offers, at_risk.values(), @capacity(), date)]
   spec is_calm = every _, tracked in @shots { not @is_at_risk(tracked, date) }
   prove if is_calm { at_risk.values().is_empty() } by {
     if at_risk.keys().first() is some(name) { prove at_risk.has(name) and @shots.has(name) }
@@ -373,6 +388,19 @@ pub fn Schedule.start_next(edit self, computer: Str, date: Moment, now: Monotoni
 
   prove if is_calm {
     every name, _ in @shots { @has_reached(name, chosen.offer.pass, computer, now) }
+  }
+
+  // What `choose` says of the offers holds of their shots.
+  spec (risky, computers) = (at_risk.values(), @capacity())
+  prove every due in risky { deadlines.is_at_risk(due, @loads(), computers, date) }
+  prove every next in candidates {
+    (next.offer.due is some(due) and risky.has(due))
+      == @is_at_risk(@shots[next.render.shot_name], date)
+  }
+
+  prove every next in candidates {
+    deadlines.is_passed_over(next.offer, offers, risky, computers, date)
+      == @passes_over(@shots[next.render.shot_name], computer, date, now)
   }
 
   @running[computer] = chosen.render

@@ -183,3 +183,44 @@ test "a hold covers all of the shot's failed renders, and none that are untried"
   plan.release("a", :failed(1m), steady + 5m)
   expect plan.next("a", after: 6m) == "walk v1 rough 1"
 }
+
+// A shot of two frames, whose finals are all that's left.
+fn with_finals_left(work: Duration, due_in: Duration) -> Shot {
+  var made = Shot.new(3, details(range(1, 2), now + due_in))
+  render(edit made, [1, 2], :rough, work / 20)
+  made
+}
+
+test "a shot that's passed over gets the computers that the smaller one has no work for" {
+  var plan = Schedule.new(["a", "b", "c"])
+  plan.track("walk", new_shot(1, 9))
+  plan.track("big", with_finals_left(10h, 1h))
+  plan.track("small", with_finals_left(1h, 2h))
+  expect plan.next("a") == "small v1 final 1" and plan.next("b") == "small v1 final 2"
+  expect plan.next("c") == "big v1 final 1"
+}
+
+test "a shot isn't passed over for one whose retries are held back" {
+  var plan = Schedule.new(["a"]), small = with_finals_left(1h, 2h)
+  render(edit small, [2], :final, 30m)
+  plan.track("big", with_finals_left(10h, 1h))
+  plan.track("small", small)
+  for minutes in [0, 2] {
+    expect plan.next("a", after: 1m * minutes) == "small v1 final 1"
+    plan.release("a", :failed(1m), steady + 1m * (minutes + 1))
+  }
+
+  expect plan.next("a", after: 4m) == "big v1 final 1"
+}
+
+test "a computer that isn't counted on doesn't keep a shot in reach" {
+  var plan = Schedule.new(["off", "b"])
+  plan.track("big", with_finals_left(3h, 2h))
+  plan.track("small", with_finals_left(1h, 3h))
+  for name in ["big", "small"] {
+    expect plan.next("off") == "{name} v1 final 1"
+    plan.release("off", :failed(0s), steady)
+  }
+
+  expect plan.next("b") == "small v1 final 1"
+}

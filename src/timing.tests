@@ -77,6 +77,6 @@ test "a hopeless shot doesn't sink a small one" with scenarios {
     submit("small", "1000 ".repeat(5), "--frames 1-5 --due 15s")
     worker = start_worker("--on a --on b")
     expect becomes_true(15s, () => logged(worker, "small v1: finished") == 1)
-    expect becomes_true(50s, () => logged(worker, "big v1: finished") == 1)
+    expect becomes_true(1m, () => logged(worker, "big v1: finished") == 1)
   })
 }
