@@ -93,3 +93,11 @@ test "status shows the other shots if one is damaged, and needs a farm" with sce
     expect shown.stdout.contains("walk v1  .........")
   })
 }
+
+test "a second --frames is refused, and nothing is saved" with scenarios {
+  with_tool(() => {
+    refused = submit_walk("--frames 1-10 --frames 20-23")
+    expect refused.exit_code == 2 and refused.stdout == "" and refused.stderr.contains("--frames")
+    expect submit_walk("--frames 1-23").stdout == "walk v1: kept 0 pictures, discarded 0\n"
+  })
+}
