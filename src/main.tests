@@ -101,3 +101,29 @@ test "a second --frames is refused, and nothing is saved" with scenarios {
     expect submit_walk("--frames 1-23").stdout == "walk v1: kept 0 pictures, discarded 0\n"
   })
 }
+
+type FewFrames = Int where 0 <= it <= 5
+data Typed { first: FewFrames, more: FewFrames, is_joined: Bool }
+
+test "no --frames is ignored: one is the shot's frames, and several are refused" (
+  typed: List<Typed>,
+  is_new: Bool,
+) with scenarios {
+  with_tool(() => {
+    if not is_new { expect submit_walk("--frames 1-9").exit_code == 0 }
+    before = read_file("farm/shots/walk/shot.json")
+    options = typed.map(one => {
+      "--frames{if one.is_joined { "=" } else { " " }}{one.first}-{one.first + one.more}"
+    })
+
+    submitted = submit_walk(options.join(" --fps 24 ") + " --changed all")
+    if typed is [one] {
+      expect submitted.exit_code == 0
+      expect run_command("status farm").stdout.contains(" 0/{one.more + 1} ")
+    } else if typed.size > 1 {
+      expect submitted.exit_code == 2 and submitted.stderr.contains("--frames")
+      expect read_file("farm/shots/walk/shot.json") == before
+      expect read_file("farm/.incoming") is none
+    }
+  })
+}
