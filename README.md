@@ -27,7 +27,7 @@ The worker logs `ball v2: finished` when it's done, and waits for more. Ctrl-C s
 
 | Option | Takes |
 |-|-|
-| `--frames` | The shot's frames, as in `1-120`. A new shot needs it |
+| `--frames` | The shot's frames, as in `1-120`. A new shot needs it, and it can be given only once |
 | `--changed` | What differs from the last version, as in `10-20,35`, or `all`, or `none`. Every later version needs it. Ranges may also be given in several `--changed` options |
 | `--due` | A deadline, as in `6h` or `2027-01-15T17:00:00+01:00`, or `none` |
 | `--fps` | The playlist's speed, as a whole number. It's 24 at first |

@@ -48,6 +48,14 @@ Submit is cli.Cli {
   due as "--due WHEN"
 }
 
+// cli keeps only the last use of an option. It can refuse repeats, but only of every option, and
+// its help says that a List "can be repeated".
+fn times_given(option: Str) -> Int {
+  words = Env.args()
+  end = words.find_where(word => word == "--") else words.size
+  words[..end].count(word => word.cut('=').0 == option)
+}
+
 fn Submit.submission(self, scene: cli.File) -> Submission {
   (whole, after_slash) = scene.text().cut_last('/')
   var submitted = Submission {
@@ -55,6 +63,8 @@ fn Submit.submission(self, scene: cli.File) -> Submission {
     frames: @frames,
     frame_rate: @fps,
   }
+
+  if times_given("--frames") > 1 { fail cli.invalid("roughly", "--frames was given twice") }
 
   // If only the last --changed counted, the frames in the others would stay outdated.
   if not @changed.is_empty() {

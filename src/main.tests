@@ -102,6 +102,15 @@ test "a second --frames is refused, and nothing is saved" with scenarios {
   })
 }
 
+test "a scene may be named --frames, and the last of another repeated option counts"
+    with scenarios {
+  with_tool(() => {
+    write_file("--frames", "first")
+    expect run_command("submit farm walk --frames 1 --due 1h --due 90s -- --frames").exit_code == 0
+    expect run_command("status farm").stdout.contains("in 1m30s")
+  })
+}
+
 type FewFrames = Int where 0 <= it <= 5
 data Typed { first: FewFrames, more: FewFrames, is_joined: Bool }
 
