@@ -1,11 +1,7 @@
 # Notes
 
 ## Open questions about the spec
-- **What renders a frame?** The spec names no renderer and no way to reach the computers. The worker runs a program of the artist's for each picture, and tells it which computer to use.
-- **What if a submission changes the shot's length?** Cutting a frame discards it, and an edit may discard only the frames in its changed ranges. So a cut is refused unless the changed ranges cover the frames that go.
-- **Should a finished picture be held while its shot can't be saved?** It's rendered again, which costs up to one render for each computer. The alternative is to keep it aside until the shot resumes.
-- **Should renders get SIGTERM if the worker itself is killed?** They're killed with it at once, so a script can't stop its remote render. That render's picture is never used, but its computer stays busy.
-- **Which player is the playlist for?** It's plain ffconcat with exact durations, and no player has been at hand to try it. FFmpeg may round the times of still images to 1/25 s, and so drop frames above 25 fps. Giving each entry a frame rate should avoid that, but the player would probably need `-safe 0`.
+- **Should estimates allow for a renderer's start-up time?** They don't. It's in both of a frame's times, so a light frame's ratio is too low for the heavy ones. Take a shot whose finals take 0.1 s and 2 s, with 23 s of work due in 30 s, beside a long one. It finishes at 28 s if the renderer starts at once, but at 41 s if that takes 0.1 s. The alternative is to render the final of the heaviest frame first.
 
 ## Rules that must always hold
 1. An edit costs me only the frames in its changed ranges, whether they're done or being rendered.
@@ -20,6 +16,7 @@
 
 ## Other rules
 - A resubmission has to say what changed. A changed range that's wholly outside the shot is refused as a typo.
+- A submission that cuts frames from a shot is refused unless its changed ranges cover them.
 - `all` and `none` are refused beside another `--changed`.
 - A repeated `--frames` is refused, even with the same range. Of a repeated `--due`, `--fps`, `--renderer` or `--timeout`, the last counts.
 - Every submission that isn't refused makes a new version, even if the scene is the same.

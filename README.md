@@ -32,12 +32,12 @@ The worker logs `ball v2: finished` when it's done, and waits for more. Ctrl-C s
 | `--due` | A deadline, as in `6h` or `2027-01-15T17:00:00+01:00`, or `none` |
 | `--fps` | The playlist's speed, as a whole number. It's 24 at first |
 
-In farm/shots/NAME, play.ffconcat lists the best pictures for FFmpeg and its player, and holds each one over the gap after it. final/ is a numbered sequence of PNG files. Copy them out and don't move them, since a missing picture is rendered again. To drop a shot, remove its folder.
+In farm/shots/NAME, play.ffconcat lists the best pictures for FFmpeg and its player, and holds each one over the gap after it. A player may drop frames above 25 fps. final/ is a numbered sequence of PNG files. Copy them out and don't move them, since a missing picture is rendered again. To drop a shot, remove its folder.
 
 Every shot gets its previews before any gets final frames, unless a deadline is at risk. It is when the work that's due by then, with one slow render and a quarter to spare, no longer fits. The shots that are due by then go first, soonest first. But one that's late, or couldn't be in time even with every computer, is passed over for a smaller shot at risk that could. A final frame is expected to cost its own rough time, scaled up as its finished neighbors' were.
 
 ## Your renderer
-For each picture, the worker runs `PROGRAM COMPUTER SCENE FRAME QUALITY OUTPUT` on its own machine, one at a time for each `--on`. QUALITY is `rough` or `final`. The program is usually a script that reaches COMPUTER by ssh and starts your renderer there. It has to write a PNG to OUTPUT before it exits with 0, and should stop the remote render when it gets SIGTERM.
+For each picture, the worker runs `PROGRAM COMPUTER SCENE FRAME QUALITY OUTPUT` on its own machine, one at a time for each `--on`. QUALITY is `rough` or `final`. The program is usually a script that reaches COMPUTER by ssh and starts your renderer there. It has to write a PNG to OUTPUT before it exits with 0, and should stop the remote render when it gets SIGTERM. If the worker itself is killed, its renders get no SIGTERM, so remote ones can outlive it. Their pictures are never used, but their computers stay busy.
 
 A render that fails, or runs past `--timeout`, is tried again, by another computer if there's one free. If it fails again on the same computer, that computer puts other work before the shot's retries for nine times as long as it ran. What it printed is in farm/logs/COMPUTER.failed.
 
@@ -59,10 +59,12 @@ Of the playlist's text:
 
 Of each render that the worker starts, where a shot *has work* for a computer if it needs a render that no other is on, it isn't paused, and that computer isn't resting from a failure at it:
 - It's one that its shot needs, from the latest version. The schedule has one for a free computer whenever any shot has work for it.
-- A shot that's late or at risk, and has work, never waits for one that's due later or not at all. For a shot that isn't late yet, estimating costs, and so deciding that it's at risk, is only tested.
+- It's a retry that's held back only if the computer has no other work. While it has, such retries don't count as work in the next two points. That a hold begins and ends when it should is only tested.
+- It's never from a shot that's passed over: one that's out of reach, while a shot that's at risk, in reach and has less work left has work.
+- A shot that's late or at risk, and has work, never waits for one that's due later or not at all, unless it's passed over. Even then it waits only for shots that are due by a deadline that's at risk. Estimating the work left and counting the computers, which decide what's at risk and what's in reach, are only tested.
 - It's from the earliest pass (every eighth frame, the other rough ones, final) that has work in its shot, and in any shot if none is at risk. Renders that have failed on that computer are left out of this.
 - Until the worker stops, it cancels a render only if its shot is gone or no longer wants it. The time limit of `--timeout` is apart from that.
 
 Those are about the shots as the worker last read them. That it notices a change is only tested.
 
-The rest is only tested too: the spread of frames within a pass, retries, running and stopping processes, locking, and keeping the files in step with the record. The tests cover kills, power cuts, a full disk, read-only folders, scenes that are slow to copy, and edits and removals that race with renders. The playlist hasn't been tried in a real player, nor the worker on a network drive.
+The rest is only tested too: the spread of frames within a pass, retries, running and stopping processes, locking, and keeping the files in step with the record. The tests cover older farms, kills, power cuts, a full disk, read-only folders, scenes that are slow to copy, and edits and removals that race with renders. The playlist hasn't been tried in a real player, nor the worker on a network drive.
