@@ -1,7 +1,7 @@
 # Notes
 
 ## Open questions about the spec
-- **Should estimates allow for a renderer's start-up time?** They don't. It's in both of a frame's times, so a light frame's ratio is too low for the heavy ones. Take a shot whose finals take 0.1 s and 2 s, with 23 s of work due in 30 s, beside a long one. It finishes at 28 s if the renderer starts at once, but at 41 s if that takes 0.1 s. The alternative is to render the final of the heaviest frame first.
+None.
 
 ## Rules that must always hold
 1. An edit costs me only the frames in its changed ranges, whether they're done or being rendered.
@@ -13,6 +13,9 @@
 7. No computer starts on a shot that can wait while a shot that's at risk of missing its deadline has work for it, apart from retries that are held back.
 8. No computer is left idle by passing over a shot or holding back a retry.
 9. An older farm opens with every picture kept.
+10. A computer that I've switched off gets no render until I switch it on, even after a restart.
+11. However many computers are on a frame, it keeps the first valid final, and an edit of it cancels them all.
+12. With every computer on at 100, renders are chosen as they were before computers had speeds.
 
 ## Other rules
 - A resubmission has to say what changed. A changed range that's wholly outside the shot is refused as a typo.
@@ -25,13 +28,24 @@
 - A picture whose file is removed counts as missing. Files in rough/ and final/ that aren't named like pictures are left alone.
 - A shot is dropped once its shot.json is gone, even if `rm` then finds that the worker has put something else in the folder. On a disk that can't swap two files, such as NFS, a removal in the instant before a save can still be undone.
 - A shot's record that can't be read is reported, and never overwritten.
+- A computer is on at speed 100 until it's set, and an option that's left out keeps its value. A speed outside 1 to 1000, or `--on` with `--off`, is refused. A worker follows the settings within a second, and uses only the computers that it was given.
+- A computer that's off starts nothing. Its render is canceled, which is no failure, and that frame can be given to another at once.
+- Settings that can't be read are reported, and never overwritten. Until they can be read, the worker starts no render, and those under way carry on.
+- A render's time is kept as what it would have taken at 100, by its computer's speed when it started. Times already kept stay. Timeouts, rests, holds and the log go by the clock.
+- Estimates don't allow for a renderer's start-up time.
 - A frame's rough time stays known after its final comes, until that picture is discarded or removed. Where it isn't known, it's the mean of the nearest known one on each side, or the one.
 - A final's ratio is its time divided by its frame's rough time. A missing final costs its frame's rough time multiplied by the mean ratio of the nearest final on each side, or the one. If a final's rough time is zero, its own time stands in for that product.
 - With no final left, the ratio is that of the last one made, as it was then, or ten if that isn't known.
 - If no frame's rough time is known, a final costs the mean of the nearest finals, or else what the latest did, and a rough what the latest did. If only one kind has been timed, a final is taken to cost ten roughs.
-- All computers are taken to be equally fast, and one that fails at every unfinished shot isn't counted on.
-- A shot is out of reach if it's late, or if its own work left, divided among the computers that are counted on, exceeds the time to its deadline. It's late from the instant that it's due.
+- A computer isn't counted on if it's off, or fails at every unfinished shot.
+- For at risk and out of reach, work goes at the total speed of the computers that are counted on, and the one slow render at the fastest one's. With none, one at 100 is assumed.
+- A shot is out of reach if it's late, or if its own work left, at that total speed, exceeds the time to its deadline. It's late from the instant that it's due.
 - A computer passes over a shot that's out of reach while another has work for it that is at risk, isn't out of reach, and has strictly less work left. An untimed shot counts as having none, and a retry that's held back doesn't count as work here. The other shots keep their order.
+- Of several free computers, the fastest chooses first. Ties go in the order of `--on`.
+- A computer may join a final that's under way, from the latest version, if it's at least twice as fast as every computer on it, by their settings as of now. It mustn't be resting from that shot, or have failed at that render.
+- Within a shot, it joins the final whose fastest computer is slowest, and of those the lowest frame.
+- In a shot at risk, joining counts as its work, and comes last there. Otherwise it's only for a computer with nothing else. Either way it goes before a held retry.
+- A frame's first final is kept, and its other renders are canceled, which is no failure. If one fails, the others carry on.
 - A computer that fails at a shot leaves that shot alone for a second, and twice as long after each further failure, up to a minute. It retries a frame only when the shot has nothing else for it, and never gives up.
 - When a render fails on a computer where it has already failed, that computer holds back all of that shot's renders that have failed there, for nine times as long as this one ran, unless it has no other work. That holds for a shot at risk too. A later failure never shortens a hold, and a render whose picture couldn't be saved counts as failed.
 - A new version starts with no failures, rests or holds.
@@ -40,3 +54,5 @@
 - A shot whose files can't be read or saved is paused until they can, and the others carry on. A picture that can't be saved when its render ends is rendered again afterward.
 - The worker removes the copy of an old version's scene within a minute of its last render's end.
 - The worker warns once about each deadline that comes to be at risk. Status shows whether it still is.
+- Status lists the last worker's computers by name, with their settings as of now, and says `failing` of one that's on but isn't counted on. Until a worker has left its list, they're those that have been set. If there are none, it lists nothing, and judges deadlines by an older worker's count of computers.
+- If a shot is unfinished, that list ends with when all will be done: all the work left at the total speed, but at least the longest render left at the fastest. That's unknown if an unfinished shot is untimed, or no computer is counted on. A shot that can't be read is left out.
