@@ -21,7 +21,7 @@ None.
 - A resubmission has to say what changed. A changed range that's wholly outside the shot is refused as a typo.
 - A submission that cuts frames from a shot is refused unless its changed ranges cover them.
 - `all` and `none` are refused beside another `--changed`.
-- A repeated `--frames` is refused, even with the same range. Of a repeated `--due`, `--fps`, `--renderer` or `--timeout`, the last counts.
+- A repeated `--frames` is refused, even with the same range. Of a repeated `--due`, `--fps`, `--renderer`, `--timeout` or `--speed`, the last counts.
 - Every submission that isn't refused makes a new version, even if the scene is the same.
 - Submissions take turns. Each counts from when its scene has been copied, and the worker and status carry on meanwhile.
 - A submission that leaves out the frames, the deadline or the frame rate keeps the earlier ones.

@@ -13,6 +13,7 @@
 import file_details
 import io
 import json
+import ./computers { Change, Setting, Settings }
 import ./deadlines { ComputerCount }
 import ./frames { Frame }
 import ./playlist { picture_name }
@@ -30,10 +31,10 @@ pub data Receipt { version: Version, kept: Int, discarded: Int }
 // A shot, and the bytes of its record, which show cheaply whether it has changed since.
 pub data Saved { shot: Shot, record: List<u8> }
 
-pub data Damaged { shot_name: Text, cause: json.Error }
+pub data Damaged { name: Text, cause: json.Error }
 
 pub Damaged is Shown {
-  fn text(self) -> LogLine { "the record of {@shot_name} is damaged: {@cause}" }
+  fn text(self) -> LogLine { "the record of {@name} is damaged: {@cause}" }
 }
 
 const name_bytes = ascii_set_where(c => c is 'a'..='z' | 'A'..='Z' | '0'..='9' | '_' | '-' | '.')
@@ -81,9 +82,7 @@ pub fn Farm.record(self, name: Str) -> List<u8>? { read_if_there(@record_file(na
 // Returns none if the shot hasn't been submitted. The caller holds the lock.
 fn Farm.load(self, name: Str) -> Shot? {
   record = try @record(name)
-  var loaded = json.decode_saved<Shot>(record) catch cause {
-    fail Damaged { shot_name: name, cause }
-  }
+  var loaded = json.decode_saved<Shot>(record) catch cause { fail Damaged { name, cause } }
 
   for quality in Quality.all {
     forget_missing(edit loaded, quality, Set.of(list_if_there(@picture_folder(name, quality))))
@@ -354,6 +353,25 @@ fn Farm.remove_old_scenes(self, name: Str, of: Shot, in_use: [Version]) {
 pub fn Farm.look(self, name: Str) -> Shot? {
   _lock = io.lock("{@top}/lock", shared: true)
   @load(name)
+}
+
+// Hold this to change the computers' settings.
+pub fn Farm.lock_settings(self) -> io.Lock { io.lock("{@top}/computers.lock") }
+
+fn Farm.settings_file(self) -> Path { "{@top}/computers.json" }
+
+pub fn Farm.settings(self) -> Settings {
+  saved = read_if_there(@settings_file()) else return Settings.new()
+  json.decode_saved<Settings>(saved) catch cause { fail Damaged { name: "computers", cause } }
+}
+
+// Returns the computer's setting as it's now saved.
+pub fn Farm.set_computer(self, name: Name, change: Change) -> Setting {
+  _lock = @lock_settings()
+  var latest = @settings()
+  latest.change(name, change)
+  save_if_different(@settings_file(), json.encode(latest))
+  latest.of(name)
 }
 
 // The worker notes how many computers it counts on, so that status judges deadlines as it does.

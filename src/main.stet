@@ -1,9 +1,11 @@
 // roughly submit FARM SHOT SCENE [--frames RANGE] [--changed RANGES]... [--due WHEN] [--fps N]
 // roughly work FARM --renderer PROGRAM [--on COMPUTER]... [--timeout DURATION]
+// roughly computer FARM NAME [--speed N] [--on | --off]
 // roughly status FARM
 import cli
 import io
 import sockets
+import ./computers { Change, Computer, Speed }
 import ./farm { Farm, Name }
 import ./frames { Range }
 import ./shot { FrameRate, Shot }
@@ -17,6 +19,7 @@ import ./worker
 type Command =
   | submit(farm: cli.File, shot: Name, scene: cli.File, Submit)  // hand in a version of a shot
   | work(farm: cli.File, Work)  // render the shots, until it's stopped
+  | computer(farm: cli.File, name: Name, Adjust)  // set a computer's speed, or switch it on or off
   | status(farm: cli.File)  // show each shot's progress
 
 data Submit {
@@ -32,6 +35,12 @@ data Work {
   timeout: Timeout?,      // the time limit for one render
 } where Set.of(on).size == on.size, "--on names a computer twice"
 
+data Adjust {
+  speed: Speed?,  // from 1 to 1000, where double is twice as fast, and 100 at first
+  on: Bool,       // let the worker use it, as it does at first
+  off: Bool,      // cancel its render, and give it no more
+} where not (on and off), "--on and --off can't be given together"
+
 type Timeout = Duration where it > 0s, "has to be more than 0s"
 
 Command is cli.Cli
@@ -41,6 +50,8 @@ Work is cli.Cli {
   on as "--on COMPUTER"
   timeout as "--timeout DURATION"
 }
+
+Adjust is cli.Cli { speed as "--speed N" }
 
 Submit is cli.Cli {
   frames as "--frames RANGE"
@@ -122,6 +133,16 @@ fn work(top: Path, options: Work) -> u8 {
   exit_code
 }
 
+fn set_computer(top: Path, name: Name, options: Adjust) -> u8 {
+  is_on = if options.on or options.off { options.on } else { none }
+  setting = Farm.create(top).set_computer(name, Change { speed: options.speed, is_on }) catch e {
+    return io.report(1, "roughly: {e}")
+  }
+
+  Console.print("{Computer { name, setting }}")
+  0
+}
+
 // A shot that can't be read is reported, and the others are still shown.
 fn print_status(of: Farm) -> u8 {
   var shots = Map<Text, Shot>(), exit_code: u8 = 0
@@ -141,6 +162,7 @@ fn main() -> u8 {
   match command {
     :submit(top, name, scene, options) => submit(top.path(), name, scene, options)
     :work(top, options) => work(top.path(), options)
+    :computer(top, name, options) => set_computer(top.path(), name, options)
     :status(top) => print_status(Farm.at(top.path())) catch e { io.report(1, "roughly: {e}") }
   }
 }

@@ -47,6 +47,13 @@ pub fn submit(name: Str, drawings: Str, options: Str) {
   expect run_command("submit farm {name} {name}.scene {options}").exit_code == 0
 }
 
+// Returns what the command printed.
+pub fn set_computer(arguments: Str) -> Text {
+  saved = run_command("computer farm {arguments}")
+  expect saved.exit_code == 0
+  saved.stdout
+}
+
 pub fn start_worker(options: Str) -> HostProcess {
   start_command("work farm --renderer render {options}")
 }
