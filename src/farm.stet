@@ -355,7 +355,8 @@ pub fn Farm.look(self, name: Str) -> Shot? {
   @load(name)
 }
 
-// Hold this to change the computers' settings.
+// The settings change only under this lock. The worker holds it from reading them until it has
+// started its renders, so none starts on a computer once the command that switched it off is done.
 pub fn Farm.lock_settings(self) -> io.Lock { io.lock("{@top}/computers.lock") }
 
 fn Farm.settings_file(self) -> Path { "{@top}/computers.json" }

@@ -1,11 +1,17 @@
 // What each computer is doing, and what it should do next. It knows nothing of files or processes.
+import ./computers { Settings }
 import ./costs { Estimate }
 import ./deadlines { ComputerCount, Load, Offer }
 import ./passes { Pass, Task }
 import ./setbacks { Setbacks }
 import ./shot { Job, Shot, Version }
 
-pub data Render { shot_name: Text, job: Job }
+pub data Render {
+  shot_name: Text,
+  job: Job,
+  // Its computer was switched off. Switching that on again doesn't bring the render back.
+  is_recalled: Bool = false,
+}
 
 fn Render.task(self) -> Task { Task { frame: @job.frame, quality: @job.quality } }
 
@@ -23,12 +29,22 @@ type Tracked {
 
 pub type Schedule {
   pub readonly computers: List<Text>,
+  pub readonly settings: Settings = Settings.new(),
   shots: Map<Text, Tracked> = Map(),
   // By computer. An outdated render stays here, and keeps its computer busy, until it has stopped.
   pub readonly running: Map<Text, Render> = Map(),
 }
 
 pub fn Schedule.new(take computers: List<Text>) -> Schedule { Schedule { computers } }
+
+// Takes in the latest settings, and recalls the renders of the computers that are off.
+pub fn Schedule.configure(edit self, take settings: Settings) {
+  for computer, edit render in @running {
+    if not settings.of(computer).is_on { render.is_recalled = true }
+  }
+
+  @settings = settings
+}
 
 // Returns none for a finished shot.
 pub fn load_of(of: Shot) -> Load? {
@@ -84,16 +100,19 @@ pub fn Schedule.forget(edit self, name: Str) {
   @shots.retain((other, _) => other != name)
 }
 
-// False once an edit has changed the render's frame, a better picture has come, or the shot is
-// gone.
+// False once an edit has changed the render's frame, a picture as good has come, the shot is gone,
+// or the render has been recalled.
 pub fn Schedule.is_wanted(self, render: Render) -> Bool {
-  claim result == (@shots.get(render.shot_name) is some(tracked) and tracked.shot.wants(render.job))
+  claim result
+    == (not render.is_recalled
+      and @shots.get(render.shot_name) is some(tracked)
+      and tracked.shot.wants(render.job))
 
-  @get(render.shot_name) is some(latest) and latest.wants(render.job)
+  not render.is_recalled and @get(render.shot_name) is some(latest) and latest.wants(render.job)
 }
 
 // How many computers the deadlines can count on. One that fails at every unfinished shot is
-// probably off. If they all are, the estimates assume that one will come back.
+// probably down. If they're all down or off, the estimates assume that one will come back.
 pub fn Schedule.capacity(self) -> ComputerCount {
   unfinished = @shots.count((_, tracked) => tracked.load is not none)
   working = @computers.count(computer => {
@@ -101,7 +120,7 @@ pub fn Schedule.capacity(self) -> ComputerCount {
       tracked.load is not none and tracked.setbacks.get(computer)?.is_failing() == true
     })
 
-    failing == 0 or failing < unfinished
+    @settings.of(computer).is_on and (failing == 0 or failing < unfinished)
   })
 
   max(working, 1)
@@ -147,6 +166,7 @@ spec fn Schedule.is_under_way(self, name: Str, task: Task) -> Bool {
     render.shot_name == name
       and render.job.frame == task.frame
       and render.job.quality == task.quality
+      and not render.is_recalled
       and @shots.get(name) is some(tracked)
       and tracked.shot.wants(render.job)
   }
@@ -309,15 +329,22 @@ fn Schedule.ready(self, computer: Str, now: MonotonicTime) -> List<Candidate> {
   candidates
 }
 
-// Gives the computer its next render, unless it's busy or there's nothing for it to do.
+fn Schedule.is_free(self, computer: Str) -> Bool {
+  claim result == (@settings.of(computer).is_on and not @running.has(computer))
+
+  @settings.of(computer).is_on and not @running.has(computer)
+}
+
+// Gives the computer its next render, unless it's off or busy, or there's nothing for it to do.
 pub fn Schedule.start_next(edit self, computer: Str, date: Moment, now: MonotonicTime) -> Render? {
   spec was = old self
 
-  // A computer gets one render at a time, and is never left idle while a shot has work for it.
+  // A computer that's on gets one render at a time, and is never left idle while a shot has work
+  // for it. One that's off gets none.
   claim if result is some(render) {
-    not was.running.has(computer) and was.can_start(render, computer, now)
+    was.is_free(computer) and was.can_start(render, computer, now)
   } else {
-    was.running.has(computer)
+    not was.is_free(computer)
       or every name, _ in was.shots { not was.has_work(name, computer, now) }
   }
 
@@ -372,7 +399,7 @@ pub fn Schedule.start_next(edit self, computer: Str, date: Moment, now: Monotoni
       == if other == computer and result is not none { result } else { was.running.get(other) }
   }
 
-  if @running.has(computer) { return none }
+  if not @is_free(computer) { return none }
   candidates = @ready(computer, now)
   offers = candidates.map(next => next.offer)
   at_risk = @at_risk(date)

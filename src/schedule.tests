@@ -1,3 +1,4 @@
+import ./computers { Change }
 import ./samples { details, new_shot, range, render }
 
 const now = Moment.from_seconds(1_800_000_000)
@@ -6,6 +7,12 @@ const steady = MonotonicTime.distant_past()
 fn Schedule.next(edit self, computer: Str, after: Duration = 0s) -> Text {
   started = @start_next(computer, now + after, steady + after) else return "nothing"
   "{started.shot_name} v{started.job.version} {started.job.quality.name} {started.job.frame}"
+}
+
+fn Schedule.set(edit self, computer: Str, change: Change) {
+  var settings = copy @settings
+  settings.change(computer, change)
+  @configure(settings)
 }
 
 test "each computer gets one render at a time, and no two get the same" {
@@ -223,4 +230,19 @@ test "a computer that isn't counted on doesn't keep a shot in reach" {
   }
 
   expect plan.next("b") == "small v1 final 1"
+}
+
+test "a computer that's off starts nothing and isn't counted on, and its frame is given out at once" {
+  var plan = Schedule.new(["a", "b", "c"])
+  plan.track("walk", new_shot(1, 9))
+  expect plan.next("a") == "walk v1 rough 1"
+  for computer in ["a", "b"] { plan.set(computer, Change { is_on: false }) }
+  expect not plan.is_wanted(plan.running["a"]) and plan.capacity() == 1
+  expect plan.next("b") == "nothing" and plan.next("c") == "walk v1 rough 1"
+
+  // Its render is already being stopped, so it can't count as under way again.
+  plan.set("a", Change { is_on: true })
+  expect not plan.is_wanted(plan.running["a"]) and plan.capacity() == 2
+  plan.release("a", :canceled, steady)
+  expect plan.next("a") == "walk v1 rough 9"
 }

@@ -32,7 +32,8 @@ type Worker {
   // The deadline that each shot was last warned about. A favored shot catches up and falls back
   // again and again, which isn't news.
   warnings: Map<Text, Moment> = Map(),
-  capacity: Int? = none,  // the last one that it tried to save
+  settings_error: Text? = none,  // the latest, while they can't be read
+  capacity: Int? = none,         // the last one that it tried to save
 }
 
 // Works until the task is canceled.
@@ -81,12 +82,8 @@ fn Worker.work(edit self) {
     is_full_check = Clock.monotonic() >= next_full_check
     if is_full_check { next_full_check = Clock.monotonic() + full_check_interval }
     @follow_shots(is_full_check)
+    @direct_computers()
     @report_deadlines(is_full_check)
-    for computer, render in @plan.running {
-      if not @plan.is_wanted(render) { @renderer.cancel(computer) }
-    }
-
-    for computer in copy @plan.computers { @start_render(computer) }
     for ended in @renderer.wait(poll_interval) { @finish_render(ended) }
   }
 }
@@ -134,6 +131,31 @@ fn Worker.adopt(edit self, name: Str, take saved: Saved) {
   if @records.get(name) != record and latest.is_finished() { log_finished(name, latest) }
   @records[name] = record
   @plan.track(name, latest)
+}
+
+// Cancels the renders that aren't wanted, and gives the free computers their next ones.
+fn Worker.direct_computers(edit self) {
+  settings_lock = @follow_settings()
+  for computer, render in @plan.running {
+    if not @plan.is_wanted(render) { @renderer.cancel(computer) }
+  }
+
+  // While the settings can't be read, any computer may be one that's been switched off.
+  if settings_lock is none { return }
+  for computer in copy @plan.computers { @start_render(computer) }
+}
+
+// Returns the lock that keeps the settings as they were read, or none if they couldn't be.
+fn Worker.follow_settings(edit self) -> io.Lock? {
+  (lock, settings) = (@farm.lock_settings(), @farm.settings()) catch e {
+    is_new = replace(edit @settings_error, "{e}") != "{e}"
+    if is_new and not tasks.is_canceled() { Log.line("no render can start: {e}") }
+    return none
+  }
+
+  if @settings_error.take() is not none { Log.line("renders can start again") }
+  @plan.configure(settings)
+  lock
 }
 
 fn Worker.report_deadlines(edit self, is_full_check: Bool) {

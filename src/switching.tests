@@ -1,0 +1,99 @@
+// Switching computers off and on while the real main works.
+import sim
+import server/scenarios {
+  becomes_true, main_host, read_file, remove_file, start_command, wait, write_file,
+}
+import ./studio { logged, played, set_computer, start_worker, submit, with_studio }
+
+// The worker makes a computer's log as it starts a render there.
+fn has_started(computer: Str) -> Bool { read_file("farm/logs/{computer}.log") is not none }
+
+test "switching a computer off cancels its render within a second, which is no failure"
+    with scenarios {
+  with_studio(() => {
+    submit("walk", "a", "--frames 0")
+    worker = start_worker("--on a")
+    wait(20s + 250ms * each(0..4))
+    _ = set_computer("a --off")
+    expect becomes_true(1.1s, () => logged(worker, "final 0 on a canceled") == 1)
+    remove_file("farm/logs/a.log")
+    wait(2m)
+    expect not has_started("a") and played("walk") == "a"
+    _ = set_computer("a --on")
+    expect becomes_true(1.1s, () => has_started("a"))
+    wait(101s)
+    expect played("walk") == "A" and logged(worker, "failed") == 0
+  })
+}
+
+test "a computer stays off after a restart, and one that the worker wasn't given isn't used"
+    with scenarios {
+  with_studio(() => {
+    for setting in ["a --off", "other --speed 1000 --on"] { _ = set_computer(setting) }
+    submit("walk", "ab", "--frames 0-1 --due 1s")
+    worker = start_worker("--on a --on b")
+    wait(15s)
+    worker.signal(each(:term, :kill))
+    _ = worker.wait_for_exit(10s)
+    main_host().edit_disk(disk => disk.restart(0))
+    _ = start_worker("--on a --on b")
+    wait(4m)
+    expect played("walk") == "AB" and not has_started("a") and not has_started("other")
+  })
+}
+
+test "no render starts while the settings can't be read, and those under way carry on"
+    with scenarios {
+  with_studio(() => {
+    _ = set_computer("a --off")
+    settings = read_file("farm/computers.json") else panic("they were saved")
+    submit("walk", "ab", "--frames 0-1")
+    var worker = start_worker("--on a --on b")
+    wait(5s)
+    write_file("farm/computers.json", "damaged")
+    wait(1m)
+    expect played("walk") == "aa" and logged(worker, "no render can start") == 1
+    if each(true, false) {
+      worker.signal(:term)
+      _ = worker.wait_for_exit(10s)
+      worker = start_worker("--on a --on b")
+      wait(1m)
+    }
+
+    expect played("walk") == "aa" and read_file("farm/computers.json") == "damaged"
+    write_file("farm/computers.json", settings)
+    wait(4m)
+    expect played("walk") == "AB" and logged(worker, "renders can start again") == 1
+    expect not has_started("a")
+  })
+}
+
+test "whatever the worker is doing, no render starts on a computer once it's been switched off"
+    with scenarios {
+  set_time_limit(120s)
+  with_studio(() => {
+    submit("walk", "a", "--frames 0")
+
+    // The worker stops at each of its steps in turn, from its start until it has begun a render.
+    operation = each(1..=120)
+    (_, switched) = sim.pause_at_file_operation(
+      operation,
+      3s,
+      () => {
+        _ = start_worker("--on a")
+        wait(500ms)
+      },
+      _ => {
+        command = start_command("computer farm a --off")
+        wait(1s)
+        (command, command.exit_code() == 0 and not has_started("a"))
+      },
+    )
+
+    if operation == 120 { expect switched is none }
+    (command, was_in_time) = switched else return
+    expect command.wait_for_exit(5s) == 0
+    wait(15s)
+    expect played("walk") == "" and not (was_in_time and has_started("a"))
+  })
+}
