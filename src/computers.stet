@@ -6,6 +6,9 @@ pub type Speed = Int where 1 <= it <= 1000, "has to be a whole number from 1 to 
 
 pub const standard_speed = 100
 
+// How long a render would have taken at the standard speed.
+pub fn standard_time(took: Duration, speed: Speed) -> Duration { took * speed / standard_speed }
+
 pub data Setting { speed: Speed = standard_speed, is_on: Bool = true }
 
 // What one command says about a computer. It keeps whatever is none.

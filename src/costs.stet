@@ -5,7 +5,8 @@ import ./timings { Ratio, Sample, time_at }
 // How many rough renders a final one is taken to cost, where nothing better is known.
 const assumed_ratio = 10
 
-// `work` is the time that one computer would need, and `longest` is the slowest single render.
+// `work` is the time that one computer at speed 100 would need, and `longest` is its slowest
+// render.
 pub data Estimate { work: Duration = 0s, longest: Duration = 0s }
 
 // What each of a frame's two renders would cost.

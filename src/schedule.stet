@@ -1,5 +1,5 @@
 // What each computer is doing, and what it should do next. It knows nothing of files or processes.
-import ./computers { Settings }
+import ./computers { Settings, Speed }
 import ./costs { Estimate }
 import ./deadlines { ComputerCount, Load, Offer }
 import ./passes { Pass, Task }
@@ -9,6 +9,7 @@ import ./shot { Job, Shot, Version }
 pub data Render {
   shot_name: Text,
   job: Job,
+  speed: Speed,  // its computer's, when it started
   // Its computer was switched off. Switching that on again doesn't bring the render back.
   is_recalled: Bool = false,
 }
@@ -44,6 +45,13 @@ pub fn Schedule.configure(edit self, take settings: Settings) {
   }
 
   @settings = settings
+}
+
+fn Schedule.speed_of(self, computer: Str) -> Speed { @settings.of(computer).speed }
+
+// The order in which free computers choose. Those that are equally fast keep their places.
+pub fn Schedule.fastest_first(self) -> List<Text> {
+  @computers.sorted_by(computer => -@speed_of(computer))
 }
 
 // Returns none for a finished shot.
@@ -265,6 +273,8 @@ spec fn Schedule.can_start(self, render: Render, computer: Str, now: MonotonicTi
     and @shots.get(render.shot_name) is some(tracked)
     and render.job.shot_id == tracked.shot.id
     and render.job.version == tracked.shot.version
+    and render.speed == @speed_of(computer)
+    and not render.is_recalled
 }
 
 // What a shot would give a free computer.
@@ -295,7 +305,7 @@ fn Schedule.candidate(self, name: Str, computer: Str, now: MonotonicTime) -> Can
   task = try history.next_task(of, @under_way(name), now)
   job = Job { shot_id: of.id, version: of.version, frame: task.frame, quality: task.quality }
   Candidate {
-    render: Render { shot_name: name, job },
+    render: Render { shot_name: name, job, speed: @speed_of(computer) },
     offer: Offer { due: of.details.due, pass: task.pass(of), work_left: load.estimate.work },
     is_held: history.holds_back(task, now),
   }

@@ -246,3 +246,11 @@ test "a computer that's off starts nothing and isn't counted on, and its frame i
   plan.release("a", :canceled, steady)
   expect plan.next("a") == "walk v1 rough 9"
 }
+
+test "the fastest computer chooses first, and equal ones in the order that they were given" {
+  var plan = Schedule.new(["d", "c", "b", "a"])
+  expect plan.fastest_first() == ["d", "c", "b", "a"]
+  plan.set("d", Change { speed: 99 })
+  plan.set("b", Change { speed: 101 })
+  expect plan.fastest_first() == ["b", "c", "a", "d"]
+}

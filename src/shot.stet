@@ -17,8 +17,8 @@ pub data Edit { version: Version, changed: List<Range> }
 
 pub data Picture {
   quality: Quality,
-  version: Version,  // the one that it was rendered from
-  took: time.Milliseconds,
+  version: Version,         // the one that it was rendered from
+  took: time.Milliseconds,  // as it would have at speed 100, like all of a shot's times
   // How long the rough picture took that this one replaced. An older farm didn't keep that.
   rough_took: time.Milliseconds? = none,
 }

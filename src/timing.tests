@@ -2,18 +2,20 @@
 import io
 import sim
 import tasks
-import server/scenarios { becomes_true, wait }
+import server/scenarios { becomes_true, run_command, wait }
 import ./main
-import ./studio { logged, start_worker, submit }
+import ./studio { logged, set_computer, start_worker, submit }
 
 // A scene has a word for each frame, from frame 1, which is how many milliseconds its final render
-// takes. A rough one takes a tenth of that. With a ! before it, the final one then crashes.
+// takes. A rough one takes a tenth of that. With a ! before it, the final one then crashes. The
+// computer "laptop" takes six times as long.
 fn timed_renderer() -> u8 {
-  [_, scene, frame, quality, output] = Env.args() else panic("wrong arguments")
+  [computer, scene, frame, quality, output] = Env.args() else panic("wrong arguments")
   words = io.read_text("{scene}") catch _ { return 4 }
   at = frame.to_int() else panic("the frame is a number")
   word = words.words().get(at - 1) else panic("the scene has the frame")
-  cost = 1ms * (word.trim_prefix("!").to_int() else panic("it's a time"))
+  slowness = if computer == "laptop" { 6 } else { 1 }
+  cost = 1ms * slowness * (word.trim_prefix("!").to_int() else panic("it's a time"))
   if tasks.sleep(if quality == "rough" { cost / 10 } else { cost }) is not :woke { return 4 }
   if quality == "final" and word.starts_with("!") { return 3 }
   io.save("{output}", "a picture", durable: false) catch _ { return 4 }
@@ -78,5 +80,42 @@ test "a hopeless shot doesn't sink a small one" with scenarios {
     worker = start_worker("--on a --on b")
     expect becomes_true(15s, () => logged(worker, "small v1: finished") == 1)
     expect becomes_true(1m, () => logged(worker, "big v1: finished") == 1)
+  })
+}
+
+test "a render is timed as if at 100, by the speed that it started with, and logged by the clock"
+    with scenarios {
+  with_timed_studio(() => {
+    _ = set_computer("laptop --speed 20")
+    submit("walk", "9900 9900", "--frames 1-2")
+    worker = start_worker("--on laptop")
+    wait(2s)
+    _ = set_computer("laptop --speed 1000")
+    wait(5s)
+
+    // The rough took 5.94 s at 20, which is 1.188 s at 100, and 21 times that is left.
+    expect logged(worker, "rough 1 on laptop took 5.94") == 1
+    expect run_command("status farm").stdout.contains("  25s  ")
+  })
+}
+
+test "a timeout goes by the clock, whatever the speed" with scenarios {
+  with_timed_studio(() => {
+    _ = set_computer("tower --speed {each(1, 1000)}")
+    submit("walk", "30000", "--frames 1")
+    worker = start_worker("--on tower --timeout 10s")
+    wait(12s)
+    expect logged(worker, "rough 1 on tower took") == 1 and logged(worker, "failed") == 0
+    expect becomes_true(2s, () => logged(worker, "it took too long") == 1)
+  })
+}
+
+test "the fastest free computer gets the first render" with scenarios {
+  with_timed_studio(() => {
+    _ = set_computer("tower --speed 120")
+    submit("walk", "3000", "--frames 1")
+    worker = start_worker("--on laptop --on tower")
+    wait(1s)
+    expect logged(worker, "rough 1 on tower took") == 1
   })
 }

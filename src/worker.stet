@@ -2,6 +2,7 @@
 import io
 import system { unquoted_line }
 import tasks
+import ./computers { standard_time }
 import ./farm { Farm, Saved }
 import ./renderer { Ended, Renderer }
 import ./schedule { Outcome, Render, Schedule }
@@ -142,7 +143,7 @@ fn Worker.direct_computers(edit self) {
 
   // While the settings can't be read, any computer may be one that's been switched off.
   if settings_lock is none { return }
-  for computer in copy @plan.computers { @start_render(computer) }
+  for computer in @plan.fastest_first() { @start_render(computer) }
 }
 
 // Returns the lock that keeps the settings as they were read, or none if they couldn't be.
@@ -200,7 +201,8 @@ fn Worker.finish_render(edit self, ended: Ended) {
 }
 
 fn Worker.keep_picture(edit self, render: Render, ended: Ended) -> Outcome {
-  added = @farm.add_picture(render.shot_name, render.job, ended.took, ended.output) catch e {
+  cost = standard_time(ended.took, render.speed)
+  added = @farm.add_picture(render.shot_name, render.job, cost, ended.output) catch e {
     log_render(render, ended.computer, "wasn't saved: {e}")
     @unsaved.add(render.shot_name)
     return :failed(ended.took)
