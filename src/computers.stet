@@ -1,4 +1,5 @@
-// How fast each computer is, and whether the artist lets the worker use it.
+// How fast each computer is, whether the artist lets the worker use it, and what they can do
+// together.
 import json { Json }
 
 // Double is twice as fast.
@@ -39,10 +40,48 @@ pub fn Settings.change(edit self, computer: Str, change: Change) {
   }
 }
 
-pub data Computer { name: Text, setting: Setting }
+// A worker's computers, and which of them fail at every unfinished shot. It leaves out their
+// settings, since those can change while no worker is running.
+pub data Roster { names: List<Text>, failing: List<Text> = [] }
+
+pub Roster is Json { is_saved = true }
+
+pub fn Roster.computers(self, settings: Settings) -> List<Computer> {
+  @names.map(name => Computer { name, setting: settings.of(name), is_failing: @failing.has(name) })
+}
+
+pub data Computer { name: Text, setting: Setting, is_failing: Bool = false }
+
+fn Computer.is_counted_on(self) -> Bool { @setting.is_on and not @is_failing }
 
 pub Computer is Shown {
   fn text(self) -> Text {
     "{@name}: speed {@setting.speed}, {if @setting.is_on { "on" } else { "off" }}"
   }
+}
+
+pub type TotalSpeed = Int where it >= 1
+
+// The speeds of the computers that are counted on.
+pub data Capacity { total: TotalSpeed, fastest: Speed }
+
+// What deadlines are judged by if no computer is counted on, since one will surely come back.
+pub const one_computer = Capacity { total: standard_speed, fastest: standard_speed }
+
+// Returns none if no computer is counted on.
+pub fn capacity_of(computers: [Computer]) -> Capacity? {
+  speeds = computers.filter(one => one.is_counted_on()).map(one => one.setting.speed)
+  fastest = try speeds.max()
+  Capacity { total: speeds.sum(speed => Int(speed)), fastest }
+}
+
+// How long they'd take over work that they can share.
+pub fn Capacity.time_together(self, work: Duration) -> Duration { time_at(work, @total) }
+
+// How long the fastest would take over one render.
+pub fn Capacity.time_alone(self, render: Duration) -> Duration { time_at(render, @fastest) }
+
+// A time that's too long stops at the longest Duration, as a sum does.
+fn time_at(work: Duration, speed: TotalSpeed) -> Duration {
+  1us * (work.micros().mul_div(standard_speed, speed, :floor) else Int.max_value())
 }

@@ -1,8 +1,7 @@
 // Which shots are at risk of missing their deadlines, and which shot gets the next computer.
+import ./computers { Capacity }
 import ./costs { Estimate }
 import ./passes { Pass }
-
-pub type ComputerCount = Int where it >= 1
 
 // An unfinished shot. One that hasn't been timed yet has an empty estimate.
 pub data Load { due: Moment?, estimate: Estimate }
@@ -10,23 +9,23 @@ pub data Load { due: Moment?, estimate: Estimate }
 // When all the work that's due by `due` would end, with a quarter added in case the estimates are
 // low. It allows for one slow render too, since a computer isn't taken from a render that it has
 // begun.
-fn expected_end(loads: [Load], due: Moment, computers: ComputerCount, now: Moment) -> Moment {
+fn expected_end(loads: [Load], due: Moment, capacity: Capacity, now: Moment) -> Moment {
   var work = 0s, longest = 0s
   for load in loads {
     if load.due is some(other) and other <= due { work += load.estimate.work }
     longest = max(longest, load.estimate.longest)
   }
 
-  needed = work / computers + longest
+  needed = capacity.time_together(work) + capacity.time_alone(longest)
   now + needed + needed / 4
 }
 
-pub fn is_at_risk(due: Moment?, loads: [Load], computers: ComputerCount, now: Moment) -> Bool {
+pub fn is_at_risk(due: Moment?, loads: [Load], capacity: Capacity, now: Moment) -> Bool {
   // A shot that's late is at risk whatever the estimates say, and one with no deadline never is.
   claim if due is some(deadline) { result or now < deadline } else { not result }
 
   deadline = due else return false
-  deadline <= now or expected_end(loads, deadline, computers, now) >= deadline
+  deadline <= now or expected_end(loads, deadline, capacity, now) >= deadline
 }
 
 // A shot that has work for a free computer, the pass which that work is in, and all that the shot
@@ -35,8 +34,8 @@ pub data Offer { due: Moment?, pass: Pass, work_left: Duration }
 
 fn Offer.is_at_risk(self, at_risk: [Moment]) -> Bool { @due is some(due) and at_risk.has(due) }
 
-fn Offer.is_out_of_reach(self, computers: ComputerCount, now: Moment) -> Bool {
-  @due is some(due) and (due <= now or @work_left / computers > due - now)
+fn Offer.is_out_of_reach(self, capacity: Capacity, now: Moment) -> Bool {
+  @due is some(due) and (due <= now or capacity.time_together(@work_left) > due - now)
 }
 
 // Returns the position of the offer to take. `at_risk` has the deadlines that are at risk.
@@ -46,11 +45,11 @@ fn Offer.is_out_of_reach(self, computers: ComputerCount, now: Moment) -> Bool {
 // The rest go pass by pass, so that every shot has a preview before any has final pictures.
 //
 // But a shot that's out of reach is passed over for a smaller one that can still be saved.
-pub fn choose(offers: [Offer], at_risk: [Moment], computers: ComputerCount, now: Moment) -> Int? {
+pub fn choose(offers: [Offer], at_risk: [Moment], capacity: Capacity, now: Moment) -> Int? {
   claim (result is none) == offers.is_empty()
   claim if result is some(chosen) { 0 <= chosen < offers.size }
   claim if result is some(chosen) {
-    not is_passed_over(offers[chosen], offers, at_risk, computers, now)
+    not is_passed_over(offers[chosen], offers, at_risk, capacity, now)
   }
 
   // Unless it's passed over, a shot that's at risk never waits for one that's due later, or has no
@@ -59,7 +58,7 @@ pub fn choose(offers: [Offer], at_risk: [Moment], computers: ComputerCount, now:
     every offer in offers {
       if offer.due is some(due)
           and at_risk.has(due)
-          and not is_passed_over(offer, offers, at_risk, computers, now) {
+          and not is_passed_over(offer, offers, at_risk, capacity, now) {
         offers[chosen].due is some(chosen_due) and chosen_due <= due
       }
     }
@@ -71,10 +70,10 @@ pub fn choose(offers: [Offer], at_risk: [Moment], computers: ComputerCount, now:
   }
 
   smallest_to_save = offers
-    .filter(offer => offer.is_at_risk(at_risk) and not offer.is_out_of_reach(computers, now))
+    .filter(offer => offer.is_at_risk(at_risk) and not offer.is_out_of_reach(capacity, now))
     .min_by(offer => offer.work_left)
   offers.find_min_by(offer => {
-    gives_way = offer.is_out_of_reach(computers, now)
+    gives_way = offer.is_out_of_reach(capacity, now)
       and smallest_to_save is some(other)
       and other.work_left < offer.work_left
     (gives_way, priority(offer, at_risk))
@@ -85,12 +84,12 @@ pub spec fn is_passed_over(
   offer: Offer,
   offers: [Offer],
   at_risk: [Moment],
-  computers: ComputerCount,
+  capacity: Capacity,
   now: Moment,
 ) -> Bool {
-  offer.is_out_of_reach(computers, now) and any other in offers {
+  offer.is_out_of_reach(capacity, now) and any other in offers {
     other.is_at_risk(at_risk)
-      and not other.is_out_of_reach(computers, now)
+      and not other.is_out_of_reach(capacity, now)
       and other.work_left < offer.work_left
   }
 }

@@ -13,8 +13,9 @@
 import file_details
 import io
 import json
-import ./computers { Change, Setting, Settings }
-import ./deadlines { ComputerCount }
+import ./computers {
+  Capacity, Change, Computer, Roster, Setting, Settings, one_computer, standard_speed,
+}
 import ./frames { Frame }
 import ./playlist { picture_name }
 import ./shot { Job, Picture, Quality, Shot, Version }
@@ -31,7 +32,7 @@ pub data Receipt { version: Version, kept: Int, discarded: Int }
 // A shot, and the bytes of its record, which show cheaply whether it has changed since.
 pub data Saved { shot: Shot, record: List<u8> }
 
-pub data Damaged { name: Text, cause: json.Error }
+pub data Damaged { name: Text, cause: json.Error }  // The name is a shot's, or a file's.
 
 pub Damaged is Shown {
   fn text(self) -> LogLine { "the record of {@name} is damaged: {@cause}" }
@@ -363,7 +364,7 @@ fn Farm.settings_file(self) -> Path { "{@top}/computers.json" }
 
 pub fn Farm.settings(self) -> Settings {
   saved = read_if_there(@settings_file()) else return Settings.new()
-  json.decode_saved<Settings>(saved) catch cause { fail Damaged { name: "computers", cause } }
+  json.decode_saved<Settings>(saved) catch cause { fail Damaged { name: "computers.json", cause } }
 }
 
 // Returns the computer's setting as it's now saved.
@@ -375,15 +376,32 @@ pub fn Farm.set_computer(self, name: Name, change: Change) -> Setting {
   latest.of(name)
 }
 
-// The worker notes how many computers it counts on, so that status judges deadlines as it does.
-pub fn Farm.save_capacity(self, computers: ComputerCount) {
-  save_if_different("{@top}/capacity", "{computers}\n")
+fn Farm.roster_file(self) -> Path { "{@top}/roster.json" }
+
+// The worker notes which computers it has, so that status judges deadlines as it does.
+pub fn Farm.save_roster(self, roster: Roster) {
+  save_if_different(@roster_file(), json.encode(roster))
 }
 
-// Before any worker has run, it's 1.
-pub fn Farm.capacity(self) -> ComputerCount {
+// The last worker's computers, or those that have been set if no worker has noted its own.
+pub fn Farm.computers(self) -> List<Computer> {
+  settings = @settings()
+  roster = if read_if_there(@roster_file()) is some(saved) {
+    json.decode_saved<Roster>(saved) catch cause { fail Damaged { name: "roster.json", cause } }
+  } else {
+    Roster { names: settings.computers.keys() }
+  }
+
+  roster.computers(settings)
+}
+
+// An older worker noted only how many computers it counted on. Before any has run, it's one.
+pub fn Farm.older_capacity(self) -> Capacity {
   file: Path = "{@top}/capacity"
-  saved = read_if_there(file) else return 1
-  if saved.trim().to_int() is some(count) and count >= 1 { return count }
+  saved = read_if_there(file) else return one_computer
+  if saved.trim().to_int()?.checked_mul(standard_speed) is some(total) and total >= 1 {
+    return Capacity { total, fastest: standard_speed }
+  }
+
   fail io.error(file, :invalid)
 }

@@ -432,7 +432,7 @@ test "status counts all the computers, though the disk was full as the worker st
     with scenarios {
   with_studio(() => {
     finish_walk()
-    write_file("farm/capacity", "1\n")
+    write_file("farm/roster.json", `{"names":["a"],"failing":[]}`)
     set_disk_fault(:full)
     _ = start_worker("--on a --on b --on c")
     wait(5s)
@@ -445,7 +445,7 @@ test "status counts all the computers, though the disk was full as the worker st
   })
 }
 
-test "whatever becomes of the count of computers, status has it right a minute later" (
+test "whatever becomes of the worker's roster, status has it right a minute later" (
   contents: List<u8>?,
   after: Pause,
 ) with scenarios {
@@ -455,9 +455,9 @@ test "whatever becomes of the count of computers, status has it right a minute l
     _ = start_worker("--on a --on b --on c")
     wait(1s + 1s * after)
     if contents is some(bytes) {
-      write_file("farm/capacity", bytes)
+      write_file("farm/roster.json", bytes)
     } else {
-      remove_file("farm/capacity")
+      remove_file("farm/roster.json")
     }
 
     wait(62s)

@@ -5,7 +5,7 @@
 import cli
 import io
 import sockets
-import ./computers { Change, Computer, Speed }
+import ./computers { Change, Computer, Speed, capacity_of, one_computer }
 import ./farm { Farm, Name }
 import ./frames { Range }
 import ./shot { FrameRate, Shot }
@@ -153,7 +153,14 @@ fn print_status(of: Farm) -> u8 {
     }) else continue
   }
 
-  Console.print(status.table_of(shots, of.capacity(), Clock.now()).trim_end())
+  listed = of.computers()
+  capacity = if listed.is_empty() {
+    of.older_capacity()
+  } else {
+    capacity_of(listed) else one_computer
+  }
+
+  Console.print(status.table_of(shots, capacity, Clock.now()).trim_end())
   exit_code
 }
 

@@ -2,7 +2,7 @@
 import server/scenarios { read_file, run_command, write_file }
 import ./frames { Frame }
 import ./shot { Quality }
-import ./studio { with_studio }
+import ./studio { set_computer, with_studio }
 
 // Writes a shot as that program did. Times are in milliseconds, and `latest` is rough, then final.
 fn write_shot(name: Str, frames: Str, pictures: [(Frame, Quality, Int)], latest: (Int, Int)) {
@@ -25,6 +25,16 @@ fn write_shot(name: Str, frames: Str, pictures: [(Frame, Quality, Int)], latest:
   }
 }
 
+fn write_blast() {
+  write_shot(
+    "blast",
+    "1-4",
+    [(1, :final, 360_000), (2, :rough, 60_000), (3, :rough, 1_200_000), (4, :rough, 1_200_000)],
+    (1_200_000, 360_000),
+  )
+  write_file("s.txt", "scene\n")
+}
+
 fn status() -> Text {
   shown = run_command("status farm")
   expect shown.exit_code == 0
@@ -34,19 +44,12 @@ fn status() -> Text {
 test "a cheap final doesn't hide heavy frames from status, and every picture is kept"
     with scenarios {
   with_studio(() => {
-    write_shot(
-      "blast",
-      "1-4",
-      [(1, :final, 360_000), (2, :rough, 60_000), (3, :rough, 1_200_000), (4, :rough, 1_200_000)],
-      (1_200_000, 360_000),
-    )
-
+    write_blast()
     expect status() == """
       SHOT      FRAMES  FINAL  ROUGH  WORK LEFT  DUE  STATE
       blast v1  #+++      1/4      3      4h06m    -  unfinished
 
       """
-    write_file("s.txt", "scene\n")
     expect run_command("submit farm blast s.txt --changed none --due 16245s").stdout
       == "blast v2: kept 4 pictures, discarded 0\n"
     expect status() == """
@@ -100,5 +103,20 @@ test "with no final left in an older farm, one costs ten rough ones" with scenar
       redo v1  +.+       0/3      2      1m02s    -  unfinished
 
       """
+  })
+}
+
+test "an older worker's count of computers serves until one is set" with scenarios {
+  with_studio(() => {
+    write_blast()
+    expect run_command("submit farm blast s.txt --changed none --due 16245s").exit_code == 0
+    write_file("farm/capacity", "3\n")
+    expect status() == """
+      SHOT      FRAMES  FINAL  ROUGH  WORK LEFT       DUE  STATE
+      blast v2  #+++      1/4      3      4h06m  in 4h30m  unfinished
+
+      """
+    _ = set_computer("tower")
+    expect status().contains("at risk")
   })
 }

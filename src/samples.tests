@@ -1,4 +1,5 @@
-// Shots for the other tests to start from.
+// Shots and computers for the other tests to start from.
+import ./computers { Capacity }
 import ./frames { Frame, Range }
 import ./shot { Details, Job, Quality, Shot }
 
@@ -19,3 +20,5 @@ pub fn render(edit target: Shot, numbers: [Frame], quality: Quality, took: Durat
     expect target.add_picture(job_for(target, frame, quality), took)
   }
 }
+
+pub fn at_100(computers: Int) -> Capacity { Capacity { total: computers * 100, fastest: 100 } }

@@ -1,7 +1,7 @@
 // What each computer is doing, and what it should do next. It knows nothing of files or processes.
-import ./computers { Settings, Speed }
+import ./computers { Capacity, Roster, Settings, Speed, capacity_of, one_computer }
 import ./costs { Estimate }
-import ./deadlines { ComputerCount, Load, Offer }
+import ./deadlines { Load, Offer }
 import ./passes { Pass, Task }
 import ./setbacks { Setbacks }
 import ./shot { Job, Shot, Version }
@@ -119,19 +119,23 @@ pub fn Schedule.is_wanted(self, render: Render) -> Bool {
   not render.is_recalled and @get(render.shot_name) is some(latest) and latest.wants(render.job)
 }
 
-// How many computers the deadlines can count on. One that fails at every unfinished shot is
-// probably down. If they're all down or off, the estimates assume that one will come back.
-pub fn Schedule.capacity(self) -> ComputerCount {
+// A computer that fails at every unfinished shot is probably down.
+pub fn Schedule.roster(self) -> Roster {
   unfinished = @shots.count((_, tracked) => tracked.load is not none)
-  working = @computers.count(computer => {
-    failing = @shots.count((_, tracked) => {
+  failing = @computers.filter(computer => {
+    failed = @shots.count((_, tracked) => {
       tracked.load is not none and tracked.setbacks.get(computer)?.is_failing() == true
     })
 
-    @settings.of(computer).is_on and (failing == 0 or failing < unfinished)
+    failed > 0 and failed == unfinished
   })
 
-  max(working, 1)
+  Roster { names: @computers, failing }
+}
+
+// What the deadlines can count on.
+fn Schedule.capacity(self) -> Capacity {
+  capacity_of(@roster().computers(@settings)) else one_computer
 }
 
 fn Schedule.loads(self) -> List<Load> {
@@ -157,10 +161,10 @@ pub fn Schedule.at_risk(self, now: Moment) -> Map<Text, Moment> {
   }
 
   loads = @loads()
-  computers = @capacity()
+  capacity = @capacity()
   Map.of_pairs(@shots.filter_map((name, tracked) => {
     due = try tracked.load?.due
-    if deadlines.is_at_risk(due, loads, computers, now) { (copy name, due) } else { none }
+    if deadlines.is_at_risk(due, loads, capacity, now) { (copy name, due) } else { none }
   }))
 }
 
@@ -231,7 +235,7 @@ spec fn Tracked.work_left(self) -> Duration { @load?.estimate.work else 0s }
 // Whether the shot is late, or would be even if it had every computer that's counted on.
 spec fn Schedule.is_out_of_reach(self, tracked: Tracked, date: Moment) -> Bool {
   tracked.shot.details.due is some(due)
-    and (due <= date or tracked.work_left() / @capacity() > due - date)
+    and (due <= date or @capacity().time_together(tracked.work_left()) > due - date)
 }
 
 // Whether the shot is out of reach, while the computer could help a smaller one to be in time.
@@ -428,15 +432,15 @@ pub fn Schedule.start_next(edit self, computer: Str, date: Moment, now: Monotoni
   }
 
   // What `choose` says of the offers holds of their shots.
-  spec (risky, computers) = (at_risk.values(), @capacity())
-  prove every due in risky { deadlines.is_at_risk(due, @loads(), computers, date) }
+  spec (risky, capacity) = (at_risk.values(), @capacity())
+  prove every due in risky { deadlines.is_at_risk(due, @loads(), capacity, date) }
   prove every next in candidates {
     (next.offer.due is some(due) and risky.has(due))
       == @is_at_risk(@shots[next.render.shot_name], date)
   }
 
   prove every next in candidates {
-    deadlines.is_passed_over(next.offer, offers, risky, computers, date)
+    deadlines.is_passed_over(next.offer, offers, risky, capacity, date)
       == @passes_over(@shots[next.render.shot_name], computer, date, now)
   }
 

@@ -1,5 +1,5 @@
 import ./computers { Change }
-import ./samples { details, new_shot, range, render }
+import ./samples { at_100, details, new_shot, range, render }
 
 const now = Moment.from_seconds(1_800_000_000)
 const steady = MonotonicTime.distant_past()
@@ -78,13 +78,13 @@ test "a late shot is at risk until it's finished, but not while it's paused" {
 test "a frame that fails on one computer goes to the next, and the first isn't counted on" {
   var plan = Schedule.new(["off", "b", "c"])
   plan.track("walk", new_shot(1, 9))
-  expect plan.next("off") == "walk v1 rough 1" and plan.capacity() == 3
+  expect plan.next("off") == "walk v1 rough 1" and plan.capacity() == at_100(3)
   plan.release("off", :failed(0s), steady)
-  expect plan.next("off") == "nothing" and plan.capacity() == 2
+  expect plan.next("off") == "nothing" and plan.capacity() == at_100(2)
   expect plan.next("b") == "walk v1 rough 1"
   expect plan.next("off", after: 1s) == "walk v1 rough 9"
   plan.release("off", :succeeded, steady + 2s)
-  expect plan.capacity() == 3
+  expect plan.capacity() == at_100(3)
 }
 
 test "a broken shot doesn't keep a computer from the others, and a new version is tried at once" {
@@ -93,7 +93,7 @@ test "a broken shot doesn't keep a computer from the others, and a new version i
   plan.track("walk", new_shot(1, 9))
   expect plan.next("a") == "broken v1 rough 1"
   plan.release("a", :failed(0s), steady)
-  expect plan.next("a") == "walk v1 rough 1" and plan.capacity() == 2
+  expect plan.next("a") == "walk v1 rough 1" and plan.capacity() == at_100(2)
   plan.release("a", :succeeded, steady)
   broken.revise(broken.details, [])
   plan.track("broken", broken)
@@ -104,11 +104,11 @@ test "a computer is counted on until it fails at every unfinished shot" {
   var plan = Schedule.new(["off", "b"])
   for name in ["jump", "run", "walk"] { plan.track(name, new_shot(1, 9)) }
   for name in ["jump", "run", "walk"] {
-    expect plan.capacity() == 2 and plan.next("off") == "{name} v1 rough 1"
+    expect plan.capacity() == at_100(2) and plan.next("off") == "{name} v1 rough 1"
     plan.release("off", :failed(0s), steady)
   }
 
-  expect plan.capacity() == 1
+  expect plan.capacity() == at_100(1)
 }
 
 test "the failure of an earlier version's render doesn't hold back the latest" {
@@ -237,12 +237,12 @@ test "a computer that's off starts nothing and isn't counted on, and its frame i
   plan.track("walk", new_shot(1, 9))
   expect plan.next("a") == "walk v1 rough 1"
   for computer in ["a", "b"] { plan.set(computer, Change { is_on: false }) }
-  expect not plan.is_wanted(plan.running["a"]) and plan.capacity() == 1
+  expect not plan.is_wanted(plan.running["a"]) and plan.capacity() == at_100(1)
   expect plan.next("b") == "nothing" and plan.next("c") == "walk v1 rough 1"
 
   // Its render is already being stopped, so it can't count as under way again.
   plan.set("a", Change { is_on: true })
-  expect not plan.is_wanted(plan.running["a"]) and plan.capacity() == 2
+  expect not plan.is_wanted(plan.running["a"]) and plan.capacity() == at_100(2)
   plan.release("a", :canceled, steady)
   expect plan.next("a") == "walk v1 rough 9"
 }
@@ -253,4 +253,20 @@ test "the fastest computer chooses first, and equal ones in the order that they 
   plan.set("d", Change { speed: 99 })
   plan.set("b", Change { speed: 101 })
   expect plan.fastest_first() == ["b", "c", "a", "d"]
+}
+
+test "deadlines count on the speeds of the computers that are on and working, or else one at 100" {
+  var plan = Schedule.new(["tower", "desk", "laptop"])
+  plan.track("walk", new_shot(1, 9))
+  plan.set("tower", Change { speed: 300 })
+  plan.set("laptop", Change { speed: 20 })
+  plan.set("other", Change { speed: 1000 })
+  expect plan.capacity() == Capacity { total: 420, fastest: 300 }
+  _ = plan.next("tower")
+  plan.release("tower", :failed(0s), steady)
+  expect plan.capacity() == Capacity { total: 120, fastest: 100 }
+  plan.set("desk", Change { is_on: false })
+  expect plan.capacity() == Capacity { total: 20, fastest: 20 }
+  plan.set("laptop", Change { is_on: false })
+  expect plan.capacity() == at_100(1)
 }

@@ -1,13 +1,14 @@
 // The table that `roughly status` prints.
 import unicode
+import ./computers { Capacity }
 import ./costs
-import ./deadlines { ComputerCount, Load }
+import ./deadlines { Load }
 import ./schedule
 import ./shot { Shot }
 
 const strip_width = 24
 
-pub fn table_of(shots: Map<Text, Shot>, computers: ComputerCount, now: Moment) -> Text {
+pub fn table_of(shots: Map<Text, Shot>, capacity: Capacity, now: Moment) -> Text {
   // Each shot has a row, whose last cell says "finished" exactly when it is.
   claim before unicode.format_table(rows, _) {
     rows.size == shots.size + 1 and every at, entry in shots.entry_list() {
@@ -26,20 +27,20 @@ pub fn table_of(shots: Map<Text, Shot>, computers: ComputerCount, now: Moment) -
       "{of.pictures.size - finals}",
       if costs.estimate(of) is some(estimate) { brief(estimate.work) } else { "unknown" },
       if of.details.due is some(due) { relative(due, now) } else { "-" },
-      state(of, loads, computers, now),
+      state(of, loads, capacity, now),
     ])
   }
 
   unicode.format_table(rows, [:left, :left, :right, :right, :right, :right, :left])
 }
 
-fn state(of: Shot, loads: [Load], computers: ComputerCount, now: Moment) -> Text {
+fn state(of: Shot, loads: [Load], capacity: Capacity, now: Moment) -> Text {
   // This is the only place where status declares a shot finished.
   claim (result == "finished") == of.is_finished()
 
   if of.is_finished() { return "finished" }
   if of.details.due is some(due) and due < now { return "late" }
-  if deadlines.is_at_risk(of.details.due, loads, computers, now) { "at risk" } else { "unfinished" }
+  if deadlines.is_at_risk(of.details.due, loads, capacity, now) { "at risk" } else { "unfinished" }
 }
 
 // The shot from left to right. A mark is # if all of its frames are final, + if they all have

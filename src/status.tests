@@ -1,4 +1,4 @@
-import ./samples { details, new_shot, range, render }
+import ./samples { at_100, details, new_shot, range, render }
 
 const now = Moment.from_seconds(1_800_000_000)
 
@@ -15,7 +15,7 @@ test "each shot has a row, with its progress and whether it's in time" {
     ("late", late),
     ("new", new_shot(0, 0)),
   ])
-  expect table_of(shots, 2, now) == """
+  expect table_of(shots, at_100(2), now) == """
     SHOT     FRAMES                    FINAL  ROUGH  WORK LEFT        DUE  STATE
     done v1  ##                          2/2      0         0s   2d2h ago  finished
     walk v1  #+..:...................   3/48      2      4h06m   in 2h00m  at risk
@@ -23,7 +23,7 @@ test "each shot has a row, with its progress and whether it's in time" {
     new v1   .                           0/1      0    unknown          -  unfinished
 
     """
-  expect not table_of(shots, 3, now).contains("at risk")
+  expect not table_of(shots, at_100(3), now).contains("at risk")
 }
 
 type Length = Int where 1 <= it <= 100

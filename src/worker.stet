@@ -2,7 +2,7 @@
 import io
 import system { unquoted_line }
 import tasks
-import ./computers { standard_time }
+import ./computers { Roster, standard_time }
 import ./farm { Farm, Saved }
 import ./renderer { Ended, Renderer }
 import ./schedule { Outcome, Render, Schedule }
@@ -34,7 +34,7 @@ type Worker {
   // again and again, which isn't news.
   warnings: Map<Text, Moment> = Map(),
   settings_error: Text? = none,  // the latest, while they can't be read
-  capacity: Int? = none,         // the last one that it tried to save
+  roster: Roster? = none,        // the last one that it tried to save
 }
 
 // Works until the task is canceled.
@@ -167,9 +167,9 @@ fn Worker.report_deadlines(edit self, is_full_check: Bool) {
   }
 
   // A full check saves it again, in case the last save failed.
-  capacity = @plan.capacity()
-  if replace(edit @capacity, capacity) != capacity or is_full_check {
-    @farm.save_capacity(capacity) catch e { Log.line("status may misjudge the deadlines: {e}") }
+  roster = @plan.roster()
+  if replace(edit @roster, roster) != roster or is_full_check {
+    @farm.save_roster(roster) catch e { Log.line("status may misjudge the deadlines: {e}") }
   }
 }
 
