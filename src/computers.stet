@@ -56,7 +56,8 @@ fn Computer.is_counted_on(self) -> Bool { @setting.is_on and not @is_failing }
 
 pub Computer is Shown {
   fn text(self) -> Text {
-    "{@name}: speed {@setting.speed}, {if @setting.is_on { "on" } else { "off" }}"
+    state = if not @setting.is_on { "off" } else if @is_failing { "failing" } else { "on" }
+    "{@name}: speed {@setting.speed}, {state}"
   }
 }
 

@@ -20,7 +20,7 @@ type Command =
   | submit(farm: cli.File, shot: Name, scene: cli.File, Submit)  // hand in a version of a shot
   | work(farm: cli.File, Work)  // render the shots, until it's stopped
   | computer(farm: cli.File, name: Name, Adjust)  // set a computer's speed, or switch it on or off
-  | status(farm: cli.File)  // show each shot's progress
+  | status(farm: cli.File)  // show each shot's progress, and the computers
 
 data Submit {
   frames: Range?,       // the shot's frames, as in 1-120, which a new shot needs
@@ -161,6 +161,7 @@ fn print_status(of: Farm) -> u8 {
   }
 
   Console.print(status.table_of(shots, capacity, Clock.now()).trim_end())
+  if not listed.is_empty() { Console.print("\n{status.list_of(listed, shots)}") }
   exit_code
 }
 

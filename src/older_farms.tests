@@ -120,3 +120,34 @@ test "an older worker's count of computers serves until one is set" with scenari
     expect status().contains("at risk")
   })
 }
+
+test "until a worker has run, status goes by the computers that have been set" with scenarios {
+  with_studio(() => {
+    write_blast()
+    expect set_computer("tower --speed 200") == "tower: speed 200, on\n"
+    expect set_computer("laptop --speed 40 --off") == "laptop: speed 40, off\n"
+    expect run_command("computer farm laptop --speed 1001 --on").exit_code == 2
+    expect run_command("computer farm tower --speed 50 --on --off").exit_code == 2
+    expect run_command("submit farm blast s.txt --changed none --due 12645s").stdout
+      == "blast v2: kept 4 pictures, discarded 0\n"
+    expect status() == """
+      SHOT      FRAMES  FINAL  ROUGH  WORK LEFT       DUE  STATE
+      blast v2  #+++      1/4      3      4h06m  in 3h30m  at risk
+
+      laptop: speed 40, off
+      tower: speed 200, on
+      all done in 2h03m
+
+      """
+    expect set_computer("laptop --on") == "laptop: speed 40, on\n"
+    expect status() == """
+      SHOT      FRAMES  FINAL  ROUGH  WORK LEFT       DUE  STATE
+      blast v2  #+++      1/4      3      4h06m  in 3h30m  unfinished
+
+      laptop: speed 40, on
+      tower: speed 200, on
+      all done in 1h42m
+
+      """
+  })
+}

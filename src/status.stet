@@ -1,6 +1,6 @@
-// The table that `roughly status` prints.
+// The table of shots and the list of computers that `roughly status` prints.
 import unicode
-import ./computers { Capacity }
+import ./computers { Capacity, Computer, capacity_of }
 import ./costs
 import ./deadlines { Load }
 import ./schedule
@@ -41,6 +41,30 @@ fn state(of: Shot, loads: [Load], capacity: Capacity, now: Moment) -> Text {
   if of.is_finished() { return "finished" }
   if of.details.due is some(due) and due < now { return "late" }
   if deadlines.is_at_risk(of.details.due, loads, capacity, now) { "at risk" } else { "unfinished" }
+}
+
+pub fn list_of(computers: [Computer], shots: Map<Text, Shot>) -> Text {
+  var lines = computers.sorted_by(one => one.name[..]).map(one => "{one}")
+  if shots.any((_, of) => not of.is_finished()) {
+    time = if time_left(shots, computers) is some(left) { brief(left) } else { "unknown time" }
+    lines.push("all done in {time}")
+  }
+
+  lines.join("\n")
+}
+
+// Returns none if an unfinished shot is untimed, or no computer is counted on.
+fn time_left(shots: Map<Text, Shot>, computers: [Computer]) -> Duration? {
+  capacity = try capacity_of(computers)
+  var work = 0s, longest = 0s
+  for _, of in shots {
+    if of.is_finished() { continue }
+    estimate = try costs.estimate(of)
+    work += estimate.work
+    longest = max(longest, estimate.longest)
+  }
+
+  max(capacity.time_together(work), capacity.time_alone(longest))
 }
 
 // The shot from left to right. A mark is # if all of its frames are final, + if they all have

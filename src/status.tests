@@ -1,3 +1,4 @@
+import ./computers { Setting, Speed }
 import ./samples { at_100, details, new_shot, range, render }
 
 const now = Moment.from_seconds(1_800_000_000)
@@ -36,4 +37,53 @@ test "a finished shot's strip is full, whatever its length" (length: Length) {
   }
 
   expect strip(walk) == "#".repeat(min(length, 24))
+}
+
+fn computer(name: Str, speed: Speed, is_on: Bool = true, is_failing: Bool = false) -> Computer {
+  Computer { name, setting: Setting { speed, is_on }, is_failing }
+}
+
+// Each shot has finals of 10 m left, as many as it's given.
+fn with_finals_left(counts: [Length]) -> Map<Text, Shot> {
+  var shots = Map<Text, Shot>()
+  for at, count in counts {
+    var made = new_shot(0, count)
+    for frame in 0..=count { render(edit made, [frame], :rough, 1m) }
+    render(edit made, [0], :final, 10m)
+    shots["shot {at}"] = made
+  }
+
+  shots
+}
+
+test "computers are listed by name, and only those that are counted on share the work" {
+  computers = [
+    computer("tower", 150),
+    computer("old", 900, is_failing: true),
+    computer("spare", 900, is_on: false, is_failing: each(true, false)),
+    computer("laptop", 50),
+  ]
+
+  expect list_of(computers, with_finals_left([20, 5])) == """
+    laptop: speed 50, on
+    old: speed 900, failing
+    spare: speed 900, off
+    tower: speed 150, on
+    all done in 2h05m
+    """
+
+  // The last render can't be shared.
+  expect list_of(computers, with_finals_left([1])).ends_with("all done in 6m40s")
+}
+
+test "the time is unknown with an untimed shot or no computer, and left out when all is done" {
+  var shots = with_finals_left([1])
+  for idle in [computer("a", 100, is_on: false), computer("a", 100, is_failing: true)] {
+    expect list_of([idle], shots).ends_with("\nall done in unknown time")
+  }
+
+  shots["new"] = new_shot(1, 1)
+  expect list_of([computer("a", 100)], shots) == "a: speed 100, on\nall done in unknown time"
+  for _, edit of in shots { render(edit of, [1], :final) }
+  expect list_of([computer("a", 100)], shots) == "a: speed 100, on"
 }

@@ -1,7 +1,7 @@
 // Switching computers off and on while the real main works.
 import sim
 import server/scenarios {
-  becomes_true, main_host, read_file, remove_file, start_command, wait, write_file,
+  becomes_true, main_host, read_file, remove_file, run_command, start_command, wait, write_file,
 }
 import ./studio { logged, played, set_computer, start_worker, submit, with_studio }
 
@@ -95,5 +95,31 @@ test "whatever the worker is doing, no render starts on a computer once it's bee
     expect command.wait_for_exit(5s) == 0
     wait(15s)
     expect played("walk") == "" and not (was_in_time and has_started("a"))
+  })
+}
+
+// The lines of status that are about a computer.
+fn listed() -> List<Text> {
+  run_command("status farm").stdout
+    .lines()
+    .filter(line => line.contains(": speed"))
+    .map(line => copy line)
+}
+
+test "status lists the last worker's computers, with their settings as of now" with scenarios {
+  with_studio(() => {
+    _ = set_computer("other --speed 300")
+    submit("walk", "abcdefghi", "--frames 0-8")
+    expect listed() == ["other: speed 300, on"]
+    worker = start_worker("--on off --on b")
+    wait(15s)
+    expect listed() == ["b: speed 100, on", "off: speed 100, failing"]
+    worker.signal(:term)
+    _ = worker.wait_for_exit(10s)
+    for setting in ["b --speed 50", "off --off"] { _ = set_computer(setting) }
+    expect listed() == ["b: speed 50, on", "off: speed 100, off"]
+    _ = start_worker("")
+    wait(1s)
+    expect listed() == ["local: speed 100, on"]
   })
 }
