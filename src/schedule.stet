@@ -6,6 +6,9 @@ import ./passes { Pass, Task }
 import ./setbacks { Setbacks }
 import ./shot { Job, Shot, Version }
 
+// A computer may join a final if it's this many times as fast as those that are on it.
+const join_factor = 2
+
 pub data Render {
   shot_name: Text,
   job: Job,
@@ -172,16 +175,18 @@ pub fn Schedule.versions_in_use(self, name: Str) -> List<Version> {
   @running.values().filter(render => render.shot_name == name).map(render => render.job.version)
 }
 
-// Whether a computer is on this task, and its picture will be kept.
+// Whether the render is of this task, and its picture would be kept.
+spec fn Schedule.is_on(self, render: Render, name: Str, task: Task) -> Bool {
+  render.shot_name == name
+    and render.job.frame == task.frame
+    and render.job.quality == task.quality
+    and not render.is_recalled
+    and @shots.get(name) is some(tracked)
+    and tracked.shot.wants(render.job)
+}
+
 spec fn Schedule.is_under_way(self, name: Str, task: Task) -> Bool {
-  any _, render in @running {
-    render.shot_name == name
-      and render.job.frame == task.frame
-      and render.job.quality == task.quality
-      and not render.is_recalled
-      and @shots.get(name) is some(tracked)
-      and tracked.shot.wants(render.job)
-  }
+  any _, render in @running { @is_on(render, name, task) }
 }
 
 fn Schedule.under_way(self, name: Str) -> Set<Task> {
@@ -220,13 +225,67 @@ spec fn Schedule.has_unheld_work(self, name: Str, computer: Str, now: MonotonicT
   }
 }
 
-spec fn Schedule.has_only_held_work(self, computer: Str, now: MonotonicTime) -> Bool {
-  every name, _ in @shots { not @has_unheld_work(name, computer, now) }
+// Whether the computer may join those that are on this task.
+spec fn Schedule.can_join(self, name: Str, task: Task, computer: Str, now: MonotonicTime) -> Bool {
+  task.quality is :final
+    and @is_under_way(name, task)
+    and @outpaces(computer, name, task)
+    and @shots.get(name) is some(tracked)
+    and not tracked.is_paused
+    and not (tracked.setbacks.get(computer) is some(history)
+      and (history.is_resting(now) or history.has_failed(task)))
 }
 
-// Whether the shot has work for the computer that needn't wait for the end of a hold.
-spec fn Schedule.has_ready_work(self, name: Str, computer: Str, now: MonotonicTime) -> Bool {
+// Whether the computer is at least twice as fast as every one that's on the task.
+spec fn Schedule.outpaces(self, computer: Str, name: Str, task: Task) -> Bool {
+  every other, render in @running {
+    if @is_on(render, name, task) { @speed_of(computer) >= 2 * @speed_of(other) }
+  }
+}
+
+spec fn Schedule.has_join(self, name: Str, computer: Str, now: MonotonicTime) -> Bool {
+  any task: Task { @can_join(name, task, computer, now) }
+}
+
+// Whether the shot has work for the computer that isn't held back. If it's at risk, joining counts.
+spec fn Schedule.has_pressing_work(
+  self,
+  name: Str,
+  computer: Str,
+  date: Moment,
+  now: MonotonicTime,
+) -> Bool {
   @has_unheld_work(name, computer, now)
+    or (@has_join(name, computer, now)
+      and @shots.get(name) is some(tracked)
+      and @is_at_risk(tracked, date))
+}
+
+spec fn Schedule.has_nothing_pressing(
+  self,
+  computer: Str,
+  date: Moment,
+  now: MonotonicTime,
+) -> Bool {
+  every name, _ in @shots { not @has_pressing_work(name, computer, date, now) }
+}
+
+spec fn Schedule.has_only_held_work(self, computer: Str, now: MonotonicTime) -> Bool {
+  every name, _ in @shots {
+    not @has_unheld_work(name, computer, now) and not @has_join(name, computer, now)
+  }
+}
+
+// Whether the shot has something for the computer that needn't wait until it has nothing else.
+spec fn Schedule.has_ready_work(
+  self,
+  name: Str,
+  computer: Str,
+  date: Moment,
+  now: MonotonicTime,
+) -> Bool {
+  @has_pressing_work(name, computer, date, now)
+    or (@has_join(name, computer, now) and @has_nothing_pressing(computer, date, now))
     or (@has_work(name, computer, now) and @has_only_held_work(computer, now))
 }
 
@@ -247,7 +306,7 @@ spec fn Schedule.passes_over(
   now: MonotonicTime,
 ) -> Bool {
   @is_out_of_reach(tracked, date) and any name, other in @shots {
-    @has_ready_work(name, computer, now)
+    @has_ready_work(name, computer, date, now)
       and @is_at_risk(other, date)
       and not @is_out_of_reach(other, date)
       and other.work_left() < tracked.work_left()
@@ -271,9 +330,11 @@ spec fn Schedule.has_reached(
   }
 }
 
-// Whether the render is one that its shot has for the computer, from the shot's latest version.
+// Whether the render is one that its shot has for the computer or lets it join, from the shot's
+// latest version.
 spec fn Schedule.can_start(self, render: Render, computer: Str, now: MonotonicTime) -> Bool {
-  @has_task(render.shot_name, render.task(), computer, now)
+  (@has_task(render.shot_name, render.task(), computer, now)
+      or @can_join(render.shot_name, render.task(), computer, now))
     and @shots.get(render.shot_name) is some(tracked)
     and render.job.shot_id == tracked.shot.id
     and render.job.version == tracked.shot.version
@@ -281,65 +342,151 @@ spec fn Schedule.can_start(self, render: Render, computer: Str, now: MonotonicTi
     and not render.is_recalled
 }
 
-// What a shot would give a free computer.
-data Candidate { render: Render, offer: Offer, is_held: Bool }
+// The speed of the fastest computer that's on the task.
+fn Schedule.pace(self, name: Str, task: Task) -> Speed? {
+  claim every other, render in @running {
+    if @is_on(render, name, task) { result is some(fastest) and fastest >= @speed_of(other) }
+  }
 
-spec fn Schedule.is_next(self, next: Candidate, computer: Str, now: MonotonicTime) -> Bool {
-  @can_start(next.render, computer, now)
-    and @has_reached(next.render.shot_name, next.offer.pass, computer, now)
-    and @shots.get(next.render.shot_name) is some(tracked)
-    and next.offer.due == tracked.shot.details.due
-    and next.offer.pass == next.render.task().pass(tracked.shot)
-    and next.offer.work_left == tracked.work_left()
-    and next.is_held == @is_held(next.render.shot_name, next.render.task(), computer, now)
-    and next.is_held == not @has_unheld_work(next.render.shot_name, computer, now)
+  claim if result is some(fastest) {
+    any other, render in @running { @is_on(render, name, task) and @speed_of(other) == fastest }
+  }
+
+  speeds = @running.filter_map((other, render) => {
+    is_on_it = render.shot_name == name and render.task() == task and @is_wanted(render)
+    if is_on_it { @speed_of(other) } else { none }
+  })
+
+  speeds.max()
 }
 
-fn Schedule.candidate(self, name: Str, computer: Str, now: MonotonicTime) -> Candidate? {
+// The slowest of the shot's finals that the computer may join.
+fn Schedule.final_to_join(
+  self,
+  name: Str,
+  computer: Str,
+  history: Setbacks,
+  now: MonotonicTime,
+) -> Task? {
+  @under_way(name)
+    .keys()
+    .filter(task => {
+      task.quality is :final
+        and history.allows_joining(task, now)
+        and @pace(name, task) is some(pace)
+        and @speed_of(computer) >= pace * join_factor
+    })
+    .min_by(task => (@pace(name, task) else panic("it's under way"), task.frame))
+}
+
+// A computer takes a render of one rank only if no shot has one of an earlier rank for it.
+type Rank =
+  | work        // a task that isn't held back, or a join in a shot at risk
+  | spare_join  // a join in any other shot
+  | held_retry
+
+// What a shot would give a free computer.
+data Candidate { render: Render, offer: Offer, rank: Rank }
+
+spec fn Schedule.is_next(
+  self,
+  next: Candidate,
+  computer: Str,
+  is_at_risk: Bool,
+  now: MonotonicTime,
+) -> Bool {
+  (name, task) = (next.render.shot_name, next.render.task())
+  @can_start(next.render, computer, now)
+    and @has_reached(name, next.offer.pass, computer, now)
+    and @shots.get(name) is some(tracked)
+    and next.offer.due == tracked.shot.details.due
+    and next.offer.pass == task.pass(tracked.shot)
+    and next.offer.work_left == tracked.work_left()
+    and (next.rank is :work)
+      == (@has_unheld_work(name, computer, now) or (@has_join(name, computer, now) and is_at_risk))
+    and (next.rank is :held_retry) == @is_held(name, task, computer, now)
+    and @is_under_way(name, task)
+      == (@has_join(name, computer, now) and not @has_unheld_work(name, computer, now))
+    and (next.rank is :held_retry)
+      == (not @has_join(name, computer, now) and not @has_unheld_work(name, computer, now))
+}
+
+fn Schedule.candidate(
+  self,
+  name: Str,
+  computer: Str,
+  is_at_risk: Bool,
+  now: MonotonicTime,
+) -> Candidate? {
   claim if result is some(next) {
-    next.render.shot_name == name and @is_next(next, computer, now)
+    next.render.shot_name == name and @is_next(next, computer, is_at_risk, now)
   } else {
-    not @has_work(name, computer, now)
+    not @has_work(name, computer, now) and not @has_join(name, computer, now)
   }
 
   tracked = try @shots.get(name)
   load = try tracked.load
   of = tracked.shot
   history = tracked.setbacks.get(computer) else Setbacks.new()
-  task = try history.next_task(of, @under_way(name), now)
+  open = history.next_task(of, @under_way(name), now)
+  (task, rank) = if open is some(own) and not history.holds_back(own, now) {
+    (own, Rank.work)
+  } else if @final_to_join(name, computer, history, now) is some(joined) {
+    (joined, if is_at_risk { Rank.work } else { Rank.spare_join })
+  } else {
+    (try open, Rank.held_retry)
+  }
+
   job = Job { shot_id: of.id, version: of.version, frame: task.frame, quality: task.quality }
   Candidate {
     render: Render { shot_name: name, job, speed: @speed_of(computer) },
     offer: Offer { due: of.details.due, pass: task.pass(of), work_left: load.estimate.work },
-    is_held: history.holds_back(task, now),
+    rank,
   }
 }
 
-fn Schedule.candidates(self, computer: Str, now: MonotonicTime) -> List<Candidate> {
-  claim every next in result { @is_next(next, computer, now) }
-  claim every name, _ in @shots {
-    if @has_work(name, computer, now) {
-      any next in result { next.render.shot_name == name }
-    }
-  }
-
-  @shots.filter_map((name, _) => @candidate(name, computer, now))
-}
-
-// The candidates that aren't held back, or all of them if they all are.
-fn Schedule.ready(self, computer: Str, now: MonotonicTime) -> List<Candidate> {
+fn Schedule.candidates(
+  self,
+  computer: Str,
+  at_risk: Map<Text, Moment>,
+  now: MonotonicTime,
+) -> List<Candidate> {
   claim every next in result {
-    @is_next(next, computer, now) and @has_ready_work(next.render.shot_name, computer, now)
+    @is_next(next, computer, at_risk.has(next.render.shot_name), now)
   }
 
   claim every name, _ in @shots {
-    if @has_ready_work(name, computer, now) {
+    if @has_work(name, computer, now) or @has_join(name, computer, now) {
       any next in result { next.render.shot_name == name }
     }
   }
 
-  var candidates = @candidates(computer, now)
-  if candidates.any(next => not next.is_held) { candidates.retain(next => not next.is_held) }
+  @shots.filter_map((name, _) => @candidate(name, computer, at_risk.has(name), now))
+}
+
+// The candidates of the earliest rank that has any.
+fn Schedule.ready(
+  self,
+  computer: Str,
+  at_risk: Map<Text, Moment>,
+  date: ProofOnly<Moment>,
+  now: MonotonicTime,
+) -> List<Candidate> {
+  proved require every name, tracked in @shots { at_risk.has(name) == @is_at_risk(tracked, date) }
+  claim every next in result {
+    @is_next(next, computer, at_risk.has(next.render.shot_name), now)
+      and @has_ready_work(next.render.shot_name, computer, date, now)
+  }
+
+  claim every name, _ in @shots {
+    if @has_ready_work(name, computer, date, now) {
+      any next in result { next.render.shot_name == name }
+    }
+  }
+
+  var candidates = @candidates(computer, at_risk, now)
+  earliest = candidates.min_by(next => Int(next.rank))?.rank
+  candidates.retain(next => next.rank == earliest)
   candidates
 }
 
@@ -354,17 +501,25 @@ pub fn Schedule.start_next(edit self, computer: Str, date: Moment, now: Monotoni
   spec was = old self
 
   // A computer that's on gets one render at a time, and is never left idle while a shot has work
-  // for it. One that's off gets none.
+  // for it, or a final that it may join. One that's off gets none.
   claim if result is some(render) {
     was.is_free(computer) and was.can_start(render, computer, now)
   } else {
-    not was.is_free(computer)
-      or every name, _ in was.shots { not was.has_work(name, computer, now) }
+    not was.is_free(computer) or every name, _ in was.shots {
+      not was.has_work(name, computer, now) and not was.has_join(name, computer, now)
+    }
   }
 
-  // A retry that's held back is started only if there's no other work.
+  // A retry that's held back is started only if there's no other work, and nothing to join.
   claim if result is some(render) and was.is_held(render.shot_name, render.task(), computer, now) {
     was.has_only_held_work(computer, now)
+  }
+
+  // Joining comes last in its shot, and after every other shot's work unless it's at risk.
+  claim if result is some(render) and was.is_under_way(render.shot_name, render.task()) {
+    not was.has_unheld_work(render.shot_name, computer, now)
+      and (was.is_at_risk(was.shots[render.shot_name], date)
+        or was.has_nothing_pressing(computer, date, now))
   }
 
   // No computer goes to a lost deadline while it could help a smaller shot to meet one.
@@ -376,7 +531,7 @@ pub fn Schedule.start_next(edit self, computer: Str, date: Moment, now: Monotoni
   // that's due later or not at all.
   claim every name, tracked in was.shots {
     if result is some(render)
-        and was.has_ready_work(name, computer, now)
+        and was.has_ready_work(name, computer, date, now)
         and tracked.shot.details.due is some(due)
         and (due <= date or was.is_at_risk(tracked, date))
         and not was.passes_over(tracked, computer, date, now) {
@@ -388,7 +543,7 @@ pub fn Schedule.start_next(edit self, computer: Str, date: Moment, now: Monotoni
   // by a deadline that's at risk.
   claim every name, tracked in was.shots {
     if result is some(render)
-        and was.has_ready_work(name, computer, now)
+        and was.has_ready_work(name, computer, date, now)
         and was.is_at_risk(tracked, date) {
       was.shots[render.shot_name].shot.details.due is some(chosen_due)
         and any _, other in was.shots {
@@ -414,9 +569,9 @@ pub fn Schedule.start_next(edit self, computer: Str, date: Moment, now: Monotoni
   }
 
   if not @is_free(computer) { return none }
-  candidates = @ready(computer, now)
-  offers = candidates.map(next => next.offer)
   at_risk = @at_risk(date)
+  candidates = @ready(computer, at_risk, proof_only(date), now)
+  offers = candidates.map(next => next.offer)
   chosen = candidates[try deadlines.choose(offers, at_risk.values(), @capacity(), date)]
   spec is_calm = every _, tracked in @shots { not @is_at_risk(tracked, date) }
   prove if is_calm { at_risk.values().is_empty() } by {

@@ -1,4 +1,5 @@
 import ./computers { Change }
+import ./frames { Frame }
 import ./samples { at_100, details, new_shot, range, render }
 
 const now = Moment.from_seconds(1_800_000_000)
@@ -269,4 +270,95 @@ test "deadlines count on the speeds of the computers that are on and working, or
   expect plan.capacity() == Capacity { total: 20, fastest: 20 }
   plan.set("laptop", Change { is_on: false })
   expect plan.capacity() == at_100(1)
+}
+
+// A shot whose finals, from frame 1, are all that's left.
+fn previewed(last: Frame, due: Moment? = none) -> Shot {
+  var made = Shot.new(2, details(range(1, last), due))
+  for frame in 1..=last { render(edit made, [frame], :rough) }
+  made
+}
+
+// Each computer is named for its speed.
+fn with_speeds(speeds: [Speed]) -> Schedule {
+  var plan = Schedule.new(speeds.map(speed => "{speed}"))
+  for speed in speeds { plan.set("{speed}", Change { speed }) }
+  plan
+}
+
+test "a computer joins a final, but no rough, if it's twice as fast as all that are on it" {
+  var plan = with_speeds([10, 20, 39, 40, 79, 80])
+  plan.track("walk", new_shot(1, 1))
+  expect plan.next("10") == "walk v1 rough 1" and plan.next("20") == "walk v1 final 1"
+  expect plan.next("39") == "nothing" and plan.next("40") == "walk v1 final 1"
+  expect plan.next("79") == "nothing" and plan.next("80") == "walk v1 final 1"
+}
+
+test "joining goes by the speeds as they're now set" {
+  var plan = Schedule.new(["a", "b"])
+  plan.track("walk", previewed(1))
+  expect plan.next("a") == "walk v1 final 1" and plan.next("b") == "nothing"
+  plan.set("a", Change { speed: 50 })
+  expect plan.next("b") == "walk v1 final 1"
+}
+
+test "it joins the final whose fastest computer is slowest, from the latest version" {
+  var plan = with_speeds([30, 10, 20, 100, 200, 400]), walk = previewed(3)
+  plan.track("walk", walk)
+  expect plan.next("30") == "walk v1 final 1" and plan.next("10") == "walk v1 final 3"
+  expect plan.next("20") == "walk v1 final 2"
+  walk.revise(walk.details, [])
+  plan.track("walk", walk)
+  expect plan.next("100") == "walk v2 final 3" and plan.next("200") == "walk v2 final 2"
+  expect plan.next("400") == "walk v2 final 1"
+}
+
+test "it doesn't join while it rests or the shot is paused, nor where it has failed" {
+  var plan = with_speeds([10, 20, 100])
+  plan.track("walk", previewed(2))
+  expect plan.next("10") == "walk v1 final 1" and plan.next("20") == "walk v1 final 2"
+  expect plan.next("100") == "walk v1 final 1"
+  plan.release("100", :failed(0s), steady)
+  expect plan.is_wanted(plan.running["10"]) and plan.next("100", after: 999ms) == "nothing"
+  plan.pause("walk")
+  expect plan.next("100", after: 1s) == "nothing"
+  plan.track("walk", previewed(2))
+  expect plan.next("100", after: 1s) == "walk v1 final 2"
+}
+
+test "joining comes last in a shot at risk, and otherwise after every shot's work" {
+  is_at_risk = each(true, false)
+  var plan = with_speeds([10, 100, 101, 102])
+  plan.track("rush", previewed(2, now + if is_at_risk { 1s } else { 9h }))
+  expect plan.next("10") == "rush v1 final 1"
+  plan.track("walk", previewed(1))
+  expect plan.next("100") == "rush v1 final 2"
+  expect plan.next("101") == if is_at_risk { "rush v1 final 1" } else { "walk v1 final 1" }
+  expect plan.next("102") == if is_at_risk { "walk v1 final 1" } else { "rush v1 final 1" }
+}
+
+test "joining goes before a held retry, in its shot or another, but after one that isn't held" {
+  (is_held, is_same_shot) = (each(true, false), each(true, false))
+  var plan = with_speeds([10, 100])
+  plan.track("late", previewed(if is_same_shot { 2 } else { 1 }, now - 1h))
+  expect plan.next("100") == "late v1 final 1"
+  plan.track("walk", previewed(1))
+  joined = if is_same_shot { "late v1 final 2" } else { "walk v1 final 1" }
+  expect plan.next("10") == joined
+  plan.release("100", :failed(10s), steady + 10s)
+  if is_same_shot { plan.forget("walk") }
+  if is_held {
+    expect plan.next("100", after: 20s) == "late v1 final 1"
+    plan.release("100", :failed(10s), steady + 30s)
+  }
+
+  expect plan.next("100", after: 1m) == if is_held { joined } else { "late v1 final 1" }
+}
+
+test "a shot that's out of reach is passed over for a join in a smaller one at risk" {
+  var plan = with_speeds([10, 100]), small = with_finals_left(1h, 2h)
+  render(edit small, [2], :final, 30m)
+  plan.track("big", with_finals_left(10h, 1h))
+  plan.track("small", small)
+  expect plan.next("10") == "small v1 final 1" and plan.next("100") == "small v1 final 1"
 }

@@ -64,6 +64,12 @@ pub fn Setbacks.holds_back(self, task: Task, now: MonotonicTime) -> Bool {
   @failures.has(task) and now < @holds_until
 }
 
+pub fn Setbacks.allows_joining(self, task: Task, now: MonotonicTime) -> Bool {
+  claim result == (not @is_resting(now) and not @has_failed(task))
+
+  now >= @rests_until and not @failures.has(task)
+}
+
 // A task that has failed is never given up on, but it waits until there's nothing else to do.
 pub fn Setbacks.next_task(self, of: Shot, under_way: Set<Task>, now: MonotonicTime) -> Task? {
   claim if result is some(task) {

@@ -119,3 +119,14 @@ test "the fastest free computer gets the first render" with scenarios {
     expect logged(worker, "rough 1 on tower took") == 1
   })
 }
+
+test "a slow laptop doesn't make a shot late that the tower could do alone" with scenarios {
+  set_time_limit(120s)
+  with_timed_studio(() => {
+    for setting in ["tower --speed 120", "laptop --speed 20"] { _ = set_computer(setting) }
+    submit("rush", "3000 ".repeat(8), "--frames 1-8 --due 30s")
+    submit("long", "{each(500, 1000, 3000)} ".repeat(400), "--frames 1-400")
+    worker = start_worker(each("--on laptop --on tower", "--on tower --on laptop"))
+    expect becomes_true(29.9s, () => logged(worker, "rush v1: finished") == 1)
+  })
+}
