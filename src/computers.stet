@@ -71,13 +71,21 @@ pub const one_computer = Capacity { total: standard_speed, fastest: standard_spe
 
 // Returns none if no computer is counted on.
 pub fn capacity_of(computers: [Computer]) -> Capacity? {
+  claim (result is none) == every one in computers { one.is_failing or not one.setting.is_on }
+
   speeds = computers.filter(one => one.is_counted_on()).map(one => one.setting.speed)
   fastest = try speeds.max()
   Capacity { total: speeds.sum(speed => Int(speed)), fastest }
 }
 
 // How long they'd take over work that they can share.
-pub fn Capacity.time_together(self, work: Duration) -> Duration { time_at(work, @total) }
+pub fn Capacity.time_together(self, work: Duration) -> Duration {
+  claim if work >= 0s {
+    result.micros() == min(work.micros() * 100 / @total, 1 << 60)
+  }
+
+  time_at(work, @total)
+}
 
 // How long the fastest would take over one render.
 pub fn Capacity.time_alone(self, render: Duration) -> Duration { time_at(render, @fastest) }

@@ -367,12 +367,28 @@ pub fn Farm.settings(self) -> Settings {
   json.decode_saved<Settings>(saved) catch cause { fail Damaged { name: "computers.json", cause } }
 }
 
+fn Farm.save_settings(self, settings: Settings) {
+  save_if_different(@settings_file(), json.encode(settings))
+}
+
 // Returns the computer's setting as it's now saved.
 pub fn Farm.set_computer(self, name: Name, change: Change) -> Setting {
+  // It saves the settings that it read, and no computer's changes but as it's told to.
+  claim before Farm.save_settings(_, saved) {
+    last Farm.settings returned was
+      and saved.of(name).speed == (change.speed else was.of(name).speed)
+      and saved.of(name).is_on == (change.is_on else was.of(name).is_on)
+      and every other: Text { other == name or saved.of(other) == was.of(other) }
+  }
+
+  claim if succeeds {
+    last Farm.save_settings(_, saved) returned _ and result == saved.of(name)
+  }
+
   _lock = @lock_settings()
   var latest = @settings()
   latest.change(name, change)
-  save_if_different(@settings_file(), json.encode(latest))
+  @save_settings(latest)
   latest.of(name)
 }
 

@@ -38,11 +38,23 @@ pub type Schedule {
   // By computer. An outdated render stays here, and keeps its computer busy, until it has stopped.
   pub readonly running: Map<Text, Render> = Map(),
 }
+  // A computer that's off has no render that's wanted.
+  claim every computer, render in @running { @settings.of(computer).is_on or render.is_recalled }
 
 pub fn Schedule.new(take computers: List<Text>) -> Schedule { Schedule { computers } }
 
 // Takes in the latest settings, and recalls the renders of the computers that are off.
 pub fn Schedule.configure(edit self, take settings: Settings) {
+  claim identical(self, Schedule { ..old self, settings: old settings, running: @running })
+  claim every computer: Text {
+    @running.get(computer)
+      == if (old @running).get(computer) is some(was) {
+        Render { ..was, is_recalled: was.is_recalled or not @settings.of(computer).is_on }
+      } else {
+        none
+      }
+  }
+
   for computer, edit render in @running {
     if not settings.of(computer).is_on { render.is_recalled = true }
   }
@@ -54,6 +66,9 @@ fn Schedule.speed_of(self, computer: Str) -> Speed { @settings.of(computer).spee
 
 // The order in which free computers choose. Those that are equally fast keep their places.
 pub fn Schedule.fastest_first(self) -> List<Text> {
+  claim is_permutation(result, @computers)
+  claim every at in 1..result.size { @speed_of(result[at - 1]) >= @speed_of(result[at]) }
+
   @computers.sorted_by(computer => -@speed_of(computer))
 }
 
@@ -247,6 +262,21 @@ spec fn Schedule.has_join(self, name: Str, computer: Str, now: MonotonicTime) ->
   any task: Task { @can_join(name, task, computer, now) }
 }
 
+// Whether no other final that the computer may join in the shot is going more slowly.
+spec fn Schedule.is_slowest_join(
+  self,
+  name: Str,
+  task: Task,
+  computer: Str,
+  now: MonotonicTime,
+) -> Bool {
+  every other: Task {
+    if @can_join(name, other, computer, now) {
+      @pace(name, task) is some(its) and @pace(name, other) is some(others) and its <= others
+    }
+  }
+}
+
 // Whether the shot has work for the computer that isn't held back. If it's at risk, joining counts.
 spec fn Schedule.has_pressing_work(
   self,
@@ -361,22 +391,28 @@ fn Schedule.pace(self, name: Str, task: Task) -> Speed? {
 }
 
 // The slowest of the shot's finals that the computer may join.
-fn Schedule.final_to_join(
-  self,
-  name: Str,
-  computer: Str,
-  history: Setbacks,
-  now: MonotonicTime,
-) -> Task? {
+fn Schedule.final_to_join(self, name: Str, computer: Str, now: MonotonicTime) -> Task? {
+  claim if result is some(task) {
+    @can_join(name, task, computer, now) and @is_slowest_join(name, task, computer, now)
+  } else {
+    not @has_join(name, computer, now)
+  }
+
   @under_way(name)
     .keys()
-    .filter(task => {
-      task.quality is :final
-        and history.allows_joining(task, now)
-        and @pace(name, task) is some(pace)
-        and @speed_of(computer) >= pace * join_factor
-    })
+    .filter(task => @may_join(name, task, computer, now))
     .min_by(task => (@pace(name, task) else panic("it's under way"), task.frame))
+}
+
+fn Schedule.may_join(self, name: Str, task: Task, computer: Str, now: MonotonicTime) -> Bool {
+  claim result == @can_join(name, task, computer, now)
+
+  tracked = @shots.get(name) else return false
+  pace = @pace(name, task) else return false
+  task.quality is :final
+    and @speed_of(computer) >= pace * join_factor
+    and tracked.load is not none
+    and tracked.setbacks.get(computer)?.allows_joining(task, now) != false
 }
 
 // A computer takes a render of one rank only if no shot has one of an earlier rank for it.
@@ -404,6 +440,7 @@ spec fn Schedule.is_next(
     and next.offer.work_left == tracked.work_left()
     and (next.rank is :work)
       == (@has_unheld_work(name, computer, now) or (@has_join(name, computer, now) and is_at_risk))
+    and (not @is_under_way(name, task) or @is_slowest_join(name, task, computer, now))
     and (next.rank is :held_retry) == @is_held(name, task, computer, now)
     and @is_under_way(name, task)
       == (@has_join(name, computer, now) and not @has_unheld_work(name, computer, now))
@@ -431,7 +468,7 @@ fn Schedule.candidate(
   open = history.next_task(of, @under_way(name), now)
   (task, rank) = if open is some(own) and not history.holds_back(own, now) {
     (own, Rank.work)
-  } else if @final_to_join(name, computer, history, now) is some(joined) {
+  } else if @final_to_join(name, computer, now) is some(joined) {
     (joined, if is_at_risk { Rank.work } else { Rank.spare_join })
   } else {
     (try open, Rank.held_retry)
@@ -522,6 +559,17 @@ pub fn Schedule.start_next(edit self, computer: Str, date: Moment, now: Monotoni
         or was.has_nothing_pressing(computer, date, now))
   }
 
+  // Within a shot, it joins the slowest first.
+  claim if result is some(render) and was.is_under_way(render.shot_name, render.task()) {
+    was.is_slowest_join(render.shot_name, render.task(), computer, now)
+  }
+
+  // Among equal computers, no work is ever done twice.
+  claim if result is some(render)
+      and every other, _ in was.running { was.speed_of(other) == was.speed_of(computer) } {
+    not was.is_under_way(render.shot_name, render.task())
+  }
+
   // No computer goes to a lost deadline while it could help a smaller shot to meet one.
   claim if result is some(render) {
     not was.passes_over(was.shots[render.shot_name], computer, date, now)
@@ -589,6 +637,7 @@ pub fn Schedule.start_next(edit self, computer: Str, date: Moment, now: Monotoni
   // What `choose` says of the offers holds of their shots.
   spec (risky, capacity) = (at_risk.values(), @capacity())
   prove every due in risky { deadlines.is_at_risk(due, @loads(), capacity, date) }
+  prove every next in candidates { @shots[next.render.shot_name].load is not none }
   prove every next in candidates {
     (next.offer.due is some(due) and risky.has(due))
       == @is_at_risk(@shots[next.render.shot_name], date)

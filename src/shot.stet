@@ -172,6 +172,11 @@ pub fn Shot.add_picture(edit self, job: Job, took: Duration) -> Bool {
     if picture.quality is :final { @pictures.get(frame) == picture }
   }
 
+  // Once one is kept, the frame's other renders aren't wanted, whichever version they're from.
+  claim if result and job.quality is :final {
+    every other: Job { other.frame != job.frame or not @wants(other) }
+  }
+
   if not @wants(job) { return false }
   if job.quality is :final { @latest_ratio = @ratio_of(job.frame, took) }
   rough_took = @pictures.get(job.frame)?.took

@@ -72,6 +72,11 @@ fn Worker.work(edit self) {
       and render.job == job
   }
 
+  // No render starts on a computer that the saved settings have off, as they were last read.
+  claim before Renderer.start(_, computer, _, _) {
+    last Farm.settings returned settings and settings.of(computer).is_on
+  }
+
   // Deadlines are judged by the time that it is.
   claim before Schedule.start_next(_, _, date, _) { last Clock.now returned now and date == now }
 
@@ -137,13 +142,23 @@ fn Worker.adopt(edit self, name: Str, take saved: Saved) {
 // Cancels the renders that aren't wanted, and gives the free computers their next ones.
 fn Worker.direct_computers(edit self) {
   settings_lock = @follow_settings()
-  for computer, render in @plan.running {
-    if not @plan.is_wanted(render) { @renderer.cancel(computer) }
-  }
+  @cancel_unwanted()
 
   // While the settings can't be read, any computer may be one that's been switched off.
   if settings_lock is none { return }
   for computer in @plan.fastest_first() { @start_render(computer) }
+}
+
+fn Worker.cancel_unwanted(edit self) {
+  // It misses none, however many computers are on a frame.
+  claim every computer, render in (old self).plan.running {
+    (old self).plan.is_wanted(render)
+      or any Renderer.cancel(_, canceled) returned _ { canceled == computer }
+  }
+
+  for computer, render in @plan.running {
+    if not @plan.is_wanted(render) { @renderer.cancel(computer) }
+  }
 }
 
 // Returns the lock that keeps the settings as they were read, or none if they couldn't be.
@@ -201,6 +216,8 @@ fn Worker.finish_render(edit self, ended: Ended) {
 }
 
 fn Worker.keep_picture(edit self, render: Render, ended: Ended) -> Outcome {
+  claim before Farm.add_picture(_, _, _, cost, _) { cost == ended.took * render.speed / 100 }
+
   cost = standard_time(ended.took, render.speed)
   added = @farm.add_picture(render.shot_name, render.job, cost, ended.output) catch e {
     log_render(render, ended.computer, "wasn't saved: {e}")
