@@ -28,24 +28,22 @@ None.
 - A picture whose file is removed counts as missing. Files in rough/ and final/ that aren't named like pictures are left alone.
 - A shot is dropped once its shot.json is gone, even if `rm` then finds that the worker has put something else in the folder. On a disk that can't swap two files, such as NFS, a removal in the instant before a save can still be undone.
 - A shot's record that can't be read is reported, and never overwritten.
-- A computer is on at speed 100 until it's set, and an option that's left out keeps its value. A speed outside 1 to 1000, or `--on` with `--off`, is refused. A worker follows the settings within a second, and uses only the computers that it was given.
-- A computer that's off starts nothing. Its render is canceled, which is no failure, and that frame can be given to another at once.
+- A bad speed, or `--on` with `--off`, is refused, and saves nothing. `roughly computer` with no option saves that computer as it is, so it counts as set.
+- A render that's canceled by `--off` is no failure, and its frame can be given to another computer at once. Switching off and on doesn't end a rest or a hold.
 - Settings that can't be read are reported, and never overwritten. Until they can be read, the worker starts no render, and those under way carry on.
 - A render's time is kept as what it would have taken at 100, by its computer's speed when it started. Times already kept stay. Timeouts, rests, holds and the log go by the clock.
-- Estimates don't allow for a renderer's start-up time.
 - A frame's rough time stays known after its final comes, until that picture is discarded or removed. Where it isn't known, it's the mean of the nearest known one on each side, or the one.
 - A final's ratio is its time divided by its frame's rough time. A missing final costs its frame's rough time multiplied by the mean ratio of the nearest final on each side, or the one. If a final's rough time is zero, its own time stands in for that product.
 - With no final left, the ratio is that of the last one made, as it was then, or ten if that isn't known.
 - If no frame's rough time is known, a final costs the mean of the nearest finals, or else what the latest did, and a rough what the latest did. If only one kind has been timed, a final is taken to cost ten roughs.
-- A computer isn't counted on if it's off, or fails at every unfinished shot.
 - For at risk and out of reach, work goes at the total speed of the computers that are counted on, and the one slow render at the fastest one's. With none, one at 100 is assumed.
 - A shot is out of reach if it's late, or if its own work left, at that total speed, exceeds the time to its deadline. It's late from the instant that it's due.
 - A computer passes over a shot that's out of reach while another has work for it that is at risk, isn't out of reach, and has strictly less work left. An untimed shot counts as having none, and a retry that's held back doesn't count as work here. The other shots keep their order.
-- Of several free computers, the fastest chooses first. Ties go in the order of `--on`.
-- A computer may join a final that's under way, from the latest version, if it's at least twice as fast as every computer on it, by their settings as of now. It mustn't be resting from that shot, or have failed at that render.
+- Free computers that are equally fast choose in the order of `--on`.
+- A computer joins a final from the latest version, and speeds are compared as they're now set. It mustn't be resting from that shot, or have failed at that render.
 - Within a shot, it joins the final whose fastest computer is slowest, and of those the lowest frame.
 - In a shot at risk, joining counts as its work, and comes last there. Otherwise it's only for a computer with nothing else. Either way it goes before a held retry.
-- A frame's first final is kept, and its other renders are canceled, which is no failure. If one fails, the others carry on.
+- The renders that lose to a frame's first final are no failures. If one fails, the others carry on. Of two that end while the worker is busy, either may count as first.
 - A computer that fails at a shot leaves that shot alone for a second, and twice as long after each further failure, up to a minute. It retries a frame only when the shot has nothing else for it, and never gives up.
 - When a render fails on a computer where it has already failed, that computer holds back all of that shot's renders that have failed there, for nine times as long as this one ran, unless it has no other work. That holds for a shot at risk too. A later failure never shortens a hold, and a render whose picture couldn't be saved counts as failed.
 - A new version starts with no failures, rests or holds.

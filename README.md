@@ -15,10 +15,15 @@ While that runs, edit the shot from another terminal:
     roughly submit farm ball ball.txt --changed 20-30
     roughly status farm
 
-Status shows each shot from left to right, with `#` for final frames, `+` for rough ones, `:` for a stretch with gaps and `.` for nothing yet. WORK LEFT is for one computer.
+Status shows each shot from left to right, with `#` for final frames, `+` for rough ones, `:` for a stretch with gaps and `.` for nothing yet. WORK LEFT is for one computer at speed 100.
 
     SHOT     FRAMES                    FINAL  ROUGH  WORK LEFT       DUE  STATE
     ball v2  +++++++++:.....+++++++++   7/48     30        51s  in 9m52s  unfinished
+
+    desk: speed 100, on
+    laptop: speed 100, on
+    tower: speed 100, on
+    all done in 17s
 
 The worker logs `ball v2: finished` when it's done, and waits for more. Ctrl-C stops it, and the next one carries on from there.
 
@@ -34,7 +39,21 @@ The worker logs `ball v2: finished` when it's done, and waits for more. Ctrl-C s
 
 In farm/shots/NAME, play.ffconcat lists the best pictures for FFmpeg and its player, and holds each one over the gap after it. A player may drop frames above 25 fps. final/ is a numbered sequence of PNG files. Copy them out and don't move them, since a missing picture is rendered again. To drop a shot, remove its folder.
 
-Every shot gets its previews before any gets final frames, unless a deadline is at risk. It is when the work that's due by then, with one slow render and a quarter to spare, no longer fits. The shots that are due by then go first, soonest first. But one that's late, or couldn't be in time even with every computer, is passed over for a smaller shot at risk that could. A final frame is expected to cost its own rough time, scaled up as its finished neighbors' were.
+Every shot gets its previews before any gets final frames, unless a deadline is at risk. It is when the work that's due by then, with one slow render and a quarter to spare, no longer fits. The shots that are due by then go first, soonest first. But one that's late, or couldn't be in time even with every computer, is passed over for a smaller shot at risk that could. A final frame is expected to cost its own rough time, scaled up as its finished neighbors' were. Until a final has been made, it's guessed at ten roughs.
+
+Estimates don't allow for your renderer's start-up time. That's in both of a frame's times, so a light frame makes the heavy ones look cheaper than they are. If starting up is a large part of a rough render, a shot with uneven frames may be found to be at risk too late, and miss a deadline that it could have met.
+
+## Your computers
+    roughly computer farm tower --speed 120
+    roughly computer farm laptop --speed 20 --off
+
+A computer is on at speed 100 until it's set, and an option that's left out keeps its value. A speed is a whole number from 1 to 1000, and double is twice as fast. `--off` cancels the computer's render, and it gets no more until `--on`, even after a restart. A running worker follows within a second, but uses only the computers that it was given.
+
+To measure speeds, time the same final frame on each computer, by running your render program by hand while the computer is otherwise idle. Pick a frame that's long enough for start-up not to matter. Call one computer 100, and give each of the others 100 times that one's time, divided by its own. If the desk takes 36 s, a tower that takes 30 s is 120, and a laptop that takes 3 minutes is 20. Times that are already kept aren't rescaled, so give the 100 to the computer that has done most of the work.
+
+The fastest free computer chooses first. It may also join a final that's under way, if it's at least twice as fast as every computer on it. The first picture is kept, and the other renders are canceled. A computer joins when it has nothing else to do, or when a shot at risk has nothing else for it.
+
+Status lists the last worker's computers. One that's `failing` has failed at every unfinished shot, and like one that's off, it isn't counted on for deadlines or for `all done in`.
 
 ## Your renderer
 For each picture, the worker runs `PROGRAM COMPUTER SCENE FRAME QUALITY OUTPUT` on its own machine, one at a time for each `--on`. QUALITY is `rough` or `final`. The program is usually a script that reaches COMPUTER by ssh and starts your renderer there. It has to write a PNG to OUTPUT before it exits with 0, and should stop the remote render when it gets SIGTERM. If the worker itself is killed, its renders get no SIGTERM, so remote ones can outlive it. Their pictures are never used, but their computers stay busy.
@@ -49,7 +68,7 @@ Of a submission:
 
 Of a shot's record:
 - No edit is ever forgotten, and no picture is from before the last edit of its frame. The second is also checked whenever a record is read. That a render is given its version's copy of the scene, and that its picture is handed in under that version, is only tested.
-- A final picture is never replaced, by a rough one or any other, and a render that the shot still wants is kept when it's handed in, unless the disk fails. That includes any render of the latest version that improves its frame. The worker moves a file into the shot only after the record has taken it.
+- A final picture is never replaced, by a rough one or any other. Once it's kept, the shot wants no other render of its frame. And a render that the shot still wants is kept when it's handed in, unless the disk fails. That includes any render of the latest version that improves its frame. The worker moves a file into the shot only after the record has taken it.
 - A shot counts as finished, and its row in status says so, exactly when every frame has a final picture made since the last edit affecting it. The worker logs it only then.
 - The playlist and the record are saved before any picture is removed, and tidying up removes no picture that the record has. Which file is read or written for each is only tested.
 
@@ -57,14 +76,20 @@ Of the playlist's text:
 - Once there's a picture, it covers the shot from end to end, and each frame that has a picture shows its own.
 - It plays at the shot's frame rate: each entry ends within a microsecond of when its last frame should.
 
+Of the computers:
+- A change of settings keeps what it leaves out, and every other computer's. Reading its options, and the file that it's saved in, are only tested.
+- No render starts on a computer that's off in the settings as the worker last read them, and the render that it has is no longer wanted. That it reads them every second, and that they can't change between that and a start, is only tested.
+
 Of each render that the worker starts, where a shot *has work* for a computer if it needs a render that no other is on, it isn't paused, and that computer isn't resting from a failure at it:
-- It's one that its shot needs, from the latest version. The schedule has one for a free computer whenever any shot has work for it.
-- It's a retry that's held back only if the computer has no other work. While it has, such retries don't count as work in the next two points. That a hold begins and ends when it should is only tested.
+- It's one that its shot needs, from the latest version. The schedule has one for a free computer that's on whenever any shot has work for it, or a final that it may join.
+- If others are on it, it's a final, and this computer is at least twice as fast as each of them, isn't resting from the shot and hasn't failed at that render. So equal computers never share one. It's the slowest such final in its shot.
+- It's joined only if its shot has no work for the computer, and, unless that shot is at risk, no other has any, apart from retries that are held back. In the next three points, a final to join in a shot at risk counts as work.
+- It's a retry that's held back only if the computer has no other work, and nothing to join. While it has, such retries don't count as work in the next two points. That a hold begins and ends when it should is only tested.
 - It's never from a shot that's passed over: one that's out of reach, while a shot that's at risk, in reach and has less work left has work.
-- A shot that's late or at risk, and has work, never waits for one that's due later or not at all, unless it's passed over. Even then it waits only for shots that are due by a deadline that's at risk. Estimating the work left and counting the computers, which decide what's at risk and what's in reach, are only tested.
+- A shot that's late or at risk, and has work, never waits for one that's due later or not at all, unless it's passed over. Even then it waits only for shots that are due by a deadline that's at risk. Estimating the work left and adding up the computers' speeds, which decide what's at risk and what's in reach, are only tested.
 - It's from the earliest pass (every eighth frame, the other rough ones, final) that has work in its shot, and in any shot if none is at risk. Renders that have failed on that computer are left out of this.
-- Until the worker stops, it cancels a render only if its shot is gone or no longer wants it. The time limit of `--timeout` is apart from that.
+- Until the worker stops, it cancels a render only if its shot is gone or no longer wants it, or its computer was switched off. Each time that it looks, it cancels all such renders, however many are on a frame. The time limit of `--timeout` is apart from that.
 
 Those are about the shots as the worker last read them. That it notices a change is only tested.
 
-The rest is only tested too: the spread of frames within a pass, retries, running and stopping processes, locking, and keeping the files in step with the record. The tests cover older farms, kills, power cuts, a full disk, read-only folders, scenes that are slow to copy, and edits and removals that race with renders. The playlist hasn't been tried in a real player, nor the worker on a network drive.
+The rest is only tested too: the spread of frames within a pass, that the fastest computer chooses first, the list of computers in status and its `all done in`, retries, running and stopping processes, locking, and keeping the files in step with the record. The tests cover older farms, kills, power cuts, a full disk, read-only folders, scenes that are slow to copy, and edits and removals that race with renders. The playlist hasn't been tried in a real player, nor the worker on a network drive.
