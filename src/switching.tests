@@ -1,7 +1,6 @@
 // Switching computers off and on while the real main works.
-import sim
 import server/scenarios {
-  becomes_true, main_host, read_file, remove_file, run_command, start_command, wait, write_file,
+  becomes_true, main_host, read_file, remove_file, run_command, set_disk_fault, wait, write_file,
 }
 import ./studio { logged, played, set_computer, start_worker, submit, with_studio }
 
@@ -71,30 +70,21 @@ test "no render starts while the settings can't be read, and those under way car
 test "whatever the worker is doing, no render starts on a computer once it's been switched off"
     with scenarios {
   set_time_limit(120s)
+  run_as_written()
   with_studio(() => {
     submit("walk", "a", "--frames 0")
 
-    // The worker stops at each of its steps in turn, from its start until it has begun a render.
-    operation = each(1..=120)
-    (_, switched) = sim.pause_at_file_operation(
-      operation,
-      3s,
-      () => {
-        _ = start_worker("--on a")
-        wait(500ms)
-      },
-      _ => {
-        command = start_command("computer farm a --off")
-        wait(1s)
-        (command, command.exit_code() == 0 and not has_started("a"))
-      },
-    )
-
-    if operation == 120 { expect switched is none }
-    (command, was_in_time) = switched else return
-    expect command.wait_for_exit(5s) == 0
+    // On a slow disk, the command ends at each of the worker's steps in turn, up to its first
+    // render.
+    set_disk_fault(:slow(50ms))
+    steps = each(0..=100)
+    _ = start_worker("--on a")
+    wait(50ms * steps)
+    _ = set_computer("a --off")
+    had_started = has_started("a")
+    if steps is 0 | 100 { expect had_started == (steps == 100) }
     wait(15s)
-    expect played("walk") == "" and not (was_in_time and has_started("a"))
+    expect has_started("a") == had_started and played("walk") == ""
   })
 }
 
