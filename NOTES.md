@@ -1,7 +1,8 @@
 # Notes
 
 ## Open questions about the spec
-None.
+- Should an import take a picture whose frame has been edited since its `--version`? The ticket doesn't list it among those to skip, but taking it would break rules 2 and 4. So it's skipped, and counted with the others.
+- Should an import read from a folder that it writes to, such as the shot's own final/? The ticket doesn't refuse that, but it would break rule 14. So it's refused.
 
 ## Rules that must always hold
 1. An edit costs me only the frames in its changed ranges, whether they're done or being rendered.
@@ -16,15 +17,22 @@ None.
 10. A computer that I've switched off gets no render until I switch it on, even after a restart.
 11. However many computers are on a frame, it keeps the first valid final, and an edit of it cancels them all.
 12. With every computer on at 100, renders are chosen as they were before computers had speeds.
+13. A picture is imported whole or not at all, even if the command is killed.
+14. Importing changes nothing in my folder, and what I do there afterward doesn't change the shot.
 
 ## Other rules
 - A resubmission has to say what changed. A changed range that's wholly outside the shot is refused as a typo.
 - A submission that cuts frames from a shot is refused unless its changed ranges cover them.
 - `all` and `none` are refused beside another `--changed`.
-- A repeated `--frames` is refused, even with the same range. Of a repeated `--due`, `--fps`, `--renderer`, `--timeout` or `--speed`, the last counts.
+- A repeated `--frames` is refused, even with the same range. Of a repeated `--due`, `--fps`, `--renderer`, `--timeout`, `--speed` or `--version`, the last counts.
 - Every submission that isn't refused makes a new version, even if the scene is the same.
 - Submissions take turns. Each counts from when its scene has been copied, and the worker and status carry on meanwhile.
 - A submission that leaves out the frames, the deadline or the frame rate keeps the earlier ones.
+- `--changed all` covers frames that are outside the shot too, so their earlier pictures can't be imported once the shot has grown. An older farm recorded `all` as the shot's frames at the time, and is taken at its word.
+- An import ignores links and folders, whatever their names, and `.PNG`. Two pictures of one frame are refused even if either would be skipped.
+- An import is refused with exit code 2 if FOLDER is the farm, its .importing/, the shot's folder, or its rough/ or final/. A shot is unknown if its farm doesn't exist.
+- If a picture that's needed can't be read, or changes before it has been copied, the import exits with 1 and imports nothing.
+- Imports take turns. Each counts from when its pictures have been copied, and the worker, submissions and status carry on meanwhile. A frame that's edited or gets a final by then is skipped. What a killed import had copied stays in .importing/ until the next.
 - A picture whose file is removed counts as missing. Files in rough/ and final/ that aren't named like pictures are left alone.
 - A shot is dropped once its shot.json is gone, even if `rm` then finds that the worker has put something else in the folder. On a disk that can't swap two files, such as NFS, a removal in the instant before a save can still be undone.
 - A shot's record that can't be read is reported, and never overwritten.
@@ -33,6 +41,7 @@ None.
 - Settings that can't be read are reported, and never overwritten. Until they can be read, the worker starts no render, and those under way carry on.
 - A render's time is kept as what it would have taken at 100, by its computer's speed when it started. Times already kept stay. Timeouts, rests, holds and the log go by the clock.
 - A frame's rough time stays known after its final comes, until that picture is discarded or removed. Where it isn't known, it's the mean of the nearest known one on each side, or the one.
+- An imported final has no time, so the next three rules leave it out. A finished shot has 0s of work left, even if it's untimed.
 - A final's ratio is its time divided by its frame's rough time. A missing final costs its frame's rough time multiplied by the mean ratio of the nearest final on each side, or the one. If a final's rough time is zero, its own time stands in for that product.
 - With no final left, the ratio is that of the last one made, as it was then, or ten if that isn't known.
 - If no frame's rough time is known, a final costs the mean of the nearest finals, or else what the latest did, and a rough what the latest did. If only one kind has been timed, a final is taken to cost ten roughs.
@@ -47,7 +56,7 @@ None.
 - A computer that fails at a shot leaves that shot alone for a second, and twice as long after each further failure, up to a minute. It retries a frame only when the shot has nothing else for it, and never gives up.
 - When a render fails on a computer where it has already failed, that computer holds back all of that shot's renders that have failed there, for nine times as long as this one ran, unless it has no other work. That holds for a shot at risk too. A later failure never shortens a hold, and a render whose picture couldn't be saved counts as failed.
 - A new version starts with no failures, rests or holds.
-- The worker notices a submission within a second, and a removed picture within a minute. A canceled render gets SIGTERM, and SIGKILL three seconds later.
+- The worker notices a submission or an import within a second, and a removed picture within a minute. A canceled render gets SIGTERM, and SIGKILL three seconds later.
 - A render counts only if it exits with 0 and leaves a file that isn't empty. If the render program can't be run at all, the worker stops.
 - A shot whose files can't be read or saved is paused until they can, and the others carry on. A picture that can't be saved when its render ends is rendered again afterward.
 - The worker removes the copy of an old version's scene within a minute of its last render's end.
