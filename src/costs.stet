@@ -12,8 +12,9 @@ pub data Estimate { work: Duration = 0s, longest: Duration = 0s }
 // What each of a frame's two renders would cost.
 data Costs { rough: Duration, final: Duration }
 
-// Returns none if none of the shot's renders has been timed yet.
+// Returns none if the shot is unfinished, and none of its renders has been timed yet.
 pub fn estimate(of: Shot) -> Estimate? {
+  if of.is_finished() { return Estimate {} }
   roughs = of.rough_times()
   finals = of.final_times()
   if roughs.is_empty() { return from_finals(of, finals) }

@@ -68,6 +68,23 @@ test "a huge ratio gives a huge estimate" {
   expect estimate(walk) is some(total) and total.work > forever
 }
 
+test "an imported final is passed over as a neighbor, and its rough time stays known" {
+  var walk = new_shot(1, 5)
+  render(edit walk, [1], :rough, 1s)
+  render(edit walk, [3], :rough, 7s)
+  render(edit walk, [1], :final, 5s)
+  render(edit walk, [3, 5], :final, none)
+  expect estimate(walk) == Estimate { work: (4s + 20s) + (7s + 35s), longest: 35s }
+}
+
+test "imported finals leave a shot untimed, until it's finished" {
+  var walk = new_shot(1, 2)
+  render(edit walk, [1], :final, none)
+  expect estimate(walk) is none
+  render(edit walk, [2], :final, none)
+  expect estimate(walk) == Estimate { work: 0s, longest: 0s }
+}
+
 type InShot = Int where 0 <= it <= 11
 
 test "if all renders cost the same, the estimate is exact" (done: List<(InShot, Quality)>) {
@@ -117,6 +134,7 @@ test "however uneven the frames, the roughs and any one final show just what's l
 type Model {
   roughs: Map<Int, F64> = Map(),
   finals: Map<Int, F64> = Map(),
+  imported: Set<Int> = Set(),
   latest_rough: F64? = none,
   latest_final: F64? = none,
   latest_ratio: F64? = none,
@@ -144,8 +162,8 @@ fn Model.costs(self, frame: Int) -> (F64, F64)? {
 fn Model.renders_left(self) -> List<F64>? {
   var left = List<F64>()
   for frame in 0..=11 {
+    if @finals.has(frame) or @imported.has(frame) { continue }
     (rough, final) = try @costs(frame)
-    if @finals.has(frame) { continue }
     left.push(final)
     if not @roughs.has(frame) { left.push(rough) }
   }
@@ -156,9 +174,15 @@ fn Model.renders_left(self) -> List<F64>? {
 fn Model.discard(edit self, frame: Int) {
   @roughs.swap_remove(frame)
   @finals.swap_remove(frame)
+  @imported.swap_remove(frame)
 }
 
-type Step = rough(InShot, Weight) | final(InShot, Weight) | change(InShot, InShot) | lose(InShot)
+type Step =
+  | rough(InShot, Weight)
+  | final(InShot, Weight)
+  | take_in(InShot, InShot)
+  | change(InShot, InShot)
+  | lose(InShot)
 
 test "matches a model of what each render costs, even from a saved record" (steps: List<Step>) {
   var walk = new_shot(0, 11), model = Model {}
@@ -174,6 +198,12 @@ test "matches a model of what each render costs, even from a saved record" (step
         model.finals[frame] = F64(seconds)
         model.latest_final = F64(seconds)
         model.latest_ratio = around(model.roughs, frame).map(rough => F64(seconds) / rough)
+      }
+      :take_in(a, b) => for frame in min(a, b)..=max(a, b) {
+        if walk.lacks(frame, :final) {
+          render(edit walk, [frame], :final, none)
+          model.imported.add(frame)
+        }
       }
       :change(a, b) => {
         walk.revise(walk.details, [range(min(a, b), max(a, b))])

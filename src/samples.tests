@@ -15,7 +15,7 @@ pub fn job_for(of: Shot, frame: Frame, quality: Quality) -> Job {
   Job { shot_id: of.id, version: of.version, frame, quality }
 }
 
-pub fn render(edit target: Shot, numbers: [Frame], quality: Quality, took: Duration = 1s) {
+pub fn render(edit target: Shot, numbers: [Frame], quality: Quality, took: Duration? = 1s) {
   for frame in numbers {
     expect target.add_picture(job_for(target, frame, quality), took)
   }

@@ -17,8 +17,9 @@ pub data Edit { version: Version, changed: List<Range> }
 
 pub data Picture {
   quality: Quality,
-  version: Version,         // the one that it was rendered from
-  took: time.Milliseconds,  // as it would have at speed 100, like all of a shot's times
+  version: Version,  // the one that it was rendered from
+  // As it would have at speed 100, like all of a shot's times. It's none if it was imported.
+  took: time.Milliseconds?,
   // How long the rough picture took that this one replaced. An older farm didn't keep that.
   rough_took: time.Milliseconds? = none,
 }
@@ -149,8 +150,9 @@ pub fn Shot.wants(self, job: Job) -> Bool {
   @is_current(job) and @lacks(job.frame, job.quality)
 }
 
-// Keeps a finished job's picture if it's still wanted, and returns whether it was.
-pub fn Shot.add_picture(edit self, job: Job, took: Duration) -> Bool {
+// Keeps a finished job's picture if it's still wanted, and returns whether it was. One that was
+// rendered elsewhere has no time.
+pub fn Shot.add_picture(edit self, job: Job, took: Duration?) -> Bool {
   claim result == (old self).wants(job)
   claim if result {
     @pictures.get(job.frame) == Picture {
@@ -177,11 +179,17 @@ pub fn Shot.add_picture(edit self, job: Job, took: Duration) -> Bool {
     every other: Job { other.frame != job.frame or not @wants(other) }
   }
 
+  // A picture with no time isn't the latest render.
+  claim if took is none { identical(self, Shot { ..old self, pictures: @pictures }) }
+
   if not @wants(job) { return false }
-  if job.quality is :final { @latest_ratio = @ratio_of(job.frame, took) }
+  if took is some(length) {
+    if job.quality is :final { @latest_ratio = @ratio_of(job.frame, length) }
+    @latest_times[job.quality] = length
+  }
+
   rough_took = @pictures.get(job.frame)?.took
   @pictures[job.frame] = Picture { quality: job.quality, version: job.version, took, rough_took }
-  @latest_times[job.quality] = took
   true
 }
 
