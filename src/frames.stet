@@ -5,6 +5,8 @@ pub type Frame = Int where 0 <= it < 1 << 32
 // Both ends are included.
 pub data Range { first: Frame, last: Frame } where first <= last
 
+pub const every_frame = Range { first: 0, last: (1 << 32) - 1 }
+
 pub Range is Shown {
   fn text(self) -> Text {
     if @first == @last { "{@first}" } else { "{@first}-{@last}" }

@@ -137,7 +137,8 @@ pub fn Submission.revise(self, edit target: Shot) {
   }
 
   changed: List<Range> = match @changed else fail Refusal.needs_changed {
-    :everything => [before.frames]
+    // A picture of a frame that's outside the shot could be imported once the shot has grown.
+    :everything => [frames.every_frame]
     :ranges(listed) => listed
   }
 

@@ -1,4 +1,4 @@
-import ./samples { new_shot, range, render }
+import ./samples { job_for, new_shot, range, render }
 
 const now = Moment.from_seconds(1_800_000_000)
 
@@ -40,6 +40,15 @@ test "`all` lets a shot be cut, or moved to other frames" {
   frames = each(range(1, 5), range(5, 12), range(20, 30))
   Submission { ..changing("all"), frames }.revise(edit walk)
   expect walk.details.frames == frames and walk.pictures.is_empty()
+}
+
+test "`all` outdates an earlier picture of a frame that the shot gains, then or later" {
+  var walk = new_shot(1, 3)
+  early = job_for(walk, 5, :final)
+  said = each("all", "none")
+  Submission { ..changing(said), frames: range(1, each(3, 5)) }.revise(edit walk)
+  Submission { ..changing("none"), frames: range(1, 5) }.revise(edit walk)
+  expect walk.wants(early) == (said == "none")
 }
 
 type InShot = Int where 1 <= it <= 40
