@@ -27,7 +27,7 @@ pub Range is FromText {
   }
 }
 
-fn parse_frame(text: Str) -> Frame? { Frame.of(try text.parse_digits(10)) }
+pub fn parse_frame(text: Str) -> Frame? { Frame.of(try text.parse_digits(10)) }
 
 // The numbers on each side of the dash. A number by itself is both ends.
 spec fn ends_of(written: [u8]) -> (Int, Int)? {
