@@ -16,6 +16,7 @@ import json
 import ./computers {
   Capacity, Change, Computer, Roster, Setting, Settings, one_computer, standard_speed,
 }
+import ./delivery { Found, Refusal }
 import ./frames { Frame }
 import ./playlist { picture_name }
 import ./shot { Job, Picture, Quality, Shot, Version }
@@ -28,6 +29,7 @@ pub type Name = Text
   where is_name(it), "may have only letters, digits, _, - and ., and can't begin with - or ."
 
 pub data Receipt { version: Version, kept: Int, discarded: Int }
+pub data Tally { latest: Version, imported: Int, skipped: Int }
 
 // A shot, and the bytes of its record, which show cheaply whether it has changed since.
 pub data Saved { shot: Shot, record: List<u8> }
@@ -312,6 +314,84 @@ pub fn Farm.add_picture(self, name: Str, job: Job, took: Duration, picture: Path
   make_subfolder(folder)
   io.rename(picture, "{folder}/{picture_name(job.frame)}")
   @store(name, latest)
+}
+
+// Where an import's copies wait, until they're all whole.
+fn Farm.copies_folder(self) -> Path { "{@top}/.importing" }
+
+// Copies in the finals in `folder`, which were rendered elsewhere from this version of the shot.
+pub fn Farm.import_finals(self, name: Str, folder: Path, version: Version) -> Tally {
+  // This comes before any lock, since the farm may not exist either.
+  if not is_name(name) or @record(name) is none { fail Refusal.unknown_shot(name) }
+  if @is_written_by_import(name, folder) { fail Refusal.farm_folder }
+  seen = @look(name) else fail Refusal.unknown_shot(name)
+  if version > seen.version { fail Refusal.unknown_version(seen.version) }
+  pictures = delivery.pictures_in(io.list(folder))
+
+  // Imports take turns, since they share the folder of copies.
+  _turn = io.lock("{@top}/import.lock")
+  io.remove_tree(@copies_folder(), durable: false)
+  _leftovers = Leftovers { folder: @copies_folder() }
+  jobs = @copy_wanted(seen, version, folder, pictures)
+  (latest, imported) = @add_copies(name, jobs)
+  Tally { latest, imported, skipped: pictures.size - imported }
+}
+
+fn Farm.is_written_by_import(self, name: Str, folder: Path) -> Bool {
+  written: List<Path> = [@top, @copies_folder(), @folder(name)]
+    + Quality.all.map(quality => @picture_folder(name, quality))
+  written.any(ours => io.is_same_file(folder, ours))
+}
+
+// Copies that weren't used could fill the disk.
+unique type Leftovers { folder: Path } cleanup remove_leftovers(folder)
+
+fn remove_leftovers(folder: Path) {
+  io.remove_tree(folder, durable: false) catch _ {}  // The next import tries again.
+}
+
+// Returns a job for each picture that it copied, as if that had been rendered here.
+fn Farm.copy_wanted(
+  self,
+  of: Shot,
+  version: Version,
+  folder: Path,
+  pictures: [Found],
+) -> List<Job> {
+  io.make_folders(@copies_folder())
+  var jobs = List<Job>()
+  for found in pictures {
+    job = Job { shot_id: of.id, version, frame: found.frame else continue, quality: :final }
+    if found.stat.size == 0 or not of.wants(job) { continue }
+    original: Path = "{folder}/{found.name}"
+    io.copy_file(original, @copy_of(job), durable: false)
+
+    // One that's still being downloaded would be copied only in part.
+    if io.stat(original) != found.stat { fail io.error(original, :changed) }
+    jobs.push(job)
+  }
+
+  io.sync_all(jobs.map(job => @copy_of(job)))
+  jobs
+}
+
+fn Farm.copy_of(self, job: Job) -> Path { "{@copies_folder()}/{picture_name(job.frame)}" }
+
+// Moves in the copies that the shot still wants. Returns its version, and how many they were.
+fn Farm.add_copies(self, name: Str, jobs: [Job]) -> (Version, Int) {
+  _lock = @lock()
+  var latest = @load(name) else fail Refusal.unknown_shot(name)
+  folder = @picture_folder(name, :final)
+  make_subfolder(folder)
+  var count = 0
+  for job in jobs {
+    if not latest.add_picture(job, none) { continue }
+    io.rename(@copy_of(job), "{folder}/{picture_name(job.frame)}", durable: false)
+    count += 1
+  }
+
+  io.sync(folder)
+  (@store(name, latest).shot.version, count)
 }
 
 // Fails if a picture couldn't be added to the shot. It makes the same kinds of write, which is far

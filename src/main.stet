@@ -1,4 +1,5 @@
 // roughly submit FARM SHOT SCENE [--frames RANGE] [--changed RANGES]... [--due WHEN] [--fps N]
+// roughly import FARM SHOT FOLDER --version N
 // roughly work FARM --renderer PROGRAM [--on COMPUTER]... [--timeout DURATION]
 // roughly computer FARM NAME [--speed N] [--on | --off]
 // roughly status FARM
@@ -6,9 +7,10 @@ import cli
 import io
 import sockets
 import ./computers { Change, Computer, Speed, capacity_of, one_computer }
+import ./delivery
 import ./farm { Farm, Name }
 import ./frames { Range }
-import ./shot { FrameRate, Shot }
+import ./shot { FrameRate, Shot, Version }
 import ./submission { Changed, Due, Refusal, Submission }
 import ./renderer
 import ./status
@@ -18,6 +20,7 @@ import ./worker
 // didn't touch.
 type Command =
   | submit(farm: cli.File, shot: Name, scene: cli.File, Submit)  // hand in a version of a shot
+  | take_in(farm: cli.File, shot: Text, folder: cli.File, Import)  // copy in finals made elsewhere
   | work(farm: cli.File, Work)  // render the shots, until it's stopped
   | computer(farm: cli.File, name: Name, Adjust)  // set a computer's speed, or switch it on or off
   | status(farm: cli.File)  // show each shot's progress, and the computers
@@ -27,6 +30,10 @@ data Submit {
   changed: List<Text>,  // what differs from the last version, as in 10-20,35, or all, or none
   due: Text?,           // the deadline, as in 6h or 2027-01-15T17:00:00+01:00, or none
   fps: FrameRate?,      // frames per second, 24 for a new shot
+}
+
+data Import {
+  version: Version,  // the one that the pictures were rendered from, as submit printed it
 }
 
 data Work {
@@ -43,7 +50,8 @@ data Adjust {
 
 type Timeout = Duration where it > 0s, "has to be more than 0s"
 
-Command is cli.Cli
+Command is cli.Cli { take_in as "import" }
+Import is cli.Cli { version as "--version N" }
 
 Work is cli.Cli {
   renderer as "--renderer PROGRAM"
@@ -114,6 +122,16 @@ fn submit(top: Path, name: Name, scene: cli.File, options: Submit) -> u8 {
   0
 }
 
+fn import_finals(into: Farm, name: Str, folder: Path, options: Import) -> u8 {
+  tally = into.import_finals(name, folder, options.version) catch e {
+    return io.report(if e is delivery.Refusal(_) { 2 } else { 1 }, "roughly: {e}")
+  }
+
+  imported = tally.imported.with_noun("picture", "pictures")
+  Console.print("{name} v{tally.latest}: imported {imported}, skipped {tally.skipped}")
+  0
+}
+
 fn work(top: Path, options: Work) -> u8 {
   computers: List<Text> = if options.on.is_empty() {
     ["local"]
@@ -169,6 +187,9 @@ fn main() -> u8 {
   command = cli.read<Command>("roughly") catch e { return cli.report(e) }
   match command {
     :submit(top, name, scene, options) => submit(top.path(), name, scene, options)
+    :take_in(top, name, folder, options) => {
+      import_finals(Farm.at(top.path()), name, folder.path(), options)
+    }
     :work(top, options) => work(top.path(), options)
     :computer(top, name, options) => set_computer(top.path(), name, options)
     :status(top) => print_status(Farm.at(top.path())) catch e { io.report(1, "roughly: {e}") }

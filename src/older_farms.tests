@@ -1,5 +1,5 @@
 // Farms from before a record kept the rough times of its final pictures.
-import server/scenarios { read_file, run_command, write_file }
+import server/scenarios { CommandResult, read_file, run_command, write_file }
 import ./frames { Frame }
 import ./shot { Quality }
 import ./studio { set_computer, with_studio }
@@ -58,6 +58,34 @@ test "a cheap final doesn't hide heavy frames from status, and every picture is 
 
       """
     expect read_file("farm/shots/blast/final/0001.png") == "picture\n"
+  })
+}
+
+test "an older farm takes in finals, and estimates pass over them" with scenarios {
+  with_studio(() => {
+    write_blast()
+    for file in ["0002.png", "0004.png", "take.4.png"] { write_file("twice/{file}", "one\n") }
+    twice = run_command("import farm blast twice --version 1")
+    expect twice.exit_code == 2 and twice.stdout == ""
+    expect twice.stderr.contains("0004.png") and twice.stderr.contains("take.4.png")
+
+    for file in ["0001.png", "blast_v1.3.png", "0009.png", "0004.exr", "poster.png"] {
+      write_file("cloud/{file}", "bought {file}")
+    }
+
+    write_file("cloud/0002.png", "")
+    write_file("cloud/old/0004.png", "other\n")
+    early = run_command("import farm blast cloud --version 2")
+    expect early.exit_code == 2 and early.stdout == "" and early.stderr.contains("--version")
+    expect run_command("import farm blast cloud --version 1")
+      == CommandResult { exit_code: 0, stdout: "blast v1: imported 1 picture, skipped 3\n" }
+    expect status() == """
+      SHOT      FRAMES  FINAL  ROUGH  WORK LEFT  DUE  STATE
+      blast v1  #+#+      2/4      2      2h06m    -  unfinished
+
+      """
+    expect read_file("farm/shots/blast/final/0001.png") == "picture\n"
+    expect read_file("farm/shots/blast/final/0003.png") == "bought blast_v1.3.png"
   })
 }
 

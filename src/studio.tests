@@ -47,6 +47,20 @@ pub fn submit(name: Str, drawings: Str, options: Str) {
   expect run_command("submit farm {name} {name}.scene {options}").exit_code == 0
 }
 
+// Writes a final for each drawing, as if it had been rendered elsewhere. A space has none.
+pub fn deliver(folder: Str, drawings: Str) {
+  for frame, drawing in drawings.char_list() {
+    if drawing != ' ' { write_file("{folder}/take.{frame}.png", "{drawing} final") }
+  }
+}
+
+// Returns what the command printed.
+pub fn take_in(name: Str, folder: Str, version: Int) -> Text {
+  imported = run_command("import farm {name} {folder} --version {version}")
+  expect imported.exit_code == 0
+  imported.stdout
+}
+
 // Returns what the command printed.
 pub fn set_computer(arguments: Str) -> Text {
   saved = run_command("computer farm {arguments}")
