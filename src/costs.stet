@@ -14,6 +14,8 @@ data Costs { rough: Duration, final: Duration }
 
 // Returns none if the shot is unfinished, and none of its renders has been timed yet.
 pub fn estimate(of: Shot) -> Estimate? {
+  claim if of.is_finished() { result == Estimate { work: 0s, longest: 0s } }
+
   if of.is_finished() { return Estimate {} }
   roughs = of.rough_times()
   finals = of.final_times()

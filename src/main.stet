@@ -123,6 +123,10 @@ fn submit(top: Path, name: Name, scene: cli.File, options: Submit) -> u8 {
 }
 
 fn import_finals(into: Farm, name: Str, folder: Path, options: Import) -> u8 {
+  claim before Farm.import_finals(_, shot_name, _, version) {
+    shot_name == name and version == options.version
+  }
+
   tally = into.import_finals(name, folder, options.version) catch e {
     return io.report(if e is delivery.Refusal(_) { 2 } else { 1 }, "roughly: {e}")
   }

@@ -102,6 +102,13 @@ pub fn Submission.revise(self, edit target: Shot) {
     }
   }
 
+  // The edit is recorded for just those frames, even the ones that are outside the shot for now.
+  claim if succeeds and @changed is some(said) {
+    target.edits.last() is some(change) and change.version > was.version and every frame: Frame {
+      change.changed.any(range => range.has(frame)) == said.has(frame)
+    }
+  }
+
   // It's accepted if it says what changed, each range touches the shot, and each frame that it
   // cuts is listed. So `all` is never refused.
   claim succeeds == match @changed {
