@@ -43,6 +43,18 @@ Every shot gets its previews before any gets final frames, unless a deadline is 
 
 Estimates don't allow for your renderer's start-up time. That's in both of a frame's times, so a light frame makes the heavy ones look cheaper than they are. If starting up is a large part of a rough render, a shot with uneven frames may be found to be at risk too late, and miss a deadline that it could have met.
 
+## Importing finals
+Finals that you rendered elsewhere count once they're imported. If you copy them into the shot yourself, they're removed.
+
+    $ roughly import farm ball ~/from-the-cloud --version 2
+    ball v3: imported 1 picture, skipped 2
+
+`--version` is the one that they were rendered from, as `submit` printed it. A picture is a file directly in the folder whose name ends in its frame and `.png`, as in `0012.png` or `ball_v2.12.png`. Everything else is ignored, including links. Two pictures of one frame are refused.
+
+A picture is skipped if it's empty, or if its frame is outside the shot, already has a final, or **has been in a `--changed` since that version**. The rest are copied, so your folder stays as it is, and you can remove it afterward. A running worker cancels those frames' renders within a second. Imported finals have no render time, so estimates go by the other frames.
+
+Wait for a download to finish first, since a part of a picture looks like any other file. If an import is interrupted, run it again.
+
 ## Your computers
     roughly computer farm tower --speed 120
     roughly computer farm laptop --speed 20 --off
@@ -72,6 +84,11 @@ Of a shot's record:
 - A shot counts as finished, and its row in status says so, exactly when every frame has a final picture made since the last edit affecting it. The worker logs it only then.
 - The playlist and the record are saved before any picture is removed, and tidying up removes no picture that the record has. Which file is read or written for each is only tested.
 
+Of an import:
+- It copies exactly the pictures it found that aren't empty, and whose frames are in the shot, have no final, and haven't been edited since `--version`. It doesn't hold the farm's lock meanwhile.
+- The record that it saves gains a final for each of those that the shot still wants by then, with no render time and its frame's rough time. Its version, its other pictures and its latest times stay as they were.
+- Finding the pictures and their frames, the refusals, the counts, that the files arrive whole and that your folder is left alone are only tested. So is passing over imported finals in estimates, though a finished shot is proved to have no work left.
+
 Of the playlist's text:
 - Once there's a picture, it covers the shot from end to end, and each frame that has a picture shows its own.
 - It plays at the shot's frame rate: each entry ends within a microsecond of when its last frame should.
@@ -92,4 +109,4 @@ Of each render that the worker starts, where a shot *has work* for a computer if
 
 Those are about the shots as the worker last read them. That it notices a change is only tested.
 
-The rest is only tested too: the spread of frames within a pass, that the fastest computer chooses first, the list of computers in status and its `all done in`, retries, running and stopping processes, locking, and keeping the files in step with the record. The tests cover older farms, kills, power cuts, a full disk, read-only folders, scenes that are slow to copy, and edits and removals that race with renders. The playlist hasn't been tried in a real player, nor the worker on a network drive.
+The rest is only tested too: the spread of frames within a pass, that the fastest computer chooses first, the list of computers in status and its `all done in`, retries, running and stopping processes, locking, and keeping the files in step with the record. The tests cover older farms, kills, power cuts, a full disk, read-only folders, scenes that are slow to copy, and edits, imports and removals that race with renders. The playlist hasn't been tried in a real player, nor the worker on a network drive.
