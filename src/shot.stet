@@ -147,6 +147,14 @@ pub fn Shot.wants(self, job: Job) -> Bool {
     }
   }
 
+  // Nor is one of an earlier version, as an import may be, unless its frame has been edited since.
+  claim if job.shot_id == @id and job.version < @version and @details.frames.has(job.frame) {
+    result
+      == (@lacks(job.frame, job.quality) and every change in @edits {
+        change.version <= job.version or not covers(change.changed, job.frame)
+      })
+  }
+
   @is_current(job) and @lacks(job.frame, job.quality)
 }
 
