@@ -87,7 +87,7 @@ Of a shot's record:
 Of an import:
 - It copies exactly the pictures it found that aren't empty, and whose frames are in the shot, have no final, and haven't been edited since `--version`. It doesn't hold the farm's lock meanwhile.
 - The record that it saves gains a final for each of those that the shot still wants by then, with no render time and its frame's rough time. Its version, its other pictures and its latest times stay as they were.
-- Finding the pictures and their frames, the refusals, the counts, that the files arrive whole and that your folder is left alone are only tested. So is passing over imported finals in estimates, though a finished shot is proved to have no work left.
+- Finding the pictures and their frames, the refusals, the counts, that the files arrive whole and that your folder is left alone are only tested. So are the estimates of a shot that has imported finals.
 
 Of the playlist's text:
 - Once there's a picture, it covers the shot from end to end, and each frame that has a picture shows its own.

@@ -14,12 +14,14 @@ data Costs { rough: Duration, final: Duration }
 
 // Returns none if the shot is unfinished, and none of its renders has been timed yet.
 pub fn estimate(of: Shot) -> Estimate? {
-  claim if of.is_finished() { result == Estimate { work: 0s, longest: 0s } }
+  claim if of.is_finished() { result is not none }
 
-  if of.is_finished() { return Estimate {} }
   roughs = of.rough_times()
   finals = of.final_times()
-  if roughs.is_empty() { return from_finals(of, finals) }
+  if roughs.is_empty() {
+    // Imported finals can finish a shot that has no times at all.
+    return from_finals(of, finals) else if of.is_finished() { Estimate {} } else { none }
+  }
 
   ratios = finals.map(sample => Sample {
     frame: sample.frame,
