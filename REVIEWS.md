@@ -1,0 +1,53 @@
+# Reviews
+
+## 2027-01-07, of 605f14b
+All with the built program and shell renderers. I tried:
+- Imports with odd file names, links, bad versions, the farm's own folders, a folder on another disk, and 50,000 pictures after 300 edits.
+- Odd scene, shot and computer names, odd deadlines, 2^32 frames, and records that were cut short.
+- Canceling a render by an edit, an import, `--off`, `--timeout` and a stop, also through a wrapper script.
+- About 4,000 random steps of submitting, importing twice at once, switching computers, and killing commands and the worker. After each I compared every picture with the latest scene. None was outdated, and no final was lost.
+- Deadlines after an import, and submissions that wait behind a slow one.
+
+I couldn't try a real player, a network drive, or files that the user may not read.
+
+### Bugs, worst first
+**1. Two submissions that wait their turn can land in the wrong order. The shot is then finished from the older scene, with no warning.** Here city.blend is 2 GB, and took about a second to copy. Each ball_N.txt holds `take N`, and the renderer copies its scene into the picture.
+
+    roughly submit farm ball ball_1.txt --frames 1-4
+    roughly submit farm city city.blend --frames 1-4 &  sleep 0.2
+    roughly submit farm ball ball_2.txt --changed 1-2 &  sleep 0.4
+    roughly submit farm ball ball_3.txt --changed 3-4 &  wait
+    roughly work farm --renderer ./render
+
+- Right: ball_3.txt was submitted last, so it's the latest version, and frames 3-4 show take 3. SPEC.md calls a shot finished only when each final was made since the last edit affecting it, and rule 2 says the same of what's shown.
+- Seen: in 8 of 20 tries ball_3.txt became v2, and ball_2.txt became v3. All the commands printed their usual lines. In the 3 of those that I rendered, the worker logged `ball v3: finished`, and all four finals showed take 2.
+
+It takes submissions from several terminals or in the background, as from a hook on saving. A scene on a slow drive keeps the window open for as long as its copy takes.
+
+**2. Importing finals can make a shot miss a deadline that it would have met without them.** There's one computer. A rough takes 0.1 s, a final takes 1 s, and cloud/ has frames 1, 3, 5, … 15.
+
+    roughly submit farm long scene --frames 1-2400
+    roughly submit farm ball scene --frames 1-16 --due 25s
+    roughly import farm ball cloud --version 1
+    roughly work farm --renderer ./render
+
+- Right: ball has 9 s of work left and 25 s for it, and long has no deadline. So ball is on time, since SPEC.md favors shots at risk of missing their deadlines. It finishes at 23.4 s with no import, and at 23.5 s with the even frames imported.
+- Seen: the worker rendered only long for 23.6 s, and ball finished at 32.8 s. With 5 s to go, status showed `unknown` and `unfinished`, and not `at risk`.
+
+The same happens to a shot that was imported whole and then edited. With all of 1-16 imported, `--changed 3-7 --due 15s` left 5.5 s of work, which began at 13.7 s and finished at 19.4 s. In both cases no frame of ball had been rendered here before.
+
+**3. An import from a folder inside farm/.importing/ deletes that folder.** Few users would put one there. Put 3.png in farm/.importing/sub/, and run `roughly import farm ball farm/.importing/sub --version 1`.
+
+- Right: the folder is left as it was (rule 14), or the import is refused, as it is for .importing/ itself.
+- Seen: sub/ and its picture were deleted, and nothing was imported. The exit code was 1, with `no such file or folder`. If frame 3 already had a final, it was 0, with `imported 0 pictures, skipped 1`.
+
+### For the owner to decide
+I saw each of these. Most are named in README.md or NOTES.md, or follow from a rule there.
+- **Should an import take a frame that wasn't in the shot at `--version`?** With frames 1-10, `--changed 5,15` is refused as a typo, so an edit of frame 15 can't be recorded. After `--changed 5` and then `--frames 1-20 --changed none`, `--version 1` imports the outdated 15.png. An older farm's `--changed all` has the same gap.
+- **Should version numbers start again when a shot is dropped and submitted afresh?** They do, so the old shot's pictures import under `--version 1`, and finish the new shot.
+- **Should a picture that's cut short count as a final?** The first 100 bytes of a PNG were imported, and finished the shot. Importing again after the download had ended skipped the whole picture, and it was taken only once the broken one had been removed from final/. A file in final/ that's later emptied still counts too.
+- **Is the limit on start-up time still acceptable?** With 0.1 s of start-up, a shot with a heavy second half and 27 s of work, due in 33 s beside an undated one, finished at 46 s.
+- **Should a killed worker's renders get SIGTERM?** They don't, so a script can't stop its remote render.
+- **Should a shot's folder, or its final/, work as a link to somewhere outside the farm?** The shot is then unreadable, with `access is denied` and advice about package.stet. The farm itself can be a link.
+- **Should an import ignore the `._0001.png` that a Mac leaves on a USB drive?** It's refused as a second picture of frame 1, as the ticket says.
+- **Should large counts have commas?** Some do and some don't, as in `imported 49,400 pictures` and `discarded 49400`. That could trip a script that reads them.
