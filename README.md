@@ -73,40 +73,49 @@ For each picture, the worker runs `PROGRAM COMPUTER SCENE FRAME QUALITY OUTPUT` 
 A render that fails, or runs past `--timeout`, is tried again, by another computer if there's one free. If it fails again on the same computer, that computer puts other work before the shot's retries for nine times as long as it ran. What it printed is in farm/logs/COMPUTER.failed.
 
 ## What's proved
+The proofs are about each shot's *record*, which lists its edits and its valid pictures, and about the worker's choices. They take your word for `--changed` and `--version`. Reading a record back, choosing the right file to read or write, and keeping the pictures' files in step with the record are only tested.
+
 Of a submission:
-- It discards exactly the pictures of the frames that you typed after `--changed`, and outdates exactly their renders. That's proved from the option's text to the record that's saved.
-- The rules accept a resubmission exactly when it says what changed, each range touches the shot, and each frame that it cuts is listed. So they never refuse `all`.
-- They give the version the frames, frame rate and deadline that were submitted, or else the earlier ones. Reading `--due`, saving those details, and splitting the command line into options are only tested.
+- It discards exactly the pictures of the frames that you typed after `--changed`, and outdates exactly their renders.
+- A resubmission is accepted exactly when it says what changed, each range touches the shot, and each frame that it cuts is listed. So `all` is never refused.
+- The new version has the frames, frame rate and deadline that you gave, or else the earlier ones. Reading `--due`, saving those details, and splitting the command line into options are only tested.
 
 Of a shot's record:
-- No edit is ever forgotten, and no picture is from before the last edit of its frame. The second is also checked whenever a record is read. That a render is given its version's copy of the scene, and that its picture is handed in under that version, is only tested.
-- A final picture is never replaced, by a rough one or any other. Once it's kept, the shot wants no other render of its frame. And a render that the shot still wants is kept when it's handed in, unless the disk fails. That includes any render of the latest version that improves its frame. The worker moves a file into the shot only after the record has taken it.
-- A shot counts as finished, and its row in status says so, exactly when every frame has a final picture made since the last edit affecting it. The worker logs it only then.
-- The playlist and the record are saved before any picture is removed, and tidying up removes no picture that the record has. Which file is read or written for each is only tested.
+- No edit is ever forgotten, and no picture is from before the last edit of its frame. The second is also checked whenever a record is read. "Last" means last recorded: submissions that are waiting their turn can be recorded out of order (see REVIEWS.md). That a picture really comes from its version's copy of the scene is only tested.
+- A final picture is never replaced, by a rough one or any other. Once it's kept, the shot wants no other render of its frame.
+- A finished render is kept exactly when the shot still wants it, unless the disk fails, and no other is moved into the shot. A shot wants any render that improves a frame and was made since that frame's last edit.
+- A shot counts as finished, and status says so, exactly when every frame has a final picture made since the last edit affecting it. The worker logs it only then.
+- The playlist and the record are saved before any picture is removed, and tidying up removes no picture that the record has.
 
 Of an import:
-- It copies exactly the pictures it found that aren't empty, and whose frames are in the shot, have no final, and haven't been edited since `--version`. It doesn't hold the farm's lock meanwhile.
-- The record that it saves gains a final for each of those that the shot still wants by then, with no render time and its frame's rough time. Its version, its other pictures and its latest times stay as they were.
-- Finding the pictures and their frames, the refusals, the counts, that the files arrive whole and that your folder is left alone are only tested. So are the estimates of a shot that has imported finals.
+- Of the pictures that it finds, it picks exactly those that aren't empty, and whose frames are in the shot, have no final, and haven't been edited since `--version`. While it copies them, it doesn't hold the lock that the worker needs.
+- The record gains a final for each of those that the shot still wants by then, and nothing else in it changes. Each has no render time, and keeps its frame's rough time.
+- Everything about the files is only tested: finding them and their frames, that they arrive whole, that they overwrite no final, and that your folder is left alone. So are the refusals and the counts.
 
 Of the playlist's text:
 - Once there's a picture, it covers the shot from end to end, and each frame that has a picture shows its own.
 - It plays at the shot's frame rate: each entry ends within a microsecond of when its last frame should.
 
 Of the computers:
-- A change of settings keeps what it leaves out, and every other computer's. Reading its options, and the file that it's saved in, are only tested.
-- No render starts on a computer that's off in the settings as the worker last read them, and the render that it has is no longer wanted. That it reads them every second, and that they can't change between that and a start, is only tested.
+- A change of settings keeps what it leaves out, and every other computer's. Reading its options is only tested.
+- No render starts on a computer that's off, and the render that it has is no longer wanted.
 
-Of each render that the worker starts, where a shot *has work* for a computer if it needs a render that no other is on, it isn't paused, and that computer isn't resting from a failure at it:
-- It's one that its shot needs, from the latest version. The schedule has one for a free computer that's on whenever any shot has work for it, or a final that it may join.
-- If others are on it, it's a final, and this computer is at least twice as fast as each of them, isn't resting from the shot and hasn't failed at that render. So equal computers never share one. It's the slowest such final in its shot.
-- It's joined only if its shot has no work for the computer, and, unless that shot is at risk, no other has any, apart from retries that are held back. In the next three points, a final to join in a shot at risk counts as work.
-- It's a retry that's held back only if the computer has no other work, and nothing to join. While it has, such retries don't count as work in the next two points. That a hold begins and ends when it should is only tested.
-- It's never from a shot that's passed over: one that's out of reach, while a shot that's at risk, in reach and has less work left has work.
-- A shot that's late or at risk, and has work, never waits for one that's due later or not at all, unless it's passed over. Even then it waits only for shots that are due by a deadline that's at risk. Estimating the work left and adding up the computers' speeds, which decide what's at risk and what's in reach, are only tested.
-- It's from the earliest pass (every eighth frame, the other rough ones, final) that has work in its shot, and in any shot if none is at risk. Renders that have failed on that computer are left out of this.
-- Until the worker stops, it cancels a render only if its shot is gone or no longer wants it, or its computer was switched off. Each time that it looks, it cancels all such renders, however many are on a frame. The time limit of `--timeout` is apart from that.
+Of what a free computer is given. Here a shot *has work* for it if the shot needs a render that no other computer is on. A shot that's paused by trouble with its files has none, nor does one that this computer is resting from after a failure.
+- It gets only a render that its shot needs, from the latest version.
+- If it's on, there's a render for it whenever any shot has work for it, or a final that it may join. That the worker offers every free computer one is only tested.
+- It joins other computers only on a final, and only if it's at least twice as fast as each of them, isn't resting from the shot and hasn't failed at that render. So equal computers never share one. Within a shot, it joins the slowest first.
+- It joins only if that shot has no work for it and, unless the shot is at risk, no other shot has any. In a shot at risk, a final to join counts as work for the rules on deadlines below.
+- A retry that's held back comes after all other work and all joining, and until then doesn't count as work. That a hold begins and ends when it should is only tested.
+- Within a shot, every eighth rough frame comes first, then the other rough ones, and then the finals. If no shot is at risk, that order holds across shots too. Renders that have failed on this computer are left out of it.
 
-Those are about the shots as the worker last read them. That it notices a change is only tested.
+Of deadlines. A shot is *out of reach* if it's late, or couldn't be in time even with every computer.
+- A shot that's out of reach is always passed over while a smaller one has work, is at risk and is still in reach.
+- Otherwise, a shot that's late or at risk, and has work, never waits for one that's due later or not at all. Even one that's passed over waits only for shots that are due by a deadline that's at risk.
+- It isn't proved that a shot is found to be at risk before it's late. That judgment, the estimates of work left and the adding up of speeds are only tested. A shot with no render timed yet counts as having no work left, so one with only imported finals can be noticed too late (see REVIEWS.md).
 
-The rest is only tested too: the spread of frames within a pass, that the fastest computer chooses first, the list of computers in status and its `all done in`, retries, running and stopping processes, locking, and keeping the files in step with the record. The tests cover older farms, kills, power cuts, a full disk, read-only folders, scenes that are slow to copy, and edits, imports and removals that race with renders. The playlist hasn't been tried in a real player, nor the worker on a network drive.
+Of canceling:
+- Apart from `--timeout` and its own stop, the worker cancels a render only if its shot is gone or no longer wants it, or its computer was switched off. Each time that it looks, it cancels all such renders, however many are on a frame.
+
+The worker's rules hold for the shots and settings as it last read them. That it notices a change within a second, and that a computer can't be switched off between that reading and a start, is only tested.
+
+The rest is only tested too: how evenly the frames are spread, that the fastest computer chooses first, the list of computers in status and its `all done in`, retries, running and stopping processes, and locking. The tests cover older farms, kills, power cuts, a full disk, read-only folders, scenes that are slow to copy, and edits, imports and removals that race with renders. The playlist hasn't been tried in a real player, nor the worker on a network drive.
