@@ -20,7 +20,7 @@ I couldn't try a real player, a network drive, or files that the user may not re
     roughly work farm --renderer ./render
 
 - Right: ball_3.txt was submitted last, so it's the latest version, and frames 3-4 show take 3. SPEC.md calls a shot finished only when each final was made since the last edit affecting it, and rule 2 says the same of what's shown.
-- Seen: in 8 of 20 tries ball_3.txt became v2, and ball_2.txt became v3. All the commands printed their usual lines. In the 3 of those that I rendered, the worker logged `ball v3: finished`, and all four finals showed take 2.
+- Seen: in 9 of 20 tries ball_3.txt became v2, and ball_2.txt became v3. All the commands printed their usual lines. In the 3 of those that I rendered, the worker logged `ball v3: finished`, and all four finals showed take 2.
 
 It takes submissions from several terminals or in the background, as from a hook on saving. A scene on a slow drive keeps the window open for as long as its copy takes.
 
