@@ -51,3 +51,54 @@ I saw each of these. Most are named in README.md or NOTES.md, or follow from a r
 - **Should a shot's folder, or its final/, work as a link to somewhere outside the farm?** The shot is then unreadable, with `access is denied` and advice about package.stet. The farm itself can be a link.
 - **Should an import ignore the `._0001.png` that a Mac leaves on a USB drive?** It's refused as a second picture of frame 1, as the ticket says.
 - **Should large counts have commas?** Some do and some don't, as in `imported 49,400 pictures` and `discarded 49400`. That could trip a script that reads them.
+
+## 2027-01-07, second review, of 1c1abea
+The code is the same as above, and I didn't repeat those trials. All with the built program and shell renderers. I tried:
+- A farm in a folder that's already in use, and one inside another. Copying, renaming and restoring shots, and removing the farm under a worker.
+- Scenes that are links, pipes, folders, half saved or saved over during the copy, and file names that aren't UTF-8.
+- Renderers that write beside the scene, exit with 0 on SIGTERM, hang, or fail on half of a shot. A computer that's down, and takes 0, 3, 30 or 127 s to fail.
+- `nohup`, a suspended worker, mistyped options, and more ways to write `--due`.
+- Commands beside a busy worker on a 14,400-frame shot, and a farm of 500 finished shots. Each command took under 0.2 s.
+
+I couldn't try a real player, a network drive, a full disk, or a second user.
+
+### Bugs, worst first
+**1. A shot's first submission deletes the artist's own pictures and scenes, if its folder is already there.** Here the artist uses their project's folder as the farm, and has never run roughly in it. It has shots/ball/final/0001.png to 0048.png, and v1-ball.blend and v1-layout.blend in shots/ball/scenes/.
+
+    roughly submit . ball ball.blend --frames 1-48
+
+- Right: the submission is refused, or those files are left alone. SPEC.md lets only an edit discard frames, and there was none. README.md warns about copying finals into a shot, but there was no shot yet, and it doesn't say that a farm needs a folder of its own.
+- Seen: it printed `ball v1: kept 0 pictures, discarded 0` and exited with 0. All 48 pictures were deleted, and v1-ball.blend was overwritten. After one more submission, the worker deleted v1-layout.blend too.
+
+**2. Moving a finished shot back into the farm while the worker runs deletes most of its finals, with no warning.** ball has 240 finals of 8 MB each. Its whole folder was unpacked by tar on another disk, and takes 1 to 2 s to copy.
+
+    roughly work farm --renderer ./render &
+    mv archive/ball farm/shots/
+
+- Right: the shot is finished and has its 240 finals, as it does if the worker is started after the move. Its record lists them all, and no edit touched them.
+- Seen: in 6 of 6 tries the shot came back unfinished, with 78 to 107 finals. In the 3 where I let a render end, the other finals' files were deleted. `mv` had exited with 0 and removed the originals, and the log had only the usual lines. Unpacking straight into farm/shots/ left 14 to 92 finals.
+
+It depends on the order of copying. Nothing was lost in 8 tries with `cp -r` or `mv` from folders that had their files in another order.
+
+**3. A renderer that makes a folder beside its scene stops the shot at its next edit, until someone removes that folder.** README.md says to pack a scene's assets, so this renderer unpacks them:
+
+    #!/bin/sh
+    mkdir -p "${2%.tar}" && tar -xf "$2" -C "${2%.tar}" && cp "${2%.tar}/ball.txt" "$5"
+
+    roughly submit farm ball ball.tar --frames 1-4
+    roughly work farm --renderer ./unpack &  sleep 2
+    roughly submit farm ball ball.tar --changed 2-3
+
+- Right: frames 2-3 are rendered again. The renderer does all that README.md asks, and the shot's files can all be read and saved, so NOTES.md gives no reason to pause it.
+- Seen: v1 finished. Then the worker logged `ball: paused: "farm/shots/ball/scenes/v1-ball": the folder isn't empty`, once, and rendered nothing in the next two minutes. A newly started worker did the same. Status showed `unfinished` and `all done in 1s` throughout.
+
+### For the owner to decide
+I saw each of these. The first five follow from rules in README.md or NOTES.md. Unless it says otherwise, there's one computer, a rough takes 0.1 s and a final takes 1 s.
+- **Should deadlines count on a computer that's down, but slow to fail?** It's counted on until it has failed at every unfinished shot. One of two computers took 127 s to fail, as ssh can, with three long undated shots in the farm. It stayed `on`, and a shot with 88 s of work, due in 300 s, finished at 382 s. When it failed in 30 s or less, the shot finished at 298 s.
+- **Should a shot with a deadline get one final early, to time it?** Until then a final is guessed at ten roughs. With finals of 5 s, 41 s of work due in 60 s beside a long undated shot finished at 88 s.
+- **Should an edit of a finished shot bring back a deadline that has passed?** It does unless `--due` is given, and the shot then goes first as a late one. That made a shot with 22 s of work, due in 30 s, finish at 39 s.
+- **Should bad frames hold up the good ones?** Frames 25-48 of 48 failed at once. Frames 1-24 need 26 s, but got their first final after 8 minutes and their last after 10. The computer was resting for nearly all that time.
+- **Should status show that a render is stuck?** With no `--timeout`, one of two equal computers hung on a final. The other sat idle, and a minute later status still said `all done in 2s`.
+- **Should `submit` refuse a scene that's still being saved?** It took the first 202 MB of a 500 MB file as a version. It did refuse one that was saved over during the copy.
+- **Should `work` and `computer` create a farm that doesn't exist?** The typo in `roughly computer farn x --off` made a new farm and printed `x: speed 100, off`.
+- **Should the time that a worker is suspended count as render time?** After 6 s under SIGSTOP, a 1 s rough was kept as 6.5 s. Status then gave 9m26s for 23 s of work, and `at risk`.
