@@ -1,6 +1,10 @@
 // A shot's first submission, in a farm that has the artist's own files too.
-import server/scenarios { read_file, run_command, write_file }
+import io
+import sim
+import server/scenarios { main_host, read_file, run_command, write_file }
 import ./studio { with_studio }
+
+const submit_ball = "submit . ball ball.blend --frames 1-2"
 
 test "a new shot's folder is refused if it has the artist's pictures, which can be imported"
     with scenarios {
@@ -19,4 +23,53 @@ test "a new shot's folder is refused if it has the artist's pictures, which can 
     expect run_command("import . bounce shots/ball/final --version 1").stdout
       == "bounce v1: imported 2 pictures, skipped 0\n"
   })
+}
+
+table Belonging | path: Str {
+  final         | "shots/ball/final/0001.png"
+  rough         | "shots/ball/rough/0002.png"
+  scene         | "shots/ball/scenes/v1-ball.blend"
+  playlist      | "shots/ball/play.ffconcat"
+  draft         | "shots/ball/.draft"
+  hidden        | "shots/ball/.DS_Store"
+  notes         | "shots/ball/notes/todo.txt"
+  other_shot    | "shots/other/final/0001.png"
+  download      | ".incoming"
+}
+
+type Operation = Int where 1 <= it <= 150
+
+fn names_in_shot() -> List<Text> {
+  main_host().run_function(() => {
+    if io.exists("shots/ball") { io.walk("shots/ball", _ => true).map(one => one.name) } else { [] }
+  })
+}
+
+test "whatever the artist has, and whenever it comes, a first submission leaves it as it is" (
+  mine: List<Belonging>,
+  comes_at: Operation?,
+) with scenarios {
+  with_studio(() => {
+    write_file("ball.blend", "new")
+    (submitted, had) = if comes_at is some(operation) {
+      sim.pause_at_file_operation(operation, 3s, () => run_command(submit_ball), _ => put(mine))
+    } else {
+      before = put(mine)
+      (run_command(submit_ball), some(before))
+    }
+
+    names = had else return
+    for one in mine { expect read_file(one.path) == "mine" }
+    is_taken = not names.is_empty() and not names.has("shot.json")
+    expect submitted.exit_code == if is_taken { 2 } else { 0 }
+    if is_taken {
+      expect names_in_shot() == names and submitted.stderr.contains("shots/ball")
+    }
+  })
+}
+
+// Returns what's then in the shot's folder.
+fn put(mine: [Belonging]) -> List<Text> {
+  for one in mine { write_file(one.path, "mine") }
+  names_in_shot()
 }
