@@ -19,8 +19,10 @@
 12. With every computer on at 100, renders are chosen as they were before computers had speeds.
 13. A picture is imported whole or not at all, even if the command is killed.
 14. Importing changes nothing in my folder, and what I do there afterward doesn't change the shot.
+15. Submitting a new shot never deletes or overwrites anything of mine.
 
 ## Other rules
+- A hidden file counts against a new shot's folder too, as does what's left of a dropped shot. An empty folder is replaced by one with the same permissions.
 - A resubmission has to say what changed. A changed range that's wholly outside the shot is refused as a typo.
 - A submission that cuts frames from a shot is refused unless its changed ranges cover them.
 - `all` and `none` are refused beside another `--changed`.

@@ -28,7 +28,7 @@ Status shows each shot from left to right, with `#` for final frames, `+` for ro
 The worker logs `ball v2: finished` when it's done, and waits for more. Ctrl-C stops it, and the next one carries on from there.
 
 ## Submitting
-`submit` copies the scene, so you can go on saving over yours. Pack its assets, or refer to them by absolute paths.
+`submit` copies the scene, so you can go on saving over yours. Pack its assets, or refer to them by absolute paths. A new shot is refused if farm/shots/NAME already has anything in it.
 
 | Option | Takes |
 |-|-|

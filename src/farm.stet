@@ -77,7 +77,7 @@ fn list_if_there(folder: Path) -> List<Text> {
   io.list_names(folder) catch io.Error { reason: :missing, .. } { [] }
 }
 
-// Some of these may have no record, if their first submission failed or is under way.
+// Some of these may have no record, such as the artist's own folders.
 pub fn Farm.shot_names(self) -> List<Text> { io.list_names("{@top}/shots").filter(is_name) }
 
 pub fn Farm.record(self, name: Str) -> List<u8>? { read_if_there(@record_file(name)) }
@@ -243,21 +243,42 @@ pub fn Farm.submit(self, name: Name, scene: Path, submitted: Submission) -> Rece
   _turn = io.lock("{@top}/submit.lock")
 
   // A mistake is refused before the wait for the copy.
-  _ = next_version(@look(name), submitted)
-  incoming: Path = "{@top}/.incoming"
-  io.remove(incoming, durable: false)
+  seen = @look(name)
+  if seen is none and not list_if_there(@folder(name)).is_empty() { fail @in_use(name) }
+  _ = next_version(seen, submitted)
+
+  staging = Farm.at("{@top}/.submitting")
+  io.remove_tree(staging.top, durable: false)
+  io.make_folders(staging.top, durable: false)
+  incoming: Path = "{staging.top}/scene"
   io.copy_file(scene, incoming)
 
   _lock = @lock()
   previous = @load(name)
   pictures_before = previous?.pictures.size else 0
   latest = next_version(previous, submitted)
-  io.make_folders("{@folder(name)}/scenes")
-  io.rename(incoming, @scene_file(name, latest))
-  _ = @store(name, latest, is_new: previous is none)
+  is_new = previous is none
+  home = if is_new { staging } else { self }
+  io.make_folders("{home.folder(name)}/scenes")
+  io.rename(incoming, home.scene_file(name, latest))
+  _ = home.store(name, latest, is_new)
+  if is_new { @move_in(name, staging) }
   kept = latest.pictures.size
   Receipt { version: latest.version, kept, discarded: pictures_before - kept }
 }
+
+// A new shot is made elsewhere and moved in whole, which the disk refuses if its folder has
+// anything in it. So it's never mixed with the artist's files, and never left half made.
+fn Farm.move_in(self, name: Str, staging: Farm) {
+  (made, folder) = (staging.folder(name), @folder(name))
+  if io.exists(folder) {
+    _ = file_details.copy_permissions(io.Folder.open_to_read(folder), io.Folder.open_to_edit(made))
+  }
+
+  io.rename(made, folder) catch io.Error { reason: :not_empty | :exists, .. } { fail @in_use(name) }
+}
+
+fn Farm.in_use(self, name: Str) -> submission.Refusal { :folder_in_use("{@folder(name)}") }
 
 inline fn next_version(take previous: Shot?, submitted: Submission) -> Shot {
   var latest = previous else return submitted.first_version(Random.below(1 << 53))

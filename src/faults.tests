@@ -77,7 +77,7 @@ test "an edit that meets its frame's picture is never lost" with scenarios {
     write_file("walk.scene", "x")
 
     // The submission stops at each of its steps in turn, for long enough that the render ends.
-    operation = each(1..=100)
+    operation = each(1..=160)
     (submitted, paused) = sim.pause_at_file_operation(
       operation,
       3s,
@@ -85,7 +85,7 @@ test "an edit that meets its frame's picture is never lost" with scenarios {
       _ => wait(2s),
     )
 
-    if operation == 100 { expect paused is none }
+    if operation == 160 { expect paused is none }
     expect submitted.exit_code == 0 and played("walk") == "" and not is_finished()
     wait(2m)
     expect played("walk") == "X" and logged(worker, "walk v2: finished") == 1
@@ -265,7 +265,7 @@ test "a shot that's removed and submitted anew gets none of its namesake's pictu
     submit("walk", "a", "--frames 0")
     _ = start_worker("--on a --on b")
     wait(50s)
-    remove_file("farm/shots/walk/shot.json")
+    main_host().run_function(() => io.remove_tree("farm/shots/walk"))
     submit("walk", "x", "--frames 0")
     wait(1m)
     expect played("walk") == "x"

@@ -45,7 +45,7 @@ test "a mistaken submission is explained, and changes nothing" (mistake: Mistake
     refused = submit_walk(mistake.options)
     expect refused.exit_code == 2 and refused.stderr.contains(mistake.message)
     expect read_file("farm/shots/walk/shot.json") == before
-    expect read_file("farm/.incoming") is none
+    expect read_file("farm/.submitting/scene") is none
   })
 }
 
@@ -132,7 +132,7 @@ test "no --frames is ignored: one is the shot's frames, and several are refused"
     } else if typed.size > 1 {
       expect submitted.exit_code == 2 and submitted.stderr.contains("--frames")
       expect read_file("farm/shots/walk/shot.json") == before
-      expect read_file("farm/.incoming") is none
+      expect read_file("farm/.submitting/scene") is none
     }
   })
 }

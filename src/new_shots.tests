@@ -1,7 +1,10 @@
 // A shot's first submission, in a farm that has the artist's own files too.
+import file_details
 import io
 import sim
-import server/scenarios { main_host, read_file, run_command, write_file }
+import server/scenarios {
+  check_all_or_nothing, check_concurrent, main_host, read_file, run_command, write_file,
+}
 import ./studio { with_studio }
 
 const submit_ball = "submit . ball ball.blend --frames 1-2"
@@ -72,4 +75,35 @@ test "whatever the artist has, and whenever it comes, a first submission leaves 
 fn put(mine: [Belonging]) -> List<Text> {
   for one in mine { write_file(one.path, "mine") }
   names_in_shot()
+}
+
+test "an empty folder is fine, and keeps its permissions" with scenarios {
+  with_studio(() => {
+    write_file("ball.blend", "new")
+    main_host().run_function(() => io.make_private_folders("shots/ball"))
+    expect run_command(submit_ball).exit_code == 0
+    expect read_file("shots/ball/scenes/v1-ball.blend") == "new"
+    folder = main_host().run_function(() => file_details.metadata("shots/ball", true))
+    expect folder?.mode == 0o700
+  })
+}
+
+test "whatever fails, a first submission can be run again" with scenarios {
+  set_time_limit(120s)
+  with_studio(() => {
+    write_file("ball.blend", "new")
+    folder: Path = if each(true, false) { "shots/ball" } else { "shots" }
+    main_host().run_function(() => io.make_folders(folder))
+    check_all_or_nothing(submit_ball, reads: ["status ."])
+  })
+}
+
+test "of two first submissions at once, one makes the shot and the other its next version"
+    with scenarios {
+  set_time_limit(120s)
+  with_studio(() => {
+    write_file("ball.blend", "new")
+    either = "{submit_ball} --changed all"
+    check_concurrent(either, "{either} --due 1h", reads: ["status ."])
+  })
 }

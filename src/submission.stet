@@ -17,7 +17,12 @@ pub data Submission {
 pub type Changed = everything | ranges(List<Range>)
 pub type Due = no_deadline | at(Moment)
 
-pub type Refusal = needs_frames | needs_changed | outside_shot(Range) | unlisted_cut(Int)
+pub type Refusal =
+  | needs_frames
+  | needs_changed
+  | outside_shot(Range)
+  | unlisted_cut(Int)
+  | folder_in_use(Text)
 
 pub Refusal is Shown {
   fn text(self) -> LogLine {
@@ -26,6 +31,7 @@ pub Refusal is Shown {
       :needs_changed => "say which frames changed, as in --changed 10-20,35, or all, or none"
       :outside_shot(range) => "--changed has {range.first}-{range.last}, which isn't in the shot"
       :unlisted_cut(frame) => "--frames cuts frame {frame}, so --changed has to list it"
+      :folder_in_use(folder) => "{folder} isn't empty, so move it or give the new shot another name"
     }
   }
 }
