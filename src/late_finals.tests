@@ -1,6 +1,24 @@
 // Finals whose files are away for a while, as when a shot is being moved in from another disk.
-import server/scenarios { read_file, run_command, write_file }
-import ./studio { with_studio }
+import io
+import sim
+import server/scenarios {
+  becomes_true, main_host, read_file, remove_file, run_command, wait, write_file,
+}
+import ./studio { deliver, logged, played, start_worker, submit, take_in, with_studio }
+
+fn final_file(frame: Int) -> Text { "farm/shots/walk/final/000{frame}.png" }
+
+fn finish_walk(drawings: Str) {
+  submit("walk", drawings, "--frames 0-{drawings.size - 1}")
+  deliver("out", drawings)
+  _ = take_in("walk", "out", 1)
+}
+
+// Whether status counts a final for each frame.
+fn counted() -> List<Bool> {
+  strip = run_command("status farm").stdout.lines()[1].words().get(2) else panic("it has a row")
+  strip.bytes.map(mark => mark == '#')
+}
 
 test "finals that come after their record count, unless their frames have been edited"
     with scenarios {
@@ -32,5 +50,109 @@ test "finals that come after their record count, unless their frames have been e
     expect run_command("submit farm ball s.txt --changed 3").stdout
       == "ball v3: kept 2 pictures, discarded 1\n"
     expect read_file("farm/shots/ball/final/0002.png") == "picture 2\n"
+  })
+}
+
+type FewFrames = Int where 0 <= it <= 1
+type Pause = Int where 0 <= it <= 120
+
+type Step =
+  | take_away(FewFrames)
+  | bring_back(FewFrames)
+  | change(FewFrames)
+  | resubmit
+  | pass(seconds: Pause)
+  | restart
+
+type Steps = List<Step> where it.size <= 14
+
+// A final that's brought back is drawn in capitals, to tell it from a new render.
+test "whatever happens while a final is away, it counts again unless it's been superseded" (
+  steps: Steps,
+) with scenarios {
+  set_time_limit(120s)
+  with_studio(() => {
+    finish_walk("aa")
+    var drawings = copy "aa".bytes, away = Map<Int, Text>(), back = Map<Int, Text>()
+    var outdated = Set<Int>(), worker = start_worker("")
+    for number, step in [Step.take_away(0)] + steps + [Step.bring_back(0)] {
+      match step {
+        :take_away(frame) => between_saves(() => {
+          if read_file(final_file(frame)) is some(picture) and counts(picture, drawings[frame]) {
+            away[frame] = "{picture[..1].upper_ascii()} final"
+            back.swap_remove(frame)
+            outdated.swap_remove(frame)
+            remove_file(final_file(frame))
+          }
+        })
+        :bring_back(frame) => between_saves(() => {
+          if away.swap_remove(frame) is some(picture) and read_file(final_file(frame)) is none {
+            write_file(final_file(frame), picture)
+            if not outdated.has(frame) { back[frame] = picture }
+          }
+        })
+        :change(frame) => {
+          drawings[frame] = 'b' + u8(number)
+          outdated.add(frame)
+          back.swap_remove(frame)
+          submit("walk", drawings.utf8_lossy(), "--changed {frame}")
+        }
+        :resubmit => submit("walk", drawings.utf8_lossy(), "--changed none")
+        :pass(seconds) => wait(1s * seconds)
+        :restart => {
+          worker.signal(:kill)
+          _ = worker.wait_for_exit(1s)
+          worker = start_worker("")
+        }
+      }
+
+      for frame, is_counted in counted() {
+        picture = read_file(final_file(frame))
+        if back.get(frame) is some(late) { expect is_counted and picture == late }
+        if is_counted {
+          expect picture is some(shown) and counts(shown, drawings[frame])
+        }
+      }
+    }
+
+    wait(5m)
+    expect played("walk") == drawings.utf8_lossy().upper_ascii()
+    for frame, late in back { expect read_file(final_file(frame)) == late }
+  })
+}
+
+fn counts(picture: Str, drawing: u8) -> Bool { picture[0].lower_ascii() == drawing }
+
+// So that a test knows whether a file came before the worker's own final.
+fn between_saves(act: fn()) {
+  _lock = main_host().run_function(() => io.lock("farm/lock"))
+  act()
+}
+
+test "whatever the worker is doing when a final arrives, it's kept and noticed within a minute"
+    with scenarios {
+  set_time_limit(120s)
+  run_as_written()
+  with_studio(() => {
+    finish_walk("a")
+    remove_file(final_file(0))
+
+    // The worker stops at each of its steps in turn, from its start until it has saved a rough.
+    operation = each(1..=300)
+    (worker, paused) = sim.pause_at_file_operation(
+      operation,
+      3s,
+      () => {
+        started = start_worker("")
+        wait(11s)
+        started
+      },
+      _ => write_file(final_file(0), "x final"),
+    )
+
+    if operation == 300 { expect paused is none }
+    if paused is none { return }
+    wait(1m)
+    expect played("walk") == "X" and logged(worker, "walk v1: finished") == 1
   })
 }
