@@ -20,6 +20,7 @@
 13. A picture is imported whole or not at all, even if the command is killed.
 14. Importing changes nothing in my folder, and what I do there afterward doesn't change the shot.
 15. Submitting a new shot never deletes or overwrites anything of mine.
+16. A final that turns up late is kept, unless its frame has since been edited or got another final.
 
 ## Other rules
 - A hidden file counts against a new shot's folder too, as does what's left of a dropped shot. An empty folder is replaced by one with the same permissions.
@@ -35,7 +36,8 @@
 - An import is refused with exit code 2 if FOLDER is the farm, its .importing/, the shot's folder, or its rough/ or final/. A shot is unknown if its farm doesn't exist.
 - If a picture that's needed can't be read, or changes before it has been copied, the import exits with 1 and imports nothing.
 - Imports take turns. Each counts from when its pictures have been copied, and the worker, submissions and status carry on meanwhile. A frame that's edited or gets a final by then is skipped. What a killed import had copied stays in .importing/ until the next.
-- A picture whose file is removed counts as missing. Files in rough/ and final/ that aren't named like pictures are left alone.
+- A missing final is in neither of a submission's counts. When it turns up it has its old times, and the new rough's if it had no rough time. If it comes just as another final is being saved, either may be kept.
+- A rough picture whose file is missing is forgotten. Files in rough/ and final/ that aren't named like pictures are left alone.
 - A shot is dropped once its shot.json is gone, even if `rm` then finds that the worker has put something else in the folder. On a disk that can't swap two files, such as NFS, a removal in the instant before a save can still be undone.
 - A shot's record that can't be read is reported, and never overwritten.
 - A bad speed, or `--on` with `--off`, is refused, and saves nothing. `roughly computer` with no option saves that computer as it is, so it counts as set.

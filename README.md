@@ -39,12 +39,14 @@ The worker logs `ball v2: finished` when it's done, and waits for more. Ctrl-C s
 
 In farm/shots/NAME, play.ffconcat lists the best pictures for FFmpeg and its player, and holds each one over the gap after it. A player may drop frames above 25 fps. final/ is a numbered sequence of PNG files. Copy them out and don't move them, since a missing picture is rendered again. To drop a shot, remove its folder.
 
+A missing final counts again if its file turns up before that frame is edited or gets another final, as when you move a shot back from another disk. A running worker notices within a minute. **Such a file is known only by its name,** so whatever you put there counts, even a part of a picture or one from an older version.
+
 Every shot gets its previews before any gets final frames, unless a deadline is at risk. It is when the work that's due by then, with one slow render and a quarter to spare, no longer fits. The shots that are due by then go first, soonest first. But one that's late, or couldn't be in time even with every computer, is passed over for a smaller shot at risk that could. A final frame is expected to cost its own rough time, scaled up as its finished neighbors' were. Until a final has been made, it's guessed at ten roughs.
 
 Estimates don't allow for your renderer's start-up time. That's in both of a frame's times, so a light frame makes the heavy ones look cheaper than they are. If starting up is a large part of a rough render, a shot with uneven frames may be found to be at risk too late, and miss a deadline that it could have met.
 
 ## Importing finals
-Finals that you rendered elsewhere count once they're imported. If you copy them into the shot yourself, they're removed.
+Finals that you rendered elsewhere count once they're imported. If you copy them into the shot yourself, they're removed, unless they have the names of missing finals.
 
     $ roughly import farm ball ~/from-the-cloud --version 2
     ball v3: imported 1 picture, skipped 2
@@ -83,13 +85,14 @@ Of a submission:
 Of a shot's record:
 - No edit is ever forgotten, and no picture is from before the last edit of its frame. The second is also checked whenever a record is read. "Last" means last recorded: submissions that are waiting their turn can be recorded out of order (see REVIEWS.md). That a picture really comes from its version's copy of the scene is only tested.
 - A final picture is never replaced, by a rough one or any other. Once it's kept, the shot wants no other render of its frame.
+- A final whose file is missing is remembered until its frame is edited or gets another final. When a record is read, a final counts exactly if it's remembered and its file's name was listed.
 - A finished render is kept exactly when the shot still wants it, unless the disk fails, and no other is moved into the shot. A shot wants any render that improves a frame and was made since that frame's last edit.
 - A shot counts as finished, and status says so, exactly when every frame has a final picture made since the last edit affecting it. The worker logs it only then.
-- The playlist and the record are saved before any picture is removed, and tidying up removes no picture that the record has.
+- The playlist and the record are saved before any picture is removed, and tidying up removes no picture that the record has, nor a missing final that has turned up.
 
 Of an import:
 - Of the pictures that it finds, it picks exactly those that aren't empty, and whose frames are in the shot, have no final, and haven't been edited since `--version`. While it copies them, it doesn't hold the lock that the worker needs.
-- The record gains a final for each of those that the shot still wants by then, and nothing else in it changes. Each has no render time, and keeps its frame's rough time.
+- The record gains a final for each of those that the shot still wants by then, and its other pictures, its edits and its times stay as they were. Each has no render time, and keeps its frame's rough time.
 - Everything about the files is only tested: finding them and their frames, that they arrive whole, that they overwrite no final, and that your folder is left alone. So are the refusals and the counts.
 
 Of the playlist's text:

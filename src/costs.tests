@@ -210,7 +210,7 @@ test "matches a model of what each render costs, even from a saved record" (step
         for frame in min(a, b)..=max(a, b) { model.discard(frame) }
       }
       :lose(frame) => {
-        walk.forget_pictures(Set.of([frame]))
+        walk.lose_pictures(Set.of([frame]))
         model.discard(frame)
       }
     }

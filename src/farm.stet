@@ -87,19 +87,34 @@ fn Farm.load(self, name: Str) -> Shot? {
   record = try @record(name)
   var loaded = json.decode_saved<Shot>(record) catch cause { fail Damaged { name, cause } }
 
-  for quality in Quality.all {
-    forget_missing(edit loaded, quality, Set.of(list_if_there(@picture_folder(name, quality))))
-  }
-
+  roughs = Set.of(list_if_there(@picture_folder(name, :rough)))
+  finals = Set.of(list_if_there(@picture_folder(name, :final)))
+  match_files(edit loaded, roughs, finals)
   loaded
 }
 
+// Takes the names in the two folders.
+fn match_files(edit of: Shot, roughs: Set<Text>, finals: Set<Text>) {
+  // A final counts exactly when its file is there, and it isn't forgotten while that's missing.
+  claim every frame: Frame {
+    of.knows_final(frame) == (old of).knows_final(frame)
+      and of.lacks(frame, :final) != (of.knows_final(frame) and finals.has(picture_name(frame)))
+  }
+
+  lose_missing(edit of, :rough, roughs)
+  lose_missing(edit of, :final, finals)
+  of.find_finals(Set.of(of.missing_finals.keys().filter(frame => finals.has(picture_name(frame)))))
+}
+
 // `files` has the names in that quality's folder.
-fn forget_missing(edit of: Shot, quality: Quality, files: Set<Text>) {
-  // It forgets exactly the pictures whose files aren't there.
+fn lose_missing(edit of: Shot, quality: Quality, files: Set<Text>) {
+  // It stops counting exactly the pictures whose files aren't there.
   claim every frame, picture in (old of).pictures {
     of.pictures.has(frame) == (picture.quality != quality or files.has(picture_name(frame)))
   }
+
+  claim every frame, picture in of.pictures { (old of).pictures.get(frame) == picture }
+  claim every frame: Frame { of.knows_final(frame) == (old of).knows_final(frame) }
 
   var lost = Set<Frame>()
   for frame, picture in of.pictures {
@@ -111,7 +126,7 @@ fn forget_missing(edit of: Shot, quality: Quality, files: Set<Text>) {
     if picture.quality == quality and not files.has(picture_name(frame)) { lost.add(frame) }
   }
 
-  of.forget_pictures(lost)
+  of.lose_pictures(lost)
 }
 
 // The caller holds the lock. The playlist goes first and the files last, so that wherever this
@@ -192,14 +207,17 @@ fn make_subfolder(folder: Path) {
 
 // A rough picture stays beside its final one, since a player may still have the earlier playlist.
 fn Farm.remove_discarded(self, name: Str, stored: Shot, quality: Quality) {
-  // It removes no picture that the record has.
-  claim before remove_picture(_, frame) { stored.lacks(frame, quality) }
+  // It removes no picture that the record has, nor a final that has turned up since it was loaded.
+  claim before remove_picture(_, frame) {
+    stored.lacks(frame, quality) and not stored.knows_final(frame)
+  }
+
   claim never uses files except [files.read, remove_picture, io.sync]
 
   folder = @picture_folder(name, quality)
   discarded = list_if_there(folder)
     .filter_map(file => playlist.frame_of(file))
-    .filter(frame => stored.lacks(frame, quality))
+    .filter(frame => stored.lacks(frame, quality) and not stored.missing_finals.has(frame))
   for frame in discarded { remove_picture(folder, frame) }
   if not discarded.is_empty() { io.sync(folder) }
 }

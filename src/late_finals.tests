@@ -156,3 +156,31 @@ test "whatever the worker is doing when a final arrives, it's kept and noticed w
     expect played("walk") == "X" and logged(worker, "walk v1: finished") == 1
   })
 }
+
+test "a final that comes just after the worker has looked is noticed within a minute"
+    with scenarios {
+  with_studio(() => {
+    finish_walk("a")
+    remove_file(final_file(0))
+    worker = start_worker("--on slow")
+    wait(100ms * each(1..=12))
+    write_file(final_file(0), "x final")
+    expect becomes_true(1m, () => logged(worker, "canceled") == 1)
+    expect played("walk") == "X"
+  })
+}
+
+test "a final that has come isn't rendered over and over until the worker next looks"
+    with scenarios {
+  with_studio(() => {
+    finish_walk("a")
+    remove_file(final_file(0))
+    worker = start_worker("")
+    wait(5s)
+    write_file(final_file(0), "x final")
+    wait(7s)
+    expect played("walk") == "X" and logged(worker, "walk v1: finished") == 1
+    wait(2m)
+    expect logged(worker, " on local ") == 1
+  })
+}

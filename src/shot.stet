@@ -38,6 +38,8 @@ pub type Shot {
   pub readonly latest_times: Map<Quality, time.Milliseconds> = Map(),
   // The same for the latest final render's ratio. It's none if no rough time was known then.
   pub readonly latest_ratio: Ratio? = none,
+  // The finals whose files are missing. They don't count, unless those turn up.
+  pub readonly missing_finals: Map<Frame, Picture> = Map(),
 }
   claim every change in @edits { change.version <= @version }
   claim every frame, picture in @pictures {
@@ -52,12 +54,35 @@ pub type Shot {
     }
   }
 
+  // The same goes for a missing final, and its frame has no other.
+  // allow(slow-guard): as above.
+  claim every frame, picture in @missing_finals {
+    picture.quality is :final
+      and @details.frames.has(frame)
+      and picture.version <= @version
+      and @pictures.get(frame)?.quality != :final
+      and every change in @edits {
+        if covers(change.changed, frame) { picture.version >= change.version }
+      }
+  }
+
   // An edit is never forgotten or rewritten, since "the last edit of a frame" is read from these.
   claim every method { @id == old @id and (old @edits).is_prefix_of(@edits) }
 
-  // A picture is only ever added by `add_picture`.
-  claim every method except [add_picture] {
+  // A picture is only ever added by `add_picture`, or brought back by `find_finals`.
+  claim every method except [add_picture, find_finals] {
     every frame, picture in @pictures { (old @pictures).get(frame) == picture }
+  }
+
+  // A frame's final is never forgotten, with or without its file, until the frame is edited.
+  claim every method {
+    every frame: Frame {
+      if (old self).knows_final(frame) and not @knows_final(frame) {
+        @edits.size > (old @edits).size
+          and @edits.last() is some(change)
+          and covers(change.changed, frame)
+      }
+    }
   }
 
 pub Shot is Json { is_saved = true }
@@ -69,6 +94,11 @@ fn covers(ranges: [Range], frame: Int) -> Bool {
   claim result == any range in ranges { range.first <= frame <= range.last }
 
   ranges.any(range => range.has(frame))
+}
+
+// Whether the frame has a final, counting one whose file is missing.
+pub spec fn Shot.knows_final(self, frame: Frame) -> Bool {
+  @pictures.get(frame)?.quality == :final or @missing_finals.has(frame)
 }
 
 pub fn Shot.new(id: Int, take details: Details) -> Shot {
@@ -110,6 +140,7 @@ pub fn Shot.revise(edit self, take details: Details, changed: [Range]) {
   }
 
   @pictures.retain((frame, _) => not covers(changed, frame))
+  @missing_finals.retain((frame, _) => not covers(changed, frame))
   @version += 1
   @edits.push(Edit { version: @version, changed })
   @details = details
@@ -188,7 +219,9 @@ pub fn Shot.add_picture(edit self, job: Job, took: Duration?) -> Bool {
   }
 
   // A picture with no time isn't the latest render.
-  claim if took is none { identical(self, Shot { ..old self, pictures: @pictures }) }
+  claim if took is none {
+    identical(self, Shot { ..old self, pictures: @pictures, missing_finals: @missing_finals })
+  }
 
   if not @wants(job) { return false }
   if took is some(length) {
@@ -196,6 +229,7 @@ pub fn Shot.add_picture(edit self, job: Job, took: Duration?) -> Bool {
     @latest_times[job.quality] = length
   }
 
+  if job.quality is :final { @missing_finals.swap_remove(job.frame) }
   rough_took = @pictures.get(job.frame)?.took
   @pictures[job.frame] = Picture { quality: job.quality, version: job.version, took, rough_took }
   true
@@ -222,15 +256,53 @@ fn Shot.times(self, time_of: fn(Picture) -> Duration?) -> List<Sample<Duration>>
   known
 }
 
-// Forgets the pictures whose files have been removed, so that they're rendered again.
-pub fn Shot.forget_pictures(edit self, lost: Set<Frame>) {
+// Stops counting the pictures whose files are missing, so that they're rendered again.
+pub fn Shot.lose_pictures(edit self, lost: Set<Frame>) {
   claim every frame: Frame {
     @pictures.get(frame) == if lost.has(frame) { none } else { (old @pictures).get(frame) }
   }
 
-  claim identical(self, Shot { ..old self, pictures: @pictures })
+  claim every frame: Frame { @knows_final(frame) == (old self).knows_final(frame) }
+  claim identical(self, Shot { ..old self, pictures: @pictures, missing_finals: @missing_finals })
+
+  spec was = old self
+  for frame, picture in @pictures {
+    invariant every done: Frame {
+      @missing_finals.get(done)
+        == if lost.has(done) and not _rest.has(done) and was.pictures.get(done)?.quality == :final {
+          was.pictures.get(done)
+        } else {
+          was.missing_finals.get(done)
+        }
+    }
+
+    if lost.has(frame) and picture.quality is :final { @missing_finals[frame] = picture }
+  }
 
   @pictures.retain((frame, _) => not lost.has(frame))
+}
+
+// Counts again the missing finals whose files have turned up.
+pub fn Shot.find_finals(edit self, found: Set<Frame>) {
+  claim every frame: Frame {
+    if found.has(frame) and (old @missing_finals).get(frame) is some(was) {
+      @pictures.get(frame) is some(picture)
+        and picture == Picture { ..was, rough_took: picture.rough_took }
+    } else {
+      @pictures.get(frame) == (old @pictures).get(frame)
+    }
+  }
+
+  claim every frame: Frame { @knows_final(frame) == (old self).knows_final(frame) }
+  claim identical(self, Shot { ..old self, pictures: @pictures, missing_finals: @missing_finals })
+
+  for frame, picture in @missing_finals {
+    if not found.has(frame) { continue }
+    rough_took = picture.rough_took else @pictures.get(frame)?.took
+    @pictures[frame] = Picture { ..picture, rough_took }
+  }
+
+  @missing_finals.retain((frame, _) => not found.has(frame))
 }
 
 pub fn Shot.is_finished(self) -> Bool {

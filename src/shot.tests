@@ -48,7 +48,7 @@ test "a long history is read back from its record, and still outdates an early r
     if frame > 1 { render(edit walk, [frame], :final) }
   }
 
-  walk.forget_pictures(Set.of([2]))
+  walk.lose_pictures(Set.of([2]))
   var loaded = json.decode_saved<Shot>(json.encode(walk))
   expect loaded == walk and not loaded.add_picture(early, 1s)
 }
@@ -83,4 +83,18 @@ test "matches a model of what each frame looks like" (steps: List<Step>) {
     for frame in 0..=3 { expect walk.pictures.get(frame)?.quality == best.get(frame) }
     expect walk.is_finished() == (best.count((_, quality) => quality is :final) == 4)
   }
+}
+
+test "a missing final comes back over a new rough, but not after an edit or another final" {
+  var walk = new_shot(1, 4)
+  render(edit walk, [1, 2, 3, 4], :final, none)
+  walk.lose_pictures(Set.of([1, 2, 3, 4]))
+  render(edit walk, [1], :rough, 2s)
+  render(edit walk, [2], :final, 9s)
+  walk.revise(walk.details, [range(3, 3)])
+  walk = json.decode_saved<Shot>(json.encode(walk))
+  walk.find_finals(Set.of([1, 2, 3]))
+  expect walk.pictures.keys().sorted() == [1, 2] and walk.missing_finals.keys() == [4]
+  expect walk.pictures[1] == Picture { quality: :final, version: 1, took: none, rough_took: 2s }
+  expect walk.pictures[2].took == 9s
 }

@@ -11,8 +11,9 @@ import ./shot { Shot }
 // It polls, since a watch doesn't see what another computer writes to a shared drive.
 const poll_interval = 1s
 
-// A removed picture doesn't change its shot's record, so every shot is read in full this often.
-const full_check_interval = 1m
+// A picture that's removed or turns up doesn't change its shot's record, so every shot is read in
+// full this often. With the wait for the next poll, that's within a minute.
+const full_check_interval = 58s
 
 pub data AlreadyRunning {}
 
@@ -30,6 +31,9 @@ type Worker {
   errors: Map<Text, Text> = Map(),
   // The shots that a picture couldn't be added to. Each is paused until a trial save works.
   unsaved: Set<Text> = Set(),
+  // The shots that turned a picture down, perhaps for a final that has turned up. Each is read in
+  // full at the next poll, or that frame would be rendered again and again.
+  to_reread: Set<Text> = Set(),
   // The deadline that each shot was last warned about. A favored shot catches up and falls back
   // again and again, which isn't news.
   warnings: Map<Text, Moment> = Map(),
@@ -103,7 +107,7 @@ fn Worker.follow_shots(edit self, is_full_check: Bool) {
 
   for name in Set.of(listed + @records.keys()) {
     {
-      @follow(name, is_full_check or @errors.has(name))
+      @follow(name, @to_reread.swap_remove(name) or is_full_check or @errors.has(name))
       @check_saving(name)
     } catch e {
       if tasks.is_canceled() { return }
@@ -230,6 +234,7 @@ fn Worker.keep_picture(edit self, render: Render, ended: Ended) -> Outcome {
     @adopt(render.shot_name, saved)
   } else {
     log_render(render, ended.computer, "came too late")
+    @to_reread.add(render.shot_name)
   }
 
   :succeeded
