@@ -1,5 +1,8 @@
 // The order in which a shot's submissions become versions.
-import server/scenarios { HostProcess, set_disk_fault, start_command, wait, write_file }
+import sim
+import server/scenarios {
+  HostProcess, move_clock, read_file, set_disk_fault, start_command, wait, write_file,
+}
 import ./studio { played, start_worker, submit, with_studio }
 
 // Starts a submission that holds up the others, until the disk's fault is cleared.
@@ -25,5 +28,86 @@ test "a shot is finished from the later of two takes that waited for a big scene
     _ = start_worker("--on a --on b --on c --on d --on e")
     wait(3m)
     expect played("ball") == "BBCC"
+  })
+}
+
+fn start_take(number: Int, options: Str = "--changed all") -> HostProcess {
+  write_file("take{number}", "{number}")
+  start_command("submit farm ball take{number} --frames 0 {options}")
+}
+
+fn is_version(version: Int, number: Int) -> Bool {
+  read_file("farm/shots/ball/scenes/v{version}-take{number}") == "{number}"
+}
+
+type Gap = Int where 100 <= it <= 2000
+type Mishap = refused | unreadable | killed
+
+// A submission that should land, and what comes just before it.
+data Take { gap_ms: Gap, mishap: Mishap?, clock_goes_back: Bool }
+
+type Takes = List<Take> where 2 <= it.size <= 5
+
+test "however many wait, and whichever drop out, the rest become versions in order" (takes: Takes)
+    with scenarios {
+  set_time_limit(120s)
+  with_studio(() => {
+    _ = start_slow_copy()
+    var started = List<HostProcess>(), doomed = List<HostProcess>()
+    for number, one in takes {
+      match one.mishap {
+        some(:refused) => _ = start_command("submit farm ball city.scene")
+        some(:unreadable) => _ = start_command("submit farm ball nothing --frames 0 --changed all")
+        some(:killed) => doomed.push(start_take(9))
+        none => {}
+      }
+
+      wait(1ms * one.gap_ms)
+      if one.clock_goes_back { move_clock(-1h) }
+      started.push(start_take(number))
+      wait(100ms)
+    }
+
+    for submitter in doomed { submitter.signal(:kill) }
+    set_disk_fault(:ok)
+    for number, submitter in started {
+      expect submitter.wait_for_exit(5s) == 0 and is_version(number + 1, number)
+    }
+  })
+}
+
+test "wherever a submission is held up, it doesn't land on top of a later one" with scenarios {
+  set_time_limit(120s)
+  run_as_written()
+  with_studio(() => {
+    submit("ball", "a", "--frames 0")
+    operation = each(1..=160)
+    (earlier, paused) = sim.pause_at_file_operation(
+      operation,
+      3s,
+      () => {
+        started = start_take(1)
+        _ = started.wait_for_exit(5s)
+        started
+      },
+      _ => {
+        wait(300ms)
+        started = start_take(2)
+        wait(2s)
+        started
+      },
+    )
+
+    if operation == 160 { expect paused is none }
+    later = paused else return
+    expect later.wait_for_exit(5s) == 0
+
+    // If it's held up before it has left any sign of itself, it can only give way.
+    if earlier.exit_code() == 0 {
+      expect is_version(2, 1) and is_version(3, 2)
+    } else {
+      expect earlier.exit_code() == 2 and earlier.stderr().contains("a later submission")
+      expect operation <= 15 and is_version(2, 2) and not is_version(3, 1)
+    }
   })
 }
