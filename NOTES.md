@@ -21,6 +21,7 @@
 14. Importing changes nothing in my folder, and what I do there afterward doesn't change the shot.
 15. Submitting a new shot never deletes or overwrites anything of mine.
 16. A final that turns up late is kept, unless its frame has since been edited or got another final.
+17. A submission never lands on top of one that I started later for the same shot.
 
 ## Other rules
 - A hidden file counts against a new shot's folder too, as does what's left of a dropped shot. An empty folder is replaced by one with the same permissions.
@@ -29,7 +30,8 @@
 - `all` and `none` are refused beside another `--changed`.
 - A repeated `--frames` is refused, even with the same range. Of a repeated `--due`, `--fps`, `--renderer`, `--timeout`, `--speed` or `--version`, the last counts.
 - Every submission that isn't refused makes a new version, even if the scene is the same.
-- Submissions take turns. Each counts from when its scene has been copied, and the worker and status carry on meanwhile.
+- Submissions that start within 0.1 s of each other are in the same instant. One that's suspended holds up its shot's later ones.
+- Submissions take turns, and those of different shots in any order. Each counts from when its scene has been copied, and the worker and status carry on meanwhile.
 - A submission that leaves out the frames, the deadline or the frame rate keeps the earlier ones.
 - `--changed all` covers frames that are outside the shot too, so their earlier pictures can't be imported once the shot has grown. An older farm recorded `all` as the shot's frames at the time, and is taken at its word.
 - An import ignores links and folders, whatever their names, and `.PNG`. Two pictures of one frame are refused even if either would be skipped.

@@ -30,6 +30,8 @@ The worker logs `ball v2: finished` when it's done, and waits for more. Ctrl-C s
 ## Submitting
 `submit` copies the scene, so you can go on saving over yours. Pack its assets, or refer to them by absolute paths. A new shot is refused if farm/shots/NAME already has anything in it.
 
+A shot's submissions become versions in the order that you started them, even if they have to wait. If one is frozen in its first moment, for so long that a later one has landed, it's refused.
+
 | Option | Takes |
 |-|-|
 | `--frames` | The shot's frames, as in `1-120`. A new shot needs it, and it can be given only once |
@@ -81,9 +83,10 @@ Of a submission:
 - It discards exactly the pictures of the frames that you typed after `--changed`, and outdates exactly their renders.
 - A resubmission is accepted exactly when it says what changed, each range touches the shot, and each frame that it cuts is listed. So `all` is never refused.
 - The new version has the frames, frame rate and deadline that you gave, or else the earlier ones. Reading `--due`, saving those details, and splitting the command line into options are only tested.
+- Before it's recorded, it has looked for an earlier submission of the shot that's waiting, and for a later one that has landed. That it finds them, and so the order of versions, is only tested. So is that a new shot leaves your files alone.
 
 Of a shot's record:
-- No edit is ever forgotten, and no picture is from before the last edit of its frame. The second is also checked whenever a record is read. "Last" means last recorded: submissions that are waiting their turn can be recorded out of order (see REVIEWS.md). That a picture really comes from its version's copy of the scene is only tested.
+- No edit is ever forgotten, and no picture is from before the last edit of its frame. The second is also checked whenever a record is read. That a picture really comes from its version's copy of the scene is only tested.
 - A final picture is never replaced, by a rough one or any other. Once it's kept, the shot wants no other render of its frame.
 - A final whose file is missing is remembered until its frame is edited or gets another final. When a record is read, a final counts exactly if it's remembered and its file's name was listed.
 - A finished render is kept exactly when the shot still wants it, unless the disk fails, and no other is moved into the shot. A shot wants any render that improves a frame and was made since that frame's last edit.

@@ -19,6 +19,7 @@ import ./computers {
 import ./delivery { Found, Refusal }
 import ./frames { Frame }
 import ./playlist { picture_name }
+import ./queue { Place }
 import ./shot { Job, Picture, Quality, Shot, Version }
 import ./submission { Submission }
 
@@ -257,38 +258,69 @@ pub fn Farm.submit(self, name: Name, scene: Path, submitted: Submission) -> Rece
   claim before Farm.store(_, _, _, _) { io.copy_file returned _ and io.rename returned _ }
   claim if succeeds { Farm.store returned _ }
 
-  // Submissions take turns, so that a slow one can't land on top of a later one.
-  _turn = io.lock("{@top}/submit.lock")
+  // Nor is one recorded while an earlier submission waits, or on top of a later one.
+  claim before Farm.store(_, _, stored, _) {
+    last Place.is_first returned true
+      and stored.details.started == submitted.started
+      and if last Farm.load returned some(was) and was.details.started is some(moment) {
+        any queue.join returned place { not place.was_missed_at(moment) }
+      }
+  }
 
-  // A mistake is refused before the wait for the copy.
-  seen = @look(name)
-  if seen is none and not list_if_there(@folder(name)).is_empty() { fail @in_use(name) }
-  _ = next_version(seen, submitted)
-
-  staging = Farm.at("{@top}/.submitting")
-  io.remove_tree(staging.top, durable: false)
-  io.make_folders(staging.top, durable: false)
-  incoming: Path = "{staging.top}/scene"
-  io.copy_file(scene, incoming)
+  // Making the farm waits for the disk, so as much of that as can comes after joining the queue.
+  if not io.exists(@top) { io.make_folders(@top) }
+  place = queue.join("{@top}/.queues/{name}", submitted.started)
+  _ = Farm.create(@top)
+  _turn = @copy_in_turn(place, name, scene, submitted)
 
   _lock = @lock()
   previous = @load(name)
+  if previous?.details.started is some(moment) and place.was_missed_at(moment) {
+    fail submission.Refusal.overtaken
+  }
+
   pictures_before = previous?.pictures.size else 0
   latest = next_version(previous, submitted)
   is_new = previous is none
-  home = if is_new { staging } else { self }
+  home = if is_new { @staging() } else { self }
   io.make_folders("{home.folder(name)}/scenes")
-  io.rename(incoming, home.scene_file(name, latest))
+  io.rename(@incoming(), home.scene_file(name, latest))
   _ = home.store(name, latest, is_new)
-  if is_new { @move_in(name, staging) }
+  if is_new { @move_in(name) }
   kept = latest.pictures.size
   Receipt { version: latest.version, kept, discarded: pictures_before - kept }
 }
 
+// Where a submission keeps its copy of the scene, and makes a new shot.
+fn Farm.staging(self) -> Farm { Farm.at("{@top}/.submitting") }
+
+fn Farm.incoming(self) -> Path { "{@staging().top}/scene" }
+
+// Copies the scene once the shot's earlier submissions have ended. Every shot's share the staging
+// folder, so it returns the lock that keeps the others out.
+fn Farm.copy_in_turn(self, place: Place, name: Str, scene: Path, submitted: Submission) -> io.Lock {
+  loop {
+    place.wait()
+    turn = io.lock("{@top}/submit.lock")
+
+    // A mistake is refused before the wait for the copy.
+    seen = @look(name)
+    if seen is none and not list_if_there(@folder(name)).is_empty() { fail @in_use(name) }
+    _ = next_version(seen, submitted)
+
+    io.remove_tree(@staging().top, durable: false)
+    io.make_folders(@staging().top, durable: false)
+    io.copy_file(scene, @incoming())
+
+    // A busy disk may have made an earlier one slow to join the queue.
+    if place.is_first() { return turn }
+  }
+}
+
 // A new shot is made elsewhere and moved in whole, which the disk refuses if its folder has
 // anything in it. So it's never mixed with the artist's files, and never left half made.
-fn Farm.move_in(self, name: Str, staging: Farm) {
-  (made, folder) = (staging.folder(name), @folder(name))
+fn Farm.move_in(self, name: Str) {
+  (made, folder) = (@staging().folder(name), @folder(name))
   if io.exists(folder) {
     _ = file_details.copy_permissions(io.Folder.open_to_read(folder), io.Folder.open_to_edit(made))
   }

@@ -79,6 +79,7 @@ fn Submit.submission(self, scene: cli.File) -> Submission {
   (whole, after_slash) = scene.text().cut_last('/')
   var submitted = Submission {
     scene_name: after_slash else whole,
+    started: Clock.now(),
     frames: @frames,
     frame_rate: @fps,
   }
@@ -113,7 +114,7 @@ fn submit(top: Path, name: Name, scene: cli.File, options: Submit) -> u8 {
   }
 
   submitted = options.submission(scene) catch e { return cli.report(e) }
-  receipt = Farm.create(top).submit(name, scene.path(), submitted) catch e {
+  receipt = Farm.at(top).submit(name, scene.path(), submitted) catch e {
     return io.report(if e is Refusal(_) { 2 } else { 1 }, "roughly: {e}")
   }
 

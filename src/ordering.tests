@@ -31,9 +31,9 @@ test "a shot is finished from the later of two takes that waited for a big scene
   })
 }
 
-fn start_take(number: Int, options: Str = "--changed all") -> HostProcess {
+fn start_take(number: Int) -> HostProcess {
   write_file("take{number}", "{number}")
-  start_command("submit farm ball take{number} --frames 0 {options}")
+  start_command("submit farm ball take{number} --frames 0 --changed all")
 }
 
 fn is_version(version: Int, number: Int) -> Bool {
@@ -109,5 +109,46 @@ test "wherever a submission is held up, it doesn't land on top of a later one" w
       expect earlier.exit_code() == 2 and earlier.stderr().contains("a later submission")
       expect operation <= 15 and is_version(2, 2) and not is_version(3, 1)
     }
+  })
+}
+
+test "one that's slow to join the queue still goes before a later one that's being copied"
+    with scenarios {
+  with_studio(() => {
+    submit("ball", "a", "--frames 0")
+    write_file("take2", "2")
+    set_disk_fault(:stalled("take2"))
+    (earlier, later) = sim.pause_at_file_operation(
+      1,
+      3s,
+      () => {
+        started = start_take(1)
+        wait(3s)
+        started
+      },
+      _ => {
+        wait(300ms)
+        started = start_take(2)
+        wait(1s)
+        started
+      },
+    )
+
+    set_disk_fault(:ok)
+    expect earlier.wait_for_exit(5s) == 0 and later?.wait_for_exit(5s) == 0
+    expect is_version(2, 1) and is_version(3, 2)
+  })
+}
+
+test "a submission isn't refused because the clock was set back after the last" with scenarios {
+  with_studio(() => {
+    submit("ball", "a", "--frames 0")
+    move_clock(-5s)
+    _ = start_slow_copy()
+    wait(1s)
+    next = start_take(1)
+    wait(10s)
+    set_disk_fault(:ok)
+    expect next.wait_for_exit(5s) == 0 and is_version(2, 1)
   })
 }

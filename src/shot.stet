@@ -10,7 +10,13 @@ pub type FrameRate = Int where 1 <= it <= 1_000_000  // A playlist counts in mic
 pub type Quality = rough | final
 
 // What the latest submission said about the shot as a whole.
-pub data Details { scene_name: Text, frames: Range, frame_rate: FrameRate, due: Moment? }
+pub data Details {
+  scene_name: Text,
+  frames: Range,
+  frame_rate: FrameRate,
+  due: Moment?,
+  started: Moment? = none,  // when that command was. An older farm didn't keep it.
+}
 
 // A resubmission: the version that it made, and the frames that differ from the version before.
 pub data Edit { version: Version, changed: List<Range> }

@@ -8,6 +8,7 @@ const usual_frame_rate = 24
 // A detail that's left out stays as it was.
 pub data Submission {
   scene_name: Text,
+  started: Moment,
   frames: Range? = none,
   changed: Changed? = none,
   frame_rate: FrameRate? = none,
@@ -23,6 +24,7 @@ pub type Refusal =
   | outside_shot(Range)
   | unlisted_cut(Int)
   | folder_in_use(Text)
+  | overtaken
 
 pub Refusal is Shown {
   fn text(self) -> LogLine {
@@ -32,6 +34,7 @@ pub Refusal is Shown {
       :outside_shot(range) => "--changed has {range.first}-{range.last}, which isn't in the shot"
       :unlisted_cut(frame) => "--frames cuts frame {frame}, so --changed has to list it"
       :folder_in_use(folder) => "{folder} isn't empty, so move it or give the new shot another name"
+      :overtaken => "a later submission got in first, so submit its scene with this one's --changed"
     }
   }
 }
@@ -86,6 +89,7 @@ pub fn Submission.first_version(self, id: Int) -> Shot {
     frames: @frames else fail Refusal.needs_frames,
     frame_rate: @frame_rate else usual_frame_rate,
     due: @due?.moment(),
+    started: @started,
   })
 }
 
@@ -147,6 +151,7 @@ pub fn Submission.revise(self, edit target: Shot) {
     frames: @frames else before.frames,
     frame_rate: @frame_rate else before.frame_rate,
     due: if @due is some(due) { due.moment() } else { before.due },
+    started: @started,
   }
 
   changed: List<Range> = match @changed else fail Refusal.needs_changed {

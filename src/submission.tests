@@ -3,11 +3,11 @@ import ./samples { job_for, new_shot, range, render }
 const now = Moment.from_seconds(1_800_000_000)
 
 fn changing(text: Str) -> Submission {
-  Submission { scene_name: "walk.blend", changed: Changed.parse(text) }
+  Submission { scene_name: "walk.blend", started: now, changed: Changed.parse(text) }
 }
 
 test "a first submission has to give the frames, and a later one what changed" {
-  bare = Submission { scene_name: "walk.blend" }
+  bare = Submission { scene_name: "walk.blend", started: now }
   expect bare.first_version(1) fails :needs_frames
   var walk = new_shot(1, 9)
   expect bare.revise(edit walk) fails :needs_changed
@@ -72,6 +72,7 @@ test "every range that's typed is discarded, however many there are" (
 test "details stay as they were until they're given again" {
   first = Submission {
     scene_name: "a",
+    started: now - 1h,
     frames: range(1, 9),
     frame_rate: 30,
     due: Due.parse("1h30m", now),
@@ -79,8 +80,14 @@ test "details stay as they were until they're given again" {
 
   var walk = first.first_version(1)
   changing("1").revise(edit walk)
-  expect walk.details
-    == Details { scene_name: "walk.blend", frames: range(1, 9), frame_rate: 30, due: now + 90m }
+  expect walk.details == Details {
+    scene_name: "walk.blend",
+    frames: range(1, 9),
+    frame_rate: 30,
+    due: now + 90m,
+    started: now,
+  }
+
   Submission { ..changing("none"), due: Due.parse("none", now) }.revise(edit walk)
   expect walk.details.due is none
   Submission { ..changing("none"), frame_rate: 60 }.revise(edit walk)
