@@ -4,7 +4,7 @@ import sim
 import tasks
 import server/scenarios { becomes_true, run_command, wait }
 import ./main
-import ./studio { logged, set_computer, start_worker, submit }
+import ./studio { deliver, logged, set_computer, start_worker, submit, take_in }
 
 // A scene has a word for each frame, from frame 1, which is how many milliseconds its final render
 // takes. A rough one takes a tenth of that. With a ! before it, the final one then crashes. The
@@ -128,5 +128,28 @@ test "a slow laptop doesn't make a shot late that the tower could do alone" with
     submit("long", "{each(500, 1000, 3000)} ".repeat(400), "--frames 1-400")
     worker = start_worker(each("--on laptop --on tower", "--on tower --on laptop"))
     expect becomes_true(29.9s, () => logged(worker, "rush v1: finished") == 1)
+  })
+}
+
+test "a shot whose odd frames were imported meets its deadline" with scenarios {
+  with_timed_studio(() => {
+    submit("long", "1000 ".repeat(2400), "--frames 1-2400")
+    submit("ball", "1000 ".repeat(16), "--frames 1-16 --due 25s")
+    deliver("cloud", " a".repeat(8))
+    _ = take_in("ball", "cloud", 1)
+    worker = start_worker("")
+    expect becomes_true(24.9s, () => logged(worker, "ball v1: finished") == 1)
+  })
+}
+
+test "a shot that was imported whole and then edited meets its deadline" with scenarios {
+  with_timed_studio(() => {
+    submit("long", "1000 ".repeat(2400), "--frames 1-2400")
+    submit("ball", "1000 ".repeat(16), "--frames 1-16")
+    deliver("cloud", " " + "a".repeat(16))
+    _ = take_in("ball", "cloud", 1)
+    submit("ball", "1000 ".repeat(16), "--changed 3-7 --due 15s")
+    worker = start_worker("")
+    expect becomes_true(14.9s, () => logged(worker, "ball v2: finished") == 1)
   })
 }
