@@ -362,3 +362,32 @@ test "a shot that's out of reach is passed over for a join in a smaller one at r
   plan.track("small", small)
   expect plan.next("10") == "small v1 final 1" and plan.next("100") == "small v1 final 1"
 }
+
+type Spare = Int where 0 <= it <= 30
+
+// A rough takes 0.1 s and a final 1 s, on one computer.
+test "whichever frames were imported, a deadline that can be met beside a long shot is" (
+  imported: [Bool; 16],
+  spare_seconds: Spare,
+) {
+  due = 1.1s * imported.count(is_in => not is_in) + 1s * spare_seconds
+  var shots = Map.of_pairs([
+    ("long", new_shot(1, 2400)),
+    ("ball", Shot.new(2, details(range(0, 15), now + due))),
+  ])
+
+  for frame, is_in in imported {
+    if is_in { render(edit shots["ball"], [frame], :final, none) }
+  }
+
+  var plan = Schedule.new(["a"]), elapsed = 0s
+  for name, of in shots { plan.track(name, of) }
+  while not shots["ball"].is_finished() {
+    next = plan.start_next("a", now + elapsed, steady + elapsed) else panic("there's work")
+    took = if next.job.quality is :rough { 100ms } else { 1s }
+    elapsed += took
+    expect elapsed <= due and shots[next.shot_name].add_picture(next.job, took)
+    plan.track(next.shot_name, shots[next.shot_name])
+    plan.release("a", :succeeded, steady + elapsed)
+  }
+}
