@@ -10,13 +10,13 @@
 3. A rough frame never replaces a valid final one.
 4. A shot is called finished only when every frame has a final picture made since the last edit affecting it.
 5. I can always play the whole shot, with the best picture that each frame has.
-6. I get widely spaced rough frames first, then the gaps, and then final ones.
+6. I get widely spaced rough frames first, then the gaps, and then final ones. While a shot with a deadline has no render timed, all its rough frames rank with the other shots' widely spaced ones.
 7. No computer starts on a shot that can wait while a shot that's at risk of missing its deadline has work for it, apart from retries that are held back.
 8. No computer is left idle by passing over a shot or holding back a retry.
 9. An older farm opens with every picture kept.
 10. A computer that I've switched off gets no render until I switch it on, even after a restart.
 11. However many computers are on a frame, it keeps the first valid final, and an edit of it cancels them all.
-12. With every computer on at 100, renders are chosen as they were before computers had speeds.
+12. With every computer on at 100, renders are chosen as they would be if computers had no speeds.
 13. A picture is imported whole or not at all, even if the command is killed.
 14. Importing changes nothing in my folder, and what I do there afterward doesn't change the shot.
 15. Submitting a new shot never deletes or overwrites anything of mine.

@@ -43,7 +43,7 @@ In farm/shots/NAME, play.ffconcat lists the best pictures for FFmpeg and its pla
 
 A missing final counts again if its file turns up before that frame is edited or gets another final, as when you move a shot back from another disk. A running worker notices within a minute. **Such a file is known only by its name,** so whatever you put there counts, even a part of a picture or one from an older version.
 
-Every shot gets its previews before any gets final frames, unless a deadline is at risk. It is when the work that's due by then, with one slow render and a quarter to spare, no longer fits. The shots that are due by then go first, soonest first. But one that's late, or couldn't be in time even with every computer, is passed over for a smaller shot at risk that could. A final frame is expected to cost its own rough time, scaled up as its finished neighbors' were. Until a final has been made, it's guessed at ten roughs.
+Every shot gets its previews before any gets final frames, unless a deadline is at risk. It is when the work that's due by then, with one slow render and a quarter to spare, no longer fits. The shots that are due by then go first, soonest first. But one that's late, or couldn't be in time even with every computer, is passed over for a smaller shot at risk that could. A final frame is expected to cost its own rough time, scaled up as its finished neighbors' were. Until a final has been made, it's guessed at ten roughs. While a shot with a deadline has no render timed, all its rough frames rank with the other shots' widely spaced ones, so it's soon timed.
 
 Estimates don't allow for your renderer's start-up time. That's in both of a frame's times, so a light frame makes the heavy ones look cheaper than they are. If starting up is a large part of a rough render, a shot with uneven frames may be found to be at risk too late, and miss a deadline that it could have met.
 
@@ -112,12 +112,12 @@ Of what a free computer is given. Here a shot *has work* for it if the shot need
 - It joins other computers only on a final, and only if it's at least twice as fast as each of them, isn't resting from the shot and hasn't failed at that render. So equal computers never share one. Within a shot, it joins the slowest first.
 - It joins only if that shot has no work for it and, unless the shot is at risk, no other shot has any. In a shot at risk, a final to join counts as work for the rules on deadlines below.
 - A retry that's held back comes after all other work and all joining, and until then doesn't count as work. That a hold begins and ends when it should is only tested.
-- Within a shot, every eighth rough frame comes first, then the other rough ones, and then the finals. If no shot is at risk, that order holds across shots too. Renders that have failed on this computer are left out of it.
+- Within a shot, every eighth rough frame comes first, then the other rough ones, and then the finals. If no shot is at risk, that order holds across shots too, except that all the rough frames of a shot with a deadline rank first until it has a render timed. Renders that have failed on this computer are left out of it.
 
 Of deadlines. A shot is *out of reach* if it's late, or couldn't be in time even with every computer.
 - A shot that's out of reach is always passed over while a smaller one has work, is at risk and is still in reach.
 - Otherwise, a shot that's late or at risk, and has work, never waits for one that's due later or not at all. Even one that's passed over waits only for shots that are due by a deadline that's at risk.
-- It isn't proved that a shot is found to be at risk before it's late. That judgment, the estimates of work left and the adding up of speeds are only tested. A shot with no render timed yet counts as having no work left, so one with only imported finals can be noticed too late (see REVIEWS.md).
+- It isn't proved that a shot is found to be at risk before it's late. That judgment, the estimates of work left and the adding up of speeds are only tested. A shot with no render timed yet counts as having no work left.
 
 Of canceling:
 - Apart from `--timeout` and its own stop, the worker cancels a render only if its shot is gone or no longer wants it, or its computer was switched off. Each time that it looks, it cancels all such renders, however many are on a frame.

@@ -28,8 +28,8 @@ pub fn is_at_risk(due: Moment?, loads: [Load], capacity: Capacity, now: Moment) 
   deadline <= now or expected_end(loads, deadline, capacity, now) >= deadline
 }
 
-// A shot that has work for a free computer, the pass which that work is in, and all that the shot
-// has left.
+// A shot that has work for a free computer, the pass which that work ranks with, and all that the
+// shot has left.
 pub data Offer { due: Moment?, pass: Pass, work_left: Duration }
 
 fn Offer.is_at_risk(self, at_risk: [Moment]) -> Bool { @due is some(due) and at_risk.has(due) }

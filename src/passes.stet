@@ -18,6 +18,18 @@ pub fn Task.pass(self, of: Shot) -> Pass {
   if is_spaced(of, @frame, sparse_spacing) { :sparse } else { :fill }
 }
 
+// The pass that it ranks with among other shots' tasks. A deadline can't be judged until a render
+// has been timed, and imports may have left the shot no sparse one.
+pub fn Task.standing(self, of: Shot) -> Pass {
+  claim (result is :sparse)
+    == (@pass(of) is :sparse
+      or (@quality is :rough and of.details.due is not none and of.latest_times.is_empty()))
+  claim (result is :final) == (@quality is :final)
+
+  needs_timing = of.details.due is not none and of.latest_times.is_empty()
+  if needs_timing and @quality is :rough { :sparse } else { @pass(of) }
+}
+
 // Whether its frame is in the shot, and would be the better for it.
 pub fn Task.is_needed(self, of: Shot) -> Bool {
   of.details.frames.has(@frame) and of.lacks(@frame, @quality)

@@ -360,6 +360,22 @@ spec fn Schedule.has_reached(
   }
 }
 
+// The same, by how the shot's tasks rank among other shots'.
+spec fn Schedule.has_nothing_above(
+  self,
+  name: Str,
+  standing: Pass,
+  computer: Str,
+  now: MonotonicTime,
+) -> Bool {
+  every task: Task {
+    if @has_task(name, task, computer, now) and @shots.get(name) is some(tracked) {
+      Int(standing) <= Int(task.standing(tracked.shot))
+        or (tracked.setbacks.get(computer) is some(history) and history.has_failed(task))
+    }
+  }
+}
+
 // Whether the render is one that its shot has for the computer or lets it join, from the shot's
 // latest version.
 spec fn Schedule.can_start(self, render: Render, computer: Str, now: MonotonicTime) -> Bool {
@@ -433,10 +449,11 @@ spec fn Schedule.is_next(
 ) -> Bool {
   (name, task) = (next.render.shot_name, next.render.task())
   @can_start(next.render, computer, now)
-    and @has_reached(name, next.offer.pass, computer, now)
+    and @has_nothing_above(name, next.offer.pass, computer, now)
     and @shots.get(name) is some(tracked)
+    and @has_reached(name, task.pass(tracked.shot), computer, now)
     and next.offer.due == tracked.shot.details.due
-    and next.offer.pass == task.pass(tracked.shot)
+    and next.offer.pass == task.standing(tracked.shot)
     and next.offer.work_left == tracked.work_left()
     and (next.rank is :work)
       == (@has_unheld_work(name, computer, now) or (@has_join(name, computer, now) and is_at_risk))
@@ -477,7 +494,7 @@ fn Schedule.candidate(
   job = Job { shot_id: of.id, version: of.version, frame: task.frame, quality: task.quality }
   Candidate {
     render: Render { shot_name: name, job, speed: @speed_of(computer) },
-    offer: Offer { due: of.details.due, pass: task.pass(of), work_left: load.estimate.work },
+    offer: Offer { due: of.details.due, pass: task.standing(of), work_left: load.estimate.work },
     rank,
   }
 }
@@ -600,12 +617,15 @@ pub fn Schedule.start_next(edit self, computer: Str, date: Moment, now: Monotoni
     }
   }
 
-  // No earlier pass has work left in the render's shot, nor in any other if none is at risk.
+  // No earlier pass has work left in the render's shot, and if none is at risk, no shot has work
+  // that ranks above it.
   claim if result is some(render) {
-    pass = render.task().pass(was.shots[render.shot_name].shot)
-    was.has_reached(render.shot_name, pass, computer, now)
+    (task, of) = (render.task(), was.shots[render.shot_name].shot)
+    was.has_reached(render.shot_name, task.pass(of), computer, now)
       and if every _, tracked in was.shots { not was.is_at_risk(tracked, date) } {
-        every name, _ in was.shots { was.has_reached(name, pass, computer, now) }
+        every name, _ in was.shots {
+          was.has_nothing_above(name, task.standing(of), computer, now)
+        }
       }
   }
 
@@ -631,7 +651,7 @@ pub fn Schedule.start_next(edit self, computer: Str, date: Moment, now: Monotoni
   }
 
   prove if is_calm {
-    every name, _ in @shots { @has_reached(name, chosen.offer.pass, computer, now) }
+    every name, _ in @shots { @has_nothing_above(name, chosen.offer.pass, computer, now) }
   }
 
   // What `choose` says of the offers holds of their shots.

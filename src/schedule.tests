@@ -391,3 +391,17 @@ test "whichever frames were imported, a deadline that can be met beside a long s
     plan.release("a", :succeeded, steady + elapsed)
   }
 }
+
+test "only while it has a deadline and is untimed do a shot's gaps rank with another's preview" {
+  is_due = each(true, false)
+  var plan = Schedule.new(["a", "b", "c"])
+  var ball = Shot.new(2, details(range(1, 9), if is_due { now + 9h } else { none }))
+  render(edit ball, [1], :final, none)
+  plan.track("ball", ball)
+  plan.track("long", new_shot(1, 99))
+  expect plan.next("a") == "ball v1 rough 9"
+  expect plan.next("b") == if is_due { "ball v1 rough 5" } else { "long v1 rough 1" }
+  render(edit ball, [9], :rough)
+  plan.track("ball", ball)
+  expect plan.next("c").starts_with("long")
+}
