@@ -220,6 +220,18 @@ fn has_scene(version: Int) -> Bool {
   read_file("farm/shots/walk/scenes/v{version}-walk.scene") is not none
 }
 
+test "a scene that's unpacked beside its copy doesn't stop the next version" with scenarios {
+  with_studio(() => {
+    submit("walk", "ab", "--frames 0-1")
+    worker = start_worker("--on a --on b")
+    write_file("farm/shots/walk/scenes/v1-walk/walk.txt", "unpacked")
+    wait(2m)
+    submit("walk", "ax", "--changed 1")
+    wait(2m)
+    expect played("walk") == "AX" and logged(worker, "paused") == 0 and not has_scene(1)
+  })
+}
+
 test "status counts only the computers that work" with scenarios {
   with_studio(() => {
     submit("walk", "abcdefghi", "--frames 0-8 --due 16m")
