@@ -65,7 +65,7 @@
 - The worker notices a submission or an import within a second, and a removed picture within a minute. A canceled render gets SIGTERM, and SIGKILL three seconds later.
 - A render counts only if it exits with 0 and leaves a file that isn't empty. If the render program can't be run at all, the worker stops.
 - A shot whose files can't be read or saved is paused until they can, and the others carry on. A picture that can't be saved when its render ends is rendered again afterward.
-- The worker removes the copy of an old version's scene within a minute of its last render's end.
+- The worker removes the copy of an old version's scene within a minute of its last render's end, with any other file there that's named for that version. Links are left alone, as folders are.
 - The worker warns once about each deadline that comes to be at risk. Status shows whether it still is.
 - Status lists the last worker's computers by name, with their settings as of now, and says `failing` of one that's on but isn't counted on. Until a worker has left its list, they're those that have been set. If there are none, it lists nothing, and judges deadlines by an older worker's count of computers.
 - If a shot is unfinished, that list ends with when all will be done: all the work left at the total speed, but at least the longest render left at the fastest. That's unknown if an unfinished shot is untimed, or no computer is counted on. A shot that can't be read is left out.

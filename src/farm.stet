@@ -558,14 +558,15 @@ pub fn Farm.try_saving(self, name: Str) {
   @replace_record(name, record)
 }
 
-// Removes the copies of the scene that no render will read again.
+// Removes the copies of the scene that no render will read again. A renderer may have unpacked one
+// beside it, which is the renderer's to remove.
 fn Farm.remove_old_scenes(self, name: Str, of: Shot, in_use: [Version]) {
   folder: Path = "{@folder(name)}/scenes"
   for file in list_if_there(folder) {
     version = file.cut('-').0.strip_prefix("v")?.to_int() else continue
-    if version < of.version and not in_use.any(used => used == version) {
-      io.remove("{folder}/{file}", durable: false)
-    }
+    if version >= of.version or in_use.any(used => used == version) { continue }
+    scene: Path = "{folder}/{file}"
+    if io.stat_no_follow(scene)?.kind == :file { io.remove(scene, durable: false) }
   }
 }
 
