@@ -54,6 +54,16 @@ test "the folder and the shot don't affect each other" with scenarios {
   })
 }
 
+test "a Mac's hidden files are neither imported nor counted" with scenarios {
+  with_studio(() => {
+    submit("ball", " ab", "--frames 1-2")
+    write_file("usb/0001.png", "a final")
+    for file in ["._0001.png", "._0002.png"] { write_file("usb/{file}", "junk") }
+    expect take_in("ball", "usb", 1) == "ball v1: imported 1 picture, skipped 0\n"
+    expect played("ball") == "AA"
+  })
+}
+
 table Mistake   | arguments: Str                                | exit_code: Int | message: Str {
   no_shot       | "farm wal out --version 1"                    | 2              | "named wal\n"
   no_name       | "farm ../walk out --version 1"                | 2              | "../walk"
