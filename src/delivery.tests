@@ -43,3 +43,14 @@ test "any frame is read back, whatever comes before it" (
   number = number_in("{start}_{frame.zero_pad(width)}.png") else panic("it's a picture")
   expect frames.parse_frame(number) == frame and number == "{frame}"
 }
+
+type Start = List<u8> where it.size <= 8
+
+test "a name that begins with a dot changes nothing, whatever follows" (
+  start: Start,
+  frame: Frame,
+) {
+  hidden = ".{start.map(byte => "._a0"[Int(byte) % 4]).utf8_lossy()}{frame}.png"
+  expect frames_of([hidden]).is_empty()
+  expect frames_of(["a.{frame}.png"]) == [frame]
+}
