@@ -53,7 +53,7 @@ Finals that you rendered elsewhere count once they're imported. If you copy them
     $ roughly import farm ball ~/from-the-cloud --version 2
     ball v3: imported 1 picture, skipped 2
 
-`--version` is the one that they were rendered from, as `submit` printed it. A picture is a file directly in the folder whose name ends in its frame and `.png`, as in `0012.png` or `ball_v2.12.png`. Everything else is ignored, including links. Two pictures of one frame are refused.
+`--version` is the one that they were rendered from, as `submit` printed it. A picture is a file directly in the folder whose name ends in its frame and `.png`, as in `0012.png` or `ball_v2.12.png`. Everything else is ignored, including links and names that begin with a dot. Two pictures of one frame are refused.
 
 A picture is skipped if it's empty, or if its frame is outside the shot, already has a final, or **has been in a `--changed` since that version**. The rest are copied, so your folder stays as it is, and you can remove it afterward. A running worker cancels those frames' renders within a second. Imported finals have no render time, so estimates go by the other frames.
 

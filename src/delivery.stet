@@ -37,7 +37,8 @@ fn number_in(file_name: Str) -> Str? {
 pub fn pictures_in(listing: [io.Entry]) -> List<Found> {
   var by_number = Map<Text, Found>()
   for entry in listing {
-    if entry.stat.kind is not :file { continue }
+    // A Mac leaves ._0001.png beside 0001.png on other disks.
+    if entry.stat.kind is not :file or entry.name.starts_with(".") { continue }
     number = number_in(entry.name) else continue
     found = Found { name: entry.name, stat: entry.stat, frame: frames.parse_frame(number) }
     if by_number.put(number, found) is some(earlier) {
