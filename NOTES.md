@@ -1,8 +1,8 @@
 # Notes
 
 ## Open questions about the spec
-- Should an import take a picture whose frame has been edited since its `--version`? The ticket doesn't list it among those to skip, but taking it would break rules 2 and 4. So it's skipped, and counted with the others.
-- Should an import read from a folder that it writes to, such as the shot's own final/? The ticket doesn't refuse that, but it would break rule 14. So it's refused.
+- What should become of a submission that's frozen before it can join the queue, until a later one has landed? It can't be a version in order any more, and landing would break rule 17. So it's refused with exit code 2, and its `--changed` has to be given again.
+- Should a folder that an older roughly's killed first submission left be refused? It can't be told from the artist's own, so by rule 15 it is.
 
 ## Rules that must always hold
 1. An edit costs me only the frames in its changed ranges, whether they're done or being rendered.
@@ -34,8 +34,9 @@
 - Submissions take turns, and those of different shots in any order. Each counts from when its scene has been copied, and the worker and status carry on meanwhile.
 - A submission that leaves out the frames, the deadline or the frame rate keeps the earlier ones.
 - `--changed all` covers frames that are outside the shot too, so their earlier pictures can't be imported once the shot has grown. An older farm recorded `all` as the shot's frames at the time, and is taken at its word.
+- A picture that an import skips because its frame has been edited is counted with the other skipped ones.
 - An import ignores links and folders, whatever their names, and `.PNG`. Two pictures of one frame are refused even if either would be skipped.
-- An import is refused with exit code 2 if FOLDER is the farm, its .importing/, the shot's folder, or its rough/ or final/. A shot is unknown if its farm doesn't exist.
+- An import is refused with exit code 2 if FOLDER is the farm, its .importing/, the shot's folder, or its rough/ or final/. A folder inside .importing/ isn't refused, and is the one exception to rule 14. A shot is unknown if its farm doesn't exist.
 - If a picture that's needed can't be read, or changes before it has been copied, the import exits with 1 and imports nothing.
 - Imports take turns. Each counts from when its pictures have been copied, and the worker, submissions and status carry on meanwhile. A frame that's edited or gets a final by then is skipped. What a killed import had copied stays in .importing/ until the next.
 - A missing final is in neither of a submission's counts. When it turns up it has its old times, and the new rough's if it had no rough time. If it comes just as another final is being saved, either may be kept.

@@ -53,7 +53,7 @@ Finals that you rendered elsewhere count once they're imported. If you copy them
     $ roughly import farm ball ~/from-the-cloud --version 2
     ball v3: imported 1 picture, skipped 2
 
-`--version` is the one that they were rendered from, as `submit` printed it. A picture is a file directly in the folder whose name ends in its frame and `.png`, as in `0012.png` or `ball_v2.12.png`. Everything else is ignored, including links and names that begin with a dot. Two pictures of one frame are refused.
+`--version` is the one that they were rendered from, as `submit` printed it. A picture is a file directly in the folder whose name ends in its frame and `.png`, as in `0012.png` or `ball_v2.12.png`. Everything else is ignored, including links and names that begin with a dot. Two pictures of one frame are refused, and so is a folder that the import writes to, such as the shot's own final/.
 
 A picture is skipped if it's empty, or if its frame is outside the shot, already has a final, or **has been in a `--changed` since that version**. The rest are copied, so your folder stays as it is, and you can remove it afterward. A running worker cancels those frames' renders within a second. Imported finals have no render time, so estimates go by the other frames.
 
@@ -77,6 +77,26 @@ For each picture, the worker runs `PROGRAM COMPUTER SCENE FRAME QUALITY OUTPUT` 
 The worker removes old copies of the scene, but not folders beside them. If your renderer unpacks a scene there, it has to clear that folder itself.
 
 A render that fails, or runs past `--timeout`, is tried again, by another computer if there's one free. If it fails again on the same computer, that computer puts other work before the shot's retries for nine times as long as it ran. What it printed is in farm/logs/COMPUTER.failed.
+
+## Limits
+Pictures and scenes:
+- No file's contents are checked. A picture that's cut short counts as a final until you remove it from final/, and a scene that's still being saved may be submitted in part.
+- A shot that's dropped and submitted anew starts again at v1, so its namesake's pictures can be imported into it.
+- An edit of a frame that's outside the shot is recorded only by `--changed all` or a range that reaches into the shot. Otherwise that frame's older picture can be imported once the shot has grown.
+- Keep nothing of yours in the farm's .submitting/, .importing/ or .rendering/, which are emptied. That goes even for a folder that you're importing from.
+- A shot's folder, or its final/, can't be a link to somewhere outside the farm.
+
+Deadlines:
+- If a final costs far more than ten roughs, a shot may be found to be at risk too late.
+- A computer that's down is counted on until it has failed at every unfinished shot, which can take long. Switch it `--off`.
+- An edit of a finished shot keeps its deadline even if that has passed, and the shot then goes first as a late one. Give `--due none` or a new one.
+- If many of a shot's frames fail, the rests after those failures can hold up its good frames for minutes.
+- Without `--timeout`, a render that hangs is waited for forever, and status doesn't show it.
+- Time that the worker spends suspended counts as render time, and inflates the estimates.
+
+Commands:
+- `submit`, `work` and `computer` create a farm that doesn't exist, so a mistyped one is no error.
+- Some large counts are printed with commas, and some without.
 
 ## What's proved
 The proofs are about each shot's *record*, which lists its edits and its valid pictures, and about the worker's choices. They take your word for `--changed` and `--version`. Reading a record back, choosing the right file to read or write, and keeping the pictures' files in step with the record are only tested.
