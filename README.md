@@ -103,7 +103,7 @@ The proofs are about each shot's *record*, which lists its edits and its valid p
 
 Of a submission:
 - It discards exactly the pictures of the frames that you typed after `--changed`, and outdates exactly their renders.
-- A resubmission is accepted exactly when it says what changed, each range touches the shot, and each frame that it cuts is listed. So `all` is never refused.
+- Unless a later one has landed first, a resubmission is accepted exactly when it says what changed, each range touches the shot, and each frame that it cuts is listed. So `all` is always enough.
 - The new version has the frames, frame rate and deadline that you gave, or else the earlier ones. Reading `--due`, saving those details, and splitting the command line into options are only tested.
 - Before it's recorded, it has looked for an earlier submission of the shot that's waiting, and for a later one that has landed. That it finds them, and so the order of versions, is only tested. So is that a new shot leaves your files alone.
 
@@ -146,4 +146,4 @@ Of canceling:
 
 The worker's rules hold for the shots and settings as it last read them. That it notices a change within a second, and that a computer can't be switched off between that reading and a start, is only tested.
 
-The rest is only tested too: how evenly the frames are spread, that the fastest computer chooses first, the list of computers in status and its `all done in`, retries, running and stopping processes, and locking. The tests cover older farms, kills, power cuts, a full disk, read-only folders, scenes that are slow to copy, and edits, imports and removals that race with renders. The playlist hasn't been tried in a real player, nor the worker on a network drive.
+The rest is only tested too: how evenly the frames are spread, that the fastest computer chooses first, the list of computers in status and its `all done in`, retries, running and stopping processes, and locking. The tests cover older farms, kills, power cuts, a full disk, read-only folders, scenes that are slow to copy, submissions that wait or are held up, finals that arrive late, and edits, imports and removals that race with renders. The playlist hasn't been tried in a real player, nor the worker on a network drive.
