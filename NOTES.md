@@ -1,9 +1,5 @@
 # Notes
 
-## Open questions about the spec
-- What should become of a submission that's frozen before it can join the queue, until a later one has landed? It can't be a version in order any more, and landing would break rule 17. So it's refused with exit code 2, and its `--changed` has to be given again.
-- Should a folder that an older roughly's killed first submission left be refused? It can't be told from the artist's own, so by rule 15 it is.
-
 ## Rules that must always hold
 1. An edit costs me only the frames in its changed ranges, whether they're done or being rendered.
 2. I'm never shown a picture from before the last edit that changed its frame.
@@ -18,25 +14,25 @@
 11. However many computers are on a frame, it keeps the first valid final, and an edit of it cancels them all.
 12. With every computer on at 100, renders are chosen as they would be if computers had no speeds.
 13. A picture is imported whole or not at all, even if the command is killed.
-14. Importing changes nothing in my folder, and what I do there afterward doesn't change the shot.
+14. Importing changes nothing in my folder, and what I do there afterward doesn't change the shot. The one exception is a folder inside the farm's .importing/, which isn't refused, and is removed.
 15. Submitting a new shot never deletes or overwrites anything of mine.
 16. A final that turns up late is kept, unless its frame has since been edited or got another final.
 17. A submission never lands on top of one that I started later for the same shot.
 
 ## Other rules
-- A hidden file counts against a new shot's folder too, as does what's left of a dropped shot. An empty folder is replaced by one with the same permissions.
+- A hidden file counts against a new shot's folder too, as does what's left of a dropped shot, or of an older roughly's killed first submission. An empty folder is replaced by one with the same permissions.
 - A resubmission has to say what changed. A changed range that's wholly outside the shot is refused as a typo.
 - A submission that cuts frames from a shot is refused unless its changed ranges cover them.
 - `all` and `none` are refused beside another `--changed`.
 - A repeated `--frames` is refused, even with the same range. Of a repeated `--due`, `--fps`, `--renderer`, `--timeout`, `--speed` or `--version`, the last counts.
 - Every submission that isn't refused makes a new version, even if the scene is the same.
-- Submissions that start within 0.1 s of each other are in the same instant. One that's suspended holds up its shot's later ones.
+- Submissions that start within 0.1 s of each other are in the same instant. One that's suspended holds up its shot's later ones. One that's overtaken before it joins the queue is refused with exit code 2.
 - Submissions take turns, and those of different shots in any order. Each counts from when its scene has been copied, and the worker and status carry on meanwhile.
 - A submission that leaves out the frames, the deadline or the frame rate keeps the earlier ones.
 - `--changed all` covers frames that are outside the shot too, so their earlier pictures can't be imported once the shot has grown. An older farm recorded `all` as the shot's frames at the time, and is taken at its word.
 - A picture that an import skips because its frame has been edited is counted with the other skipped ones.
 - An import ignores links and folders, whatever their names, and `.PNG`. Two pictures of one frame are refused even if either would be skipped.
-- An import is refused with exit code 2 if FOLDER is the farm, its .importing/, the shot's folder, or its rough/ or final/. A folder inside .importing/ isn't refused, and is the one exception to rule 14. A shot is unknown if its farm doesn't exist.
+- An import is refused with exit code 2 if FOLDER is the farm, its .importing/, the shot's folder, or its rough/ or final/. A shot is unknown if its farm doesn't exist.
 - If a picture that's needed can't be read, or changes before it has been copied, the import exits with 1 and imports nothing.
 - Imports take turns. Each counts from when its pictures have been copied, and the worker, submissions and status carry on meanwhile. A frame that's edited or gets a final by then is skipped. What a killed import had copied stays in .importing/ until the next.
 - A missing final is in neither of a submission's counts. When it turns up it has its old times, and the new rough's if it had no rough time. If it comes just as another final is being saved, either may be kept.
