@@ -84,7 +84,7 @@ Pictures and scenes:
 - A shot that's dropped and submitted anew starts again at v1, so its namesake's pictures can be imported into it.
 - An edit of a frame that's outside the shot is recorded only by `--changed all` or a range that reaches into the shot. Otherwise that frame's older picture can be imported once the shot has grown.
 - Keep nothing of yours in the farm's .submitting/, .importing/ or .rendering/, which are emptied. That goes even for a folder that you're importing from.
-- A shot's folder, or its final/, can't be a link to somewhere outside the farm.
+- A shot's folder can't be a link to anywhere outside farm/shots/, not even to farm/kept. Its final/ can't be a link to anywhere outside the shot's folder. The farm itself can be a link.
 
 Deadlines:
 - If a final costs far more than ten roughs, a shot may be found to be at risk too late.
