@@ -1,8 +1,11 @@
 // Importing finals through the real main, with no worker.
 import file_details
 import io
-import server/scenarios { main_host, read_file, remove_file, run_command, write_file }
+import server/scenarios {
+  CommandResult, main_host, read_file, remove_file, run_command, write_file,
+}
 import ./studio { deliver, played, submit, take_in, with_studio }
+import ./written_shots { grow_ball, write_ball }
 
 fn exists(path: Path) -> Bool { main_host().run_function(() => io.exists(path)) }
 
@@ -95,5 +98,35 @@ test "a mistaken import is explained, and imports nothing" (mistake: Mistake) wi
     expect read_file("farm/shots/walk/shot.json") == before and played("walk") == ""
     expect read_file("farm/shots/walk/final/0001.png") == "mine"
     expect not exists("farm/.importing") and not exists("barn")
+  })
+}
+
+test "an import replaces a rough, and status leaves out a failing computer and a damaged shot"
+    with scenarios {
+  with_studio(() => {
+    write_ball()
+    grow_ball()
+    for frame in 1..=3 { write_file("cloud/{frame}.png", "bought\n") }
+    expect take_in("ball", "cloud", 1) == "ball v2: imported 1 picture, skipped 2\n"
+    own = run_command("import farm ball farm/shots/ball/final --version 2")
+    expect own.exit_code == 2 and own.stdout == "" and own.stderr.contains("writes")
+
+    write_file("farm/roster.json", `{"names":["tower","desk"],"failing":["tower"]}`)
+    shown = """
+      SHOT     FRAMES  FINAL  ROUGH  WORK LEFT  DUE  STATE
+      ball v2  #.#...    2/6      0        44s    -  unfinished
+
+      desk: speed 100, on
+      tower: speed 100, failing
+      all done in 44s
+
+      """
+    expect run_command("status farm") == CommandResult { exit_code: 0, stdout: shown }
+
+    write_file("farm/shots/bad/shot.json", "\{")
+    refused = run_command("submit farm bad s.txt --frames 1-2 --changed all")
+    expect refused.exit_code == 1 and refused.stdout == "" and refused.stderr.contains("damaged")
+    partial = run_command("status farm")
+    expect partial.exit_code == 1 and partial.stdout == shown and partial.stderr.contains("damaged")
   })
 }

@@ -1,5 +1,6 @@
 // These tests run the real main on a simulated machine.
 import server/scenarios { CommandResult, main_host, read_file, run_command, write_file }
+import ./written_shots { grow_ball, write_ball }
 
 fn with_tool(scene: fn()) {
   scenarios.run(main, autostart: false, files: [("art/walk.blend", "first")], scene)
@@ -134,5 +135,17 @@ test "no --frames is ignored: one is the shot's frames, and several are refused"
       expect read_file("farm/shots/walk/shot.json") == before
       expect read_file("farm/.submitting/scene") is none
     }
+  })
+}
+
+test "one range that's missing or mistyped is refused, though the others are right" with scenarios {
+  with_tool(() => {
+    write_ball()
+    for (options, message) in [("--frames 1-2 --changed 4", "cuts"), ("--changed 2,9-12", "9-12")] {
+      refused = run_command("submit farm ball s.txt {options}")
+      expect refused.exit_code == 2 and refused.stdout == "" and refused.stderr.contains(message)
+    }
+
+    grow_ball()
   })
 }

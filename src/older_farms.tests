@@ -1,39 +1,7 @@
 // Farms from before a record kept the rough times of its final pictures.
 import server/scenarios { CommandResult, read_file, run_command, write_file }
-import ./frames { Frame }
-import ./shot { Quality }
 import ./studio { set_computer, with_studio }
-
-// Writes a shot as that program did. Times are in milliseconds, and `latest` is rough, then final.
-fn write_shot(name: Str, frames: Str, pictures: [(Frame, Quality, Int)], latest: (Int, Int)) {
-  listed = pictures.map(((frame, quality, took)) => {
-    "[{frame},\{\"quality\":\"{quality.name}\",\"version\":1,\"took\":{took}}]"
-  })
-
-  write_file("farm/capacity", "1\n")
-  write_file("farm/shots/{name}/scenes/v1-s.txt", "scene\n")
-  write_file(
-    "farm/shots/{name}/shot.json",
-    [
-      "\{\"id\":7,\"details\":\{\"scene_name\":\"s.txt\",\"frames\":\"{frames}\",\"frame_rate\":24},",
-      "\"version\":1,\"edits\":[],\"pictures\":[{listed.join(",")}],",
-      "\"latest_times\":[[\"rough\",{latest.0}],[\"final\",{latest.1}]]}",
-    ].join(""),
-  )
-  for (frame, quality, _) in pictures {
-    write_file("farm/shots/{name}/{quality.name}/{frame.zero_pad(4)}.png", "picture\n")
-  }
-}
-
-fn write_blast() {
-  write_shot(
-    "blast",
-    "1-4",
-    [(1, :final, 360_000), (2, :rough, 60_000), (3, :rough, 1_200_000), (4, :rough, 1_200_000)],
-    (1_200_000, 360_000),
-  )
-  write_file("s.txt", "scene\n")
-}
+import ./written_shots { write_blast, write_shot }
 
 fn status() -> Text {
   shown = run_command("status farm")
@@ -91,6 +59,7 @@ test "an older farm takes in finals, and estimates pass over them" with scenario
 
 test "a gap and an older final take their rough times from their neighbors" with scenarios {
   with_studio(() => {
+    write_file("farm/capacity", "1\n")
     write_shot(
       "walk",
       "1-6",
@@ -114,6 +83,7 @@ test "a gap and an older final take their rough times from their neighbors" with
 
 test "with only older finals, a frame costs what its neighbors did" with scenarios {
   with_studio(() => {
+    write_file("farm/capacity", "1\n")
     write_shot("fix", "1-4", [(1, :final, 10_000), (4, :final, 30_000)], (2000, 30_000))
     expect status() == """
       SHOT    FRAMES  FINAL  ROUGH  WORK LEFT  DUE  STATE
@@ -125,6 +95,7 @@ test "with only older finals, a frame costs what its neighbors did" with scenari
 
 test "with no final left in an older farm, one costs ten rough ones" with scenarios {
   with_studio(() => {
+    write_file("farm/capacity", "1\n")
     write_shot("redo", "1-3", [(1, :rough, 1000), (3, :rough, 3000)], (3000, 4000))
     expect status() == """
       SHOT     FRAMES  FINAL  ROUGH  WORK LEFT  DUE  STATE
