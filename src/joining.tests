@@ -1,61 +1,11 @@
 // Several computers on one frame, when the real main runs them.
-import io
-import tasks
 import server/scenarios { read_file, remove_file, set_disk_fault, wait }
 import ./computers { Speed }
-import ./main
+import ./signing_studio { Machine, all_three, final, gather, with_signing_studio }
 import ./studio { logged, set_computer, start_worker, submit }
 
-table Machine | speed: Speed | final_time: Duration {
-  slow        | 10           | 160s
-  middle      | 40           | 40s
-  fast        | 160          | 10s
-}
-
-// A scene has a letter for each frame, from frame 0. A picture is that letter and the computer's
-// name, and a rough one takes a second. A frame drawn as S, M or F crashes 5 s into its final on
-// the computer with that initial.
-fn signing_renderer() -> u8 {
-  [computer, scene, frame, quality, output] = Env.args() else panic("wrong arguments")
-  machine = Machine.from_name(computer) else panic("it's one of the three")
-  drawings = io.read_text("{scene}") catch _ { return 4 }
-  at = frame.to_int() else panic("the frame is a number")
-  drawing = drawings[at..at + 1]
-  crashes = quality == "final" and drawing == machine.name[..1].upper_ascii()
-  cost = if quality == "rough" { 1s } else if crashes { 5s } else { machine.final_time }
-  if tasks.sleep(cost) is not :woke or crashes { return 3 }
-  io.save("{output}", "{drawing} by {computer}", durable: false) catch _ { return 4 }
-  0
-}
-
-const all_three = "--on slow --on middle --on fast"
-
-// At first only the slowest is on.
-fn with_machines(scene: fn()) {
-  scenarios.run(main.main, autostart: false, other_programs: _ => signing_renderer(), () => {
-    for machine in Machine.all {
-      _ = set_computer("{machine.name} --speed {machine.speed} --off")
-    }
-
-    _ = set_computer("slow --on")
-    scene()
-  })
-}
-
-// Puts all three on the final of frame 0, two seconds apart.
-fn gather() {
-  for name in ["middle", "fast"] {
-    wait(2s)
-    _ = set_computer("{name} --on")
-  }
-
-  wait(2s)
-}
-
-fn final(frame: Int) -> Text? { read_file("farm/shots/walk/final/000{frame}.png") }
-
 test "the first final is kept, and the frame's other renders are canceled" with scenarios {
-  with_machines(() => {
+  with_signing_studio(() => {
     submit("walk", "a", "--frames 0")
     worker = start_worker(all_three)
     gather()
@@ -68,7 +18,7 @@ test "the first final is kept, and the frame's other renders are canceled" with 
 }
 
 test "a final that ends before it can be canceled doesn't replace the first" with scenarios {
-  with_machines(() => {
+  with_signing_studio(() => {
     submit("walk", "a", "--frames 0")
     worker = start_worker(all_three)
     gather()
@@ -82,7 +32,7 @@ test "a final that ends before it can be canceled doesn't replace the first" wit
 }
 
 test "an edit of the frame cancels them all, and another edit cancels none" with scenarios {
-  with_machines(() => {
+  with_signing_studio(() => {
     submit("walk", "a", "--frames 0")
     worker = start_worker(all_three)
     gather()
@@ -101,7 +51,7 @@ test "an edit of the frame cancels them all, and another edit cancels none" with
 }
 
 test "if one fails or is switched off, the others carry on" with scenarios {
-  with_machines(() => {
+  with_signing_studio(() => {
     is_crash = each(true, false)
     submit("walk", if is_crash { "F" } else { "a" }, "--frames 0")
     worker = start_worker(all_three)
@@ -125,7 +75,7 @@ test "however they're set, those that are off get nothing, and a final stays unt
   is_late: Bool,
 ) with scenarios {
   set_time_limit(120s)
-  with_machines(() => {
+  with_signing_studio(() => {
     var drawings = copy "aaa".bytes, kept = Map<Int, Text>(), off = Set<Machine>()
     submit("walk", "aaa", "--frames 0-2 --due {if is_late { "0s" } else { "none" }}")
     var worker = start_worker(all_three)

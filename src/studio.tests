@@ -7,40 +7,62 @@ import sockets
 import tasks
 import server/scenarios { HostProcess, read_file, run_command, start_command, write_file }
 import ./main
+import ./shot { Quality }
+
+// What the worker has asked a fake render program for, and the text of the scene that it named.
+pub data Order { computer: Text, scene: Text, frame: Int, quality: Quality, output: Path }
+
+// The frame's letter, in a scene that has one for each frame from frame 0.
+pub fn Order.drawing(self) -> Str { @scene[@frame..@frame + 1] }
+
+pub fn Order.write(self, picture: Str) { io.save(@output, picture, durable: false) }
+
+fn read_order() -> Order {
+  [computer, scene, frame, quality, output] = Env.args() else panic("wrong arguments")
+  Order {
+    computer: copy Str(computer),
+    scene: io.read_text("{scene}"),
+    frame: frame.to_int() else panic("the frame is a number"),
+    quality: Quality.from_name(quality) else panic("it's rough or final"),
+    output: "{output}",
+  }
+}
+
+// Runs a test in a studio whose render program is `render`, which returns its exit code.
+pub fn with_renderer(render: concurrent fn(Order) -> u8 fails io.Error, scene: fn()) {
+  scenarios.run(
+    main.main,
+    autostart: false,
+    other_programs: _ => render(read_order()) catch _ { 4 },
+    scene,
+  )
+}
 
 // A rough render takes 10 s, and a final one 100 s. The computer "slow" takes a hundred times as
 // long, and "off" always fails. So does a frame drawn as !, and one drawn as ? writes no picture.
 // One drawn as _ leaves an empty file. % fails halfway through its picture, and * is killed there.
 // The computer "remote" notes where it's to write, and then hangs and ignores SIGTERM.
-fn fake_renderer() -> u8 {
-  [computer, scene, frame, quality, output] = Env.args() else panic("wrong arguments")
-  drawings = io.read_text("{scene}") catch _ { return 4 }
-  at = frame.to_int() else panic("the frame is a number")
-  drawing = drawings[at..at + 1]
-  if computer == "off" or drawing == "!" { return io.report(3, "no luck") }
+fn fake_renderer(order: Order) -> u8 {
+  drawing = order.drawing()
+  if order.computer == "off" or drawing == "!" { return io.report(3, "no luck") }
   if drawing == "?" { return 0 }
-  if computer == "remote" {
-    io.save("remote-output", "{output}") catch _ { return 4 }
+  if order.computer == "remote" {
+    io.save("remote-output", "{order.output}")
     _ = sockets.receive_signals([:term], _ => tasks.sleep(1h))
   }
 
-  io.save("{output}", if drawing == "_" { "" } else { "half a picture" }, durable: false) catch _ {
-    return 4
-  }
-
+  order.write(if drawing == "_" { "" } else { "half a picture" })
   if drawing == "_" { return 0 }
   if drawing == "*" { Signals.exit_with_signal(:term) }
   if drawing is "%" | "*" { return 3 }
 
-  cost = if quality == "rough" { 10s } else { 100s }
-  if tasks.sleep(if computer == "slow" { cost * 100 } else { cost }) is not :woke { return 4 }
-  io.save("{output}", "{drawing} {quality}", durable: false) catch _ { return 4 }
+  cost = if order.quality is :rough { 10s } else { 100s }
+  if tasks.sleep(if order.computer == "slow" { cost * 100 } else { cost }) is not :woke { return 4 }
+  order.write("{drawing} {order.quality.name}")
   0
 }
 
-pub fn with_studio(scene: fn()) {
-  scenarios.run(main.main, autostart: false, other_programs: _ => fake_renderer(), scene)
-}
+pub fn with_studio(scene: fn()) { with_renderer(fake_renderer, scene) }
 
 pub fn submit(name: Str, drawings: Str, options: Str) {
   write_file("{name}.scene", drawings)

@@ -1,32 +1,7 @@
 // Whether shots are finished in time, when the real main runs renders of many different lengths.
-import io
-import sim
-import tasks
 import server/scenarios { becomes_true, run_command, wait }
-import ./main
 import ./studio { deliver, logged, set_computer, start_worker, submit, take_in }
-
-// A scene has a word for each frame, from frame 1, which is how many milliseconds its final render
-// takes. A rough one takes a tenth of that. With a ! before it, the final one then crashes. The
-// computer "laptop" takes six times as long.
-fn timed_renderer() -> u8 {
-  [computer, scene, frame, quality, output] = Env.args() else panic("wrong arguments")
-  words = io.read_text("{scene}") catch _ { return 4 }
-  at = frame.to_int() else panic("the frame is a number")
-  word = words.words().get(at - 1) else panic("the scene has the frame")
-  slowness = if computer == "laptop" { 6 } else { 1 }
-  cost = 1ms * slowness * (word.trim_prefix("!").to_int() else panic("it's a time"))
-  if tasks.sleep(if quality == "rough" { cost / 10 } else { cost }) is not :woke { return 4 }
-  if quality == "final" and word.starts_with("!") { return 3 }
-  io.save("{output}", "a picture", durable: false) catch _ { return 4 }
-  0
-}
-
-fn with_timed_studio(scene: fn()) {
-  // The simulation would add 8 ms to each render, and a short rough would no longer be a tenth.
-  sim.set_max_delay(0ms)
-  scenarios.run(main.main, autostart: false, other_programs: _ => timed_renderer(), scene)
-}
+import ./timed_studio { with_timed_studio }
 
 test "a shot with a light start and a heavy end meets its deadline" with scenarios {
   set_time_limit(120s)
