@@ -1,12 +1,12 @@
 // What happens when things go wrong, or happen at the same time.
 import file_details
 import io
-import sim
 import tasks
 import server/scenarios {
   becomes_true, check_all_or_nothing, check_concurrent, main_host, read_file, remove_file,
   run_command, set_disk_fault, start_command, wait, write_file,
 }
+import ./pausing { pause_command_at_each, pause_worker_at_each }
 import ./studio { logged, played, start_worker, submit, with_studio }
 
 fn is_finished() -> Bool { run_command("status farm").stdout.contains("  finished") }
@@ -77,15 +77,11 @@ test "an edit that meets its frame's picture is never lost" with scenarios {
     write_file("walk.scene", "x")
 
     // The submission stops at each of its steps in turn, for long enough that the render ends.
-    operation = each(1..=160)
-    (submitted, paused) = sim.pause_at_file_operation(
-      operation,
-      3s,
+    (submitted, _) = pause_command_at_each(
       () => run_command("submit farm walk walk.scene --changed 0"),
       _ => wait(2s),
     )
 
-    if operation == 160 { expect paused is none }
     expect submitted.exit_code == 0 and played("walk") == "" and not is_finished()
     wait(2m)
     expect played("walk") == "X" and logged(worker, "walk v2: finished") == 1
@@ -99,24 +95,12 @@ test "an edit isn't lost if it comes while the worker is reading or saving the s
     submit("walk", "a", "--frames 0")
     write_file("walk.scene", "x")
 
-    // The worker stops at each of its steps in turn, from its start until it has saved a picture.
-    operation = each(1..=250)
-    (worker, submitter) = sim.pause_at_file_operation(
-      operation,
-      3s,
-      () => {
-        started = start_worker("")
-        wait(12s)
-        started
-      },
-      _ => {
-        started = start_command("submit farm walk walk.scene --changed 0")
-        wait(2s)
-        started
-      },
-    )
+    (worker, submitter) = pause_worker_at_each(_ => {
+      started = start_command("submit farm walk walk.scene --changed 0")
+      wait(2s)
+      started
+    })
 
-    if operation == 250 { expect submitter is none }
     edited = submitter else start_command("submit farm walk walk.scene --changed 0")
     expect edited.wait_for_exit(5s) == 0
     wait(2m)
@@ -302,19 +286,8 @@ test "whatever the worker is doing, it brings back nothing of a removed shot" wi
 
     // A folder is removed a file at a time, so the record may be gone before the rest.
     removed: Path = if each(true, false) { "farm/shots/walk" } else { "farm/shots/walk/shot.json" }
-    operation = each(1..=300)
-    (worker, paused) = sim.pause_at_file_operation(
-      operation,
-      3s,
-      () => {
-        started = start_worker("")
-        wait(11s)
-        started
-      },
-      _ => main_host().run_function(() => io.remove_tree(removed)),
-    )
-
-    if operation == 300 { expect paused is none }
+    (worker, paused) =
+      pause_worker_at_each(_ => main_host().run_function(() => io.remove_tree(removed)))
     if paused is none { return }
     wait(15s)
     expect not main_host().run_function(() => io.exists(removed))

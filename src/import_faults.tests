@@ -1,10 +1,10 @@
 // Imports that meet a worker, another command, a failure or the artist.
 import io
-import sim
 import server/scenarios {
   becomes_true, check_all_or_nothing, check_concurrent, main_host, read_file, run_command,
   set_disk_fault, start_command, wait, write_file,
 }
+import ./pausing { pause_command_at_each }
 import ./studio {
   deliver, logged, played, set_computer, start_worker, submit, take_in, with_studio,
 }
@@ -120,13 +120,10 @@ test "whatever fails, no part of a picture is in the shot, and the folder is as 
   })
 }
 
-// Runs the import, and `meanwhile` at each of its steps in turn. Returns its exit code, and what
-// `meanwhile` returned.
+// Runs the import, and `meanwhile` at each of its steps in turn, or after the last. Returns its
+// exit code, and what `meanwhile` returned.
 fn interrupt_import<T: Owned>(meanwhile: concurrent fn() -> T) -> (Int, T) {
-  operation = each(1..=160)
-  (imported, paused) =
-    sim.pause_at_file_operation(operation, 3s, () => run_command(import_out), _ => meanwhile())
-  if operation == 160 { expect paused is none }
+  (imported, paused) = pause_command_at_each(() => run_command(import_out), _ => meanwhile())
   (imported.exit_code, paused else meanwhile())
 }
 

@@ -1,9 +1,9 @@
 // Finals whose files are away for a while, as when a shot is being moved in from another disk.
 import io
-import sim
 import server/scenarios {
   becomes_true, main_host, read_file, remove_file, run_command, wait, write_file,
 }
+import ./pausing { pause_worker_at_each }
 import ./studio { deliver, logged, played, start_worker, submit, take_in, with_studio }
 
 fn final_file(frame: Int) -> Text { "farm/shots/walk/final/000{frame}.png" }
@@ -137,20 +137,7 @@ test "whatever the worker is doing when a final arrives, it's kept and noticed w
     finish_walk("a")
     remove_file(final_file(0))
 
-    // The worker stops at each of its steps in turn, from its start until it has saved a rough.
-    operation = each(1..=300)
-    (worker, paused) = sim.pause_at_file_operation(
-      operation,
-      3s,
-      () => {
-        started = start_worker("")
-        wait(11s)
-        started
-      },
-      _ => write_file(final_file(0), "x final"),
-    )
-
-    if operation == 300 { expect paused is none }
+    (worker, paused) = pause_worker_at_each(_ => write_file(final_file(0), "x final"))
     if paused is none { return }
     wait(1m)
     expect played("walk") == "X" and logged(worker, "walk v1: finished") == 1

@@ -1,10 +1,10 @@
 // A shot's first submission, in a farm that has the artist's own files too.
 import file_details
 import io
-import sim
 import server/scenarios {
   check_all_or_nothing, check_concurrent, main_host, read_file, run_command, write_file,
 }
+import ./pausing { Operation, pause_at }
 import ./studio { with_studio }
 
 const submit_ball = "submit . ball ball.blend --frames 1-2"
@@ -40,8 +40,6 @@ table Belonging | path: Str {
   download      | ".incoming"
 }
 
-type Operation = Int where 1 <= it <= 150
-
 fn names_in_shot() -> List<Text> {
   main_host().run_function(() => {
     if io.exists("shots/ball") { io.walk("shots/ball", _ => true).map(one => one.name) } else { [] }
@@ -55,7 +53,7 @@ test "whatever the artist has, and whenever it comes, a first submission leaves 
   with_studio(() => {
     write_file("ball.blend", "new")
     (submitted, had) = if comes_at is some(operation) {
-      sim.pause_at_file_operation(operation, 3s, () => run_command(submit_ball), _ => put(mine))
+      pause_at(operation, () => run_command(submit_ball), () => put(mine))
     } else {
       before = put(mine)
       (run_command(submit_ball), some(before))

@@ -1,8 +1,8 @@
 // The order in which a shot's submissions become versions.
-import sim
 import server/scenarios {
   HostProcess, move_clock, read_file, set_disk_fault, start_command, wait, write_file,
 }
+import ./pausing { pause_at, pause_command_at_each }
 import ./studio { played, start_worker, submit, with_studio }
 
 // Starts a submission that holds up the others, until the disk's fault is cleared.
@@ -81,25 +81,21 @@ test "wherever a submission is held up, it doesn't land on top of a later one" w
   run_as_written()
   with_studio(() => {
     submit("ball", "a", "--frames 0")
-    operation = each(1..=160)
-    (earlier, paused) = sim.pause_at_file_operation(
-      operation,
-      3s,
+    (earlier, paused) = pause_command_at_each(
       () => {
         started = start_take(1)
         _ = started.wait_for_exit(5s)
         started
       },
-      _ => {
+      operation => {
         wait(300ms)
         started = start_take(2)
         wait(2s)
-        started
+        (operation, started)
       },
     )
 
-    if operation == 160 { expect paused is none }
-    later = paused else return
+    (operation, later) = paused else return
     expect later.wait_for_exit(5s) == 0
 
     // If it's held up before it has left any sign of itself, it can only give way.
@@ -118,15 +114,14 @@ test "one that's slow to join the queue still goes before a later one that's bei
     submit("ball", "a", "--frames 0")
     write_file("take2", "2")
     set_disk_fault(:stalled("take2"))
-    (earlier, later) = sim.pause_at_file_operation(
+    (earlier, later) = pause_at(
       1,
-      3s,
       () => {
         started = start_take(1)
         wait(3s)
         started
       },
-      _ => {
+      () => {
         wait(300ms)
         started = start_take(2)
         wait(1s)
