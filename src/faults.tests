@@ -3,21 +3,20 @@ import file_details
 import io
 import tasks
 import server/scenarios {
-  becomes_true, check_all_or_nothing, check_concurrent, main_host, read_file, remove_file,
-  run_command, set_disk_fault, start_command, wait, write_file,
+  check_all_or_nothing, check_concurrent, main_host, read_file, remove_file, run_command,
+  set_disk_fault, start_command, wait, write_file,
 }
 import ./pausing { pause_command_at_each, pause_worker_at_each }
-import ./studio { logged, played, start_worker, submit, with_studio }
-
-fn is_finished() -> Bool { run_command("status farm").stdout.contains("  finished") }
+import ./studio {
+  is_finished, kill_worker, logged, played, start_worker, status, stop_worker, submit, with_studio,
+}
 
 // Leaves a finished shot of three frames, and no worker.
 fn finish_walk() {
   submit("walk", "abc", "--frames 0-2")
   worker = start_worker("--on a --on b --on c")
   wait(2m)
-  worker.signal(:term)
-  _ = worker.wait_for_exit(10s)
+  stop_worker(worker)
   expect played("walk") == "ABC"
 }
 
@@ -55,8 +54,7 @@ test "whatever fails while it works, the next worker finishes the right pictures
     simulate(() => {
       worker = start_worker("--on a --on b")
       wait(105s)
-      worker.signal(:term)
-      _ = worker.wait_for_exit(10s)
+      stop_worker(worker)
     })
 
     expect played("walk") is "AAC" | "AxC" | "AXC"
@@ -139,7 +137,7 @@ test "a slow submission doesn't change what the worker does meanwhile, or what r
     submitter = start_command("submit farm {name} big.scene --frames 0-1 --changed none")
     wait(1s * max(lasts + 1, 103 - begins))
     expect logged(worker, "on slow failed: it took too long") > 0
-    expect run_command("status farm").stdout.contains("walk v1")
+    expect status().contains("walk v1")
     set_disk_fault(:ok)
     expect submitter.wait_for_exit(5s) == 0
     wait(2m)
@@ -198,8 +196,7 @@ test "however the artist edits, what's played is current, and no final is lost" 
         }
         :pass(seconds) => wait(1s * seconds)
         :restart => {
-          worker.signal(:kill)
-          _ = worker.wait_for_exit(1s)
+          kill_worker(worker)
           worker = start_worker("--on a --on b --on c")
         }
       }
@@ -270,7 +267,7 @@ test "a shot that's removed while its picture is being saved doesn't come back" 
     remove_file("farm/shots/walk/shot.json")
     set_disk_fault(:ok)
     wait(5s)
-    expect not run_command("status farm").stdout.contains("walk")
+    expect not status().contains("walk")
     expect logged(worker, "walk: removed") == 1
   })
 }
@@ -414,7 +411,7 @@ test "status counts all the computers, though the disk was full as the worker st
 
     // Three computers need 4m23s, with the margins, and one would need 8m58s.
     submit("walk", "xyz", "--changed all --due 6m")
-    expect run_command("status farm").stdout.contains("unfinished")
+    expect status().contains("unfinished")
   })
 }
 
@@ -435,6 +432,6 @@ test "whatever becomes of the worker's roster, status has it right a minute late
 
     wait(62s)
     submit("walk", "xyz", "--changed all --due 6m")
-    expect run_command("status farm").stdout.contains("unfinished")
+    expect status().contains("unfinished")
   })
 }

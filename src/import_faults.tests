@@ -6,7 +6,8 @@ import server/scenarios {
 }
 import ./pausing { pause_command_at_each }
 import ./studio {
-  deliver, logged, played, set_computer, start_worker, submit, take_in, with_studio,
+  deliver, logged, played, set_computer, start_worker, status, stop_worker, submit, take_in,
+  with_studio,
 }
 
 const import_out = "import farm walk out --version 1"
@@ -16,8 +17,7 @@ fn preview_walk() {
   submit("walk", "abc", "--frames 0-2")
   worker = start_worker("--on a --on b --on c")
   wait(15s)
-  worker.signal(:term)
-  _ = worker.wait_for_exit(10s)
+  stop_worker(worker)
   expect played("walk") == "abc"
   deliver("out", "ab")
 }
@@ -114,7 +114,7 @@ test "whatever fails, no part of a picture is in the shot, and the folder is as 
     }
 
     expect played("walk") is "abc" | "ABc"
-    if run_command("status farm").stdout.contains("2/3") { expect played("walk") == "ABc" }
+    if status().contains("2/3") { expect played("walk") == "ABc" }
     _ = take_in("walk", "out", 1)
     expect played("walk") == "ABc"
   })

@@ -1,10 +1,8 @@
 // Importing finals through the real main, with no worker.
 import file_details
 import io
-import server/scenarios {
-  CommandResult, main_host, read_file, remove_file, run_command, write_file,
-}
-import ./studio { deliver, played, submit, take_in, with_studio }
+import server/scenarios { main_host, read_file, remove_file, run_command, write_file }
+import ./studio { deliver, played, status, submit, take_in, with_studio }
 import ./written_shots { grow_ball, write_ball }
 
 fn exists(path: Path) -> Bool { main_host().run_function(() => io.exists(path)) }
@@ -16,7 +14,7 @@ test "finals from an earlier version finish a shot, and make no new one" with sc
     deliver("out", " abc")
     expect take_in("ball", "out", 1) == "ball v2: imported 3 pictures, skipped 0\n"
     expect played("ball", 25) == "ABC" and not exists("farm/.importing")
-    expect run_command("status farm").stdout == """
+    expect status() == """
       SHOT     FRAMES  FINAL  ROUGH  WORK LEFT  DUE  STATE
       ball v2  ###       3/3      0         0s    -  finished
 
@@ -121,7 +119,7 @@ test "an import replaces a rough, and status leaves out a failing computer and a
       all done in 44s
 
       """
-    expect run_command("status farm") == CommandResult { exit_code: 0, stdout: shown }
+    expect status() == shown
 
     write_file("farm/shots/bad/shot.json", "\{")
     refused = run_command("submit farm bad s.txt --frames 1-2 --changed all")

@@ -2,7 +2,7 @@
 import server/scenarios { read_file, remove_file, set_disk_fault, wait }
 import ./computers { Speed }
 import ./signing_studio { Machine, all_three, final, gather, with_signing_studio }
-import ./studio { logged, set_computer, start_worker, submit }
+import ./studio { kill_worker, logged, set_computer, start_worker, submit }
 
 test "the first final is kept, and the frame's other renders are canceled" with scenarios {
   with_signing_studio(() => {
@@ -100,8 +100,7 @@ test "however they're set, those that are off get nothing, and a final stays unt
         :pass(seconds) => wait(1s * seconds)
         :restart => {
           expect logged(worker, "failed") == 0
-          worker.signal(:kill)
-          _ = worker.wait_for_exit(1s)
+          kill_worker(worker)
           worker = start_worker(all_three)
         }
       }

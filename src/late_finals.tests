@@ -4,7 +4,9 @@ import server/scenarios {
   becomes_true, main_host, read_file, remove_file, run_command, wait, write_file,
 }
 import ./pausing { pause_worker_at_each }
-import ./studio { deliver, logged, played, start_worker, submit, take_in, with_studio }
+import ./studio {
+  deliver, kill_worker, logged, played, start_worker, status, submit, take_in, with_studio,
+}
 
 fn final_file(frame: Int) -> Text { "farm/shots/walk/final/000{frame}.png" }
 
@@ -16,7 +18,7 @@ fn finish_walk(drawings: Str) {
 
 // Whether status counts a final for each frame.
 fn counted() -> List<Bool> {
-  strip = run_command("status farm").stdout.lines()[1].words().get(2) else panic("it has a row")
+  strip = status().lines()[1].words().get(2) else panic("it has a row")
   strip.bytes.map(mark => mark == '#')
 }
 
@@ -42,7 +44,7 @@ test "finals that come after their record count, unless their frames have been e
       write_file("farm/shots/ball/final/000{frame}.png", "picture {frame}\n")
     }
 
-    expect run_command("status farm").stdout == """
+    expect status() == """
       SHOT     FRAMES  FINAL  ROUGH  WORK LEFT  DUE  STATE
       ball v2  ###.      3/4      0        11s    -  unfinished
 
@@ -100,8 +102,7 @@ test "whatever happens while a final is away, it counts again unless it's been s
         :resubmit => submit("walk", drawings.utf8_lossy(), "--changed none")
         :pass(seconds) => wait(1s * seconds)
         :restart => {
-          worker.signal(:kill)
-          _ = worker.wait_for_exit(1s)
+          kill_worker(worker)
           worker = start_worker("")
         }
       }

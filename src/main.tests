@@ -1,5 +1,6 @@
 // These tests run the real main on a simulated machine.
 import server/scenarios { CommandResult, main_host, read_file, run_command, write_file }
+import ./studio { status }
 import ./written_shots { grow_ball, write_ball }
 
 fn with_tool(scene: fn()) {
@@ -23,7 +24,7 @@ test "each submission keeps its own copy of the scene" with scenarios {
 test "a deadline is counted from when the shot is submitted" with scenarios {
   with_tool(() => {
     expect submit_walk("--frames 1-9 --due 90s").exit_code == 0
-    expect run_command("status farm").stdout.contains("in 1m30s")
+    expect status().contains("in 1m30s")
   })
 }
 
@@ -108,7 +109,7 @@ test "a scene may be named --frames, and the last of another repeated option cou
   with_tool(() => {
     write_file("--frames", "first")
     expect run_command("submit farm walk --frames 1 --due 1h --due 90s -- --frames").exit_code == 0
-    expect run_command("status farm").stdout.contains("in 1m30s")
+    expect status().contains("in 1m30s")
   })
 }
 
@@ -129,7 +130,7 @@ test "no --frames is ignored: one is the shot's frames, and several are refused"
     submitted = submit_walk(options.join(" --fps 24 ") + " --changed all")
     if typed is [one] {
       expect submitted.exit_code == 0
-      expect run_command("status farm").stdout.contains(" 0/{one.more + 1} ")
+      expect status().contains(" 0/{one.more + 1} ")
     } else if typed.size > 1 {
       expect submitted.exit_code == 2 and submitted.stderr.contains("--frames")
       expect read_file("farm/shots/walk/shot.json") == before

@@ -1,13 +1,7 @@
 // Farms from before a record kept the rough times of its final pictures.
 import server/scenarios { CommandResult, read_file, run_command, write_file }
-import ./studio { set_computer, with_studio }
+import ./studio { set_computer, status, with_studio }
 import ./written_shots { write_blast, write_shot }
-
-fn status() -> Text {
-  shown = run_command("status farm")
-  expect shown.exit_code == 0
-  shown.stdout
-}
 
 test "a cheap final doesn't hide heavy frames from status, and every picture is kept"
     with scenarios {

@@ -94,6 +94,25 @@ pub fn start_worker(options: Str) -> HostProcess {
   start_command("work farm --renderer render {options}")
 }
 
+pub fn stop_worker(worker: HostProcess) {
+  worker.signal(:term)
+  _ = worker.wait_for_exit(10s)
+}
+
+pub fn kill_worker(worker: HostProcess) {
+  worker.signal(:kill)
+  _ = worker.wait_for_exit(1s)
+}
+
+// Returns what the command printed.
+pub fn status() -> Text {
+  shown = run_command("status farm")
+  expect shown.exit_code == 0
+  shown.stdout
+}
+
+pub fn is_finished() -> Bool { status().contains("  finished") }
+
 // What a player shows, with a letter for each frame: a capital for a final picture.
 pub fn played(name: Str, frame_rate: Int = 24) -> Text {
   list = read_file("farm/shots/{name}/play.ffconcat") else return ""

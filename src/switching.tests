@@ -1,8 +1,10 @@
 // Switching computers off and on while the real main works.
 import server/scenarios {
-  becomes_true, main_host, read_file, remove_file, run_command, set_disk_fault, wait, write_file,
+  becomes_true, main_host, read_file, remove_file, set_disk_fault, wait, write_file,
 }
-import ./studio { logged, played, set_computer, start_worker, submit, with_studio }
+import ./studio {
+  kill_worker, logged, played, set_computer, start_worker, status, stop_worker, submit, with_studio,
+}
 
 // The worker makes a computer's log as it starts a render there.
 fn has_started(computer: Str) -> Bool { read_file("farm/logs/{computer}.log") is not none }
@@ -32,8 +34,7 @@ test "a computer stays off after a restart, and one that the worker wasn't given
     submit("walk", "ab", "--frames 0-1 --due 1s")
     worker = start_worker("--on a --on b")
     wait(15s)
-    worker.signal(each(:term, :kill))
-    _ = worker.wait_for_exit(10s)
+    if each(true, false) { stop_worker(worker) } else { kill_worker(worker) }
     main_host().edit_disk(disk => disk.restart(0))
     _ = start_worker("--on a --on b")
     wait(4m)
@@ -53,8 +54,7 @@ test "no render starts while the settings can't be read, and those under way car
     wait(1m)
     expect played("walk") == "aa" and logged(worker, "no render can start") == 1
     if each(true, false) {
-      worker.signal(:term)
-      _ = worker.wait_for_exit(10s)
+      stop_worker(worker)
       worker = start_worker("--on a --on b")
       wait(1m)
     }
@@ -90,10 +90,7 @@ test "whatever the worker is doing, no render starts on a computer once it's bee
 
 // The lines of status that are about a computer.
 fn listed() -> List<Text> {
-  run_command("status farm").stdout
-    .lines()
-    .filter(line => line.contains(": speed"))
-    .map(line => copy line)
+  status().lines().filter(line => line.contains(": speed")).map(line => copy line)
 }
 
 test "status lists the last worker's computers, with their settings as of now" with scenarios {
@@ -104,8 +101,7 @@ test "status lists the last worker's computers, with their settings as of now" w
     worker = start_worker("--on off --on b")
     wait(15s)
     expect listed() == ["b: speed 100, on", "off: speed 100, failing"]
-    worker.signal(:term)
-    _ = worker.wait_for_exit(10s)
+    stop_worker(worker)
     for setting in ["b --speed 50", "off --off"] { _ = set_computer(setting) }
     expect listed() == ["b: speed 50, on", "off: speed 100, off"]
     _ = start_worker("")

@@ -1,6 +1,6 @@
 // Whether shots are finished in time, when the real main runs renders of many different lengths.
-import server/scenarios { becomes_true, run_command, wait }
-import ./studio { deliver, logged, set_computer, start_worker, submit, take_in }
+import server/scenarios { becomes_true, wait }
+import ./studio { deliver, logged, set_computer, start_worker, status, submit, take_in }
 import ./timed_studio { with_timed_studio }
 
 test "a shot with a light start and a heavy end meets its deadline" with scenarios {
@@ -70,7 +70,7 @@ test "a render is timed as if at 100, by the speed that it started with, and log
 
     // The rough took 5.94 s at 20, which is 1.188 s at 100, and 21 times that is left.
     expect logged(worker, "rough 1 on laptop took 5.94") == 1
-    expect run_command("status farm").stdout.contains("  25s  ")
+    expect status().contains("  25s  ")
   })
 }
 

@@ -3,7 +3,7 @@ import io
 import server/scenarios {
   becomes_true, consistently, main_host, read_file, remove_file, run_command, wait, write_file,
 }
-import ./studio { logged, played, start_worker, submit, with_studio }
+import ./studio { kill_worker, logged, played, start_worker, status, submit, with_studio }
 
 test "a shot goes from a sparse preview to finished" with scenarios {
   with_studio(() => {
@@ -163,8 +163,7 @@ test "a canceled render that carries on elsewhere can't write to a later one's f
     outdated = read_file("remote-output")
     submit("walk", "x", "--changed 0")
     if each(false, true) {
-      worker.signal(:kill)
-      _ = worker.wait_for_exit(1s)
+      kill_worker(worker)
       _ = start_worker("--on remote")
     }
 
@@ -273,7 +272,7 @@ test "status counts only the computers that work" with scenarios {
     _ = start_worker("--on a --on {each("b", "off")}")
     wait(15s)
     is_short = read_file("farm/logs/off.failed") is not none
-    expect run_command("status farm").stdout.contains("at risk") == is_short
+    expect status().contains("at risk") == is_short
   })
 }
 
