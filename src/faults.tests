@@ -8,16 +8,8 @@ import server/scenarios {
 }
 import ./pausing { pause_command_at_each, pause_worker_at_each }
 import ./studio {
-  is_finished, kill_worker, logged, played, start_worker, status, stop_worker, submit, with_studio,
-}
-
-// Leaves a finished shot of three frames, and no worker.
-fn finish_walk() {
-  submit("walk", "abc", "--frames 0-2")
-  worker = start_worker("--on a --on b --on c")
-  wait(2m)
-  stop_worker(worker)
-  expect played("walk") == "ABC"
+  finish_walk, is_finished, kill_worker, logged, played, start_worker, status, stop_worker, submit,
+  with_studio,
 }
 
 table Concurrent | arguments: Str {

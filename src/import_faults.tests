@@ -6,18 +6,15 @@ import server/scenarios {
 }
 import ./pausing { pause_command_at_each }
 import ./studio {
-  deliver, logged, played, set_computer, start_worker, status, stop_worker, submit, take_in,
-  with_studio,
+  deliver, logged, played, set_computer, start_worker, status, submit, take_in, with_studio,
+  work_on_walk,
 }
 
 const import_out = "import farm walk out --version 1"
 
 // Leaves a shot of three rough frames, no worker, and finals of the first two in out/.
 fn preview_walk() {
-  submit("walk", "abc", "--frames 0-2")
-  worker = start_worker("--on a --on b --on c")
-  wait(15s)
-  stop_worker(worker)
+  work_on_walk(15s)
   expect played("walk") == "abc"
   deliver("out", "ab")
 }

@@ -10,7 +10,8 @@ import ./studio {
 
 fn final_file(frame: Int) -> Text { "farm/shots/walk/final/000{frame}.png" }
 
-fn finish_walk(drawings: Str) {
+// Leaves a shot whose finals were all imported.
+fn import_walk(drawings: Str) {
   submit("walk", drawings, "--frames 0-{drawings.size - 1}")
   deliver("out", drawings)
   _ = take_in("walk", "out", 1)
@@ -74,7 +75,7 @@ test "whatever happens while a final is away, it counts again unless it's been s
 ) with scenarios {
   set_time_limit(120s)
   with_studio(() => {
-    finish_walk("aa")
+    import_walk("aa")
     var drawings = copy "aa".bytes, away = Map<Int, Text>(), back = Map<Int, Text>()
     var outdated = Set<Int>(), worker = start_worker("")
     for number, step in [Step.take_away(0)] + steps + [Step.bring_back(0)] {
@@ -135,7 +136,7 @@ test "whatever the worker is doing when a final arrives, it's kept and noticed w
   set_time_limit(120s)
   run_as_written()
   with_studio(() => {
-    finish_walk("a")
+    import_walk("a")
     remove_file(final_file(0))
 
     (worker, paused) = pause_worker_at_each(_ => write_file(final_file(0), "x final"))
@@ -148,7 +149,7 @@ test "whatever the worker is doing when a final arrives, it's kept and noticed w
 test "a final that comes just after the worker has looked is noticed within a minute"
     with scenarios {
   with_studio(() => {
-    finish_walk("a")
+    import_walk("a")
     remove_file(final_file(0))
     worker = start_worker("--on slow")
     wait(100ms * each(1..=12))
@@ -161,7 +162,7 @@ test "a final that comes just after the worker has looked is noticed within a mi
 test "a final that has come isn't rendered over and over until the worker next looks"
     with scenarios {
   with_studio(() => {
-    finish_walk("a")
+    import_walk("a")
     remove_file(final_file(0))
     worker = start_worker("")
     wait(5s)

@@ -21,4 +21,11 @@ pub fn render(edit target: Shot, numbers: [Frame], quality: Quality, took: Durat
   }
 }
 
+// A shot whose finals, from frame 1, are all that's left.
+pub fn previewed(last: Frame, due: Moment? = none, rough_took: Duration = 1s) -> Shot {
+  var made = Shot.new(2, details(range(1, last), due))
+  for frame in 1..=last { render(edit made, [frame], :rough, rough_took) }
+  made
+}
+
 pub fn at_100(computers: Int) -> Capacity { Capacity { total: computers * 100, fastest: 100 } }

@@ -1,6 +1,5 @@
 import ./computers { Change }
-import ./frames { Frame }
-import ./samples { at_100, details, new_shot, range, render }
+import ./samples { at_100, details, new_shot, previewed, range, render }
 
 const now = Moment.from_seconds(1_800_000_000)
 const steady = MonotonicTime.distant_past()
@@ -192,26 +191,22 @@ test "a hold covers all of the shot's failed renders, and none that are untried"
   expect plan.next("a", after: 6m) == "walk v1 rough 1"
 }
 
-// A shot of two frames, whose finals are all that's left.
-fn with_finals_left(work: Duration, due_in: Duration) -> Shot {
-  var made = Shot.new(3, details(range(1, 2), now + due_in))
-  render(edit made, [1, 2], :rough, work / 20)
-  made
-}
+// A shot of two frames, whose finals are all that's left, and are guessed to take `work`.
+fn due_shot(work: Duration, due_in: Duration) -> Shot { previewed(2, now + due_in, work / 20) }
 
 test "a shot that's passed over gets the computers that the smaller one has no work for" {
   var plan = Schedule.new(["a", "b", "c"])
   plan.track("walk", new_shot(1, 9))
-  plan.track("big", with_finals_left(10h, 1h))
-  plan.track("small", with_finals_left(1h, 2h))
+  plan.track("big", due_shot(10h, 1h))
+  plan.track("small", due_shot(1h, 2h))
   expect plan.next("a") == "small v1 final 1" and plan.next("b") == "small v1 final 2"
   expect plan.next("c") == "big v1 final 1"
 }
 
 test "a shot isn't passed over for one whose retries are held back" {
-  var plan = Schedule.new(["a"]), small = with_finals_left(1h, 2h)
+  var plan = Schedule.new(["a"]), small = due_shot(1h, 2h)
   render(edit small, [2], :final, 30m)
-  plan.track("big", with_finals_left(10h, 1h))
+  plan.track("big", due_shot(10h, 1h))
   plan.track("small", small)
   for minutes in [0, 2] {
     expect plan.next("a", after: 1m * minutes) == "small v1 final 1"
@@ -223,8 +218,8 @@ test "a shot isn't passed over for one whose retries are held back" {
 
 test "a computer that isn't counted on doesn't keep a shot in reach" {
   var plan = Schedule.new(["off", "b"])
-  plan.track("big", with_finals_left(3h, 2h))
-  plan.track("small", with_finals_left(1h, 3h))
+  plan.track("big", due_shot(3h, 2h))
+  plan.track("small", due_shot(1h, 3h))
   for name in ["big", "small"] {
     expect plan.next("off") == "{name} v1 final 1"
     plan.release("off", :failed(0s), steady)
@@ -270,13 +265,6 @@ test "deadlines count on the speeds of the computers that are on and working, or
   expect plan.capacity() == Capacity { total: 20, fastest: 20 }
   plan.set("laptop", Change { is_on: false })
   expect plan.capacity() == at_100(1)
-}
-
-// A shot whose finals, from frame 1, are all that's left.
-fn previewed(last: Frame, due: Moment? = none) -> Shot {
-  var made = Shot.new(2, details(range(1, last), due))
-  for frame in 1..=last { render(edit made, [frame], :rough) }
-  made
 }
 
 // Each computer is named for its speed.
@@ -356,9 +344,9 @@ test "joining goes before a held retry, in its shot or another, but after one th
 }
 
 test "a shot that's out of reach is passed over for a join in a smaller one at risk" {
-  var plan = with_speeds([10, 100]), small = with_finals_left(1h, 2h)
+  var plan = with_speeds([10, 100]), small = due_shot(1h, 2h)
   render(edit small, [2], :final, 30m)
-  plan.track("big", with_finals_left(10h, 1h))
+  plan.track("big", due_shot(10h, 1h))
   plan.track("small", small)
   expect plan.next("10") == "small v1 final 1" and plan.next("100") == "small v1 final 1"
 }

@@ -1,5 +1,5 @@
 import ./computers { Setting, Speed }
-import ./samples { at_100, details, new_shot, range, render }
+import ./samples { at_100, details, new_shot, previewed, range, render }
 
 const now = Moment.from_seconds(1_800_000_000)
 
@@ -44,12 +44,11 @@ fn computer(name: Str, speed: Speed, is_on: Bool = true, is_failing: Bool = fals
 }
 
 // Each shot has finals of 10 m left, as many as it's given.
-fn with_finals_left(counts: [Length]) -> Map<Text, Shot> {
+fn unfinished_shots(counts: [Length]) -> Map<Text, Shot> {
   var shots = Map<Text, Shot>()
   for at, count in counts {
-    var made = new_shot(0, count)
-    for frame in 0..=count { render(edit made, [frame], :rough, 1m) }
-    render(edit made, [0], :final, 10m)
+    var made = previewed(count + 1, rough_took: 1m)
+    render(edit made, [count + 1], :final, 10m)
     shots["shot {at}"] = made
   }
 
@@ -64,7 +63,7 @@ test "computers are listed by name, and only those that are counted on share the
     computer("laptop", 50),
   ]
 
-  expect list_of(computers, with_finals_left([20, 5])) == """
+  expect list_of(computers, unfinished_shots([20, 5])) == """
     laptop: speed 50, on
     old: speed 900, failing
     spare: speed 900, off
@@ -73,11 +72,11 @@ test "computers are listed by name, and only those that are counted on share the
     """
 
   // The last render can't be shared.
-  expect list_of(computers, with_finals_left([1])).ends_with("all done in 6m40s")
+  expect list_of(computers, unfinished_shots([1])).ends_with("all done in 6m40s")
 }
 
 test "the time is unknown with an untimed shot or no computer, and left out when all is done" {
-  var shots = with_finals_left([1])
+  var shots = unfinished_shots([1])
   for idle in [computer("a", 100, is_on: false), computer("a", 100, is_failing: true)] {
     expect list_of([idle], shots).ends_with("\nall done in unknown time")
   }

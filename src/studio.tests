@@ -5,7 +5,7 @@
 import io
 import sockets
 import tasks
-import server/scenarios { HostProcess, read_file, run_command, start_command, write_file }
+import server/scenarios { HostProcess, read_file, run_command, start_command, wait, write_file }
 import ./main
 import ./shot { Quality }
 
@@ -138,3 +138,16 @@ pub fn played(name: Str, frame_rate: Int = 24) -> Text {
 }
 
 pub fn logged(worker: HostProcess, words: Str) -> Int { worker.stderr().count(words) }
+
+// Leaves a shot of three frames, which three computers have worked on for this long, and no worker.
+pub fn work_on_walk(length: Duration) {
+  submit("walk", "abc", "--frames 0-2")
+  worker = start_worker("--on a --on b --on c")
+  wait(length)
+  stop_worker(worker)
+}
+
+pub fn finish_walk() {
+  work_on_walk(2m)
+  expect played("walk") == "ABC"
+}
