@@ -1,17 +1,7 @@
 #!/bin/sh
 # Switches and joins real renders, with the built program, $PROGRAM. It runs in an empty folder.
 set -eu
-
-# wait_for TEST...: waits up to a minute for the test to pass.
-wait_for() {
-  for _ in $(seq 600); do
-    if "$@"; then return; fi
-    sleep 0.1
-  done
-  echo "still not true: $*"
-  cat log
-  exit 1
-}
+. "$(dirname "$0")/helpers.sh"
 
 # A picture is its computer's name. The laptop's finals hang, and exit with 1 when they're stopped.
 cat > render <<'END'

@@ -1,17 +1,7 @@
 #!/bin/sh
 # Imports real files with the built program, $PROGRAM. It runs in an empty folder.
 set -eu
-
-# wait_for TEST...: waits up to a minute for the test to pass.
-wait_for() {
-  for _ in $(seq 600); do
-    if "$@"; then return; fi
-    sleep 0.1
-  done
-  echo "still not true: $*"
-  cat log
-  exit 1
-}
+. "$(dirname "$0")/helpers.sh"
 
 # Every render hangs, and exits with 1 when it's stopped.
 cat > render <<'END'

@@ -2,17 +2,7 @@
 # Tests the built program, $PROGRAM, with real files, processes and signals. It runs in an empty
 # folder.
 set -eu
-
-# wait_for TEST...: waits up to a minute for the test to pass.
-wait_for() {
-  for _ in $(seq 600); do
-    if "$@"; then return; fi
-    sleep 0.1
-  done
-  echo "still not true: $*"
-  cat log
-  exit 1
-}
+. "$(dirname "$0")/helpers.sh"
 
 # A picture is a copy of its scene. A scene that says "stuck" hangs in a child of the script.
 cat > render <<'END'
