@@ -76,14 +76,14 @@ test "a late shot is at risk until it's finished, but not while it's paused" {
 }
 
 test "a frame that fails on one computer goes to the next, and the first isn't counted on" {
-  var plan = Schedule.new(["off", "b", "c"])
+  var plan = Schedule.new(["down", "b", "c"])
   plan.track("walk", new_shot(1, 9))
-  expect plan.next("off") == "walk v1 rough 1" and plan.capacity() == at_100(3)
-  plan.release("off", :failed(0s), steady)
-  expect plan.next("off") == "nothing" and plan.capacity() == at_100(2)
+  expect plan.next("down") == "walk v1 rough 1" and plan.capacity() == at_100(3)
+  plan.release("down", :failed(0s), steady)
+  expect plan.next("down") == "nothing" and plan.capacity() == at_100(2)
   expect plan.next("b") == "walk v1 rough 1"
-  expect plan.next("off", after: 1s) == "walk v1 rough 9"
-  plan.release("off", :succeeded, steady + 2s)
+  expect plan.next("down", after: 1s) == "walk v1 rough 9"
+  plan.release("down", :succeeded, steady + 2s)
   expect plan.capacity() == at_100(3)
 }
 
@@ -101,11 +101,11 @@ test "a broken shot doesn't keep a computer from the others, and a new version i
 }
 
 test "a computer is counted on until it fails at every unfinished shot" {
-  var plan = Schedule.new(["off", "b"])
+  var plan = Schedule.new(["down", "b"])
   for name in ["jump", "run", "walk"] { plan.track(name, new_shot(1, 9)) }
   for name in ["jump", "run", "walk"] {
-    expect plan.capacity() == at_100(2) and plan.next("off") == "{name} v1 rough 1"
-    plan.release("off", :failed(0s), steady)
+    expect plan.capacity() == at_100(2) and plan.next("down") == "{name} v1 rough 1"
+    plan.release("down", :failed(0s), steady)
   }
 
   expect plan.capacity() == at_100(1)
@@ -217,12 +217,12 @@ test "a shot isn't passed over for one whose retries are held back" {
 }
 
 test "a computer that isn't counted on doesn't keep a shot in reach" {
-  var plan = Schedule.new(["off", "b"])
+  var plan = Schedule.new(["down", "b"])
   plan.track("big", due_shot(3h, 2h))
   plan.track("small", due_shot(1h, 3h))
   for name in ["big", "small"] {
-    expect plan.next("off") == "{name} v1 final 1"
-    plan.release("off", :failed(0s), steady)
+    expect plan.next("down") == "{name} v1 final 1"
+    plan.release("down", :failed(0s), steady)
   }
 
   expect plan.next("b") == "small v1 final 1"

@@ -1,8 +1,8 @@
 // What one computer does about its failures on one version of a shot.
 //
 // A failure may be the computer's fault, the scene's or one frame's, and there's no telling which.
-// Keeping count for each computer and shot means that a computer that's off holds up no frames, and
-// a broken scene holds up no computers.
+// Keeping count for each computer and shot means that a computer that's down holds up no frames,
+// and a broken scene holds up no computers.
 import ./passes { Task }
 import ./shot { Shot }
 

@@ -39,12 +39,12 @@ pub fn with_renderer(render: concurrent fn(Order) -> u8 fails io.Error, scene: f
 }
 
 // A rough render takes 10 s, and a final one 100 s. The computer "slow" takes a hundred times as
-// long, and "off" always fails. So does a frame drawn as !, and one drawn as ? writes no picture.
+// long, and "down" always fails. So does a frame drawn as !, and one drawn as ? writes no picture.
 // One drawn as _ leaves an empty file. % fails halfway through its picture, and * is killed there.
 // The computer "remote" notes where it's to write, and then hangs and ignores SIGTERM.
 fn fake_renderer(order: Order) -> u8 {
   drawing = order.drawing()
-  if order.computer == "off" or drawing == "!" { return io.report(3, "no luck") }
+  if order.computer == "down" or drawing == "!" { return io.report(3, "no luck") }
   if drawing == "?" { return 0 }
   if order.computer == "remote" {
     io.save("remote-output", "{order.output}")

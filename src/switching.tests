@@ -98,12 +98,12 @@ test "status lists the last worker's computers, with their settings as of now" w
     _ = set_computer("other --speed 300")
     submit("walk", "abcdefghi", "--frames 0-8")
     expect listed() == ["other: speed 300, on"]
-    worker = start_worker("--on off --on b")
+    worker = start_worker("--on down --on b")
     wait(15s)
-    expect listed() == ["b: speed 100, on", "off: speed 100, failing"]
+    expect listed() == ["b: speed 100, on", "down: speed 100, failing"]
     stop_worker(worker)
-    for setting in ["b --speed 50", "off --off"] { _ = set_computer(setting) }
-    expect listed() == ["b: speed 50, on", "off: speed 100, off"]
+    for setting in ["b --speed 50", "down --off"] { _ = set_computer(setting) }
+    expect listed() == ["b: speed 50, on", "down: speed 100, off"]
     _ = start_worker("")
     wait(1s)
     expect listed() == ["local: speed 100, on"]

@@ -118,14 +118,14 @@ test "removing a shot cancels its render, and the computer goes on to the next" 
   })
 }
 
-test "a computer that's off and a broken frame hold up nothing else" with scenarios {
+test "a computer that's down and a broken frame hold up nothing else" with scenarios {
   with_studio(() => {
     submit("walk", "!b?", "--frames 0-2")
-    worker = start_worker("--on off --on b")
+    worker = start_worker("--on down --on b")
     wait(3m)
     expect played("walk") == "BBB" and logged(worker, "finished") == 0
     expect logged(worker, "it wrote no picture") > 0
-    expect read_file("farm/logs/off.failed") == "no luck\n"
+    expect read_file("farm/logs/down.failed") == "no luck\n"
     submit("walk", "abc", "--changed 0,2")
     wait(4m)
     expect played("walk") == "ABC"
@@ -269,9 +269,9 @@ fn unpack(kind: Unpacked, folder: Path) {
 test "status counts only the computers that work" with scenarios {
   with_studio(() => {
     submit("walk", "abcdefghi", "--frames 0-8 --due 16m")
-    _ = start_worker("--on a --on {each("b", "off")}")
+    _ = start_worker("--on a --on {each("b", "down")}")
     wait(15s)
-    is_short = read_file("farm/logs/off.failed") is not none
+    is_short = read_file("farm/logs/down.failed") is not none
     expect status().contains("at risk") == is_short
   })
 }
