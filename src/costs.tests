@@ -180,7 +180,7 @@ fn Model.discard(edit self, frame: Int) {
 type Step =
   | rough(InShot, Weight)
   | final(InShot, Weight)
-  | take_in(InShot, InShot)
+  | import_finals(InShot, InShot)
   | change(InShot, InShot)
   | lose(InShot)
 
@@ -199,7 +199,7 @@ test "matches a model of what each render costs, even from a saved record" (step
         model.latest_final = F64(seconds)
         model.latest_ratio = around(model.roughs, frame).map(rough => F64(seconds) / rough)
       }
-      :take_in(a, b) => for frame in min(a, b)..=max(a, b) {
+      :import_finals(a, b) => for frame in min(a, b)..=max(a, b) {
         if walk.lacks(frame, :final) {
           render(edit walk, [frame], :final, none)
           model.imported.add(frame)

@@ -16,8 +16,8 @@ import json
 import ./computers {
   Capacity, Change, Computer, Roster, Setting, Settings, one_computer, standard_speed,
 }
-import ./delivery { Found, Refusal }
 import ./frames { Frame }
+import ./imports { Found }
 import ./playlist { picture_name }
 import ./queue { Place }
 import ./shot { Job, Picture, Quality, Shot, Version }
@@ -404,11 +404,11 @@ pub fn Farm.import_finals(self, name: Str, folder: Path, version: Version) -> Ta
   claim before io.copy_file(_, _) { Farm.lock never called }
 
   // This comes before any lock, since the farm may not exist either.
-  if not is_name(name) or @record(name) is none { fail Refusal.unknown_shot(name) }
-  if @is_written_by_import(name, folder) { fail Refusal.farm_folder }
-  seen = @look(name) else fail Refusal.unknown_shot(name)
-  if version > seen.version { fail Refusal.unknown_version(seen.version) }
-  pictures = delivery.pictures_in(io.list(folder))
+  if not is_name(name) or @record(name) is none { fail imports.Refusal.unknown_shot(name) }
+  if @is_written_by_import(name, folder) { fail imports.Refusal.farm_folder }
+  seen = @look(name) else fail imports.Refusal.unknown_shot(name)
+  if version > seen.version { fail imports.Refusal.unknown_version(seen.version) }
+  pictures = imports.pictures_in(io.list(folder))
 
   // Imports take turns, since they share the folder of copies.
   _turn = io.lock("{@top}/import.lock")
@@ -483,7 +483,7 @@ fn Farm.add_copies(self, name: Str, jobs: [Job]) -> (Version, Int) {
   claim if succeeds { Farm.store returned _ }
 
   _lock = @lock()
-  var latest = @load(name) else fail Refusal.unknown_shot(name)
+  var latest = @load(name) else fail imports.Refusal.unknown_shot(name)
   added = add_finals(edit latest, jobs)
   folder = @picture_folder(name, :final)
   make_subfolder(folder)

@@ -6,8 +6,8 @@ import server/scenarios {
 }
 import ./pausing { pause_command_at_each }
 import ./studio {
-  deliver, logged, played, set_computer, start_worker, status, submit, take_in, with_studio,
-  work_on_walk,
+  import_finals, logged, played, set_computer, start_worker, status, submit, with_studio,
+  work_on_walk, write_finals,
 }
 
 const import_out = "import farm walk out --version 1"
@@ -16,7 +16,7 @@ const import_out = "import farm walk out --version 1"
 fn preview_walk() {
   work_on_walk(15s)
   expect played("walk") == "abc"
-  deliver("out", "ab")
+  write_finals("out", "ab")
 }
 
 test "an import cancels all of its frame's renders within a second, which is no failure"
@@ -28,8 +28,8 @@ test "an import cancels all of its frame's renders within a second, which is no 
 
     // At first a has the rough and b the final, and then a joins b.
     wait(each(5s, 20s) + 250ms * each(0..4))
-    deliver("out", "x")
-    expect take_in("walk", "out", 1) == "walk v1: imported 1 picture, skipped 0\n"
+    write_finals("out", "x")
+    expect import_finals("walk", "out", 1) == "walk v1: imported 1 picture, skipped 0\n"
     expect becomes_true(1.1s, () => logged(worker, "canceled") == 2)
     wait(3m)
     expect played("walk") == "X" and logged(worker, "walk v1: finished") == 1
@@ -43,8 +43,8 @@ test "other renders carry on, and an imported frame is rendered only once it's e
     submit("walk", "ab", "--frames 0-1")
     worker = start_worker("")
     wait(5s)
-    deliver("out", " x")
-    _ = take_in("walk", "out", 1)
+    write_finals("out", " x")
+    _ = import_finals("walk", "out", 1)
     wait(3m)
     expect played("walk") == "AX" and logged(worker, "canceled") + logged(worker, " 1 on") == 0
     submit("walk", "ac", "--changed 1")
@@ -58,7 +58,7 @@ test "the worker and submissions carry on during a slow import, and what they do
   with_studio(() => {
     submit("walk", "abc", "--frames 0-2")
     _ = start_worker("")
-    deliver("out", "xyz")
+    write_finals("out", "xyz")
     wait(1s)
 
     // The import stops once it has read the shot and the folder, at what a killed one left.
@@ -85,7 +85,7 @@ test "an import and another command act as if one ran after the other" (rival: R
   set_time_limit(120s)
   with_studio(() => {
     preview_walk()
-    deliver("more", " yz")
+    write_finals("more", " yz")
     (first, second) = each((import_out, rival.arguments), (rival.arguments, import_out))
     check_concurrent(first, second, reads: ["status farm"])
   })
@@ -112,7 +112,7 @@ test "whatever fails, no part of a picture is in the shot, and the folder is as 
 
     expect played("walk") is "abc" | "ABc"
     if status().contains("2/3") { expect played("walk") == "ABc" }
-    _ = take_in("walk", "out", 1)
+    _ = import_finals("walk", "out", 1)
     expect played("walk") == "ABc"
   })
 }
@@ -154,7 +154,7 @@ test "whatever an import is doing, it brings back nothing of a removed shot" wit
   run_as_written()
   with_studio(() => {
     submit("walk", "ab", "--frames 0-1")
-    deliver("out", "ab")
+    write_finals("out", "ab")
     _ = interrupt_import(() => main_host().run_function(() => io.remove_tree("farm/shots/walk")))
     expect not main_host().run_function(() => io.exists("farm/shots/walk"))
   })
@@ -164,7 +164,7 @@ test "a shot that's submitted anew during an import gets none of its namesake's 
     with scenarios {
   with_studio(() => {
     submit("walk", "ab", "--frames 0-1")
-    deliver("out", "ab")
+    write_finals("out", "ab")
     set_disk_fault(:stalled("out"))
     importer = start_command(import_out)
     wait(1s)

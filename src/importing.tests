@@ -2,7 +2,7 @@
 import file_details
 import io
 import server/scenarios { main_host, read_file, remove_file, run_command, write_file }
-import ./studio { deliver, played, status, submit, take_in, with_studio }
+import ./studio { import_finals, played, status, submit, with_studio, write_finals }
 import ./written_shots { grow_ball, write_ball }
 
 fn exists(path: Path) -> Bool { main_host().run_function(() => io.exists(path)) }
@@ -11,16 +11,16 @@ test "finals from an earlier version finish a shot, and make no new one" with sc
   with_studio(() => {
     submit("ball", " abc", "--frames 1-3")
     submit("ball", " abc", "--changed none --fps 25")
-    deliver("out", " abc")
-    expect take_in("ball", "out", 1) == "ball v2: imported 3 pictures, skipped 0\n"
+    write_finals("out", " abc")
+    expect import_finals("ball", "out", 1) == "ball v2: imported 3 pictures, skipped 0\n"
     expect played("ball", 25) == "ABC" and not exists("farm/.importing")
     expect status() == """
       SHOT     FRAMES  FINAL  ROUGH  WORK LEFT  DUE  STATE
       ball v2  ###       3/3      0         0s    -  finished
 
       """
-    deliver("out", " xyz")
-    expect take_in("ball", "out", 2) == "ball v2: imported 0 pictures, skipped 3\n"
+    write_finals("out", " xyz")
+    expect import_finals("ball", "out", 2) == "ball v2: imported 0 pictures, skipped 3\n"
     expect played("ball", 25) == "ABC"
   })
 }
@@ -30,10 +30,10 @@ test "a picture is skipped if its frame has been edited since its version" with 
     submit("walk", "abc", "--frames 0-2")
     submit("walk", "xbc", "--changed 0")
     submit("walk", "xyc", "--changed 1")
-    deliver("first", "abc")
-    deliver("second", "xbc")
-    expect take_in("walk", "first", 1) == "walk v3: imported 1 picture, skipped 2\n"
-    expect take_in("walk", "second", 2) == "walk v3: imported 1 picture, skipped 2\n"
+    write_finals("first", "abc")
+    write_finals("second", "xbc")
+    expect import_finals("walk", "first", 1) == "walk v3: imported 1 picture, skipped 2\n"
+    expect import_finals("walk", "second", 2) == "walk v3: imported 1 picture, skipped 2\n"
     expect played("walk") == "XXC" and read_file("farm/shots/walk/final/0001.png") is none
   })
 }
@@ -42,10 +42,10 @@ test "the folder and the shot don't affect each other" with scenarios {
   with_studio(() => {
     submit("walk", "ab", "--frames 0-1")
     folder = each("out", "farm/shots/walk/out")
-    deliver(folder, "ab")
+    write_finals(folder, "ab")
     path = Path.inside(".", folder) else panic("it's a plain path")
     before = main_host().run_function(() => io.list(path))
-    _ = take_in("walk", folder, 1)
+    _ = import_finals("walk", folder, 1)
     expect main_host().run_function(() => io.list(path)) == before
     main_host().run_function(() => io.open_to_write("{path}/take.0.png").write_at(0, "x"))
     remove_file("{folder}/take.1.png")
@@ -60,7 +60,7 @@ test "a Mac's hidden files are neither imported nor counted" with scenarios {
     submit("ball", " ab", "--frames 1-2")
     write_file("usb/0001.png", "a final")
     for file in ["._0001.png", "._0002.png"] { write_file("usb/{file}", "junk") }
-    expect take_in("ball", "usb", 1) == "ball v1: imported 1 picture, skipped 0\n"
+    expect import_finals("ball", "usb", 1) == "ball v1: imported 1 picture, skipped 0\n"
     expect played("ball") == "AA"
   })
 }
@@ -85,7 +85,7 @@ table Mistake   | arguments: Str                                | exit_code: Int
 test "a mistaken import is explained, and imports nothing" (mistake: Mistake) with scenarios {
   with_studio(() => {
     submit("walk", "ab", "--frames 0-1")
-    for folder in ["out", "private"] { deliver(folder, "ab") }
+    for folder in ["out", "private"] { write_finals(folder, "ab") }
     for folder in ["rough", "final"] { write_file("farm/shots/walk/{folder}/0001.png", "mine") }
     main_host().edit_disk(disk => disk.denied = ["private"])
     main_host().run_function(() => file_details.chmod("out/take.1.png", 0))
@@ -105,7 +105,7 @@ test "an import replaces a rough, and status leaves out a failing computer and a
     write_ball()
     grow_ball()
     for frame in 1..=3 { write_file("cloud/{frame}.png", "bought\n") }
-    expect take_in("ball", "cloud", 1) == "ball v2: imported 1 picture, skipped 2\n"
+    expect import_finals("ball", "cloud", 1) == "ball v2: imported 1 picture, skipped 2\n"
     own = run_command("import farm ball farm/shots/ball/final --version 2")
     expect own.exit_code == 2 and own.stdout == "" and own.stderr.contains("writes")
 

@@ -5,7 +5,8 @@ import server/scenarios {
 }
 import ./pausing { pause_worker_at_each }
 import ./studio {
-  deliver, kill_worker, logged, played, start_worker, status, submit, take_in, with_studio,
+  import_finals, kill_worker, logged, played, start_worker, status, submit, with_studio,
+  write_finals,
 }
 
 fn final_file(frame: Int) -> Text { "farm/shots/walk/final/000{frame}.png" }
@@ -13,8 +14,8 @@ fn final_file(frame: Int) -> Text { "farm/shots/walk/final/000{frame}.png" }
 // Leaves a shot whose finals were all imported.
 fn import_walk(drawings: Str) {
   submit("walk", drawings, "--frames 0-{drawings.size - 1}")
-  deliver("out", drawings)
-  _ = take_in("walk", "out", 1)
+  write_finals("out", drawings)
+  _ = import_finals("walk", "out", 1)
 }
 
 // Whether status counts a final for each frame.

@@ -7,11 +7,11 @@ import cli
 import io
 import sockets
 import ./computers { Change, Computer, Speed, capacity_of, one_computer }
-import ./delivery
 import ./farm { Farm, Name }
 import ./frames { Range }
+import ./imports
 import ./shot { FrameRate, Shot, Version }
-import ./submission { Changed, Due, Refusal, Submission }
+import ./submission { Changed, Due, Submission }
 import ./renderer
 import ./status
 import ./worker
@@ -19,11 +19,16 @@ import ./worker
 // Renders animation shots from sparse previews to full quality, and keeps every frame that an edit
 // didn't touch.
 type Command =
-  | submit(farm: cli.File, shot: Name, scene: cli.File, Submit)  // hand in a version of a shot
-  | take_in(farm: cli.File, shot: Text, folder: cli.File, Import)  // copy in finals made elsewhere
-  | work(farm: cli.File, Work)  // render the shots, until it's stopped
-  | computer(farm: cli.File, name: Name, Adjust)  // set a computer's speed, or switch it on or off
-  | status(farm: cli.File)  // show each shot's progress, and the computers
+  // hand in a version of a shot
+  | submit(farm: cli.File, shot: Name, scene: cli.File, Submit)
+  // copy in finals made elsewhere
+  | import_finals(farm: cli.File, shot: Text, folder: cli.File, Import)
+  // render the shots, until it's stopped
+  | work(farm: cli.File, Work)
+  // set a computer's speed, or switch it on or off
+  | computer(farm: cli.File, name: Name, Adjust)
+  // show each shot's progress, and the computers
+  | status(farm: cli.File)
 
 data Submit {
   frames: Range?,       // the shot's frames, as in 1-120, which a new shot needs
@@ -50,7 +55,7 @@ data Adjust {
 
 type Timeout = Duration where it > 0s, "has to be more than 0s"
 
-Command is cli.Cli { take_in as "import" }
+Command is cli.Cli { import_finals as "import" }
 Import is cli.Cli { version as "--version N" }
 
 Work is cli.Cli {
@@ -115,7 +120,7 @@ fn submit(top: Path, name: Name, scene: cli.File, options: Submit) -> u8 {
 
   submitted = options.submission(scene) catch e { return cli.report(e) }
   receipt = Farm.at(top).submit(name, scene.path(), submitted) catch e {
-    return io.report(if e is Refusal(_) { 2 } else { 1 }, "roughly: {e}")
+    return io.report(if e is submission.Refusal(_) { 2 } else { 1 }, "roughly: {e}")
   }
 
   kept = receipt.kept.with_noun("picture", "pictures")
@@ -123,13 +128,13 @@ fn submit(top: Path, name: Name, scene: cli.File, options: Submit) -> u8 {
   0
 }
 
-fn import_finals(into: Farm, name: Str, folder: Path, options: Import) -> u8 {
+fn import_finals(farm: Farm, name: Str, folder: Path, options: Import) -> u8 {
   claim before Farm.import_finals(_, shot_name, _, version) {
     shot_name == name and version == options.version
   }
 
-  tally = into.import_finals(name, folder, options.version) catch e {
-    return io.report(if e is delivery.Refusal(_) { 2 } else { 1 }, "roughly: {e}")
+  tally = farm.import_finals(name, folder, options.version) catch e {
+    return io.report(if e is imports.Refusal(_) { 2 } else { 1 }, "roughly: {e}")
   }
 
   imported = tally.imported.with_noun("picture", "pictures")
@@ -192,7 +197,7 @@ fn main() -> u8 {
   command = cli.read<Command>("roughly") catch e { return cli.report(e) }
   match command {
     :submit(top, name, scene, options) => submit(top.path(), name, scene, options)
-    :take_in(top, name, folder, options) => {
+    :import_finals(top, name, folder, options) => {
       import_finals(Farm.at(top.path()), name, folder.path(), options)
     }
     :work(top, options) => work(top.path(), options)

@@ -23,7 +23,7 @@ test "a cheap final doesn't hide heavy frames from status, and every picture is 
   })
 }
 
-test "an older farm takes in finals, and estimates pass over them" with scenarios {
+test "an older farm imports finals, and estimates pass over them" with scenarios {
   with_studio(() => {
     write_blast()
     for file in ["0002.png", "0004.png", "take.4.png"] { write_file("twice/{file}", "one\n") }

@@ -70,14 +70,14 @@ pub fn submit(name: Str, drawings: Str, options: Str) {
 }
 
 // Writes a final for each drawing, as if it had been rendered elsewhere. A space has none.
-pub fn deliver(folder: Str, drawings: Str) {
+pub fn write_finals(folder: Str, drawings: Str) {
   for frame, drawing in drawings.char_list() {
     if drawing != ' ' { write_file("{folder}/take.{frame}.png", "{drawing} final") }
   }
 }
 
 // Returns what the command printed.
-pub fn take_in(name: Str, folder: Str, version: Int) -> Text {
+pub fn import_finals(name: Str, folder: Str, version: Int) -> Text {
   imported = run_command("import farm {name} {folder} --version {version}")
   expect imported.exit_code == 0
   imported.stdout

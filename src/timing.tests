@@ -1,6 +1,6 @@
 // Whether shots are finished in time, when the real main runs renders of many different lengths.
 import server/scenarios { becomes_true, wait }
-import ./studio { deliver, logged, set_computer, start_worker, status, submit, take_in }
+import ./studio { import_finals, logged, set_computer, start_worker, status, submit, write_finals }
 import ./timed_studio { with_timed_studio }
 
 test "a shot with a light start and a heavy end meets its deadline" with scenarios {
@@ -110,8 +110,8 @@ test "a shot whose odd frames were imported meets its deadline" with scenarios {
   with_timed_studio(() => {
     submit("long", "1000 ".repeat(2400), "--frames 1-2400")
     submit("ball", "1000 ".repeat(16), "--frames 1-16 --due 25s")
-    deliver("cloud", " a".repeat(8))
-    _ = take_in("ball", "cloud", 1)
+    write_finals("cloud", " a".repeat(8))
+    _ = import_finals("ball", "cloud", 1)
     worker = start_worker("")
     expect becomes_true(24.9s, () => logged(worker, "ball v1: finished") == 1)
   })
@@ -121,8 +121,8 @@ test "a shot that was imported whole and then edited meets its deadline" with sc
   with_timed_studio(() => {
     submit("long", "1000 ".repeat(2400), "--frames 1-2400")
     submit("ball", "1000 ".repeat(16), "--frames 1-16")
-    deliver("cloud", " " + "a".repeat(16))
-    _ = take_in("ball", "cloud", 1)
+    write_finals("cloud", " " + "a".repeat(16))
+    _ = import_finals("ball", "cloud", 1)
     submit("ball", "1000 ".repeat(16), "--changed 3-7 --due 15s")
     worker = start_worker("")
     expect becomes_true(14.9s, () => logged(worker, "ball v2: finished") == 1)
