@@ -1,7 +1,8 @@
-// These tests run the real main on a simulated machine.
+// The command line of `submit`, and the messages and exit codes for what can't be read. The other
+// tests that run the real main are in end_to_end/.
 import server/scenarios { CommandResult, main_host, read_file, run_command, write_file }
-import ./studio { status }
-import ./written_shots { grow_ball, write_ball }
+import ./end_to_end/studio { status }
+import ./end_to_end/written_shots { grow_ball, write_ball }
 
 fn with_tool(scene: fn()) {
   scenarios.run(main, autostart: false, files: [("art/walk.blend", "first")], scene)

@@ -1,7 +1,7 @@
 // A studio with three computers of different speeds, each of which signs its pictures.
 import tasks
 import server/scenarios { read_file, wait }
-import ./computers { Speed }
+import ../computers { Speed }
 import ./studio { Order, set_computer, with_renderer }
 
 pub table Machine | speed: Speed | final_time: Duration {

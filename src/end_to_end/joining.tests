@@ -1,6 +1,6 @@
 // Several computers on one frame, when the real main runs them.
 import server/scenarios { read_file, remove_file, set_disk_fault, wait }
-import ./computers { Speed }
+import ../computers { Speed }
 import ./signing_studio { Machine, all_three, final, gather, with_signing_studio }
 import ./studio { kill_worker, logged, set_computer, start_worker, submit }
 

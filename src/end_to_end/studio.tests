@@ -1,4 +1,5 @@
-// A simulated studio, in which the real main runs with a fake render program.
+// A simulated studio, in which the real main runs with a fake render program. All the tests in this
+// folder run in one.
 //
 // A scene has a letter for each frame, from frame 0, and the frame's picture is that letter and its
 // quality. So a test can tell whether a picture is outdated without asking the program.
@@ -6,8 +7,8 @@ import io
 import sockets
 import tasks
 import server/scenarios { HostProcess, read_file, run_command, start_command, wait, write_file }
-import ./main
-import ./shot { Quality }
+import ../main
+import ../shot { Quality }
 
 // What the worker has asked a fake render program for, and the text of the scene that it named.
 pub data Order { computer: Text, scene: Text, frame: Int, quality: Quality, output: Path }

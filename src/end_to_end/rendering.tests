@@ -1,3 +1,4 @@
+// How the worker takes a shot from its preview to finished.
 import file_details
 import io
 import server/scenarios {

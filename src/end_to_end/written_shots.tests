@@ -1,8 +1,8 @@
 // Shots that are written straight to the disk, with known times. Their records are in the oldest
 // format, and their scene is s.txt.
 import server/scenarios { CommandResult, run_command, write_file }
-import ./frames { Frame }
-import ./shot { Quality }
+import ../frames { Frame }
+import ../shot { Quality }
 
 // Times are in milliseconds, and `latest` is rough, then final.
 pub fn write_shot(name: Str, frames: Str, pictures: [(Frame, Quality, Int)], latest: (Int, Int)) {
