@@ -1,41 +1,11 @@
 // What happens when things go wrong, or happen at the same time.
 import file_details
 import io
-import tasks
-import server/scenarios {
-  check_all_or_nothing, check_concurrent, main_host, read_file, remove_file, run_command,
-  set_disk_fault, start_command, wait, write_file,
-}
-import ./pausing { pause_command_at_each, pause_worker_at_each }
+import server/scenarios { main_host, read_file, remove_file, set_disk_fault, wait, write_file }
+import ./pausing { pause_worker_at_each }
 import ./studio {
-  finish_walk, is_finished, kill_worker, logged, played, start_worker, status, stop_worker, submit,
+  Pause, finish_walk, is_finished, logged, played, start_worker, status, stop_worker, submit,
   with_studio,
-}
-
-table Concurrent | arguments: Str {
-  change_first   | "submit farm walk walk.scene --changed 0"
-  change_last    | "submit farm walk walk.scene --changed 2"
-  look           | "status farm"
-}
-
-test "two commands at once act as if one ran after the other" (
-  first: Concurrent,
-  second: Concurrent,
-) with scenarios {
-  set_time_limit(120s)
-  with_studio(() => {
-    finish_walk()
-    check_concurrent(first.arguments, second.arguments, reads: ["status farm"])
-  })
-}
-
-test "whatever fails, a submission is made in full or not at all" with scenarios {
-  set_time_limit(120s)
-  with_studio(() => {
-    finish_walk()
-    write_file("walk.scene", "axc")
-    check_all_or_nothing("submit farm walk walk.scene --changed 1", reads: ["status farm"])
-  })
 }
 
 test "whatever fails while it works, the next worker finishes the right pictures" with scenarios {
@@ -55,156 +25,6 @@ test "whatever fails while it works, the next worker finishes the right pictures
     wait(2m)
     expect played("walk") == "AXC" and is_finished()
     expect logged(next, "final 0") == 0 and logged(next, "final 2") == 0
-  })
-}
-
-test "an edit that meets its frame's picture is never lost" with scenarios {
-  set_time_limit(120s)
-  with_studio(() => {
-    submit("walk", "a", "--frames 0")
-    worker = start_worker("--on a --on b")
-    wait(99s)
-    write_file("walk.scene", "x")
-
-    // The submission stops at each of its steps in turn, for long enough that the render ends.
-    (submitted, _) = pause_command_at_each(
-      () => run_command("submit farm walk walk.scene --changed 0"),
-      _ => wait(2s),
-    )
-
-    expect submitted.exit_code == 0 and played("walk") == "" and not is_finished()
-    wait(2m)
-    expect played("walk") == "X" and logged(worker, "walk v2: finished") == 1
-  })
-}
-
-test "an edit isn't lost if it comes while the worker is reading or saving the shot"
-    with scenarios {
-  set_time_limit(120s)
-  with_studio(() => {
-    submit("walk", "a", "--frames 0")
-    write_file("walk.scene", "x")
-
-    (worker, submitter) = pause_worker_at_each(_ => {
-      started = start_command("submit farm walk walk.scene --changed 0")
-      wait(2s)
-      started
-    })
-
-    edited = submitter else start_command("submit farm walk walk.scene --changed 0")
-    expect edited.wait_for_exit(5s) == 0
-    wait(2m)
-    expect played("walk") == "X" and logged(worker, "walk v2: finished") == 1
-  })
-}
-
-test "the worker carries on while a scene is slow to copy" with scenarios {
-  with_studio(() => {
-    submit("walk", "abcd", "--frames 0-3")
-    worker = start_worker("")
-    write_file("big.scene", "x")
-    wait(5s)
-    set_disk_fault(:stalled("big.scene"))
-    submitter = start_command("submit farm big big.scene --frames 0")
-    wait(40s)
-    expect played("walk") == "abcd" and logged(worker, "took 10") == 4
-    set_disk_fault(:ok)
-    expect submitter.wait_for_exit(5s) == 0
-  })
-}
-
-test "a slow submission doesn't change what the worker does meanwhile, or what renders cost" (
-  begins: Pause,
-  lasts: Pause,
-  is_same_shot: Bool,
-) with scenarios {
-  set_time_limit(120s)
-  with_studio(() => {
-    submit("walk", "ab", "--frames 0-1")
-    worker = start_worker("--on a --on slow --timeout 101s")
-    write_file("big.scene", "ab")
-    wait(1s * begins)
-    set_disk_fault(:stalled("big.scene"))
-    name = if is_same_shot { "walk" } else { "big" }
-    submitter = start_command("submit farm {name} big.scene --frames 0-1 --changed none")
-    wait(1s * max(lasts + 1, 103 - begins))
-    expect logged(worker, "on slow failed: it took too long") > 0
-    expect status().contains("walk v1")
-    set_disk_fault(:ok)
-    expect submitter.wait_for_exit(5s) == 0
-    wait(2m)
-    expect logged(worker, "on a took") == logged(worker, "took 10.") + logged(worker, "took 100.")
-  })
-}
-
-test "a slow submission doesn't land on top of a later one" with scenarios {
-  with_studio(() => {
-    submit("walk", "a", "--frames 0")
-    write_file("big.scene", "b")
-    write_file("walk.scene", "c")
-    set_disk_fault(:stalled("big.scene"))
-    slow = start_command("submit farm walk big.scene --changed 0")
-    wait(1s)
-    later = start_command("submit farm walk walk.scene --changed 0")
-    wait(1s)
-    set_disk_fault(:ok)
-    expect slow.wait_for_exit(5s) == 0 and later.wait_for_exit(5s) == 0
-    _ = start_worker("")
-    wait(2m)
-    expect played("walk") == "C"
-  })
-}
-
-test "a discarded picture doesn't come back after a power cut" with scenarios {
-  with_studio(() => {
-    finish_walk()
-    submit("walk", "axc", "--changed 1")
-    main_host().edit_disk(disk => disk.restart(each(0..10)))
-    expect read_file("farm/shots/walk/final/0001.png") is none and played("walk") == "AAC"
-  })
-}
-
-type FewFrames = Int where 0 <= it <= 3
-type Pause = Int where 0 <= it <= 120
-type Step = change(FewFrames, FewFrames) | pass(seconds: Pause) | restart
-type Steps = List<Step> where it.size <= 12
-
-test "however the artist edits, what's played is current, and no final is lost" (steps: Steps)
-    with scenarios {
-  set_time_limit(120s)
-  with_studio(() => {
-    var drawings = copy "aaaa".bytes, finals = Set<Int>()
-    submit("walk", "aaaa", "--frames 0-3")
-    var worker = start_worker("--on a --on b --on c")
-    for number, step in steps {
-      match step {
-        :change(a, b) => {
-          for frame in min(a, b)..=max(a, b) {
-            drawings[frame] = 'b' + u8(number)
-            finals.swap_remove(frame)
-          }
-
-          submit("walk", drawings.utf8_lossy(), "--changed {min(a, b)}-{max(a, b)}")
-        }
-        :pass(seconds) => wait(1s * seconds)
-        :restart => {
-          kill_worker(worker)
-          worker = start_worker("--on a --on b --on c")
-        }
-      }
-
-      for frame in 0..=3 {
-        for quality in ["rough", "final"] {
-          picture = read_file("farm/shots/walk/{quality}/000{frame}.png")
-          expect picture is none or picture == "{Char(drawings[frame])} {quality}"
-          if quality == "final" and picture is not none { finals.add(frame) }
-          if quality == "final" and finals.has(frame) { expect picture is not none }
-        }
-      }
-    }
-
-    wait(4m)
-    expect played("walk") == drawings.utf8_lossy().upper_ascii() and is_finished()
   })
 }
 

@@ -5,7 +5,7 @@ import server/scenarios {
 }
 import ./pausing { pause_worker_at_each }
 import ./studio {
-  import_finals, kill_worker, logged, played, start_worker, status, submit, with_studio,
+  Pause, import_finals, kill_worker, logged, played, start_worker, status, submit, with_studio,
   write_finals,
 }
 
@@ -58,7 +58,6 @@ test "finals that come after their record count, unless their frames have been e
 }
 
 type FewFrames = Int where 0 <= it <= 1
-type Pause = Int where 0 <= it <= 120
 
 type Step =
   | take_away(FewFrames)

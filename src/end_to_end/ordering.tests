@@ -147,3 +147,21 @@ test "a submission isn't refused because the clock was set back after the last" 
     expect next.wait_for_exit(5s) == 0 and is_version(2, 1)
   })
 }
+
+test "a slow submission doesn't land on top of a later one" with scenarios {
+  with_studio(() => {
+    submit("walk", "a", "--frames 0")
+    write_file("big.scene", "b")
+    write_file("walk.scene", "c")
+    set_disk_fault(:stalled("big.scene"))
+    slow = start_command("submit farm walk big.scene --changed 0")
+    wait(1s)
+    later = start_command("submit farm walk walk.scene --changed 0")
+    wait(1s)
+    set_disk_fault(:ok)
+    expect slow.wait_for_exit(5s) == 0 and later.wait_for_exit(5s) == 0
+    _ = start_worker("")
+    wait(2m)
+    expect played("walk") == "C"
+  })
+}

@@ -10,6 +10,9 @@ import server/scenarios { HostProcess, read_file, run_command, start_command, wa
 import ../main
 import ../shot { Quality }
 
+// How long a drawn step waits, in seconds. The longest outlasts a frame's two renders.
+pub type Pause = Int where 0 <= it <= 120
+
 // What the worker has asked a fake render program for, and the text of the scene that it named.
 pub data Order { computer: Text, scene: Text, frame: Int, quality: Quality, output: Path }
 
