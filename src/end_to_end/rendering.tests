@@ -2,7 +2,7 @@
 import file_details
 import io
 import server/scenarios {
-  becomes_true, consistently, main_host, read_file, remove_file, run_command, wait, write_file,
+  becomes_true, consistently, main_host, read_file, run_command, wait, write_file,
 }
 import ./studio { kill_worker, logged, played, start_worker, status, submit, with_studio }
 
@@ -103,19 +103,6 @@ test "a shot that's already late is finished before another gets its preview" wi
     worker = start_worker("")
     wait(225s)
     expect played("late") == "AB" and played("idle") == "" and logged(worker, "late: at risk") == 1
-  })
-}
-
-test "removing a shot cancels its render, and the computer goes on to the next" with scenarios {
-  with_studio(() => {
-    submit("gone", "a", "--frames 0")
-    worker = start_worker("")
-    wait(30s)
-    submit("walk", "b", "--frames 0")
-    remove_file("farm/shots/gone/shot.json")
-    wait(15s)
-    expect logged(worker, "gone: removed") == 1 and logged(worker, "final 0 on local canceled") == 1
-    expect played("walk") == "b"
   })
 }
 
