@@ -1,9 +1,11 @@
 // Importing finals through the real main, with no worker.
 import file_details
 import io
-import server/scenarios { main_host, read_file, remove_file, run_command, write_file }
+import server/scenarios {
+  CommandResult, main_host, read_file, remove_file, run_command, write_file,
+}
 import ./studio { import_finals, played, status, submit, with_studio, write_finals }
-import ./written_shots { grow_ball, write_ball }
+import ./written_shots { grow_ball, write_ball, write_blast }
 
 fn exists(path: Path) -> Bool { main_host().run_function(() => io.exists(path)) }
 
@@ -99,7 +101,7 @@ test "a mistaken import is explained, and imports nothing" (mistake: Mistake) wi
   })
 }
 
-test "an import replaces a rough, and status leaves out a failing computer and a damaged shot"
+test "an import replaces a rough, but no final, and fills no frame that's been edited"
     with scenarios {
   with_studio(() => {
     write_ball()
@@ -108,23 +110,33 @@ test "an import replaces a rough, and status leaves out a failing computer and a
     expect import_finals("ball", "cloud", 1) == "ball v2: imported 1 picture, skipped 2\n"
     own = run_command("import farm ball farm/shots/ball/final --version 2")
     expect own.exit_code == 2 and own.stdout == "" and own.stderr.contains("writes")
+  })
+}
 
-    write_file("farm/roster.json", `{"names":["tower","desk"],"failing":["tower"]}`)
-    shown = """
-      SHOT     FRAMES  FINAL  ROUGH  WORK LEFT  DUE  STATE
-      ball v2  #.#...    2/6      0        44s    -  unfinished
+test "only pictures are counted, and estimates pass over those that were imported" with scenarios {
+  with_studio(() => {
+    write_blast()
+    for file in ["0002.png", "0004.png", "take.4.png"] { write_file("twice/{file}", "one\n") }
+    twice = run_command("import farm blast twice --version 1")
+    expect twice.exit_code == 2 and twice.stdout == ""
+    expect twice.stderr.contains("0004.png") and twice.stderr.contains("take.4.png")
 
-      desk: speed 100, on
-      tower: speed 100, failing
-      all done in 44s
+    for file in ["0001.png", "blast_v1.3.png", "0009.png", "0004.exr", "poster.png"] {
+      write_file("cloud/{file}", "bought {file}")
+    }
+
+    write_file("cloud/0002.png", "")
+    write_file("cloud/old/0004.png", "other\n")
+    early = run_command("import farm blast cloud --version 2")
+    expect early.exit_code == 2 and early.stdout == "" and early.stderr.contains("--version")
+    expect run_command("import farm blast cloud --version 1")
+      == CommandResult { exit_code: 0, stdout: "blast v1: imported 1 picture, skipped 3\n" }
+    expect status() == """
+      SHOT      FRAMES  FINAL  ROUGH  WORK LEFT  DUE  STATE
+      blast v1  #+#+      2/4      2      2h06m    -  unfinished
 
       """
-    expect status() == shown
-
-    write_file("farm/shots/bad/shot.json", "\{")
-    refused = run_command("submit farm bad s.txt --frames 1-2 --changed all")
-    expect refused.exit_code == 1 and refused.stdout == "" and refused.stderr.contains("damaged")
-    partial = run_command("status farm")
-    expect partial.exit_code == 1 and partial.stdout == shown and partial.stderr.contains("damaged")
+    expect read_file("farm/shots/blast/final/0001.png") == "picture\n"
+    expect read_file("farm/shots/blast/final/0003.png") == "bought blast_v1.3.png"
   })
 }

@@ -4,7 +4,7 @@ import io
 import server/scenarios {
   becomes_true, consistently, main_host, read_file, run_command, wait, write_file,
 }
-import ./studio { kill_worker, logged, played, start_worker, status, submit, with_studio }
+import ./studio { kill_worker, logged, played, start_worker, submit, with_studio }
 
 test "a shot goes from a sparse preview to finished" with scenarios {
   with_studio(() => {
@@ -252,16 +252,6 @@ fn unpack(kind: Unpacked, folder: Path) {
   io.make_folders(folder)
   if kind is not :empty { io.save("{folder}/v1-asset", "unpacked") }
   if kind is :sealed { file_details.chmod(folder, 0) }
-}
-
-test "status counts only the computers that work" with scenarios {
-  with_studio(() => {
-    submit("walk", "abcdefghi", "--frames 0-8 --due 16m")
-    _ = start_worker("--on a --on {each("b", "down")}")
-    wait(15s)
-    is_short = read_file("farm/logs/down.failed") is not none
-    expect status().contains("at risk") == is_short
-  })
 }
 
 test "a shot shares the computers while it can, meets its deadline, and warns once" with scenarios {

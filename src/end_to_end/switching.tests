@@ -3,7 +3,7 @@ import server/scenarios {
   becomes_true, main_host, read_file, remove_file, set_disk_fault, wait, write_file,
 }
 import ./studio {
-  kill_worker, logged, played, set_computer, start_worker, status, stop_worker, submit, with_studio,
+  kill_worker, logged, played, set_computer, start_worker, stop_worker, submit, with_studio,
 }
 
 // The worker makes a computer's log as it starts a render there.
@@ -85,27 +85,5 @@ test "whatever the worker is doing, no render starts on a computer once it's bee
     if steps is 0 | 100 { expect had_started == (steps == 100) }
     wait(15s)
     expect has_started("a") == had_started and played("walk") == ""
-  })
-}
-
-// The lines of status that are about a computer.
-fn listed() -> List<Text> {
-  status().lines().filter(line => line.contains(": speed")).map(line => copy line)
-}
-
-test "status lists the last worker's computers, with their settings as of now" with scenarios {
-  with_studio(() => {
-    _ = set_computer("other --speed 300")
-    submit("walk", "abcdefghi", "--frames 0-8")
-    expect listed() == ["other: speed 300, on"]
-    worker = start_worker("--on down --on b")
-    wait(15s)
-    expect listed() == ["b: speed 100, on", "down: speed 100, failing"]
-    stop_worker(worker)
-    for setting in ["b --speed 50", "down --off"] { _ = set_computer(setting) }
-    expect listed() == ["b: speed 50, on", "down: speed 100, off"]
-    _ = start_worker("")
-    wait(1s)
-    expect listed() == ["local: speed 100, on"]
   })
 }

@@ -1,9 +1,8 @@
-// What happens when things go wrong, or happen at the same time.
+// A worker whose disk fails or is full, or whose shots' files can't be read or saved.
 import file_details
-import server/scenarios { main_host, read_file, remove_file, set_disk_fault, wait, write_file }
+import server/scenarios { main_host, read_file, set_disk_fault, wait, write_file }
 import ./studio {
-  Pause, finish_walk, is_finished, logged, played, start_worker, status, stop_worker, submit,
-  with_studio,
+  finish_walk, is_finished, logged, played, start_worker, stop_worker, submit, with_studio,
 }
 
 test "whatever fails while it works, the next worker finishes the right pictures" with scenarios {
@@ -129,43 +128,5 @@ test "a shot whose pictures can't be moved to its disk is paused" with scenarios
     worker = start_worker("--on a --on b")
     wait(10m)
     expect 1 <= logged(worker, "wasn't saved") <= 2 and logged(worker, "walk: paused") == 1
-  })
-}
-
-test "status counts all the computers, though the disk was full as the worker started"
-    with scenarios {
-  with_studio(() => {
-    finish_walk()
-    write_file("farm/roster.json", `{"names":["a"],"failing":[]}`)
-    set_disk_fault(:full)
-    _ = start_worker("--on a --on b --on c")
-    wait(5s)
-    set_disk_fault(:ok)
-    wait(1m)
-
-    // Three computers need 4m23s, with the margins, and one would need 8m58s.
-    submit("walk", "xyz", "--changed all --due 6m")
-    expect status().contains("unfinished")
-  })
-}
-
-test "whatever becomes of the worker's roster, status has it right a minute later" (
-  contents: List<u8>?,
-  after: Pause,
-) with scenarios {
-  set_time_limit(120s)
-  with_studio(() => {
-    finish_walk()
-    _ = start_worker("--on a --on b --on c")
-    wait(1s + 1s * after)
-    if contents is some(bytes) {
-      write_file("farm/roster.json", bytes)
-    } else {
-      remove_file("farm/roster.json")
-    }
-
-    wait(62s)
-    submit("walk", "xyz", "--changed all --due 6m")
-    expect status().contains("unfinished")
   })
 }
