@@ -1,5 +1,5 @@
 // Edits of a shot that the worker is rendering.
-import server/scenarios { read_file, run_command, start_command, wait, write_file }
+import server/scenarios { becomes_true, read_file, run_command, start_command, wait, write_file }
 import ./pausing { pause_command_at_each, pause_worker_at_each }
 import ./studio {
   Pause, is_finished, kill_worker, logged, played, start_worker, submit, with_studio,
@@ -85,5 +85,42 @@ test "however the artist edits, what's played is current, and no final is lost" 
 
     wait(4m)
     expect played("walk") == drawings.utf8_lossy().upper_ascii() and is_finished()
+  })
+}
+
+test "an edit cancels the render of a changed frame, and lets the other finish" with scenarios {
+  with_studio(() => {
+    submit("walk", "ab", "--frames 0-1")
+    worker = start_worker("--on a --on b")
+    wait(50s)
+    submit("walk", "ax", "--changed 1")
+    expect played("walk") == "aa"
+    wait(2s)
+    expect logged(worker, "canceled") == 1 and logged(worker, "v1: final 1 on b canceled") == 1
+    wait(65s)
+    expect played("walk") == "Ax"
+    wait(50s)
+    expect played("walk") == "AX" and logged(worker, "walk v2: finished") == 1
+  })
+}
+
+test "every --changed counts, if there are several" with scenarios {
+  with_studio(() => {
+    submit("walk", "abcd", "--frames 0-3")
+    _ = start_worker("--on a --on b")
+    wait(4m)
+    submit("walk", "xbyz", "--changed 0 --changed 2-3")
+    wait(4m)
+    expect played("walk") == "XBYZ"
+  })
+}
+
+test "a submission is noticed within a second, whenever it comes" with scenarios {
+  with_studio(() => {
+    submit("walk", "a", "--frames 0")
+    worker = start_worker("")
+    wait(20s + 250ms * each(0..8))
+    submit("walk", "x", "--changed 0")
+    expect becomes_true(1.1s, () => logged(worker, "canceled") == 1)
   })
 }

@@ -1,8 +1,7 @@
 // Several computers on one frame, when the real main runs them.
-import server/scenarios { read_file, remove_file, set_disk_fault, wait }
-import ../computers { Speed }
+import server/scenarios { set_disk_fault, wait }
 import ./signing_studio { Machine, all_three, final, gather, with_signing_studio }
-import ./studio { kill_worker, logged, set_computer, start_worker, submit }
+import ./studio { logged, set_computer, start_worker, submit }
 
 test "the first final is kept, and the frame's other renders are canceled" with scenarios {
   with_signing_studio(() => {
@@ -62,62 +61,5 @@ test "if one fails or is switched off, the others carry on" with scenarios {
     wait(8s)
     expect final(0)?.ends_with("by middle") == true
     expect logged(worker, "on fast failed") == if is_crash { 1 } else { 0 }
-  })
-}
-
-type FewFrames = Int where 0 <= it <= 2
-type Pause = Int where 0 <= it <= 30
-type Step = change(FewFrames) | set(Machine, Speed) | switch(Machine) | pass(Pause) | restart
-type Steps = List<Step> where it.size <= 12
-
-test "however they're set, those that are off get nothing, and a final stays until it's edited" (
-  steps: Steps,
-  is_late: Bool,
-) with scenarios {
-  set_time_limit(120s)
-  with_signing_studio(() => {
-    var drawings = copy "aaa".bytes, kept = Map<Int, Text>(), off = Set<Machine>()
-    submit("walk", "aaa", "--frames 0-2 --due {if is_late { "0s" } else { "none" }}")
-    var worker = start_worker(all_three)
-    gather()
-    for number, step in steps {
-      match step {
-        :change(frame) => {
-          drawings[frame] = 'b' + u8(number)
-          kept.swap_remove(frame)
-          submit("walk", drawings.utf8_lossy(), "--changed {frame}")
-        }
-        :set(machine, speed) => _ = set_computer("{machine.name} --speed {speed}")
-        :switch(machine) => if off.swap_remove(machine) {
-          _ = set_computer("{machine.name} --on")
-        } else {
-          _ = set_computer("{machine.name} --off")
-          off.add(machine)
-
-          // The worker makes this anew as it starts a render there.
-          remove_file("farm/logs/{machine.name}.log")
-        }
-        :pass(seconds) => wait(1s * seconds)
-        :restart => {
-          expect logged(worker, "failed") == 0
-          kill_worker(worker)
-          worker = start_worker(all_three)
-        }
-      }
-
-      for machine in off { expect read_file("farm/logs/{machine.name}.log") is none }
-      for frame in 0..=2 {
-        if kept.get(frame) is some(first) { expect final(frame) == first }
-        if final(frame) is some(picture) {
-          expect picture[0] == drawings[frame]
-          kept[frame] = picture
-        }
-      }
-    }
-
-    _ = set_computer("fast --on --speed 1000")
-    wait(3m)
-    for frame in 0..=2 { expect final(frame)?.get(0) == drawings[frame] }
-    expect logged(worker, "failed") == 0
   })
 }

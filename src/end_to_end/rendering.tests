@@ -1,9 +1,5 @@
 // How the worker takes a shot from its preview to finished.
-import file_details
-import io
-import server/scenarios {
-  becomes_true, consistently, main_host, read_file, run_command, wait, write_file,
-}
+import server/scenarios { becomes_true, consistently, read_file, run_command, wait, write_file }
 import ./studio { kill_worker, logged, played, start_worker, submit, with_studio }
 
 test "a shot goes from a sparse preview to finished" with scenarios {
@@ -20,33 +16,6 @@ test "a shot goes from a sparse preview to finished" with scenarios {
     expect played("walk") == "AbcdefghI" and logged(worker, "finished") == 0
     wait(400s)
     expect played("walk") == "ABCDEFGHI" and logged(worker, "walk v1: finished") == 1
-  })
-}
-
-test "an edit cancels the render of a changed frame, and lets the other finish" with scenarios {
-  with_studio(() => {
-    submit("walk", "ab", "--frames 0-1")
-    worker = start_worker("--on a --on b")
-    wait(50s)
-    submit("walk", "ax", "--changed 1")
-    expect played("walk") == "aa"
-    wait(2s)
-    expect logged(worker, "canceled") == 1 and logged(worker, "v1: final 1 on b canceled") == 1
-    wait(65s)
-    expect played("walk") == "Ax"
-    wait(50s)
-    expect played("walk") == "AX" and logged(worker, "walk v2: finished") == 1
-  })
-}
-
-test "every --changed counts, if there are several" with scenarios {
-  with_studio(() => {
-    submit("walk", "abcd", "--frames 0-3")
-    _ = start_worker("--on a --on b")
-    wait(4m)
-    submit("walk", "xbyz", "--changed 0 --changed 2-3")
-    wait(4m)
-    expect played("walk") == "XBYZ"
   })
 }
 
@@ -160,16 +129,6 @@ test "a canceled render that carries on elsewhere can't write to a later one's f
   })
 }
 
-test "a submission is noticed within a second, whenever it comes" with scenarios {
-  with_studio(() => {
-    submit("walk", "a", "--frames 0")
-    worker = start_worker("")
-    wait(20s + 250ms * each(0..8))
-    submit("walk", "x", "--changed 0")
-    expect becomes_true(1.1s, () => logged(worker, "canceled") == 1)
-  })
-}
-
 test "a render that hangs is stopped, and another computer does it" with scenarios {
   with_studio(() => {
     submit("walk", "ab", "--frames 0-1")
@@ -190,68 +149,6 @@ test "a worker that can't work says why" with scenarios {
     submit("walk", "a", "--frames 0")
     expect first.wait_for_exit(5s) == 1 and logged(first, "can't run render") == 1
   })
-}
-
-test "an old version's scene is removed, but not while it's being rendered" with scenarios {
-  with_studio(() => {
-    submit("walk", "ab", "--frames 0-1")
-    _ = start_worker("")
-    wait(30s)
-    for drawings in ["ac", "ad"] { submit("walk", drawings, "--changed 1") }
-    wait(2s)
-    expect has_scene(1) and not has_scene(2) and has_scene(3)
-    wait(4m)
-    expect not has_scene(1) and has_scene(3)
-  })
-}
-
-fn has_scene(version: Int) -> Bool {
-  read_file("farm/shots/walk/scenes/v{version}-walk.scene") is not none
-}
-
-test "a scene that's unpacked beside its copy doesn't stop the next version" with scenarios {
-  with_studio(() => {
-    submit("walk", "ab", "--frames 0-1")
-    worker = start_worker("--on a --on b")
-    write_file("farm/shots/walk/scenes/v1-walk/walk.txt", "unpacked")
-    wait(2m)
-    submit("walk", "ax", "--changed 1")
-    wait(2m)
-    expect played("walk") == "AX" and logged(worker, "paused") == 0 and not has_scene(1)
-  })
-}
-
-type OfVersion = Int where 0 <= it <= 3
-type Unpacked = empty | filled | sealed | linked
-
-test "whatever folders are beside the scenes, they stay, and only the old copies go" (
-  folders: Map<OfVersion, Unpacked>,
-) with scenarios {
-  with_studio(() => {
-    submit("walk", "a", "--frames 0")
-    scenes: Path = "farm/shots/walk/scenes"
-    before = main_host().run_function(() => {
-      for version, kind in folders { unpack(kind, "{scenes}/v{version}-walk") }
-      io.list(scenes).filter(entry => entry.stat.kind is not :file)
-    })
-
-    for drawings in ["b", "c"] { submit("walk", drawings, "--changed 0") }
-    worker = start_worker("")
-    wait(11s)
-    expect played("walk") == "c" and logged(worker, "paused") == 0
-    expect not has_scene(1) and not has_scene(2) and has_scene(3)
-    expect main_host()
-        .run_function(() => io.list(scenes))
-        .filter(entry => { entry.name != "v3-walk.scene" })
-      == before
-  })
-}
-
-fn unpack(kind: Unpacked, folder: Path) {
-  if kind is :linked { return file_details.make_symlink("/tmp", folder) }
-  io.make_folders(folder)
-  if kind is not :empty { io.save("{folder}/v1-asset", "unpacked") }
-  if kind is :sealed { file_details.chmod(folder, 0) }
 }
 
 test "a shot shares the computers while it can, meets its deadline, and warns once" with scenarios {

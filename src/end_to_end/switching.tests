@@ -2,6 +2,8 @@
 import server/scenarios {
   becomes_true, main_host, read_file, remove_file, set_disk_fault, wait, write_file,
 }
+import ../computers { Speed }
+import ./signing_studio { Machine, all_three, final, gather, with_signing_studio }
 import ./studio {
   kill_worker, logged, played, set_computer, start_worker, stop_worker, submit, with_studio,
 }
@@ -85,5 +87,62 @@ test "whatever the worker is doing, no render starts on a computer once it's bee
     if steps is 0 | 100 { expect had_started == (steps == 100) }
     wait(15s)
     expect has_started("a") == had_started and played("walk") == ""
+  })
+}
+
+type FewFrames = Int where 0 <= it <= 2
+type Pause = Int where 0 <= it <= 30
+type Step = change(FewFrames) | set(Machine, Speed) | switch(Machine) | pass(Pause) | restart
+type Steps = List<Step> where it.size <= 12
+
+test "however they're set, those that are off get nothing, and a final stays until it's edited" (
+  steps: Steps,
+  is_late: Bool,
+) with scenarios {
+  set_time_limit(120s)
+  with_signing_studio(() => {
+    var drawings = copy "aaa".bytes, kept = Map<Int, Text>(), off = Set<Machine>()
+    submit("walk", "aaa", "--frames 0-2 --due {if is_late { "0s" } else { "none" }}")
+    var worker = start_worker(all_three)
+    gather()
+    for number, step in steps {
+      match step {
+        :change(frame) => {
+          drawings[frame] = 'b' + u8(number)
+          kept.swap_remove(frame)
+          submit("walk", drawings.utf8_lossy(), "--changed {frame}")
+        }
+        :set(machine, speed) => _ = set_computer("{machine.name} --speed {speed}")
+        :switch(machine) => if off.swap_remove(machine) {
+          _ = set_computer("{machine.name} --on")
+        } else {
+          _ = set_computer("{machine.name} --off")
+          off.add(machine)
+
+          // The worker makes this anew as it starts a render there.
+          remove_file("farm/logs/{machine.name}.log")
+        }
+        :pass(seconds) => wait(1s * seconds)
+        :restart => {
+          expect logged(worker, "failed") == 0
+          kill_worker(worker)
+          worker = start_worker(all_three)
+        }
+      }
+
+      for machine in off { expect not has_started(machine.name) }
+      for frame in 0..=2 {
+        if kept.get(frame) is some(first) { expect final(frame) == first }
+        if final(frame) is some(picture) {
+          expect picture[0] == drawings[frame]
+          kept[frame] = picture
+        }
+      }
+    }
+
+    _ = set_computer("fast --on --speed 1000")
+    wait(3m)
+    for frame in 0..=2 { expect final(frame)?.get(0) == drawings[frame] }
+    expect logged(worker, "failed") == 0
   })
 }
