@@ -13,14 +13,14 @@ pub data Estimate { work: Duration = 0s, longest: Duration = 0s }
 data Costs { rough: Duration, final: Duration }
 
 // Returns none if the shot is unfinished, and none of its renders has been timed yet.
-pub fn estimate(of: Shot) -> Estimate? {
-  claim if of.is_finished() { result is not none }
+pub fn estimate(shot: Shot) -> Estimate? {
+  claim if shot.is_finished() { result is not none }
 
-  roughs = of.rough_times()
-  finals = of.final_times()
+  roughs = shot.rough_times()
+  finals = shot.final_times()
   if roughs.is_empty() {
     // Imported finals can finish a shot that has no times at all.
-    return from_finals(of, finals) else if of.is_finished() { Estimate {} } else { none }
+    return from_finals(shot, finals) else if shot.is_finished() { Estimate {} } else { none }
   }
 
   ratios = finals.map(sample => Sample {
@@ -28,10 +28,10 @@ pub fn estimate(of: Shot) -> Estimate? {
     value: Ratio { final: sample.value, rough: time_at(roughs, sample.frame) },
   })
 
-  add_up(of, frame => {
+  add_up(shot, frame => {
     rough = time_at(roughs, frame)
     final = if ratios.is_empty() {
-      of.latest_ratio?.scale(rough) else (rough * assumed_ratio)
+      shot.latest_ratio?.scale(rough) else (rough * assumed_ratio)
     } else {
       timings.mean_at(ratios, frame, ratio => ratio.scale(rough))
     }
@@ -42,29 +42,29 @@ pub fn estimate(of: Shot) -> Estimate? {
 
 // For a shot in which no frame's rough time is known. If an edit has left no picture of a quality,
 // its latest time stands for the whole shot.
-fn from_finals(of: Shot, take finals: List<Sample<Duration>>) -> Estimate? {
-  rough = of.latest_times.get(:rough)
+fn from_finals(shot: Shot, take finals: List<Sample<Duration>>) -> Estimate? {
+  rough = shot.latest_times.get(:rough)
   if finals.is_empty() {
-    latest = try (of.latest_times.get(:final) else rough.map(took => took * assumed_ratio))
-    finals.push(Sample { frame: of.details.frames.first, value: latest })
+    latest = try (shot.latest_times.get(:final) else rough.map(took => took * assumed_ratio))
+    finals.push(Sample { frame: shot.details.frames.first, value: latest })
   }
 
-  add_up(of, frame => {
+  add_up(shot, frame => {
     final = time_at(finals, frame)
     Costs { rough: rough else (final / assumed_ratio), final }
   })
 }
 
 // All the frames of a gap have the same neighbors, so they're counted together.
-fn add_up(of: Shot, costs_at: fn(Int) -> Costs) -> Estimate {
-  var total = Estimate {}, gap_start: Int = of.details.frames.first
-  for frame in of.pictures.keys().sorted() {
+fn add_up(shot: Shot, costs_at: fn(Int) -> Costs) -> Estimate {
+  var total = Estimate {}, gap_start: Int = shot.details.frames.first
+  for frame in shot.pictures.keys().sorted() {
     total.add_gap(gap_start, frame, costs_at)
-    if of.lacks(frame, :final) { total.add(1, costs_at(frame).final) }
+    if shot.lacks(frame, :final) { total.add(1, costs_at(frame).final) }
     gap_start = frame + 1
   }
 
-  total.add_gap(gap_start, of.details.frames.last + 1, costs_at)
+  total.add_gap(gap_start, shot.details.frames.last + 1, costs_at)
   total
 }
 

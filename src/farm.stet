@@ -66,8 +66,8 @@ fn Farm.picture_folder(self, name: Str, quality: Quality) -> Path {
 }
 
 // The copy of the scene that the shot's latest version is rendered from.
-pub fn Farm.scene_file(self, name: Str, of: Shot) -> Path {
-  "{@folder(name)}/scenes/v{of.version}-{of.details.scene_name}"
+pub fn Farm.scene_file(self, name: Str, shot: Shot) -> Path {
+  "{@folder(name)}/scenes/v{shot.version}-{shot.details.scene_name}"
 }
 
 fn read_if_there(file: Path) -> List<u8>? {
@@ -95,31 +95,33 @@ fn Farm.load(self, name: Str) -> Shot? {
 }
 
 // Takes the names in the two folders.
-fn match_files(edit of: Shot, roughs: Set<Text>, finals: Set<Text>) {
+fn match_files(edit shot: Shot, roughs: Set<Text>, finals: Set<Text>) {
   // A final counts exactly when its file is there, and it isn't forgotten while that's missing.
   claim every frame: Frame {
-    of.knows_final(frame) == (old of).knows_final(frame)
-      and of.lacks(frame, :final) != (of.knows_final(frame) and finals.has(picture_name(frame)))
+    shot.knows_final(frame) == (old shot).knows_final(frame)
+      and shot.lacks(frame, :final) != (shot.knows_final(frame) and finals.has(picture_name(frame)))
   }
 
-  lose_missing(edit of, :rough, roughs)
-  lose_missing(edit of, :final, finals)
-  of.find_finals(Set.of(of.missing_finals.keys().filter(frame => finals.has(picture_name(frame)))))
+  lose_missing(edit shot, :rough, roughs)
+  lose_missing(edit shot, :final, finals)
+  shot.find_finals(
+    Set.of(shot.missing_finals.keys().filter(frame => finals.has(picture_name(frame))))
+  )
 }
 
 // `files` has the names in that quality's folder.
-fn lose_missing(edit of: Shot, quality: Quality, files: Set<Text>) {
+fn lose_missing(edit shot: Shot, quality: Quality, files: Set<Text>) {
   // It stops counting exactly the pictures whose files aren't there.
-  claim every frame, picture in (old of).pictures {
-    of.pictures.has(frame) == (picture.quality != quality or files.has(picture_name(frame)))
+  claim every frame, picture in (old shot).pictures {
+    shot.pictures.has(frame) == (picture.quality != quality or files.has(picture_name(frame)))
   }
 
-  claim every frame, picture in of.pictures { (old of).pictures.get(frame) == picture }
-  claim every frame: Frame { of.knows_final(frame) == (old of).knows_final(frame) }
+  claim every frame, picture in shot.pictures { (old shot).pictures.get(frame) == picture }
+  claim every frame: Frame { shot.knows_final(frame) == (old shot).knows_final(frame) }
 
   var lost = Set<Frame>()
-  for frame, picture in of.pictures {
-    invariant every done, its in of.pictures {
+  for frame, picture in shot.pictures {
+    invariant every done, its in shot.pictures {
       lost.has(done)
         == (not _rest.has(done) and its.quality == quality and not files.has(picture_name(done)))
     }
@@ -127,7 +129,7 @@ fn lose_missing(edit of: Shot, quality: Quality, files: Set<Text>) {
     if picture.quality == quality and not files.has(picture_name(frame)) { lost.add(frame) }
   }
 
-  of.lose_pictures(lost)
+  shot.lose_pictures(lost)
 }
 
 // The caller holds the lock. The playlist goes first and the files last, so that wherever this
@@ -136,10 +138,10 @@ fn Farm.store(self, name: Str, take stored: Shot, is_new: Bool = false) -> Saved
   claim if succeeds { identical(result.shot, old stored) }
 
   // It saves this shot's playlist and its record, and both before it removes any picture.
-  claim before Farm.remove_discarded(_, _, of, _) {
-    identical(of, old stored)
-      and any save_if_different(_, contents) returned _ { contents == playlist.text(of).bytes }
-      and any Farm.save_record(_, _, contents, _) returned _ { contents == json.encode(of).bytes }
+  claim before Farm.remove_discarded(_, _, shot, _) {
+    identical(shot, old stored)
+      and any save_if_different(_, contents) returned _ { contents == playlist.text(shot).bytes }
+      and any Farm.save_record(_, _, contents, _) returned _ { contents == json.encode(shot).bytes }
   }
 
   record = json.encode(stored).into_bytes()
@@ -435,7 +437,7 @@ fn remove_leftovers(folder: Path) {
 // Returns a job for each picture that it copied, as if that had been rendered here.
 fn Farm.copy_wanted(
   self,
-  of: Shot,
+  shot: Shot,
   version: Version,
   folder: Path,
   pictures: [Found],
@@ -446,7 +448,7 @@ fn Farm.copy_wanted(
       result.has(job)
         == (job.version == version
           and job.quality is :final
-          and of.wants(job)
+          and shot.wants(job)
           and any found in pictures { found.frame == job.frame and found.stat.size != 0 })
     }
   }
@@ -454,8 +456,8 @@ fn Farm.copy_wanted(
   io.make_folders(@copies_folder())
   var jobs = List<Job>()
   for found in pictures {
-    job = Job { shot_id: of.id, version, frame: found.frame else continue, quality: :final }
-    if found.stat.size == 0 or not of.wants(job) { continue }
+    job = Job { shot_id: shot.id, version, frame: found.frame else continue, quality: :final }
+    if found.stat.size == 0 or not shot.wants(job) { continue }
     original: Path = "{folder}/{found.name}"
     io.copy_file(original, @copy_of(job), durable: false)
 
@@ -515,19 +517,19 @@ spec fn has_imported(was: Shot, jobs: [Job], latest: Shot) -> Bool {
 }
 
 // Returns the jobs whose pictures the shot took.
-fn add_finals(edit of: Shot, jobs: [Job]) -> List<Job> {
+fn add_finals(edit shot: Shot, jobs: [Job]) -> List<Job> {
   proved require every job in jobs { job.quality is :final }
-  claim has_imported(old of, jobs, of)
+  claim has_imported(old shot, jobs, shot)
 
   // So no file is moved over a valid final, or in for a frame that's been edited since.
-  claim every job in result { (old of).wants(job) }
+  claim every job in result { (old shot).wants(job) }
 
   var added = List<Job>()
   for at, job in jobs {
-    invariant has_imported(old of, jobs[..at], of)
-    invariant every done in added { (old of).wants(done) }
+    invariant has_imported(old shot, jobs[..at], shot)
+    invariant every done in added { (old shot).wants(done) }
 
-    if of.add_picture(job, none) { added.push(job) }
+    if shot.add_picture(job, none) { added.push(job) }
   }
 
   added
@@ -560,11 +562,11 @@ pub fn Farm.try_saving(self, name: Str) {
 
 // Removes the copies of the scene that no render will read again. A renderer may have unpacked one
 // beside it, which is the renderer's to remove.
-fn Farm.remove_old_scenes(self, name: Str, of: Shot, in_use: [Version]) {
+fn Farm.remove_old_scenes(self, name: Str, shot: Shot, in_use: [Version]) {
   folder: Path = "{@folder(name)}/scenes"
   for file in list_if_there(folder) {
     version = file.cut('-').0.strip_prefix("v")?.to_int() else continue
-    if version >= of.version or in_use.any(used => used == version) { continue }
+    if version >= shot.version or in_use.any(used => used == version) { continue }
     scene: Path = "{folder}/{file}"
     if io.stat_no_follow(scene)?.kind == :file { io.remove(scene, durable: false) }
   }

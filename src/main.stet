@@ -172,18 +172,18 @@ fn set_computer(top: Path, name: Name, options: Adjust) -> u8 {
 }
 
 // A shot that can't be read is reported, and the others are still shown.
-fn print_status(of: Farm) -> u8 {
+fn print_status(farm: Farm) -> u8 {
   var shots = Map<Text, Shot>(), exit_code: u8 = 0
-  for name in of.shot_names() {
-    shots[name] = (of.look(name) catch e {
+  for name in farm.shot_names() {
+    shots[name] = (farm.look(name) catch e {
       exit_code = io.report(1, "roughly: {e}")
       continue
     }) else continue
   }
 
-  listed = of.computers()
+  listed = farm.computers()
   capacity = if listed.is_empty() {
-    of.older_capacity()
+    farm.older_capacity()
   } else {
     capacity_of(listed) else one_computer
   }

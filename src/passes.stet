@@ -10,80 +10,85 @@ pub type Pass = sparse | fill | final
 
 pub data Task { frame: Frame, quality: Quality }
 
-pub fn Task.pass(self, of: Shot) -> Pass {
+pub fn Task.pass(self, shot: Shot) -> Pass {
   claim (result is :final) == (@quality is :final)
-  claim (result is :sparse) == (@quality is :rough and (@frame - of.details.frames.first) % 8 == 0)
+  claim (result is :sparse)
+    == (@quality is :rough and (@frame - shot.details.frames.first) % 8 == 0)
 
   if @quality is :final { return :final }
-  if is_spaced(of, @frame, sparse_spacing) { :sparse } else { :fill }
+  if is_spaced(shot, @frame, sparse_spacing) { :sparse } else { :fill }
 }
 
 // The pass that it ranks with among other shots' tasks. A deadline can't be judged until a render
 // has been timed, and imports may have left the shot no sparse one.
-pub fn Task.standing(self, of: Shot) -> Pass {
+pub fn Task.standing(self, shot: Shot) -> Pass {
   claim (result is :sparse)
-    == (@pass(of) is :sparse
-      or (@quality is :rough and of.details.due is not none and of.latest_times.is_empty()))
+    == (@pass(shot) is :sparse
+      or (@quality is :rough and shot.details.due is not none and shot.latest_times.is_empty()))
   claim (result is :final) == (@quality is :final)
 
-  needs_timing = of.details.due is not none and of.latest_times.is_empty()
-  if needs_timing and @quality is :rough { :sparse } else { @pass(of) }
+  needs_timing = shot.details.due is not none and shot.latest_times.is_empty()
+  if needs_timing and @quality is :rough { :sparse } else { @pass(shot) }
 }
 
 // Whether its frame is in the shot, and would be the better for it.
-pub fn Task.is_needed(self, of: Shot) -> Bool {
-  of.details.frames.has(@frame) and of.lacks(@frame, @quality)
+pub fn Task.is_needed(self, shot: Shot) -> Bool {
+  shot.details.frames.has(@frame) and shot.lacks(@frame, @quality)
 }
 
-fn is_spaced(of: Shot, frame: Frame, spacing: Int) -> Bool {
+fn is_spaced(shot: Shot, frame: Frame, spacing: Int) -> Bool {
   require spacing > 0
 
-  (frame - of.details.frames.first) % spacing == 0
+  (frame - shot.details.frames.first) % spacing == 0
 }
 
-fn is_open(of: Shot, task: Task, taken: Set<Task>) -> Bool {
-  of.lacks(task.frame, task.quality) and not taken.has(task)
+fn is_open(shot: Shot, task: Task, taken: Set<Task>) -> Bool {
+  shot.lacks(task.frame, task.quality) and not taken.has(task)
 }
 
 // Returns what to render next, apart from the tasks that are taken. A final picture doesn't wait
 // for rough ones that are under way, since that would leave a computer idle.
-pub fn next_task(of: Shot, taken: Set<Task>) -> Task? {
+pub fn next_task(shot: Shot, taken: Set<Task>) -> Task? {
   claim if result is some(task) {
-    of.details.frames.has(task.frame) and of.lacks(task.frame, task.quality) and not taken.has(task)
+    shot.details.frames.has(task.frame)
+      and shot.lacks(task.frame, task.quality)
+      and not taken.has(task)
   }
 
   // If anything is left, it finds a task, and nothing is left of an earlier pass than that task's.
   claim every other: Task {
-    if of.details.frames.has(other.frame) and is_open(of, other, taken) {
-      result is some(task) and Int(task.pass(of)) <= Int(other.pass(of))
+    if shot.details.frames.has(other.frame) and is_open(shot, other, taken) {
+      result is some(task) and Int(task.pass(shot)) <= Int(other.pass(shot))
     }
   }
 
-  most_spaced(of, :rough, taken) else most_spaced(of, :final, taken)
+  most_spaced(shot, :rough, taken) else most_spaced(shot, :final, taken)
 }
 
 // Halves the spacing until it finds an open frame, so that the pictures are always spread evenly.
 // Final ones are spread too, which shows early what each part of the shot costs.
-fn most_spaced(of: Shot, quality: Quality, taken: Set<Task>) -> Task? {
+fn most_spaced(shot: Shot, quality: Quality, taken: Set<Task>) -> Task? {
   claim if result is some(task) {
-    task.quality == quality and of.details.frames.has(task.frame) and is_open(of, task, taken)
+    task.quality == quality and shot.details.frames.has(task.frame) and is_open(shot, task, taken)
   }
 
   claim every frame: Frame {
-    if of.details.frames.has(frame) and is_open(of, Task { frame, quality }, taken) {
+    if shot.details.frames.has(frame) and is_open(shot, Task { frame, quality }, taken) {
       result is some(task)
-        and if is_spaced(of, frame, sparse_spacing) { is_spaced(of, task.frame, sparse_spacing) }
+        and if is_spaced(shot, frame, sparse_spacing) {
+          is_spaced(shot, task.frame, sparse_spacing)
+        }
     }
   }
 
   for halvings, spacing in spacings {
     invariant every frame: Frame {
-      if of.details.frames.has(frame) and is_open(of, Task { frame, quality }, taken) {
-        halvings < 32 and (halvings < 29 or not is_spaced(of, frame, sparse_spacing))
+      if shot.details.frames.has(frame) and is_open(shot, Task { frame, quality }, taken) {
+        halvings < 32 and (halvings < 29 or not is_spaced(shot, frame, sparse_spacing))
       }
     }
 
-    if first_open(of, quality, spacing, taken) is some(task) { return task }
+    if first_open(shot, quality, spacing, taken) is some(task) { return task }
   }
 
   none
@@ -91,26 +96,26 @@ fn most_spaced(of: Shot, quality: Quality, taken: Set<Task>) -> Task? {
 
 const spacings: List<Int> = List.filled_by(32, halvings => 1 << (31 - halvings))
 
-fn first_open(of: Shot, quality: Quality, spacing: Int, taken: Set<Task>) -> Task? {
+fn first_open(shot: Shot, quality: Quality, spacing: Int, taken: Set<Task>) -> Task? {
   require spacing > 0
   claim if result is some(task) {
     task.quality == quality
-      and of.details.frames.has(task.frame)
-      and is_open(of, task, taken)
-      and is_spaced(of, task.frame, spacing)
+      and shot.details.frames.has(task.frame)
+      and is_open(shot, task, taken)
+      and is_spaced(shot, task.frame, spacing)
   }
 
   claim if result is none {
     every frame: Frame {
-      if of.details.frames.has(frame) and is_spaced(of, frame, spacing) {
-        not is_open(of, Task { frame, quality }, taken)
+      if shot.details.frames.has(frame) and is_spaced(shot, frame, spacing) {
+        not is_open(shot, Task { frame, quality }, taken)
       }
     }
   }
 
-  for frame in of.details.frames.first..=of.details.frames.last by spacing {
+  for frame in shot.details.frames.first..=shot.details.frames.last by spacing {
     task = Task { frame, quality }
-    if is_open(of, task, taken) { return task }
+    if is_open(shot, task, taken) { return task }
   }
 
   none

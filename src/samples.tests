@@ -11,8 +11,8 @@ pub fn details(frames: Range, due: Moment? = none) -> Details {
 
 pub fn new_shot(first: Frame, last: Frame) -> Shot { Shot.new(1, details(range(first, last))) }
 
-pub fn job_for(of: Shot, frame: Frame, quality: Quality) -> Job {
-  Job { shot_id: of.id, version: of.version, frame, quality }
+pub fn job_for(shot: Shot, frame: Frame, quality: Quality) -> Job {
+  Job { shot_id: shot.id, version: shot.version, frame, quality }
 }
 
 pub fn render(edit target: Shot, numbers: [Frame], quality: Quality, took: Duration? = 1s) {

@@ -73,12 +73,12 @@ pub fn Schedule.fastest_first(self) -> List<Text> {
 }
 
 // Returns none for a finished shot.
-pub fn load_of(of: Shot) -> Load? {
-  claim (result is none) == of.is_finished()
-  claim if result is some(load) { load.due == of.details.due }
+pub fn load_of(shot: Shot) -> Load? {
+  claim (result is none) == shot.is_finished()
+  claim if result is some(load) { load.due == shot.details.due }
 
-  if of.is_finished() { return none }
-  Load { due: of.details.due, estimate: costs.estimate(of) else Estimate {} }
+  if shot.is_finished() { return none }
+  Load { due: shot.details.due, estimate: costs.estimate(shot) else Estimate {} }
 }
 
 pub fn Schedule.get(self, name: Str) -> read Shot? { @shots.get(name)?.shot }
@@ -480,9 +480,9 @@ fn Schedule.candidate(
 
   tracked = try @shots.get(name)
   load = try tracked.load
-  of = tracked.shot
+  shot = tracked.shot
   history = tracked.setbacks.get(computer) else Setbacks.new()
-  open = history.next_task(of, @under_way(name), now)
+  open = history.next_task(shot, @under_way(name), now)
   (task, rank) = if open is some(own) and not history.holds_back(own, now) {
     (own, Rank.work)
   } else if @final_to_join(name, computer, now) is some(joined) {
@@ -491,10 +491,14 @@ fn Schedule.candidate(
     (try open, Rank.held_retry)
   }
 
-  job = Job { shot_id: of.id, version: of.version, frame: task.frame, quality: task.quality }
+  job = Job { shot_id: shot.id, version: shot.version, frame: task.frame, quality: task.quality }
   Candidate {
     render: Render { shot_name: name, job, speed: @speed_of(computer) },
-    offer: Offer { due: of.details.due, pass: task.standing(of), work_left: load.estimate.work },
+    offer: Offer {
+      due: shot.details.due,
+      pass: task.standing(shot),
+      work_left: load.estimate.work,
+    },
     rank,
   }
 }
@@ -620,11 +624,11 @@ pub fn Schedule.start_next(edit self, computer: Str, date: Moment, now: Monotoni
   // No earlier pass has work left in the render's shot, and if none is at risk, no shot has work
   // that ranks above it.
   claim if result is some(render) {
-    (task, of) = (render.task(), was.shots[render.shot_name].shot)
-    was.has_reached(render.shot_name, task.pass(of), computer, now)
+    (task, shot) = (render.task(), was.shots[render.shot_name].shot)
+    was.has_reached(render.shot_name, task.pass(shot), computer, now)
       and if every _, tracked in was.shots { not was.is_at_risk(tracked, date) } {
         every name, _ in was.shots {
-          was.has_nothing_above(name, task.standing(of), computer, now)
+          was.has_nothing_above(name, task.standing(shot), computer, now)
         }
       }
   }

@@ -369,7 +369,7 @@ test "whichever frames were imported, a deadline that can be met beside a long s
   }
 
   var plan = Schedule.new(["a"]), elapsed = 0s
-  for name, of in shots { plan.track(name, of) }
+  for name, shot in shots { plan.track(name, shot) }
   while not shots["ball"].is_finished() {
     next = plan.start_next("a", now + elapsed, steady + elapsed) else panic("there's work")
     took = if next.job.quality is :rough { 100ms } else { 1s }

@@ -71,26 +71,26 @@ pub fn Setbacks.allows_joining(self, task: Task, now: MonotonicTime) -> Bool {
 }
 
 // A task that has failed is never given up on, but it waits until there's nothing else to do.
-pub fn Setbacks.next_task(self, of: Shot, under_way: Set<Task>, now: MonotonicTime) -> Task? {
+pub fn Setbacks.next_task(self, shot: Shot, under_way: Set<Task>, now: MonotonicTime) -> Task? {
   claim if result is some(task) {
-    not @is_resting(now) and task.is_needed(of) and not under_way.has(task)
+    not @is_resting(now) and task.is_needed(shot) and not under_way.has(task)
   }
 
   // Unless the computer is resting, it gets a task if any is left. No task that hasn't failed is
   // passed over for one that has, or for one of a later pass.
   claim every other: Task {
-    if not @is_resting(now) and other.is_needed(of) and not under_way.has(other) {
+    if not @is_resting(now) and other.is_needed(shot) and not under_way.has(other) {
       result is some(task)
         and if not @has_failed(other) {
-          not @has_failed(task) and Int(task.pass(of)) <= Int(other.pass(of))
+          not @has_failed(task) and Int(task.pass(shot)) <= Int(other.pass(shot))
         }
     }
   }
 
   if now < @rests_until { return none }
   failed = @failures.keys()
-  if passes.next_task(of, under_way.union(Set.of(failed))) is some(fresh) { return fresh }
+  if passes.next_task(shot, under_way.union(Set.of(failed))) is some(fresh) { return fresh }
   failed
-    .filter(task => task.is_needed(of) and not under_way.has(task))
+    .filter(task => task.is_needed(shot) and not under_way.has(task))
     .min_by(task => @failures[task])
 }

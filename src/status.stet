@@ -16,36 +16,40 @@ pub fn table_of(shots: Map<Text, Shot>, capacity: Capacity, now: Moment) -> Text
     }
   }
 
-  loads = shots.filter_map((_, of) => schedule.load_of(of))
+  loads = shots.filter_map((_, shot) => schedule.load_of(shot))
   var rows: List<List<Text>> = [["SHOT", "FRAMES", "FINAL", "ROUGH", "WORK LEFT", "DUE", "STATE"]]
-  for name, of in shots {
-    finals = of.pictures.count((_, picture) => picture.quality is :final)
+  for name, shot in shots {
+    finals = shot.pictures.count((_, picture) => picture.quality is :final)
     rows.push([
-      "{name} v{of.version}",
-      strip(of),
-      "{finals}/{of.details.frames.size()}",
-      "{of.pictures.size - finals}",
-      if costs.estimate(of) is some(estimate) { brief(estimate.work) } else { "unknown" },
-      if of.details.due is some(due) { relative(due, now) } else { "-" },
-      state(of, loads, capacity, now),
+      "{name} v{shot.version}",
+      strip(shot),
+      "{finals}/{shot.details.frames.size()}",
+      "{shot.pictures.size - finals}",
+      if costs.estimate(shot) is some(estimate) { brief(estimate.work) } else { "unknown" },
+      if shot.details.due is some(due) { relative(due, now) } else { "-" },
+      state(shot, loads, capacity, now),
     ])
   }
 
   unicode.format_table(rows, [:left, :left, :right, :right, :right, :right, :left])
 }
 
-fn state(of: Shot, loads: [Load], capacity: Capacity, now: Moment) -> Text {
+fn state(shot: Shot, loads: [Load], capacity: Capacity, now: Moment) -> Text {
   // This is the only place where status declares a shot finished.
-  claim (result == "finished") == of.is_finished()
+  claim (result == "finished") == shot.is_finished()
 
-  if of.is_finished() { return "finished" }
-  if of.details.due is some(due) and due < now { return "late" }
-  if deadlines.is_at_risk(of.details.due, loads, capacity, now) { "at risk" } else { "unfinished" }
+  if shot.is_finished() { return "finished" }
+  if shot.details.due is some(due) and due < now { return "late" }
+  if deadlines.is_at_risk(shot.details.due, loads, capacity, now) {
+    "at risk"
+  } else {
+    "unfinished"
+  }
 }
 
 pub fn list_of(computers: [Computer], shots: Map<Text, Shot>) -> Text {
   var lines = computers.sorted_by(one => one.name[..]).map(one => "{one}")
-  if shots.any((_, of) => not of.is_finished()) {
+  if shots.any((_, shot) => not shot.is_finished()) {
     time = if time_left(shots, computers) is some(left) { brief(left) } else { "unknown time" }
     lines.push("all done in {time}")
   }
@@ -57,9 +61,9 @@ pub fn list_of(computers: [Computer], shots: Map<Text, Shot>) -> Text {
 fn time_left(shots: Map<Text, Shot>, computers: [Computer]) -> Duration? {
   capacity = try capacity_of(computers)
   var work = 0s, longest = 0s
-  for _, of in shots {
-    if of.is_finished() { continue }
-    estimate = try costs.estimate(of)
+  for _, shot in shots {
+    if shot.is_finished() { continue }
+    estimate = try costs.estimate(shot)
     work += estimate.work
     longest = max(longest, estimate.longest)
   }
@@ -69,11 +73,11 @@ fn time_left(shots: Map<Text, Shot>, computers: [Computer]) -> Duration? {
 
 // The shot from left to right. A mark is # if all of its frames are final, + if they all have
 // pictures, : if only some do, and . if none does.
-fn strip(of: Shot) -> Text {
-  frames = of.details.frames
+fn strip(shot: Shot) -> Text {
+  frames = shot.details.frames
   width = min(frames.size(), strip_width)
   var pictured = List.filled(width, 0), final = List.filled(width, 0), marks = ""
-  for frame, picture in of.pictures {
+  for frame, picture in shot.pictures {
     cell = (frame - frames.first) * width / frames.size()
     pictured[cell] += 1
     if picture.quality is :final { final[cell] += 1 }

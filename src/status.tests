@@ -83,6 +83,6 @@ test "the time is unknown with an untimed shot or no computer, and left out when
 
   shots["new"] = new_shot(1, 1)
   expect list_of([computer("a", 100)], shots) == "a: speed 100, on\nall done in unknown time"
-  for _, edit of in shots { render(edit of, [1], :final) }
+  for _, edit shot in shots { render(edit shot, [1], :final) }
   expect list_of([computer("a", 100)], shots) == "a: speed 100, on"
 }

@@ -42,15 +42,15 @@ type Worker {
 }
 
 // Works until the task is canceled.
-pub fn run(shared_farm: Farm, computers: [Text], setup: renderer.Setup) {
-  _lock = io.lock("{shared_farm.top}/worker.lock", 0s) catch io.Error { reason: :busy, .. } {
+pub fn run(farm: Farm, computers: [Text], setup: renderer.Setup) {
+  _lock = io.lock("{farm.top}/worker.lock", 0s) catch io.Error { reason: :busy, .. } {
     fail AlreadyRunning {}
   }
 
   var worker = Worker {
-    farm: shared_farm,
+    farm,
     plan: Schedule.new(computers),
-    renderer: Renderer.new(setup, shared_farm.top),
+    renderer: Renderer.new(setup, farm.top),
   }
 
   worker.work() catch e {
@@ -85,7 +85,7 @@ fn Worker.work(edit self) {
   claim before Schedule.start_next(_, _, date, _) { last Clock.now returned now and date == now }
 
   // The log calls a shot finished only if its record does.
-  claim before log_finished(_, of) { of.is_finished() }
+  claim before log_finished(_, shot) { shot.is_finished() }
 
   var next_full_check = Clock.monotonic()
   while not tasks.is_canceled() {
@@ -240,7 +240,9 @@ fn Worker.keep_picture(edit self, render: Render, ended: Ended) -> Outcome {
   :succeeded
 }
 
-fn log_finished(name: Str, of: Shot) { Log.line("{unquoted_line(name)} v{of.version}: finished") }
+fn log_finished(name: Str, shot: Shot) {
+  Log.line("{unquoted_line(name)} v{shot.version}: finished")
+}
 
 fn log_render(render: Render, computer: Str, news: LogLine) {
   (name, on, job) = (unquoted_line(render.shot_name), unquoted_line(computer), render.job)
