@@ -84,13 +84,14 @@ pub fn Capacity.time_together(self, work: Duration) -> Duration {
     result.micros() == min(work.micros() * 100 / @total, 1 << 60)
   }
 
-  time_at(work, @total)
+  time_at_speed(work, @total)
 }
 
 // How long the fastest would take over one render.
-pub fn Capacity.time_alone(self, render: Duration) -> Duration { time_at(render, @fastest) }
+pub fn Capacity.time_alone(self, render: Duration) -> Duration { time_at_speed(render, @fastest) }
 
-// A time that's too long stops at the longest Duration, as a sum does.
-fn time_at(work: Duration, speed: TotalSpeed) -> Duration {
+// How long work that's timed at the standard speed takes at this one. A time that's too long stops
+// at the longest Duration, as a sum does.
+fn time_at_speed(work: Duration, speed: TotalSpeed) -> Duration {
   1us * (work.micros().mul_div(standard_speed, speed, :floor) else Int.max_value())
 }

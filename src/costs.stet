@@ -1,6 +1,6 @@
 // Estimates what a shot's remaining renders will cost, from the finished ones beside them.
 import ./shot { Shot }
-import ./timings { Ratio, Sample, time_at }
+import ./timings { Ratio, Sample, time_of_frame }
 
 // How many rough renders a final one is taken to cost, where nothing better is known.
 const assumed_ratio = 10
@@ -25,11 +25,11 @@ pub fn estimate(shot: Shot) -> Estimate? {
 
   ratios = finals.map(sample => Sample {
     frame: sample.frame,
-    value: Ratio { final: sample.value, rough: time_at(roughs, sample.frame) },
+    value: Ratio { final: sample.value, rough: time_of_frame(roughs, sample.frame) },
   })
 
   add_up(shot, frame => {
-    rough = time_at(roughs, frame)
+    rough = time_of_frame(roughs, frame)
     final = if ratios.is_empty() {
       shot.latest_ratio?.scale(rough) else (rough * assumed_ratio)
     } else {
@@ -50,7 +50,7 @@ fn from_finals(shot: Shot, take finals: List<Sample<Duration>>) -> Estimate? {
   }
 
   add_up(shot, frame => {
-    final = time_at(finals, frame)
+    final = time_of_frame(finals, frame)
     Costs { rough: rough else (final / assumed_ratio), final }
   })
 }

@@ -5,6 +5,13 @@ import ./shot { Quality, Shot }
 // The sparse pass has every eighth frame, which is three pictures a second in most shots.
 const sparse_spacing = 8
 
+// A frame number has 32 bits, so the spacings that can matter are 2^31, 2^30 and so on down to 1.
+const spacing_count = 32
+const spacings: List<Int> = List.filled_by(spacing_count, at => 1 << (spacing_count - 1 - at))
+
+// All but the last three, which are 4, 2 and 1, find only frames of the sparse pass.
+const sparse_spacing_count = spacing_count - 3
+
 // In the order that they're done.
 pub type Pass = sparse | fill | final
 
@@ -82,9 +89,12 @@ fn most_spaced(shot: Shot, quality: Quality, taken: Set<Task>) -> Task? {
   }
 
   for halvings, spacing in spacings {
+    // If a frame is open, a spacing that finds it is still to come. For a frame of the sparse pass,
+    // so is a sparse one.
     invariant every frame: Frame {
       if shot.details.frames.has(frame) and is_open(shot, Task { frame, quality }, taken) {
-        halvings < 32 and (halvings < 29 or not is_spaced(shot, frame, sparse_spacing))
+        halvings < spacing_count
+          and (halvings < sparse_spacing_count or not is_spaced(shot, frame, sparse_spacing))
       }
     }
 
@@ -93,8 +103,6 @@ fn most_spaced(shot: Shot, quality: Quality, taken: Set<Task>) -> Task? {
 
   none
 }
-
-const spacings: List<Int> = List.filled_by(32, halvings => 1 << (31 - halvings))
 
 fn first_open(shot: Shot, quality: Quality, spacing: Int, taken: Set<Task>) -> Task? {
   require spacing > 0

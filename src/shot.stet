@@ -243,7 +243,7 @@ pub fn Shot.add_picture(edit self, job: Job, took: Duration?) -> Bool {
 
 fn Shot.ratio_of(self, frame: Frame, final: Duration) -> Ratio? {
   known = @rough_times()
-  if known.is_empty() { none } else { Ratio { final, rough: timings.time_at(known, frame) } }
+  if known.is_empty() { none } else { Ratio { final, rough: timings.time_of_frame(known, frame) } }
 }
 
 // A frame's rough time stays known after its final picture comes.

@@ -28,7 +28,7 @@ pub fn mean_at<T>(known: [Sample<T>], frame: Int, time_of: fn(T) -> Duration) ->
   (time_of(known[at - 1].value) + time_of(known[at].value)) / 2
 }
 
-pub fn time_at(known: [Sample<Duration>], frame: Int) -> Duration {
+pub fn time_of_frame(known: [Sample<Duration>], frame: Int) -> Duration {
   require not known.is_empty()
 
   mean_at(known, frame, took => took)
