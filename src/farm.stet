@@ -18,7 +18,8 @@ import ./computers {
 }
 import ./frames { Frame }
 import ./imports { Found }
-import ./playlist { picture_name }
+import ./picture_names { frame_of, picture_name }
+import ./playlist
 import ./queue { Place }
 import ./shot { Job, Picture, Quality, Shot, Version }
 import ./submission { Submission }
@@ -219,7 +220,7 @@ fn Farm.remove_discarded(self, name: Str, stored: Shot, quality: Quality) {
 
   folder = @picture_folder(name, quality)
   discarded = list_if_there(folder)
-    .filter_map(file => playlist.frame_of(file))
+    .filter_map(file => frame_of(file))
     .filter(frame => stored.lacks(frame, quality) and not stored.missing_finals.has(frame))
   for frame in discarded { remove_picture(folder, frame) }
   if not discarded.is_empty() { io.sync(folder) }

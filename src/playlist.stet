@@ -1,5 +1,6 @@
 // The playable list of a shot's best pictures, in FFmpeg's concat format.
 import ./frames { Frame, Range }
+import ./picture_names { picture_name }
 import ./shot { FrameRate, Quality, Shot }
 
 // The picture of `frame`, which stays on the screen for all of `span`.
@@ -7,15 +8,6 @@ data Clip { frame: Frame, quality: Quality, span: Range }
 
 // A clip, and how long it lasts in microseconds.
 data Entry { clip: Clip, micros: Int }
-
-// Final pictures are a plain numbered sequence, which other programs can import.
-pub fn picture_name(frame: Frame) -> Text { "{frame.zero_pad(4)}.png" }
-
-// Returns none for a file that isn't named as a picture is.
-pub fn frame_of(file_name: Str) -> Frame? {
-  frame = try Frame.of(try file_name.strip_suffix(".png")?.parse_digits(10))
-  if picture_name(frame) == file_name { frame } else { none }
-}
 
 // Holds each picture until the next one, so that a sparse preview plays at the shot's real speed.
 // The first picture also stands in for the frames before it.

@@ -42,8 +42,3 @@ test "the shot's frame rate sets how long each frame lasts" {
   render(edit walk, [7], :final)
   expect text(walk) == "ffconcat version 1.0\nfile final/0007.png\nduration {seconds}\n"
 }
-
-test "a picture's frame is read from its name, and no other file has one" (frame: Frame) {
-  expect frame_of(picture_name(frame)) == frame
-  expect frame_of(each("12.png", "00012.png", "0012.jpg", "notes.png", ".png")) is none
-}
