@@ -10,6 +10,8 @@
 //
 // The artist drops a shot by removing its folder, which takes no lock. So only a submission makes
 // a shot's folder, and only the first one makes its record.
+part farm/computer_files, farm/importing
+
 import file_details
 import io
 import json
@@ -31,7 +33,6 @@ pub type Name = Text
   where is_name(it), "may have only letters, digits, _, - and ., and can't begin with - or ."
 
 pub data Receipt { version: Version, kept: Int, discarded: Int }
-pub data Tally { latest: Version, imported: Int, skipped: Int }
 
 // A shot, and the bytes of its record, which show cheaply whether it has changed since.
 pub data Saved { shot: Shot, record: List<u8> }
@@ -393,149 +394,6 @@ pub fn Farm.add_picture(self, name: Str, job: Job, took: Duration, picture: Path
 // Where an import's copies wait, until they're all whole.
 fn Farm.copies_folder(self) -> Path { "{@top}/.importing" }
 
-// Copies in the finals in `folder`, which were rendered elsewhere from this version of the shot.
-pub fn Farm.import_finals(self, name: Str, folder: Path, version: Version) -> Tally {
-  // It hands in what it copied, as finals of the version that was given.
-  claim before Farm.add_copies(_, added_name, jobs) {
-    added_name == name
-      and last Farm.copy_wanted returned copied
-      and jobs == copied
-      and every job in jobs { job.version == version }
-  }
-
-  // The worker never waits for a copy.
-  claim before io.copy_file(_, _) { Farm.lock never called }
-
-  // This comes before any lock, since the farm may not exist either.
-  if not is_name(name) or @record(name) is none { fail imports.Refusal.unknown_shot(name) }
-  if @is_written_by_import(name, folder) { fail imports.Refusal.farm_folder }
-  seen = @look(name) else fail imports.Refusal.unknown_shot(name)
-  if version > seen.version { fail imports.Refusal.unknown_version(seen.version) }
-  pictures = imports.pictures_in(io.list(folder))
-
-  // Imports take turns, since they share the folder of copies.
-  _turn = io.lock("{@top}/import.lock")
-  io.remove_tree(@copies_folder(), durable: false)
-  _leftovers = Leftovers { folder: @copies_folder() }
-  jobs = @copy_wanted(seen, version, folder, pictures)
-  (latest, imported) = @add_copies(name, jobs)
-  Tally { latest, imported, skipped: pictures.size - imported }
-}
-
-fn Farm.is_written_by_import(self, name: Str, folder: Path) -> Bool {
-  written: List<Path> = [@top, @copies_folder(), @folder(name)]
-    + Quality.all.map(quality => @picture_folder(name, quality))
-  written.any(ours => io.is_same_file(folder, ours))
-}
-
-// Copies that weren't used could fill the disk.
-unique type Leftovers { folder: Path } cleanup remove_leftovers(folder)
-
-fn remove_leftovers(folder: Path) {
-  io.remove_tree(folder, durable: false) catch _ {}  // The next import tries again.
-}
-
-// Returns a job for each picture that it copied, as if that had been rendered here.
-fn Farm.copy_wanted(
-  self,
-  shot: Shot,
-  version: Version,
-  folder: Path,
-  pictures: [Found],
-) -> List<Job> {
-  // It copies the pictures that aren't empty and that the shot wants, and no others.
-  claim if succeeds {
-    every job: Job {
-      result.has(job)
-        == (job.version == version
-          and job.quality is :final
-          and shot.wants(job)
-          and any found in pictures { found.frame == job.frame and found.stat.size != 0 })
-    }
-  }
-
-  io.make_folders(@copies_folder())
-  var jobs = List<Job>()
-  for found in pictures {
-    job = Job { shot_id: shot.id, version, frame: found.frame else continue, quality: :final }
-    if found.stat.size == 0 or not shot.wants(job) { continue }
-    original: Path = "{folder}/{found.name}"
-    io.copy_file(original, @copy_of(job), durable: false)
-
-    // One that's still being downloaded would be copied only in part.
-    if io.stat(original) != found.stat { fail io.error(original, :changed) }
-    jobs.push(job)
-  }
-
-  io.sync_all(jobs.map(job => @copy_of(job)))
-  jobs
-}
-
-fn Farm.copy_of(self, job: Job) -> Path { "{@copies_folder()}/{picture_name(job.frame)}" }
-
-// Moves in the copies that the shot still wants. Returns its version, and how many they were.
-fn Farm.add_copies(self, name: Str, jobs: [Job]) -> (Version, Int) {
-  proved require every job in jobs { job.quality is :final }
-  claim before Farm.store(_, stored_name, stored, _) {
-    stored_name == name
-      and last Farm.load(_, loaded_name) returned some(was)
-      and loaded_name == name
-      and has_imported(was, jobs, stored)
-  }
-
-  claim if succeeds { Farm.store returned _ }
-
-  _lock = @lock()
-  var latest = @load(name) else fail imports.Refusal.unknown_shot(name)
-  added = add_finals(edit latest, jobs)
-  folder = @picture_folder(name, :final)
-  make_subfolder(folder)
-  for job in added {
-    io.rename(@copy_of(job), "{folder}/{picture_name(job.frame)}", durable: false)
-  }
-
-  io.sync(folder)
-  (@store(name, latest).shot.version, added.size)
-}
-
-// Whether the shot has gained an untimed final for each job that it wanted, and is otherwise the
-// same: its version, its other pictures, its rough times and its latest times.
-spec fn has_imported(was: Shot, jobs: [Job], latest: Shot) -> Bool {
-  (latest.id, latest.version, latest.details) == (was.id, was.version, was.details)
-    and latest.edits == was.edits
-    and identical(latest.latest_times, was.latest_times)
-    and latest.latest_ratio == was.latest_ratio
-    and (every job in jobs { not was.wants(job) or not latest.lacks(job.frame, :final) })
-    and every frame: Frame {
-      latest.pictures.get(frame) == was.pictures.get(frame) or any job in jobs {
-        rough_took = was.pictures.get(frame)?.took
-        job.frame == frame
-          and was.wants(job)
-          and latest.pictures.get(frame)
-            == Picture { quality: :final, version: job.version, took: none, rough_took }
-      }
-    }
-}
-
-// Returns the jobs whose pictures the shot took.
-fn add_finals(edit shot: Shot, jobs: [Job]) -> List<Job> {
-  proved require every job in jobs { job.quality is :final }
-  claim has_imported(old shot, jobs, shot)
-
-  // So no file is moved over a valid final, or in for a frame that's been edited since.
-  claim every job in result { (old shot).wants(job) }
-
-  var added = List<Job>()
-  for at, job in jobs {
-    invariant has_imported(old shot, jobs[..at], shot)
-    invariant every done in added { (old shot).wants(done) }
-
-    if shot.add_picture(job, none) { added.push(job) }
-  }
-
-  added
-}
-
 // Fails if a picture couldn't be added to the shot. It makes the same kinds of write, which is far
 // cheaper than finding out by a render.
 pub fn Farm.try_saving(self, name: Str) {
@@ -582,65 +440,3 @@ pub fn Farm.look(self, name: Str) -> Shot? {
 // The settings change only under this lock. The worker holds it from reading them until it has
 // started its renders, so none starts on a computer once the command that switched it off is done.
 pub fn Farm.lock_settings(self) -> io.Lock { io.lock("{@top}/computers.lock") }
-
-fn Farm.settings_file(self) -> Path { "{@top}/computers.json" }
-
-pub fn Farm.settings(self) -> Settings {
-  saved = read_if_there(@settings_file()) else return Settings.new()
-  json.decode_saved<Settings>(saved) catch cause { fail Damaged { name: "computers.json", cause } }
-}
-
-fn Farm.save_settings(self, settings: Settings) {
-  save_if_different(@settings_file(), json.encode(settings))
-}
-
-// Returns the computer's setting as it's now saved.
-pub fn Farm.set_computer(self, name: Name, change: Change) -> Setting {
-  // It saves the settings that it read, and no computer's changes but as it's told to.
-  claim before Farm.save_settings(_, saved) {
-    last Farm.settings returned was
-      and saved.of(name).speed == (change.speed else was.of(name).speed)
-      and saved.of(name).is_on == (change.is_on else was.of(name).is_on)
-      and every other: Text { other == name or saved.of(other) == was.of(other) }
-  }
-
-  claim if succeeds {
-    last Farm.save_settings(_, saved) returned _ and result == saved.of(name)
-  }
-
-  _lock = @lock_settings()
-  var latest = @settings()
-  latest.change(name, change)
-  @save_settings(latest)
-  latest.of(name)
-}
-
-fn Farm.roster_file(self) -> Path { "{@top}/roster.json" }
-
-// The worker notes which computers it has, so that status judges deadlines as it does.
-pub fn Farm.save_roster(self, roster: Roster) {
-  save_if_different(@roster_file(), json.encode(roster))
-}
-
-// The last worker's computers, or those that have been set if no worker has noted its own.
-pub fn Farm.computers(self) -> List<Computer> {
-  settings = @settings()
-  roster = if read_if_there(@roster_file()) is some(saved) {
-    json.decode_saved<Roster>(saved) catch cause { fail Damaged { name: "roster.json", cause } }
-  } else {
-    Roster { names: settings.computers.keys() }
-  }
-
-  roster.computers(settings)
-}
-
-// An older worker noted only how many computers it counted on. Before any has run, it's one.
-pub fn Farm.older_capacity(self) -> Capacity {
-  file: Path = "{@top}/capacity"
-  saved = read_if_there(file) else return one_computer
-  if saved.trim().to_int()?.checked_mul(standard_speed) is some(total) and total >= 1 {
-    return Capacity { total, fastest: standard_speed }
-  }
-
-  fail io.error(file, :invalid)
-}
