@@ -34,8 +34,8 @@ pub fn Farm.import_finals(self, name: Str, folder: Path, version: Version) -> Ta
 }
 
 fn Farm.is_written_by_import(self, name: Str, folder: Path) -> Bool {
-  written: List<Path> = [@top, @copies_folder(), @folder(name)]
-    + Quality.all.map(quality => @picture_folder(name, quality))
+  written: List<Path> = [@top, @copies_folder(), @folder(name).path]
+    + Quality.all.map(quality => @folder(name).pictures(quality))
   written.any(ours => io.is_same_file(folder, ours))
 }
 
@@ -87,26 +87,27 @@ fn Farm.copy_of(self, job: Job) -> Path { "{@copies_folder()}/{picture_name(job.
 // Moves in the copies that the shot still wants. Returns its version, and how many they were.
 fn Farm.add_copies(self, name: Str, jobs: [Job]) -> (Version, Int) {
   proved require every job in jobs { job.quality is :final }
-  claim before Farm.store(_, stored_name, stored, _) {
-    stored_name == name
-      and last Farm.load(_, loaded_name) returned some(was)
-      and loaded_name == name
+  claim before ShotFolder.store(stored_in, stored) {
+    stored_in.name == name
+      and last ShotFolder.load(loaded_from) returned some(was)
+      and loaded_from.name == name
       and has_imported(was, jobs, stored)
   }
 
-  claim if succeeds { Farm.store returned _ }
+  claim if succeeds { ShotFolder.store returned _ }
 
   _lock = @lock()
-  var latest = @load(name) else fail imports.Refusal.unknown_shot(name)
+  folder = @folder(name)
+  var latest = folder.load() else fail imports.Refusal.unknown_shot(name)
   added = add_finals(edit latest, jobs)
-  folder = @picture_folder(name, :final)
-  make_subfolder(folder)
+  finals = folder.pictures(:final)
+  make_subfolder(finals)
   for job in added {
-    io.rename(@copy_of(job), "{folder}/{picture_name(job.frame)}", durable: false)
+    io.rename(@copy_of(job), "{finals}/{picture_name(job.frame)}", durable: false)
   }
 
-  io.sync(folder)
-  (@store(name, latest).shot.version, added.size)
+  io.sync(finals)
+  (folder.store(latest).shot.version, added.size)
 }
 
 // Whether the shot has gained an untimed final for each job that it wanted, and is otherwise the

@@ -4,23 +4,28 @@ part of farm
 pub data Receipt { version: Version, kept: Int, discarded: Int }
 
 pub fn Farm.submit(self, name: Name, scene: Path, submitted: Submission) -> Receipt {
-  // What it stores is the shot that it loaded, less the pictures that the artist said had changed.
-  claim before Farm.store(_, stored_name, stored, _) {
-    stored_name == name
-      and last Farm.load(_, loaded_name) returned loaded
-      and loaded_name == name
-      and if loaded is some(was) {
-        submitted.changed is some(said) and every frame: Frame {
-          stored.pictures.get(frame) == if said.has(frame) { none } else { was.pictures.get(frame) }
-        }
-      } else {
-        stored.pictures.is_empty()
+  // A first version is stored only if there was no such shot, and it has no pictures.
+  claim before ShotFolder.store_first(stored_in, first) {
+    stored_in.name == name
+      and last ShotFolder.load(loaded_from) returned none
+      and loaded_from.name == name
+      and first.pictures.is_empty()
+  }
+
+  // A later one is the shot that it loaded, less the pictures that the artist said had changed.
+  claim before ShotFolder.store(stored_in, stored) {
+    stored_in.name == name
+      and last ShotFolder.load(loaded_from) returned some(was)
+      and loaded_from.name == name
+      and submitted.changed is some(said)
+      and every frame: Frame {
+        stored.pictures.get(frame) == if said.has(frame) { none } else { was.pictures.get(frame) }
       }
   }
 
   // The renders of those frames are outdated, and no others.
-  claim before Farm.store(_, _, stored, _) {
-    if last Farm.load returned some(was) and submitted.changed is some(said) {
+  claim before ShotFolder.store(_, stored) {
+    if last ShotFolder.load returned some(was) and submitted.changed is some(said) {
       every job: Job {
         if was.wants(job) { stored.wants(job) == not said.has(job.frame) }
       }
@@ -31,14 +36,21 @@ pub fn Farm.submit(self, name: Name, scene: Path, submitted: Submission) -> Rece
   claim before io.copy_file(_, _) { Farm.lock never called }
 
   // No version is recorded until its scene has been copied and moved into the shot.
-  claim before Farm.store(_, _, _, _) { io.copy_file returned _ and io.rename returned _ }
-  claim if succeeds { Farm.store returned _ }
+  claim before ShotFolder.store_first(_, _) { io.copy_file returned _ and io.rename returned _ }
+  claim before ShotFolder.store(_, _) { io.copy_file returned _ and io.rename returned _ }
+  claim if succeeds {
+    ShotFolder.store_first returned _ or ShotFolder.store returned _
+  }
 
   // Nor is one recorded while an earlier submission waits, or on top of a later one.
-  claim before Farm.store(_, _, stored, _) {
+  claim before ShotFolder.store_first(_, first) {
+    last Place.is_first returned true and first.details.started == submitted.started
+  }
+
+  claim before ShotFolder.store(_, stored) {
     last Place.is_first returned true
       and stored.details.started == submitted.started
-      and if last Farm.load returned some(was) and was.details.started is some(moment) {
+      and if last ShotFolder.load returned some(was) and was.details.started is some(moment) {
         any queue.join returned place { not place.was_missed_at(moment) }
       }
   }
@@ -50,21 +62,12 @@ pub fn Farm.submit(self, name: Name, scene: Path, submitted: Submission) -> Rece
   _turn = @copy_in_turn(place, name, scene, submitted)
 
   _lock = @lock()
-  previous = @load(name)
-  if previous?.details.started is some(moment) and place.was_missed_at(moment) {
+  previous = @folder(name).load() else return @add_shot(name, submitted)
+  if previous.details.started is some(moment) and place.was_missed_at(moment) {
     fail submission.Refusal.overtaken
   }
 
-  pictures_before = previous?.pictures.size else 0
-  latest = next_version(previous, submitted)
-  is_new = previous is none
-  home = if is_new { @staging() } else { self }
-  io.make_folders("{home.folder(name)}/scenes")
-  io.rename(@incoming(), home.scene_file(name, latest))
-  _ = home.store(name, latest, is_new)
-  if is_new { @move_in(name) }
-  kept = latest.pictures.size
-  Receipt { version: latest.version, kept, discarded: pictures_before - kept }
+  @add_version(name, previous, submitted)
 }
 
 // Copies the scene once the shot's earlier submissions have ended. Every shot's share the staging
@@ -74,13 +77,9 @@ fn Farm.copy_in_turn(self, place: Place, name: Str, scene: Path, submitted: Subm
     place.wait()
     turn = io.lock("{@top}/submit.lock")
 
-    // A mistake is refused before the wait for the copy.
-    seen = @look(name)
-    if seen is none and not list_if_there(@folder(name)).is_empty() { fail @in_use(name) }
-    _ = next_version(seen, submitted)
-
-    io.remove_tree(@staging().top, durable: false)
-    io.make_folders(@staging().top, durable: false)
+    @check_submission(name, submitted)
+    io.remove_tree(@staging(), durable: false)
+    io.make_folders(@staging(), durable: false)
     io.copy_file(scene, @incoming())
 
     // A busy disk may have made an earlier one slow to join the queue.
@@ -88,21 +87,49 @@ fn Farm.copy_in_turn(self, place: Place, name: Str, scene: Path, submitted: Subm
   }
 }
 
-// A new shot is made elsewhere and moved in whole, which the disk refuses if its folder has
-// anything in it. So it's never mixed with the artist's files, and never left half made.
-fn Farm.move_in(self, name: Str) {
-  (made, folder) = (@staging().folder(name), @folder(name))
-  if io.exists(folder) {
-    _ = file_details.copy_permissions(io.Folder.open_to_read(folder), io.Folder.open_to_edit(made))
+// Tries the submission without saving it, so that a mistake is refused before the wait for the
+// copy.
+fn Farm.check_submission(self, name: Str, submitted: Submission) {
+  var seen = @look(name) else {
+    if not list_if_there(@folder(name).path).is_empty() { fail @in_use(name) }
+    _ = submitted.first_version(0)
+    return
   }
 
-  io.rename(made, folder) catch io.Error { reason: :not_empty | :exists, .. } { fail @in_use(name) }
+  submitted.revise(edit seen)
 }
 
-fn Farm.in_use(self, name: Str) -> submission.Refusal { :folder_in_use("{@folder(name)}") }
+// A new shot is made elsewhere and moved in whole, which the disk refuses if its folder has
+// anything in it. So it's never mixed with the artist's files, and never left half made.
+fn Farm.add_shot(self, name: Str, submitted: Submission) -> Receipt {
+  first = submitted.first_version(Random.below(1 << 53))
+  (staged, path) = (@staged_folder(name), @folder(name).path)
+  staged.move_in_scene(@incoming(), first)
+  staged.store_first(first)
+  if io.exists(path) {
+    (empty, made) = (io.Folder.open_to_read(path), io.Folder.open_to_edit(staged.path))
+    _ = file_details.copy_permissions(empty, made)
+  }
 
-inline fn next_version(take previous: Shot?, submitted: Submission) -> Shot {
-  var latest = previous else return submitted.first_version(Random.below(1 << 53))
-  submitted.revise(edit latest)
-  latest
+  io.rename(staged.path, path) catch io.Error { reason: :not_empty | :exists, .. } {
+    fail @in_use(name)
+  }
+
+  Receipt { version: first.version, kept: 0, discarded: 0 }
 }
+
+fn Farm.add_version(self, name: Str, take shot: Shot, submitted: Submission) -> Receipt {
+  pictures_before = shot.pictures.size
+  submitted.revise(edit shot)
+  kept = shot.pictures.size
+  folder = @folder(name)
+  folder.move_in_scene(@incoming(), shot)
+  Receipt { version: folder.store(shot).shot.version, kept, discarded: pictures_before - kept }
+}
+
+fn ShotFolder.move_in_scene(self, scene: Path, shot: Shot) {
+  io.make_folders(@scenes())
+  io.rename(scene, @scene_file(shot))
+}
+
+fn Farm.in_use(self, name: Str) -> submission.Refusal { :folder_in_use("{@folder(name).path}") }
