@@ -1,9 +1,17 @@
-// Puts a shot's submissions in the order that they were started, which a lock alone doesn't.
+// Puts a shot's submissions in the order that they were started, which a lock alone doesn't. Each
+// one takes three steps:
 //
-// Each one keeps an empty file locked in the queue's folder, named for when it began. So one that
-// has been killed is told by its lock. Joining waits for nobody and syncs nothing, since those that
+// 1. `join` gives it a place in the shot's queue, by when it started.
+// 2. `Place.in_turn` lets it copy its scene once the earlier ones have ended. One of those may have
+//    been slow to join, and then it gives way and copies again.
+// 3. `Place.is_overtaken_by` catches one that was so slow to join that a later one has landed. That
+//    one has left the queue, so the shot's record keeps when it started, in `Details.started`.
+//
+// A place is an empty file that's kept locked in the queue's folder, so one whose submission has
+// been killed is told by its lock. Joining waits for nobody and syncs nothing, since those that
 // were held up together would arrive in any order.
 import io
+import ./shot { Details }
 
 // Submissions that start this close together are in the same instant, so either may be first.
 const instant = 100ms
@@ -61,7 +69,7 @@ fn Place.ahead(self) -> List<Ticket> { tickets_in(@folder).filter(other => other
 pub fn Place.is_first(self) -> Bool { @ahead().is_empty() }
 
 // Waits until those that are now ahead have ended, however they end.
-pub fn Place.wait(self) {
+fn Place.wait(self) {
   for other in @ahead() {
     file = io.open(other.file(@folder)) catch io.Error { reason: :missing, .. } { continue }
     file.lock(shared: true)
@@ -69,5 +77,18 @@ pub fn Place.wait(self) {
   }
 }
 
-// Whether a submission that started then came after this one, but too soon to see it in the queue.
-pub fn Place.was_missed_at(self, moment: Moment) -> Bool { @started + instant < moment <= @joined }
+// Calls `prepare` once those that are ahead have ended. If another has got ahead by the time that
+// it returns, its result is dropped, and it's called again after that one.
+pub fn Place.in_turn<T: Owned, E>(self, prepare: fn() -> T fails E) -> T {
+  loop {
+    @wait()
+    prepared = prepare()
+    if @is_first() { return prepared }
+  }
+}
+
+// Whether the shot's latest version is from a submission that started after this one, but too soon
+// to see it in the queue.
+pub fn Place.is_overtaken_by(self, latest: Details) -> Bool {
+  latest.started is some(moment) and @started + instant < moment <= @joined
+}

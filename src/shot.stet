@@ -15,7 +15,8 @@ pub data Details {
   frames: Range,
   frame_rate: FrameRate,
   due: Moment?,
-  started: Moment? = none,  // when that command was. An older farm didn't keep it.
+  // When that command began, which the queue of submissions needs. An older farm didn't keep it.
+  started: Moment? = none,
 }
 
 // A resubmission: the version that it made, and the frames that differ from the version before.

@@ -1,4 +1,5 @@
-// Submitting a version of a shot.
+// Submitting a version of a shot. Its scene is copied to the staging folder first, and then the
+// version is recorded under the farm's lock. queue.stet keeps a shot's submissions in order.
 part of farm
 
 pub data Receipt { version: Version, kept: Int, discarded: Int }
@@ -50,8 +51,8 @@ pub fn Farm.submit(self, name: Name, scene: Path, submitted: Submission) -> Rece
   claim before ShotFolder.store(_, stored) {
     last Place.is_first returned true
       and stored.details.started == submitted.started
-      and if last ShotFolder.load returned some(was) and was.details.started is some(moment) {
-        any queue.join returned place { not place.was_missed_at(moment) }
+      and if last ShotFolder.load returned some(was) {
+        any queue.join returned place { not place.is_overtaken_by(was.details) }
       }
   }
 
@@ -59,32 +60,22 @@ pub fn Farm.submit(self, name: Name, scene: Path, submitted: Submission) -> Rece
   if not io.exists(@top) { io.make_folders(@top) }
   place = queue.join("{@top}/.queues/{name}", submitted.started)
   _ = Farm.create(@top)
-  _turn = @copy_in_turn(place, name, scene, submitted)
+  _staging_lock = place.in_turn(() => @stage_scene(name, scene, submitted))
 
   _lock = @lock()
   previous = @folder(name).load() else return @add_shot(name, submitted)
-  if previous.details.started is some(moment) and place.was_missed_at(moment) {
-    fail submission.Refusal.overtaken
-  }
-
+  if place.is_overtaken_by(previous.details) { fail submission.Refusal.overtaken }
   @add_version(name, previous, submitted)
 }
 
-// Copies the scene once the shot's earlier submissions have ended. Every shot's share the staging
-// folder, so it returns the lock that keeps the others out.
-fn Farm.copy_in_turn(self, place: Place, name: Str, scene: Path, submitted: Submission) -> io.Lock {
-  loop {
-    place.wait()
-    turn = io.lock("{@top}/submit.lock")
-
-    @check_submission(name, submitted)
-    io.remove_tree(@staging(), durable: false)
-    io.make_folders(@staging(), durable: false)
-    io.copy_file(scene, @incoming())
-
-    // A busy disk may have made an earlier one slow to join the queue.
-    if place.is_first() { return turn }
-  }
+// Copies the scene to the staging folder, and returns the lock that keeps other submissions out.
+fn Farm.stage_scene(self, name: Str, scene: Path, submitted: Submission) -> io.Lock {
+  lock = io.lock("{@top}/submit.lock")
+  @check_submission(name, submitted)
+  io.remove_tree(@staging(), durable: false)
+  io.make_folders(@staging(), durable: false)
+  io.copy_file(scene, @incoming())
+  lock
 }
 
 // Tries the submission without saving it, so that a mistake is refused before the wait for the
