@@ -25,25 +25,26 @@ data Process { output: Path, started: MonotonicTime, is_canceled: Bool = false }
 
 pub type Renderer {
   setup: Setup,
-  top: Path,
+  renders_folder: Path,
+  logs_folder: Path,
   commands: children.Children<Text>,
   processes: Map<Text, Process> = Map(),
 }
 
-pub fn Renderer.new(setup: Setup, top: Path) -> Renderer {
-  io.remove_tree("{top}/.rendering")
-  Renderer { setup, top, commands: children.Children<Text>.new(0) }
+pub fn Renderer.new(setup: Setup, renders_folder: Path, logs_folder: Path) -> Renderer {
+  io.remove_tree(renders_folder)
+  Renderer { setup, renders_folder, logs_folder, commands: children.Children<Text>.new(0) }
 }
 
-fn Renderer.log_file(self, computer: Str) -> Path { "{@top}/logs/{computer}.log" }
+fn Renderer.log_file(self, computer: Str) -> Path { "{@logs_folder}/{computer}.log" }
 
 pub fn Renderer.start(edit self, computer: Str, scene: Path, job: Job) {
-  io.make_folders("{@top}/.rendering")
-  io.make_folders("{@top}/logs")
+  io.make_folders(@renders_folder)
+  io.make_folders(@logs_folder)
 
   // Another computer may carry on with a render after it's canceled here, even after a restart, so
   // no two renders may share a file.
-  output: Path = "{@top}/.rendering/{Random.below(1 << 62).hex(16)}.png"
+  output: Path = "{@renders_folder}/{Random.below(1 << 62).hex(16)}.png"
   options = exec.Start {
     output: :file(@log_file(computer), :truncate),
     error: :same_as_output,
@@ -112,6 +113,6 @@ fn check_picture(output: Path) -> Ending {
 pub fn Renderer.clean_up(self, ended: Ended) {
   io.remove(ended.output, durable: false)
   if ended.ending is :failed(_) {
-    io.rename(@log_file(ended.computer), "{@top}/logs/{ended.computer}.failed", durable: false)
+    io.rename(@log_file(ended.computer), "{@logs_folder}/{ended.computer}.failed", durable: false)
   }
 }

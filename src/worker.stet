@@ -43,14 +43,12 @@ type Worker {
 
 // Works until the task is canceled.
 pub fn run(farm: Farm, computers: [Text], setup: renderer.Setup) {
-  _lock = io.lock("{farm.top}/worker.lock", 0s) catch io.Error { reason: :busy, .. } {
-    fail AlreadyRunning {}
-  }
+  _lock = farm.lock_for_worker() catch io.Error { reason: :busy, .. } { fail AlreadyRunning {} }
 
   var worker = Worker {
     farm,
     plan: Schedule.new(computers),
-    renderer: Renderer.new(setup, farm.top),
+    renderer: Renderer.new(setup, farm.renders_folder(), farm.logs_folder()),
   }
 
   worker.work() catch e {

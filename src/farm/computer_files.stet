@@ -1,8 +1,6 @@
 // The farm's files about computers: the artist's settings, and the last worker's roster.
 part of farm
 
-fn Farm.settings_file(self) -> Path { "{@top}/computers.json" }
-
 pub fn Farm.settings(self) -> Settings {
   saved = read_if_there(@settings_file()) else return Settings.new()
   json.decode_saved<Settings>(saved) catch cause { fail Damaged { name: "computers.json", cause } }
@@ -33,8 +31,6 @@ pub fn Farm.set_computer(self, name: Name, change: Change) -> Setting {
   latest.of(name)
 }
 
-fn Farm.roster_file(self) -> Path { "{@top}/roster.json" }
-
 // The worker notes which computers it has, so that status judges deadlines as it does.
 pub fn Farm.save_roster(self, roster: Roster) {
   save_if_different(@roster_file(), json.encode(roster))
@@ -54,7 +50,7 @@ pub fn Farm.computers(self) -> List<Computer> {
 
 // An older worker noted only how many computers it counted on. Before any has run, it's one.
 pub fn Farm.older_capacity(self) -> Capacity {
-  file: Path = "{@top}/capacity"
+  file = @capacity_file()
   saved = read_if_there(file) else return one_computer
   if saved.trim().to_int()?.checked_mul(standard_speed) is some(total) and total >= 1 {
     return Capacity { total, fastest: standard_speed }

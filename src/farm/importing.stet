@@ -24,8 +24,7 @@ pub fn Farm.import_finals(self, name: Str, folder: Path, version: Version) -> Ta
   if version > seen.version { fail imports.Refusal.unknown_version(seen.version) }
   pictures = imports.pictures_in(io.list(folder))
 
-  // Imports take turns, since they share the folder of copies.
-  _turn = io.lock("{@top}/import.lock")
+  _copies_lock = @lock_copies()
   io.remove_tree(@copies_folder(), durable: false)
   _leftovers = Leftovers { folder: @copies_folder() }
   jobs = @copy_wanted(seen, version, folder, pictures)

@@ -58,7 +58,7 @@ pub fn Farm.submit(self, name: Name, scene: Path, submitted: Submission) -> Rece
 
   // Making the farm waits for the disk, so as much of that as can comes after joining the queue.
   if not io.exists(@top) { io.make_folders(@top) }
-  place = queue.join("{@top}/.queues/{name}", submitted.started)
+  place = queue.join(@queue_folder(name), submitted.started)
   _ = Farm.create(@top)
   _staging_lock = place.in_turn(() => @stage_scene(name, scene, submitted))
 
@@ -70,11 +70,11 @@ pub fn Farm.submit(self, name: Name, scene: Path, submitted: Submission) -> Rece
 
 // Copies the scene to the staging folder, and returns the lock that keeps other submissions out.
 fn Farm.stage_scene(self, name: Str, scene: Path, submitted: Submission) -> io.Lock {
-  lock = io.lock("{@top}/submit.lock")
+  lock = @lock_staging()
   @check_submission(name, submitted)
-  io.remove_tree(@staging(), durable: false)
-  io.make_folders(@staging(), durable: false)
-  io.copy_file(scene, @incoming())
+  io.remove_tree(@staging_folder(), durable: false)
+  io.make_folders(@staging_folder(), durable: false)
+  io.copy_file(scene, @staged_scene())
   lock
 }
 
@@ -94,8 +94,8 @@ fn Farm.check_submission(self, name: Str, submitted: Submission) {
 // anything in it. So it's never mixed with the artist's files, and never left half made.
 fn Farm.add_shot(self, name: Str, submitted: Submission) -> Receipt {
   first = submitted.first_version(Random.below(1 << 53))
-  (staged, path) = (@staged_folder(name), @folder(name).path)
-  staged.move_in_scene(@incoming(), first)
+  (staged, path) = (@staged_shot(name), @folder(name).path)
+  staged.move_in_scene(@staged_scene(), first)
   staged.store_first(first)
   if io.exists(path) {
     (empty, made) = (io.Folder.open_to_read(path), io.Folder.open_to_edit(staged.path))
@@ -114,7 +114,7 @@ fn Farm.add_version(self, name: Str, take shot: Shot, submitted: Submission) -> 
   submitted.revise(edit shot)
   kept = shot.pictures.size
   folder = @folder(name)
-  folder.move_in_scene(@incoming(), shot)
+  folder.move_in_scene(@staged_scene(), shot)
   Receipt { version: folder.store(shot).shot.version, kept, discarded: pictures_before - kept }
 }
 

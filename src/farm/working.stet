@@ -84,8 +84,8 @@ pub fn Farm.try_saving(self, name: Str) {
   for quality in Quality.all {
     pictures = folder.pictures(quality)
     make_subfolder(pictures)
-    io.save("{@top}/.trial", "a picture", durable: false)
-    io.rename("{@top}/.trial", "{pictures}/.trial", durable: false)
+    io.save(@trial_file(), "a picture", durable: false)
+    io.rename(@trial_file(), "{pictures}/.trial", durable: false)
     io.remove("{pictures}/.trial", durable: false)
   }
 
