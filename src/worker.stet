@@ -21,24 +21,34 @@ pub AlreadyRunning is Shown {
   fn text(self) -> LogLine { "another worker is using this farm" }
 }
 
+// What the worker knows of a shot, besides what the schedule does. It outlasts the shot's removal,
+// so that a shot that's moved away and back doesn't repeat its news.
+data Followed {
+  // As it was when the schedule last heard of it. It's none while the schedule has no such shot.
+  record: List<u8>? = none,
+  // The latest, while it can't be read or saved, so that each is logged only once.
+  error: Text? = none,
+  // A picture couldn't be added to it, so it's paused until a trial save works.
+  needs_trial_save: Bool = false,
+  // It turned a picture down, perhaps for a final that has turned up. Unless it's read again, that
+  // frame would be rendered again and again.
+  has_refused_picture: Bool = false,
+  // The deadline that it was last warned about. A favored shot catches up and falls back again and
+  // again, which isn't news.
+  warned_about: Moment? = none,
+}
+
 type Worker {
   farm: Farm,
   plan: Schedule,
   renderer: Renderer,
-  // Each shot's record, as it was when the schedule last heard of it.
-  records: Map<Text, List<u8>> = Map(),
-  // The latest error of each shot that can't be read or saved, so that it's logged only once.
-  errors: Map<Text, Text> = Map(),
-  // The shots that a picture couldn't be added to. Each is paused until a trial save works.
-  unsaved: Set<Text> = Set(),
-  // The shots that turned a picture down, perhaps for a final that has turned up. Each is read in
-  // full at the next poll, or that frame would be rendered again and again.
-  to_reread: Set<Text> = Set(),
-  // The deadline that each shot was last warned about. A favored shot catches up and falls back
-  // again and again, which isn't news.
-  warnings: Map<Text, Moment> = Map(),
+  shots: Map<Text, Followed> = Map(),
   settings_error: Text? = none,  // the latest, while they can't be read
   roster: Roster? = none,        // the last one that it tried to save
+}
+
+fn Worker.followed(edit self, name: Str) -> edit Followed {
+  @shots.get_or_insert(name, Followed {})
 }
 
 // Works until the task is canceled.
@@ -91,7 +101,8 @@ fn Worker.work(edit self) {
     if is_full_check { next_full_check = Clock.monotonic() + full_check_interval }
     @follow_shots(is_full_check)
     @direct_computers()
-    @report_deadlines(is_full_check)
+    @warn_of_deadlines()
+    @save_roster(is_full_check)
     for ended in @renderer.wait(poll_interval) { @finish_render(ended) }
   }
 }
@@ -103,41 +114,49 @@ fn Worker.follow_shots(edit self, is_full_check: Bool) {
     []
   }
 
-  for name in Set.of(listed + @records.keys()) {
+  tracked = @shots.filter_map((name, shot) => if shot.record is none { none } else { copy name })
+  for name in Set.of(listed + tracked) {
     {
-      @follow(name, @to_reread.swap_remove(name) or is_full_check or @errors.has(name))
+      if is_full_check or @may_be_stale(name) { @reread(name) }
       @check_saving(name)
     } catch e {
       if tasks.is_canceled() { return }
       @plan.pause(name)
-      if @errors.put(name, "{e}") != "{e}" { Log.line("{unquoted_line(name)}: paused: {e}") }
+      is_new = replace(edit @followed(name).error, "{e}") != "{e}"
+      if is_new { Log.line("{unquoted_line(name)}: paused: {e}") }
       continue
     }
 
-    if @errors.swap_remove(name) is not none { Log.line("{unquoted_line(name)}: resumed") }
+    if @followed(name).error.take() is not none { Log.line("{unquoted_line(name)}: resumed") }
   }
 }
 
-fn Worker.follow(edit self, name: Str, is_full_check: Bool) {
-  if not is_full_check and @farm.record(name) == @records.get(name) { return }
+// Whether there's any sign that the schedule has the shot wrong.
+fn Worker.may_be_stale(self, name: Str) -> Bool {
+  known = @shots.get(name) else return @farm.record(name) is not none
+  known.has_refused_picture or known.error is not none or @farm.record(name) != known.record
+}
+
+fn Worker.reread(edit self, name: Str) {
+  @followed(name).has_refused_picture = false
   if @farm.refresh(name, @plan.versions_in_use(name)) is some(saved) {
     @adopt(name, saved)
-  } else if @records.swap_remove(name) is not none {
+  } else if @followed(name).record.take() is not none {
     @plan.forget(name)
     Log.line("{unquoted_line(name)}: removed")
   }
 }
 
 fn Worker.check_saving(edit self, name: Str) {
-  if not @unsaved.has(name) { return }
+  if not @followed(name).needs_trial_save { return }
   @farm.try_saving(name)
-  @unsaved.swap_remove(name)
+  @followed(name).needs_trial_save = false
 }
 
 fn Worker.adopt(edit self, name: Str, take saved: Saved) {
   Saved { shot: latest, record } = take saved
-  if @records.get(name) != record and latest.is_finished() { log_finished(name, latest) }
-  @records[name] = record
+  if @followed(name).record != record and latest.is_finished() { log_finished(name, latest) }
+  @followed(name).record = record
   @plan.track(name, latest)
 }
 
@@ -176,14 +195,16 @@ fn Worker.follow_settings(edit self) -> io.Lock? {
   lock
 }
 
-fn Worker.report_deadlines(edit self, is_full_check: Bool) {
+fn Worker.warn_of_deadlines(edit self) {
   for name, due in @plan.at_risk(Clock.now()) {
-    if @warnings.put(name, due) != due {
+    if replace(edit @followed(name).warned_about, due) != due {
       Log.line("{unquoted_line(name)}: at risk of missing its deadline")
     }
   }
+}
 
-  // A full check saves it again, in case the last save failed.
+// A full check saves it even if it hasn't changed, in case the last save failed.
+fn Worker.save_roster(edit self, is_full_check: Bool) {
   roster = @plan.roster()
   if replace(edit @roster, roster) != roster or is_full_check {
     @farm.save_roster(roster) catch e { Log.line("status may misjudge the deadlines: {e}") }
@@ -223,7 +244,7 @@ fn Worker.keep_picture(edit self, render: Render, ended: Ended) -> Outcome {
   cost = standard_time(ended.took, render.speed)
   added = @farm.add_picture(render.shot_name, render.job, cost, ended.output) catch e {
     log_render(render, ended.computer, "wasn't saved: {e}")
-    @unsaved.add(render.shot_name)
+    @followed(render.shot_name).needs_trial_save = true
     return :failed(ended.took)
   }
 
@@ -232,7 +253,7 @@ fn Worker.keep_picture(edit self, render: Render, ended: Ended) -> Outcome {
     @adopt(render.shot_name, saved)
   } else {
     log_render(render, ended.computer, "came too late")
-    @to_reread.add(render.shot_name)
+    @followed(render.shot_name).has_refused_picture = true
   }
 
   :succeeded
