@@ -75,13 +75,13 @@ pub fn Renderer.stop_all(edit self) { @commands.stop_all() }
 // Waits until a render ends or the time is up, and returns those that have ended.
 pub fn Renderer.wait(edit self, limit: Duration) -> List<Ended> {
   tasks.limit_waits(limit, () => @commands.wait())
-  now = Clock.monotonic()
+  steady = Clock.monotonic()
   var all_ended = List<Ended>()
   while @commands.next() is some(event) {
     :exited(computer, result) = event else continue
     Process { output, started, .. } = @processes.swap_remove(computer) else panic("it was started")
     ending = @ending(result.status, output)
-    all_ended.push(Ended { computer, output, took: now - started, ending })
+    all_ended.push(Ended { computer, output, took: steady - started, ending })
   }
 
   all_ended

@@ -1,4 +1,7 @@
 // What each computer is doing, and what it should do next. It knows nothing of files or processes.
+//
+// `now` is the date and time, which deadlines go by. `steady` is the clock that's never set back,
+// which rests and holds go by.
 import ./computers { Capacity, Roster, Settings, Speed, capacity_of, one_computer }
 import ./costs { Estimate }
 import ./deadlines { Load, Offer }
@@ -214,41 +217,59 @@ fn Schedule.under_way(self, name: Str) -> Set<Task> {
 
 // Whether the shot has this task for the computer: it's needed, no other computer is on it, the
 // shot isn't paused, and the computer isn't resting from a failure at it.
-spec fn Schedule.has_task(self, name: Str, task: Task, computer: Str, now: MonotonicTime) -> Bool {
+spec fn Schedule.has_task(
+  self,
+  name: Str,
+  task: Task,
+  computer: Str,
+  steady: MonotonicTime,
+) -> Bool {
   @shots.get(name) is some(tracked)
     and task.is_needed(tracked.shot)
     and not @is_under_way(name, task)
     and not tracked.is_paused
-    and not (tracked.setbacks.get(computer) is some(history) and history.is_resting(now))
+    and not (tracked.setbacks.get(computer) is some(history) and history.is_resting(steady))
 }
 
-spec fn Schedule.has_work(self, name: Str, computer: Str, now: MonotonicTime) -> Bool {
-  any task: Task { @has_task(name, task, computer, now) }
+spec fn Schedule.has_work(self, name: Str, computer: Str, steady: MonotonicTime) -> Bool {
+  any task: Task { @has_task(name, task, computer, steady) }
 }
 
 // Whether the task is a retry that the computer is holding back.
-spec fn Schedule.is_held(self, name: Str, task: Task, computer: Str, now: MonotonicTime) -> Bool {
+spec fn Schedule.is_held(
+  self,
+  name: Str,
+  task: Task,
+  computer: Str,
+  steady: MonotonicTime,
+) -> Bool {
   @shots.get(name) is some(tracked)
     and tracked.setbacks.get(computer) is some(history)
     and history.has_failed(task)
-    and history.is_holding(now)
+    and history.is_holding(steady)
 }
 
-spec fn Schedule.has_unheld_work(self, name: Str, computer: Str, now: MonotonicTime) -> Bool {
+spec fn Schedule.has_unheld_work(self, name: Str, computer: Str, steady: MonotonicTime) -> Bool {
   any task: Task {
-    @has_task(name, task, computer, now) and not @is_held(name, task, computer, now)
+    @has_task(name, task, computer, steady) and not @is_held(name, task, computer, steady)
   }
 }
 
 // Whether the computer may join those that are on this task.
-spec fn Schedule.can_join(self, name: Str, task: Task, computer: Str, now: MonotonicTime) -> Bool {
+spec fn Schedule.can_join(
+  self,
+  name: Str,
+  task: Task,
+  computer: Str,
+  steady: MonotonicTime,
+) -> Bool {
   task.quality is :final
     and @is_under_way(name, task)
     and @outpaces(computer, name, task)
     and @shots.get(name) is some(tracked)
     and not tracked.is_paused
     and not (tracked.setbacks.get(computer) is some(history)
-      and (history.is_resting(now) or history.has_failed(task)))
+      and (history.is_resting(steady) or history.has_failed(task)))
 }
 
 // Whether the computer is at least twice as fast as every one that's on the task.
@@ -258,8 +279,8 @@ spec fn Schedule.outpaces(self, computer: Str, name: Str, task: Task) -> Bool {
   }
 }
 
-spec fn Schedule.has_join(self, name: Str, computer: Str, now: MonotonicTime) -> Bool {
-  any task: Task { @can_join(name, task, computer, now) }
+spec fn Schedule.has_join(self, name: Str, computer: Str, steady: MonotonicTime) -> Bool {
+  any task: Task { @can_join(name, task, computer, steady) }
 }
 
 // Whether no other final that the computer may join in the shot is going more slowly.
@@ -268,10 +289,10 @@ spec fn Schedule.is_slowest_join(
   name: Str,
   task: Task,
   computer: Str,
-  now: MonotonicTime,
+  steady: MonotonicTime,
 ) -> Bool {
   every other: Task {
-    if @can_join(name, other, computer, now) {
+    if @can_join(name, other, computer, steady) {
       @pace(name, task) is some(its) and @pace(name, other) is some(others) and its <= others
     }
   }
@@ -282,27 +303,27 @@ spec fn Schedule.has_pressing_work(
   self,
   name: Str,
   computer: Str,
-  date: Moment,
-  now: MonotonicTime,
+  now: Moment,
+  steady: MonotonicTime,
 ) -> Bool {
-  @has_unheld_work(name, computer, now)
-    or (@has_join(name, computer, now)
+  @has_unheld_work(name, computer, steady)
+    or (@has_join(name, computer, steady)
       and @shots.get(name) is some(tracked)
-      and @is_at_risk(tracked, date))
+      and @is_at_risk(tracked, now))
 }
 
 spec fn Schedule.has_nothing_pressing(
   self,
   computer: Str,
-  date: Moment,
-  now: MonotonicTime,
+  now: Moment,
+  steady: MonotonicTime,
 ) -> Bool {
-  every name, _ in @shots { not @has_pressing_work(name, computer, date, now) }
+  every name, _ in @shots { not @has_pressing_work(name, computer, now, steady) }
 }
 
-spec fn Schedule.has_only_held_work(self, computer: Str, now: MonotonicTime) -> Bool {
+spec fn Schedule.has_only_held_work(self, computer: Str, steady: MonotonicTime) -> Bool {
   every name, _ in @shots {
-    not @has_unheld_work(name, computer, now) and not @has_join(name, computer, now)
+    not @has_unheld_work(name, computer, steady) and not @has_join(name, computer, steady)
   }
 }
 
@@ -311,20 +332,20 @@ spec fn Schedule.has_ready_work(
   self,
   name: Str,
   computer: Str,
-  date: Moment,
-  now: MonotonicTime,
+  now: Moment,
+  steady: MonotonicTime,
 ) -> Bool {
-  @has_pressing_work(name, computer, date, now)
-    or (@has_join(name, computer, now) and @has_nothing_pressing(computer, date, now))
-    or (@has_work(name, computer, now) and @has_only_held_work(computer, now))
+  @has_pressing_work(name, computer, now, steady)
+    or (@has_join(name, computer, steady) and @has_nothing_pressing(computer, now, steady))
+    or (@has_work(name, computer, steady) and @has_only_held_work(computer, steady))
 }
 
 spec fn Tracked.work_left(self) -> Duration { @load?.estimate.work else 0s }
 
 // Whether the shot is late, or would be even if it had every computer that's counted on.
-spec fn Schedule.is_out_of_reach(self, tracked: Tracked, date: Moment) -> Bool {
+spec fn Schedule.is_out_of_reach(self, tracked: Tracked, now: Moment) -> Bool {
   tracked.shot.details.due is some(due)
-    and (due <= date or @capacity().time_together(tracked.work_left()) > due - date)
+    and (due <= now or @capacity().time_together(tracked.work_left()) > due - now)
 }
 
 // Whether the shot is out of reach, while the computer could help a smaller one to be in time.
@@ -332,13 +353,13 @@ spec fn Schedule.passes_over(
   self,
   tracked: Tracked,
   computer: Str,
-  date: Moment,
-  now: MonotonicTime,
+  now: Moment,
+  steady: MonotonicTime,
 ) -> Bool {
-  @is_out_of_reach(tracked, date) and any name, other in @shots {
-    @has_ready_work(name, computer, date, now)
-      and @is_at_risk(other, date)
-      and not @is_out_of_reach(other, date)
+  @is_out_of_reach(tracked, now) and any name, other in @shots {
+    @has_ready_work(name, computer, now, steady)
+      and @is_at_risk(other, now)
+      and not @is_out_of_reach(other, now)
       and other.work_left() < tracked.work_left()
   }
 }
@@ -350,10 +371,10 @@ spec fn Schedule.has_reached(
   name: Str,
   pass: Pass,
   computer: Str,
-  now: MonotonicTime,
+  steady: MonotonicTime,
 ) -> Bool {
   every task: Task {
-    if @has_task(name, task, computer, now) and @shots.get(name) is some(tracked) {
+    if @has_task(name, task, computer, steady) and @shots.get(name) is some(tracked) {
       Int(pass) <= Int(task.pass(tracked.shot))
         or (tracked.setbacks.get(computer) is some(history) and history.has_failed(task))
     }
@@ -366,10 +387,10 @@ spec fn Schedule.has_nothing_above(
   name: Str,
   standing: Pass,
   computer: Str,
-  now: MonotonicTime,
+  steady: MonotonicTime,
 ) -> Bool {
   every task: Task {
-    if @has_task(name, task, computer, now) and @shots.get(name) is some(tracked) {
+    if @has_task(name, task, computer, steady) and @shots.get(name) is some(tracked) {
       Int(standing) <= Int(task.standing(tracked.shot))
         or (tracked.setbacks.get(computer) is some(history) and history.has_failed(task))
     }
@@ -378,9 +399,9 @@ spec fn Schedule.has_nothing_above(
 
 // Whether the render is one that its shot has for the computer or lets it join, from the shot's
 // latest version.
-spec fn Schedule.can_start(self, render: Render, computer: Str, now: MonotonicTime) -> Bool {
-  (@has_task(render.shot_name, render.task(), computer, now)
-      or @can_join(render.shot_name, render.task(), computer, now))
+spec fn Schedule.can_start(self, render: Render, computer: Str, steady: MonotonicTime) -> Bool {
+  (@has_task(render.shot_name, render.task(), computer, steady)
+      or @can_join(render.shot_name, render.task(), computer, steady))
     and @shots.get(render.shot_name) is some(tracked)
     and render.job.shot_id == tracked.shot.id
     and render.job.version == tracked.shot.version
@@ -407,28 +428,28 @@ fn Schedule.pace(self, name: Str, task: Task) -> Speed? {
 }
 
 // The slowest of the shot's finals that the computer may join.
-fn Schedule.final_to_join(self, name: Str, computer: Str, now: MonotonicTime) -> Task? {
+fn Schedule.final_to_join(self, name: Str, computer: Str, steady: MonotonicTime) -> Task? {
   claim if result is some(task) {
-    @can_join(name, task, computer, now) and @is_slowest_join(name, task, computer, now)
+    @can_join(name, task, computer, steady) and @is_slowest_join(name, task, computer, steady)
   } else {
-    not @has_join(name, computer, now)
+    not @has_join(name, computer, steady)
   }
 
   @under_way(name)
     .keys()
-    .filter(task => @may_join(name, task, computer, now))
+    .filter(task => @may_join(name, task, computer, steady))
     .min_by(task => (@pace(name, task) else panic("it's under way"), task.frame))
 }
 
-fn Schedule.may_join(self, name: Str, task: Task, computer: Str, now: MonotonicTime) -> Bool {
-  claim result == @can_join(name, task, computer, now)
+fn Schedule.may_join(self, name: Str, task: Task, computer: Str, steady: MonotonicTime) -> Bool {
+  claim result == @can_join(name, task, computer, steady)
 
   tracked = @shots.get(name) else return false
   pace = @pace(name, task) else return false
   task.quality is :final
     and @speed_of(computer) >= pace * join_factor
     and tracked.load is not none
-    and tracked.setbacks.get(computer)?.allows_joining(task, now) != false
+    and tracked.setbacks.get(computer)?.allows_joining(task, steady) != false
 }
 
 // A computer takes a render of one rank only if no shot has one of an earlier rank for it.
@@ -445,24 +466,25 @@ spec fn Schedule.is_next(
   next: Candidate,
   computer: Str,
   is_at_risk: Bool,
-  now: MonotonicTime,
+  steady: MonotonicTime,
 ) -> Bool {
   (name, task) = (next.render.shot_name, next.render.task())
-  @can_start(next.render, computer, now)
-    and @has_nothing_above(name, next.offer.pass, computer, now)
+  @can_start(next.render, computer, steady)
+    and @has_nothing_above(name, next.offer.pass, computer, steady)
     and @shots.get(name) is some(tracked)
-    and @has_reached(name, task.pass(tracked.shot), computer, now)
+    and @has_reached(name, task.pass(tracked.shot), computer, steady)
     and next.offer.due == tracked.shot.details.due
     and next.offer.pass == task.standing(tracked.shot)
     and next.offer.work_left == tracked.work_left()
     and (next.rank is :work)
-      == (@has_unheld_work(name, computer, now) or (@has_join(name, computer, now) and is_at_risk))
-    and (not @is_under_way(name, task) or @is_slowest_join(name, task, computer, now))
-    and (next.rank is :held_retry) == @is_held(name, task, computer, now)
+      == (@has_unheld_work(name, computer, steady)
+        or (@has_join(name, computer, steady) and is_at_risk))
+    and (not @is_under_way(name, task) or @is_slowest_join(name, task, computer, steady))
+    and (next.rank is :held_retry) == @is_held(name, task, computer, steady)
     and @is_under_way(name, task)
-      == (@has_join(name, computer, now) and not @has_unheld_work(name, computer, now))
+      == (@has_join(name, computer, steady) and not @has_unheld_work(name, computer, steady))
     and (next.rank is :held_retry)
-      == (not @has_join(name, computer, now) and not @has_unheld_work(name, computer, now))
+      == (not @has_join(name, computer, steady) and not @has_unheld_work(name, computer, steady))
 }
 
 fn Schedule.candidate(
@@ -470,22 +492,22 @@ fn Schedule.candidate(
   name: Str,
   computer: Str,
   is_at_risk: Bool,
-  now: MonotonicTime,
+  steady: MonotonicTime,
 ) -> Candidate? {
   claim if result is some(next) {
-    next.render.shot_name == name and @is_next(next, computer, is_at_risk, now)
+    next.render.shot_name == name and @is_next(next, computer, is_at_risk, steady)
   } else {
-    not @has_work(name, computer, now) and not @has_join(name, computer, now)
+    not @has_work(name, computer, steady) and not @has_join(name, computer, steady)
   }
 
   tracked = try @shots.get(name)
   load = try tracked.load
   shot = tracked.shot
   history = tracked.setbacks.get(computer) else Setbacks.new()
-  open = history.next_task(shot, @under_way(name), now)
-  (task, rank) = if open is some(own) and not history.holds_back(own, now) {
+  open = history.next_task(shot, @under_way(name), steady)
+  (task, rank) = if open is some(own) and not history.holds_back(own, steady) {
     (own, Rank.work)
-  } else if @final_to_join(name, computer, now) is some(joined) {
+  } else if @final_to_join(name, computer, steady) is some(joined) {
     (joined, if is_at_risk { Rank.work } else { Rank.spare_join })
   } else {
     (try open, Rank.held_retry)
@@ -507,19 +529,19 @@ fn Schedule.candidates(
   self,
   computer: Str,
   at_risk: Map<Text, Moment>,
-  now: MonotonicTime,
+  steady: MonotonicTime,
 ) -> List<Candidate> {
   claim every next in result {
-    @is_next(next, computer, at_risk.has(next.render.shot_name), now)
+    @is_next(next, computer, at_risk.has(next.render.shot_name), steady)
   }
 
   claim every name, _ in @shots {
-    if @has_work(name, computer, now) or @has_join(name, computer, now) {
+    if @has_work(name, computer, steady) or @has_join(name, computer, steady) {
       any next in result { next.render.shot_name == name }
     }
   }
 
-  @shots.filter_map((name, _) => @candidate(name, computer, at_risk.has(name), now))
+  @shots.filter_map((name, _) => @candidate(name, computer, at_risk.has(name), steady))
 }
 
 // The candidates of the earliest rank that has any.
@@ -527,22 +549,22 @@ fn Schedule.ready(
   self,
   computer: Str,
   at_risk: Map<Text, Moment>,
-  date: ProofOnly<Moment>,
-  now: MonotonicTime,
+  now: ProofOnly<Moment>,
+  steady: MonotonicTime,
 ) -> List<Candidate> {
-  proved require every name, tracked in @shots { at_risk.has(name) == @is_at_risk(tracked, date) }
+  proved require every name, tracked in @shots { at_risk.has(name) == @is_at_risk(tracked, now) }
   claim every next in result {
-    @is_next(next, computer, at_risk.has(next.render.shot_name), now)
-      and @has_ready_work(next.render.shot_name, computer, date, now)
+    @is_next(next, computer, at_risk.has(next.render.shot_name), steady)
+      and @has_ready_work(next.render.shot_name, computer, now, steady)
   }
 
   claim every name, _ in @shots {
-    if @has_ready_work(name, computer, date, now) {
+    if @has_ready_work(name, computer, now, steady) {
       any next in result { next.render.shot_name == name }
     }
   }
 
-  var candidates = @candidates(computer, at_risk, now)
+  var candidates = @candidates(computer, at_risk, steady)
   earliest = candidates.min_by(next => Int(next.rank))?.rank
   candidates.retain(next => next.rank == earliest)
   candidates
@@ -555,34 +577,40 @@ fn Schedule.is_free(self, computer: Str) -> Bool {
 }
 
 // Gives the computer its next render, unless it's off or busy, or there's nothing for it to do.
-pub fn Schedule.start_next(edit self, computer: Str, date: Moment, now: MonotonicTime) -> Render? {
+pub fn Schedule.start_next(
+  edit self,
+  computer: Str,
+  now: Moment,
+  steady: MonotonicTime,
+) -> Render? {
   spec was = old self
 
   // A computer that's on gets one render at a time, and is never left idle while a shot has work
   // for it, or a final that it may join. One that's off gets none.
   claim if result is some(render) {
-    was.is_free(computer) and was.can_start(render, computer, now)
+    was.is_free(computer) and was.can_start(render, computer, steady)
   } else {
     not was.is_free(computer) or every name, _ in was.shots {
-      not was.has_work(name, computer, now) and not was.has_join(name, computer, now)
+      not was.has_work(name, computer, steady) and not was.has_join(name, computer, steady)
     }
   }
 
   // A retry that's held back is started only if there's no other work, and nothing to join.
-  claim if result is some(render) and was.is_held(render.shot_name, render.task(), computer, now) {
-    was.has_only_held_work(computer, now)
+  claim if result is some(render)
+      and was.is_held(render.shot_name, render.task(), computer, steady) {
+    was.has_only_held_work(computer, steady)
   }
 
   // Joining comes last in its shot, and after every other shot's work unless it's at risk.
   claim if result is some(render) and was.is_under_way(render.shot_name, render.task()) {
-    not was.has_unheld_work(render.shot_name, computer, now)
-      and (was.is_at_risk(was.shots[render.shot_name], date)
-        or was.has_nothing_pressing(computer, date, now))
+    not was.has_unheld_work(render.shot_name, computer, steady)
+      and (was.is_at_risk(was.shots[render.shot_name], now)
+        or was.has_nothing_pressing(computer, now, steady))
   }
 
   // Within a shot, it joins the slowest first.
   claim if result is some(render) and was.is_under_way(render.shot_name, render.task()) {
-    was.is_slowest_join(render.shot_name, render.task(), computer, now)
+    was.is_slowest_join(render.shot_name, render.task(), computer, steady)
   }
 
   // Among equal computers, no work is ever done twice.
@@ -593,17 +621,17 @@ pub fn Schedule.start_next(edit self, computer: Str, date: Moment, now: Monotoni
 
   // No computer goes to a lost deadline while it could help a smaller shot to meet one.
   claim if result is some(render) {
-    not was.passes_over(was.shots[render.shot_name], computer, date, now)
+    not was.passes_over(was.shots[render.shot_name], computer, now, steady)
   }
 
   // Unless it's passed over, a shot that's late or at risk, and has work ready, never waits for one
   // that's due later or not at all.
   claim every name, tracked in was.shots {
     if result is some(render)
-        and was.has_ready_work(name, computer, date, now)
+        and was.has_ready_work(name, computer, now, steady)
         and tracked.shot.details.due is some(due)
-        and (due <= date or was.is_at_risk(tracked, date))
-        and not was.passes_over(tracked, computer, date, now) {
+        and (due <= now or was.is_at_risk(tracked, now))
+        and not was.passes_over(tracked, computer, now, steady) {
       was.shots[render.shot_name].shot.details.due is some(chosen_due) and chosen_due <= due
     }
   }
@@ -612,11 +640,11 @@ pub fn Schedule.start_next(edit self, computer: Str, date: Moment, now: Monotoni
   // by a deadline that's at risk.
   claim every name, tracked in was.shots {
     if result is some(render)
-        and was.has_ready_work(name, computer, date, now)
-        and was.is_at_risk(tracked, date) {
+        and was.has_ready_work(name, computer, now, steady)
+        and was.is_at_risk(tracked, now) {
       was.shots[render.shot_name].shot.details.due is some(chosen_due)
         and any _, other in was.shots {
-          was.is_at_risk(other, date) and other.shot.details.due is some(due) and chosen_due <= due
+          was.is_at_risk(other, now) and other.shot.details.due is some(due) and chosen_due <= due
         }
     }
   }
@@ -625,10 +653,10 @@ pub fn Schedule.start_next(edit self, computer: Str, date: Moment, now: Monotoni
   // that ranks above it.
   claim if result is some(render) {
     (task, shot) = (render.task(), was.shots[render.shot_name].shot)
-    was.has_reached(render.shot_name, task.pass(shot), computer, now)
-      and if every _, tracked in was.shots { not was.is_at_risk(tracked, date) } {
+    was.has_reached(render.shot_name, task.pass(shot), computer, steady)
+      and if every _, tracked in was.shots { not was.is_at_risk(tracked, now) } {
         every name, _ in was.shots {
-          was.has_nothing_above(name, task.standing(shot), computer, now)
+          was.has_nothing_above(name, task.standing(shot), computer, steady)
         }
       }
   }
@@ -641,11 +669,11 @@ pub fn Schedule.start_next(edit self, computer: Str, date: Moment, now: Monotoni
   }
 
   if not @is_free(computer) { return none }
-  at_risk = @at_risk(date)
-  candidates = @ready(computer, at_risk, proof_only(date), now)
+  at_risk = @at_risk(now)
+  candidates = @ready(computer, at_risk, proof_only(now), steady)
   offers = candidates.map(next => next.offer)
-  chosen = candidates[try deadlines.choose(offers, at_risk.values(), @capacity(), date)]
-  spec is_calm = every _, tracked in @shots { not @is_at_risk(tracked, date) }
+  chosen = candidates[try deadlines.choose(offers, at_risk.values(), @capacity(), now)]
+  spec is_calm = every _, tracked in @shots { not @is_at_risk(tracked, now) }
   prove if is_calm { at_risk.values().is_empty() } by {
     if at_risk.keys().first() is some(name) { prove at_risk.has(name) and @shots.has(name) }
   }
@@ -655,21 +683,23 @@ pub fn Schedule.start_next(edit self, computer: Str, date: Moment, now: Monotoni
   }
 
   prove if is_calm {
-    every name, _ in @shots { @has_nothing_above(name, chosen.offer.pass, computer, now) }
+    every name, _ in @shots {
+      @has_nothing_above(name, chosen.offer.pass, computer, steady)
+    }
   }
 
   // What `choose` says of the offers holds of their shots.
   spec (risky, capacity) = (at_risk.values(), @capacity())
-  prove every due in risky { deadlines.is_at_risk(due, @loads(), capacity, date) }
+  prove every due in risky { deadlines.is_at_risk(due, @loads(), capacity, now) }
   prove every next in candidates { @shots[next.render.shot_name].load is not none }
   prove every next in candidates {
     (next.offer.due is some(due) and risky.has(due))
-      == @is_at_risk(@shots[next.render.shot_name], date)
+      == @is_at_risk(@shots[next.render.shot_name], now)
   }
 
   prove every next in candidates {
-    deadlines.is_passed_over(next.offer, offers, risky, capacity, date)
-      == @passes_over(@shots[next.render.shot_name], computer, date, now)
+    deadlines.is_passed_over(next.offer, offers, risky, capacity, now)
+      == @passes_over(@shots[next.render.shot_name], computer, now, steady)
   }
 
   @running[computer] = chosen.render
@@ -681,15 +711,15 @@ spec fn Schedule.is_set_back(
   name: Str,
   task: Task,
   computer: Str,
-  now: MonotonicTime,
+  steady: MonotonicTime,
 ) -> Bool {
   @shots.get(name) is some(tracked)
     and tracked.setbacks.get(computer) is some(history)
-    and (history.has_failed(task) or history.is_resting(now))
+    and (history.has_failed(task) or history.is_resting(steady))
 }
 
 // Frees the computer once its render has ended.
-pub fn Schedule.release(edit self, computer: Str, outcome: Outcome, now: MonotonicTime) {
+pub fn Schedule.release(edit self, computer: Str, outcome: Outcome, steady: MonotonicTime) {
   claim every other: Text {
     @running.get(other) == if other == computer { none } else { (old @running).get(other) }
   }
@@ -720,7 +750,7 @@ pub fn Schedule.release(edit self, computer: Str, outcome: Outcome, now: Monoton
   edit history = tracked.setbacks.get_or_insert(computer, Setbacks.new())
   match outcome {
     :succeeded => history.note_success()
-    :failed(ran) => history.note_failure(ended.task(), ran, now)
+    :failed(ran) => history.note_failure(ended.task(), ran, steady)
     :canceled => {}
   }
 }

@@ -22,64 +22,67 @@ pub type Setbacks {
 
 pub fn Setbacks.new() -> Setbacks {
   claim every task: Task { not result.has_failed(task) }
-  claim every now: MonotonicTime { not result.is_resting(now) and not result.is_holding(now) }
+  claim every steady: MonotonicTime {
+    not result.is_resting(steady) and not result.is_holding(steady)
+  }
 
   Setbacks {}
 }
 
 pub fn Setbacks.is_failing(self) -> Bool { @rest > 0s }
 
-pub fn Setbacks.note_failure(edit self, task: Task, ran: Duration, now: MonotonicTime) {
+pub fn Setbacks.note_failure(edit self, task: Task, ran: Duration, steady: MonotonicTime) {
   claim every other: Task {
     @has_failed(other) == (other == task or (old self).has_failed(other))
   }
 
   // However often it fails, the computer is back at the shot within a minute.
-  claim not @is_resting(now + 1m)
+  claim not @is_resting(steady + 1m)
 
   // Only a task that has failed before begins a hold, and it never cuts an earlier one short.
   claim every later: MonotonicTime {
     @is_holding(later)
-      == ((old self).is_holding(later) or ((old self).has_failed(task) and later < now + ran * 9))
+      == ((old self).is_holding(later)
+        or ((old self).has_failed(task) and later < steady + ran * 9))
   }
 
-  if @failures.has(task) { @holds_until = max(@holds_until, now + ran * hold_factor) }
+  if @failures.has(task) { @holds_until = max(@holds_until, steady + ran * hold_factor) }
   @failures.increment(task)
   @rest = min(max(@rest * 2, first_rest), longest_rest)
-  @rests_until = now + @rest
+  @rests_until = steady + @rest
 }
 
 pub fn Setbacks.note_success(edit self) { @rest = 0s }
 
-pub spec fn Setbacks.is_resting(self, now: MonotonicTime) -> Bool { now < @rests_until }
+pub spec fn Setbacks.is_resting(self, steady: MonotonicTime) -> Bool { steady < @rests_until }
 
 pub spec fn Setbacks.has_failed(self, task: Task) -> Bool { @failures.has(task) }
 
-pub spec fn Setbacks.is_holding(self, now: MonotonicTime) -> Bool { now < @holds_until }
+pub spec fn Setbacks.is_holding(self, steady: MonotonicTime) -> Bool { steady < @holds_until }
 
 // Whether the task has to wait until the computer has no other work, in any shot.
-pub fn Setbacks.holds_back(self, task: Task, now: MonotonicTime) -> Bool {
-  claim result == (@has_failed(task) and @is_holding(now))
+pub fn Setbacks.holds_back(self, task: Task, steady: MonotonicTime) -> Bool {
+  claim result == (@has_failed(task) and @is_holding(steady))
 
-  @failures.has(task) and now < @holds_until
+  @failures.has(task) and steady < @holds_until
 }
 
-pub fn Setbacks.allows_joining(self, task: Task, now: MonotonicTime) -> Bool {
-  claim result == (not @is_resting(now) and not @has_failed(task))
+pub fn Setbacks.allows_joining(self, task: Task, steady: MonotonicTime) -> Bool {
+  claim result == (not @is_resting(steady) and not @has_failed(task))
 
-  now >= @rests_until and not @failures.has(task)
+  steady >= @rests_until and not @failures.has(task)
 }
 
 // A task that has failed is never given up on, but it waits until there's nothing else to do.
-pub fn Setbacks.next_task(self, shot: Shot, under_way: Set<Task>, now: MonotonicTime) -> Task? {
+pub fn Setbacks.next_task(self, shot: Shot, under_way: Set<Task>, steady: MonotonicTime) -> Task? {
   claim if result is some(task) {
-    not @is_resting(now) and task.is_needed(shot) and not under_way.has(task)
+    not @is_resting(steady) and task.is_needed(shot) and not under_way.has(task)
   }
 
   // Unless the computer is resting, it gets a task if any is left. No task that hasn't failed is
   // passed over for one that has, or for one of a later pass.
   claim every other: Task {
-    if not @is_resting(now) and other.is_needed(shot) and not under_way.has(other) {
+    if not @is_resting(steady) and other.is_needed(shot) and not under_way.has(other) {
       result is some(task)
         and if not @has_failed(other) {
           not @has_failed(task) and Int(task.pass(shot)) <= Int(other.pass(shot))
@@ -87,7 +90,7 @@ pub fn Setbacks.next_task(self, shot: Shot, under_way: Set<Task>, now: Monotonic
     }
   }
 
-  if now < @rests_until { return none }
+  if steady < @rests_until { return none }
   failed = @failures.keys()
   if passes.next_task(shot, under_way.union(Set.of(failed))) is some(fresh) { return fresh }
   failed

@@ -90,7 +90,9 @@ fn Worker.work(edit self) {
   }
 
   // Deadlines are judged by the time that it is.
-  claim before Schedule.start_next(_, _, date, _) { last Clock.now returned now and date == now }
+  claim before Schedule.start_next(_, _, now, _) {
+    last Clock.now returned latest and now == latest
+  }
 
   // The log calls a shot finished only if its record does.
   claim before log_finished(_, shot) { shot.is_finished() }
