@@ -2,6 +2,8 @@
 //
 // `now` is the date and time, which deadlines go by. `steady` is the clock that's never set back,
 // which rests and holds go by.
+part schedule/terms
+
 import ./computers { Capacity, Roster, Settings, Speed, capacity_of, one_computer }
 import ./costs { Estimate }
 import ./deadlines { Load, Offer }
@@ -168,12 +170,6 @@ fn Schedule.loads(self) -> List<Load> {
   @shots.filter_map((_, tracked) => tracked.load)
 }
 
-// Only claims use this. It's what `at_risk` works out for all the shots at once.
-fn Schedule.is_at_risk(self, tracked: Tracked, now: Moment) -> Bool {
-  tracked.load is not none
-    and deadlines.is_at_risk(tracked.shot.details.due, @loads(), @capacity(), now)
-}
-
 // Returns the names of the shots that are at risk, with their deadlines.
 pub fn Schedule.at_risk(self, now: Moment) -> Map<Text, Moment> {
   claim every name, _ in result { @shots.has(name) }
@@ -193,220 +189,12 @@ pub fn Schedule.versions_in_use(self, name: Str) -> List<Version> {
   @running.values().filter(render => render.shot_name == name).map(render => render.job.version)
 }
 
-// Whether the render is of this task, and its picture would be kept.
-spec fn Schedule.is_on(self, render: Render, name: Str, task: Task) -> Bool {
-  render.shot_name == name
-    and render.job.frame == task.frame
-    and render.job.quality == task.quality
-    and not render.is_recalled
-    and @shots.get(name) is some(tracked)
-    and tracked.shot.wants(render.job)
-}
-
-spec fn Schedule.is_under_way(self, name: Str, task: Task) -> Bool {
-  any _, render in @running { @is_on(render, name, task) }
-}
-
 fn Schedule.under_way(self, name: Str) -> Set<Task> {
   claim every task: Task { result.has(task) == @is_under_way(name, task) }
 
   Set.of(@running.filter_map((_, render) => {
     if render.shot_name == name and @is_wanted(render) { render.task() } else { none }
   }))
-}
-
-// Whether the shot has this task for the computer: it's needed, no other computer is on it, the
-// shot isn't paused, and the computer isn't resting from a failure at it.
-spec fn Schedule.has_task(
-  self,
-  name: Str,
-  task: Task,
-  computer: Str,
-  steady: MonotonicTime,
-) -> Bool {
-  @shots.get(name) is some(tracked)
-    and task.is_needed(tracked.shot)
-    and not @is_under_way(name, task)
-    and not tracked.is_paused
-    and not (tracked.setbacks.get(computer) is some(history) and history.is_resting(steady))
-}
-
-spec fn Schedule.has_work(self, name: Str, computer: Str, steady: MonotonicTime) -> Bool {
-  any task: Task { @has_task(name, task, computer, steady) }
-}
-
-// Whether the task is a retry that the computer is holding back.
-spec fn Schedule.is_held(
-  self,
-  name: Str,
-  task: Task,
-  computer: Str,
-  steady: MonotonicTime,
-) -> Bool {
-  @shots.get(name) is some(tracked)
-    and tracked.setbacks.get(computer) is some(history)
-    and history.has_failed(task)
-    and history.is_holding(steady)
-}
-
-spec fn Schedule.has_unheld_work(self, name: Str, computer: Str, steady: MonotonicTime) -> Bool {
-  any task: Task {
-    @has_task(name, task, computer, steady) and not @is_held(name, task, computer, steady)
-  }
-}
-
-// Whether the computer may join those that are on this task.
-spec fn Schedule.can_join(
-  self,
-  name: Str,
-  task: Task,
-  computer: Str,
-  steady: MonotonicTime,
-) -> Bool {
-  task.quality is :final
-    and @is_under_way(name, task)
-    and @outpaces(computer, name, task)
-    and @shots.get(name) is some(tracked)
-    and not tracked.is_paused
-    and not (tracked.setbacks.get(computer) is some(history)
-      and (history.is_resting(steady) or history.has_failed(task)))
-}
-
-// Whether the computer is at least twice as fast as every one that's on the task.
-spec fn Schedule.outpaces(self, computer: Str, name: Str, task: Task) -> Bool {
-  every other, render in @running {
-    if @is_on(render, name, task) { @speed_of(computer) >= 2 * @speed_of(other) }
-  }
-}
-
-spec fn Schedule.has_join(self, name: Str, computer: Str, steady: MonotonicTime) -> Bool {
-  any task: Task { @can_join(name, task, computer, steady) }
-}
-
-// Whether no other final that the computer may join in the shot is going more slowly.
-spec fn Schedule.is_slowest_join(
-  self,
-  name: Str,
-  task: Task,
-  computer: Str,
-  steady: MonotonicTime,
-) -> Bool {
-  every other: Task {
-    if @can_join(name, other, computer, steady) {
-      @pace(name, task) is some(its) and @pace(name, other) is some(others) and its <= others
-    }
-  }
-}
-
-// Whether the shot has work for the computer that isn't held back. If it's at risk, joining counts.
-spec fn Schedule.has_pressing_work(
-  self,
-  name: Str,
-  computer: Str,
-  now: Moment,
-  steady: MonotonicTime,
-) -> Bool {
-  @has_unheld_work(name, computer, steady)
-    or (@has_join(name, computer, steady)
-      and @shots.get(name) is some(tracked)
-      and @is_at_risk(tracked, now))
-}
-
-spec fn Schedule.has_nothing_pressing(
-  self,
-  computer: Str,
-  now: Moment,
-  steady: MonotonicTime,
-) -> Bool {
-  every name, _ in @shots { not @has_pressing_work(name, computer, now, steady) }
-}
-
-spec fn Schedule.has_only_held_work(self, computer: Str, steady: MonotonicTime) -> Bool {
-  every name, _ in @shots {
-    not @has_unheld_work(name, computer, steady) and not @has_join(name, computer, steady)
-  }
-}
-
-// Whether the shot has something for the computer that needn't wait until it has nothing else.
-spec fn Schedule.has_ready_work(
-  self,
-  name: Str,
-  computer: Str,
-  now: Moment,
-  steady: MonotonicTime,
-) -> Bool {
-  @has_pressing_work(name, computer, now, steady)
-    or (@has_join(name, computer, steady) and @has_nothing_pressing(computer, now, steady))
-    or (@has_work(name, computer, steady) and @has_only_held_work(computer, steady))
-}
-
-spec fn Tracked.work_left(self) -> Duration { @load?.estimate.work else 0s }
-
-// Whether the shot is late, or would be even if it had every computer that's counted on.
-spec fn Schedule.is_out_of_reach(self, tracked: Tracked, now: Moment) -> Bool {
-  tracked.shot.details.due is some(due)
-    and (due <= now or @capacity().time_together(tracked.work_left()) > due - now)
-}
-
-// Whether the shot is out of reach, while the computer could help a smaller one to be in time.
-spec fn Schedule.passes_over(
-  self,
-  tracked: Tracked,
-  computer: Str,
-  now: Moment,
-  steady: MonotonicTime,
-) -> Bool {
-  @is_out_of_reach(tracked, now) and any name, other in @shots {
-    @has_ready_work(name, computer, now, steady)
-      and @is_at_risk(other, now)
-      and not @is_out_of_reach(other, now)
-      and other.work_left() < tracked.work_left()
-  }
-}
-
-// Whether the shot has no task for the computer in an earlier pass, but for those that failed
-// there.
-spec fn Schedule.has_reached(
-  self,
-  name: Str,
-  pass: Pass,
-  computer: Str,
-  steady: MonotonicTime,
-) -> Bool {
-  every task: Task {
-    if @has_task(name, task, computer, steady) and @shots.get(name) is some(tracked) {
-      Int(pass) <= Int(task.pass(tracked.shot))
-        or (tracked.setbacks.get(computer) is some(history) and history.has_failed(task))
-    }
-  }
-}
-
-// The same, by how the shot's tasks rank among other shots'.
-spec fn Schedule.has_nothing_above(
-  self,
-  name: Str,
-  standing: Pass,
-  computer: Str,
-  steady: MonotonicTime,
-) -> Bool {
-  every task: Task {
-    if @has_task(name, task, computer, steady) and @shots.get(name) is some(tracked) {
-      Int(standing) <= Int(task.standing(tracked.shot))
-        or (tracked.setbacks.get(computer) is some(history) and history.has_failed(task))
-    }
-  }
-}
-
-// Whether the render is one that its shot has for the computer or lets it join, from the shot's
-// latest version.
-spec fn Schedule.can_start(self, render: Render, computer: Str, steady: MonotonicTime) -> Bool {
-  (@has_task(render.shot_name, render.task(), computer, steady)
-      or @can_join(render.shot_name, render.task(), computer, steady))
-    and @shots.get(render.shot_name) is some(tracked)
-    and render.job.shot_id == tracked.shot.id
-    and render.job.version == tracked.shot.version
-    and render.speed == @speed_of(computer)
-    and not render.is_recalled
 }
 
 // The speed of the fastest computer that's on the task.
@@ -460,32 +248,6 @@ type Rank =
 
 // What a shot would give a free computer.
 data Candidate { render: Render, offer: Offer, rank: Rank }
-
-spec fn Schedule.is_next(
-  self,
-  next: Candidate,
-  computer: Str,
-  is_at_risk: Bool,
-  steady: MonotonicTime,
-) -> Bool {
-  (name, task) = (next.render.shot_name, next.render.task())
-  @can_start(next.render, computer, steady)
-    and @has_nothing_above(name, next.offer.pass, computer, steady)
-    and @shots.get(name) is some(tracked)
-    and @has_reached(name, task.pass(tracked.shot), computer, steady)
-    and next.offer.due == tracked.shot.details.due
-    and next.offer.pass == task.standing(tracked.shot)
-    and next.offer.work_left == tracked.work_left()
-    and (next.rank is :work)
-      == (@has_unheld_work(name, computer, steady)
-        or (@has_join(name, computer, steady) and is_at_risk))
-    and (not @is_under_way(name, task) or @is_slowest_join(name, task, computer, steady))
-    and (next.rank is :held_retry) == @is_held(name, task, computer, steady)
-    and @is_under_way(name, task)
-      == (@has_join(name, computer, steady) and not @has_unheld_work(name, computer, steady))
-    and (next.rank is :held_retry)
-      == (not @has_join(name, computer, steady) and not @has_unheld_work(name, computer, steady))
-}
 
 fn Schedule.candidate(
   self,
@@ -704,18 +466,6 @@ pub fn Schedule.start_next(
 
   @running[computer] = chosen.render
   chosen.render
-}
-
-spec fn Schedule.is_set_back(
-  self,
-  name: Str,
-  task: Task,
-  computer: Str,
-  steady: MonotonicTime,
-) -> Bool {
-  @shots.get(name) is some(tracked)
-    and tracked.setbacks.get(computer) is some(history)
-    and (history.has_failed(task) or history.is_resting(steady))
 }
 
 // Frees the computer once its render has ended.
