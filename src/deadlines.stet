@@ -28,9 +28,9 @@ pub fn is_at_risk(due: Moment?, loads: [Load], capacity: Capacity, now: Moment) 
   deadline <= now or expected_end(loads, deadline, capacity, now) >= deadline
 }
 
-// A shot that has work for a free computer, the pass which that work ranks with, and all that the
+// A shot that has work for a free computer, the pass that its task counts as, and all that the
 // shot has left.
-pub data Offer { due: Moment?, pass: Pass, work_left: Duration }
+pub data Offer { due: Moment?, pass_across_shots: Pass, work_left: Duration }
 
 fn Offer.is_at_risk(self, at_risk: [Moment]) -> Bool { @due is some(due) and at_risk.has(due) }
 
@@ -66,7 +66,9 @@ pub fn choose(offers: [Offer], at_risk: [Moment], capacity: Capacity, now: Momen
 
   // If nothing is at risk, no shot's preview waits for another shot's later pass.
   claim if result is some(chosen) and at_risk.is_empty() {
-    every offer in offers { Int(offers[chosen].pass) <= Int(offer.pass) }
+    every offer in offers {
+      Int(offers[chosen].pass_across_shots) <= Int(offer.pass_across_shots)
+    }
   }
 
   smallest_to_save = offers
@@ -76,7 +78,7 @@ pub fn choose(offers: [Offer], at_risk: [Moment], capacity: Capacity, now: Momen
     gives_way = offer.is_out_of_reach(capacity, now)
       and smallest_to_save is some(other)
       and other.work_left < offer.work_left
-    (gives_way, priority(offer, at_risk))
+    (gives_way, offer.sort_key(at_risk))
   })
 }
 
@@ -94,10 +96,10 @@ pub spec fn is_passed_over(
   }
 }
 
-// The lowest goes first.
-fn priority(offer: Offer, at_risk: [Moment]) -> (Int, Int, Int) {
-  pass = Int(offer.pass)
-  due = offer.due else return (1 + pass, Int.max_value(), pass)
+// The urgent offers sort first, by deadline. The rest sort by pass, and then by deadline.
+fn Offer.sort_key(self, at_risk: [Moment]) -> (Int, Int, Int) {
+  pass = Int(@pass_across_shots)
+  due = @due else return (1 + pass, Int.max_value(), pass)
   is_urgent = at_risk.any(deadline => due <= deadline)
   (if is_urgent { 0 } else { 1 + pass }, due.micros(), pass)
 }

@@ -7,7 +7,7 @@ fn load(due_in: Duration?, work: Duration, longest: Duration = 0s) -> Load {
 }
 
 fn offer(due_in: Duration?, pass: Pass, work_left: Duration = 0s) -> Offer {
-  Offer { due: due_in.map(delay => now + delay), pass, work_left }
+  Offer { due: due_in.map(delay => now + delay), pass_across_shots: pass, work_left }
 }
 
 test "a shot is at risk once its work and a margin fill the time that's left" {

@@ -26,9 +26,9 @@ pub fn Task.pass(self, shot: Shot) -> Pass {
   if is_spaced(shot, @frame, sparse_spacing) { :sparse } else { :fill }
 }
 
-// The pass that it ranks with among other shots' tasks. A deadline can't be judged until a render
+// The pass that it counts as, beside other shots' tasks. A deadline can't be judged until a render
 // has been timed, and imports may have left the shot no sparse one.
-pub fn Task.standing(self, shot: Shot) -> Pass {
+pub fn Task.pass_across_shots(self, shot: Shot) -> Pass {
   claim (result is :sparse)
     == (@pass(shot) is :sparse
       or (@quality is :rough and shot.details.due is not none and shot.latest_times.is_empty()))

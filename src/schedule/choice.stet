@@ -1,17 +1,25 @@
-// Which render a free computer is given.
+// Which render a free computer is given. That's decided in three steps:
+//
+// 1. `candidate`: each shot puts forward one render. That's its task of the earliest `Pass`, or
+//    else a final to join, or else a retry that's held back.
+// 2. `contenders`: only the candidates of the best `Tier` stay in.
+// 3. `deadlines.choose` picks one of those, by its deadline and its pass across shots.
+//
+// `start_next` takes those steps, and its claims are the rules that a user relies on. Their terms
+// are defined in terms.stet.
 part of schedule
 
 // A computer may join a final if it's this many times as fast as those that are on it.
 const join_factor = 2
 
-// A computer takes a render of one rank only if no shot has one of an earlier rank for it.
-type Rank =
-  | work        // a task that isn't held back, or a join in a shot at risk
+// A computer takes a render of one tier only if no shot has one of an earlier tier for it.
+type Tier =
+  | first       // a task that isn't held back, or a join in a shot at risk
   | spare_join  // a join in any other shot
   | held_retry
 
 // What a shot would give a free computer.
-data Candidate { render: Render, offer: Offer, rank: Rank }
+data Candidate { render: Render, offer: Offer, tier: Tier }
 
 // Gives the computer its next render, unless it's off or busy, or there's nothing for it to do.
 pub fn Schedule.start_next(
@@ -35,14 +43,14 @@ pub fn Schedule.start_next(
   // A retry that's held back is started only if there's no other work, and nothing to join.
   claim if result is some(render)
       and was.is_held(render.shot_name, render.task(), computer, steady) {
-    was.has_only_held_work(computer, steady)
+    was.has_only_held_retries(computer, steady)
   }
 
   // Joining comes last in its shot, and after every other shot's work unless it's at risk.
   claim if result is some(render) and was.is_under_way(render.shot_name, render.task()) {
-    not was.has_unheld_work(render.shot_name, computer, steady)
+    not was.has_unheld_task(render.shot_name, computer, steady)
       and (was.is_at_risk(was.shots[render.shot_name], now)
-        or was.has_nothing_pressing(computer, now, steady))
+        or was.has_no_first_tier_work(computer, now, steady))
   }
 
   // Within a shot, it joins the slowest first.
@@ -61,11 +69,11 @@ pub fn Schedule.start_next(
     not was.passes_over(was.shots[render.shot_name], computer, now, steady)
   }
 
-  // Unless it's passed over, a shot that's late or at risk, and has work ready, never waits for one
+  // Unless it's passed over, a shot that's late or at risk, and is a contender, never waits for one
   // that's due later or not at all.
   claim every name, tracked in was.shots {
     if result is some(render)
-        and was.has_ready_work(name, computer, now, steady)
+        and was.is_contender(name, computer, now, steady)
         and tracked.shot.details.due is some(due)
         and (due <= now or was.is_at_risk(tracked, now))
         and not was.passes_over(tracked, computer, now, steady) {
@@ -77,7 +85,7 @@ pub fn Schedule.start_next(
   // by a deadline that's at risk.
   claim every name, tracked in was.shots {
     if result is some(render)
-        and was.has_ready_work(name, computer, now, steady)
+        and was.is_contender(name, computer, now, steady)
         and was.is_at_risk(tracked, now) {
       was.shots[render.shot_name].shot.details.due is some(chosen_due)
         and any _, other in was.shots {
@@ -86,14 +94,14 @@ pub fn Schedule.start_next(
     }
   }
 
-  // No earlier pass has work left in the render's shot, and if none is at risk, no shot has work
-  // that ranks above it.
+  // No earlier pass has work left in the render's shot, and if none is at risk, none has in any
+  // shot, going by the passes across shots.
   claim if result is some(render) {
     (task, shot) = (render.task(), was.shots[render.shot_name].shot)
     was.has_reached(render.shot_name, task.pass(shot), computer, steady)
       and if every _, tracked in was.shots { not was.is_at_risk(tracked, now) } {
         every name, _ in was.shots {
-          was.has_nothing_above(name, task.standing(shot), computer, steady)
+          was.has_nothing_above(name, task.pass_across_shots(shot), computer, steady)
         }
       }
   }
@@ -107,34 +115,38 @@ pub fn Schedule.start_next(
 
   if not @is_free(computer) { return none }
   at_risk = @at_risk(now)
-  candidates = @ready(computer, at_risk, proof_only(now), steady)
-  offers = candidates.map(next => next.offer)
-  chosen = candidates[try deadlines.choose(offers, at_risk.values(), @capacity(), now)]
+  contenders = @contenders(computer, at_risk, proof_only(now), steady)
+  offers = contenders.map(next => next.offer)
+  chosen = contenders[try deadlines.choose(offers, at_risk.values(), @capacity(), now)]
+
+  // These steps are only for the proof. With no shot at risk, the earliest pass was chosen.
   spec is_calm = every _, tracked in @shots { not @is_at_risk(tracked, now) }
   prove if is_calm { at_risk.values().is_empty() } by {
     if at_risk.keys().first() is some(name) { prove at_risk.has(name) and @shots.has(name) }
   }
 
   prove if is_calm {
-    every next in candidates { Int(chosen.offer.pass) <= Int(next.offer.pass) }
+    every next in contenders {
+      Int(chosen.offer.pass_across_shots) <= Int(next.offer.pass_across_shots)
+    }
   }
 
   prove if is_calm {
     every name, _ in @shots {
-      @has_nothing_above(name, chosen.offer.pass, computer, steady)
+      @has_nothing_above(name, chosen.offer.pass_across_shots, computer, steady)
     }
   }
 
   // What `choose` says of the offers holds of their shots.
   spec (risky, capacity) = (at_risk.values(), @capacity())
   prove every due in risky { deadlines.is_at_risk(due, @loads(), capacity, now) }
-  prove every next in candidates { @shots[next.render.shot_name].load is not none }
-  prove every next in candidates {
+  prove every next in contenders { @shots[next.render.shot_name].load is not none }
+  prove every next in contenders {
     (next.offer.due is some(due) and risky.has(due))
       == @is_at_risk(@shots[next.render.shot_name], now)
   }
 
-  prove every next in candidates {
+  prove every next in contenders {
     deadlines.is_passed_over(next.offer, offers, risky, capacity, now)
       == @passes_over(@shots[next.render.shot_name], computer, now, steady)
   }
@@ -149,8 +161,8 @@ fn Schedule.is_free(self, computer: Str) -> Bool {
   @settings.of(computer).is_on and not @running.has(computer)
 }
 
-// The candidates of the earliest rank that has any.
-fn Schedule.ready(
+// The candidates of the earliest tier that has any.
+fn Schedule.contenders(
   self,
   computer: Str,
   at_risk: Map<Text, Moment>,
@@ -160,18 +172,18 @@ fn Schedule.ready(
   proved require every name, tracked in @shots { at_risk.has(name) == @is_at_risk(tracked, now) }
   claim every next in result {
     @is_next(next, computer, at_risk.has(next.render.shot_name), steady)
-      and @has_ready_work(next.render.shot_name, computer, now, steady)
+      and @is_contender(next.render.shot_name, computer, now, steady)
   }
 
   claim every name, _ in @shots {
-    if @has_ready_work(name, computer, now, steady) {
+    if @is_contender(name, computer, now, steady) {
       any next in result { next.render.shot_name == name }
     }
   }
 
   var candidates = @candidates(computer, at_risk, steady)
-  earliest = candidates.min_by(next => Int(next.rank))?.rank
-  candidates.retain(next => next.rank == earliest)
+  earliest = candidates.min_by(next => Int(next.tier))?.tier
+  candidates.retain(next => next.tier == earliest)
   candidates
 }
 
@@ -212,12 +224,12 @@ fn Schedule.candidate(
   shot = tracked.shot
   history = tracked.setbacks.get(computer) else Setbacks.new()
   open = history.next_task(shot, @under_way(name), steady)
-  (task, rank) = if open is some(own) and not history.holds_back(own, steady) {
-    (own, Rank.work)
+  (task, tier) = if open is some(own) and not history.holds_back(own, steady) {
+    (own, Tier.first)
   } else if @final_to_join(name, computer, steady) is some(joined) {
-    (joined, if is_at_risk { Rank.work } else { Rank.spare_join })
+    (joined, if is_at_risk { Tier.first } else { Tier.spare_join })
   } else {
-    (try open, Rank.held_retry)
+    (try open, Tier.held_retry)
   }
 
   job = Job { shot_id: shot.id, version: shot.version, frame: task.frame, quality: task.quality }
@@ -225,10 +237,10 @@ fn Schedule.candidate(
     render: Render { shot_name: name, job, speed: @speed_of(computer) },
     offer: Offer {
       due: shot.details.due,
-      pass: task.standing(shot),
+      pass_across_shots: task.pass_across_shots(shot),
       work_left: load.estimate.work,
     },
-    rank,
+    tier,
   }
 }
 

@@ -2,7 +2,7 @@
 // code that it checks, however alike they look, so that one slip can't change both.
 part of schedule
 
-// Only claims use this. It's what `at_risk` works out for all the shots at once.
+// This is what `at_risk` works out for all the shots at once.
 fn Schedule.is_at_risk(self, tracked: Tracked, now: Moment) -> Bool {
   tracked.load is not none
     and deadlines.is_at_risk(tracked.shot.details.due, @loads(), @capacity(), now)
@@ -38,6 +38,7 @@ spec fn Schedule.has_task(
     and not (tracked.setbacks.get(computer) is some(history) and history.is_resting(steady))
 }
 
+// Whether it has any task for the computer, even one that's held back. Joining doesn't count.
 spec fn Schedule.has_work(self, name: Str, computer: Str, steady: MonotonicTime) -> Bool {
   any task: Task { @has_task(name, task, computer, steady) }
 }
@@ -56,12 +57,13 @@ spec fn Schedule.is_held(
     and history.is_holding(steady)
 }
 
-spec fn Schedule.has_unheld_work(self, name: Str, computer: Str, steady: MonotonicTime) -> Bool {
+spec fn Schedule.has_unheld_task(self, name: Str, computer: Str, steady: MonotonicTime) -> Bool {
   any task: Task {
     @has_task(name, task, computer, steady) and not @is_held(name, task, computer, steady)
   }
 }
 
+// Whether the task has failed on the computer, or the computer is resting from the shot.
 spec fn Schedule.is_set_back(
   self,
   name: Str,
@@ -117,46 +119,48 @@ spec fn Schedule.is_slowest_join(
   }
 }
 
-// Whether the shot has work for the computer that isn't held back. If it's at risk, joining counts.
-spec fn Schedule.has_pressing_work(
+// Whether the shot has a task for the computer that isn't held back, or is at risk and has a final
+// for it to join.
+spec fn Schedule.has_first_tier_work(
   self,
   name: Str,
   computer: Str,
   now: Moment,
   steady: MonotonicTime,
 ) -> Bool {
-  @has_unheld_work(name, computer, steady)
+  @has_unheld_task(name, computer, steady)
     or (@has_join(name, computer, steady)
       and @shots.get(name) is some(tracked)
       and @is_at_risk(tracked, now))
 }
 
-spec fn Schedule.has_nothing_pressing(
+spec fn Schedule.has_no_first_tier_work(
   self,
   computer: Str,
   now: Moment,
   steady: MonotonicTime,
 ) -> Bool {
-  every name, _ in @shots { not @has_pressing_work(name, computer, now, steady) }
+  every name, _ in @shots { not @has_first_tier_work(name, computer, now, steady) }
 }
 
-spec fn Schedule.has_only_held_work(self, computer: Str, steady: MonotonicTime) -> Bool {
+// Whether all the shots together have nothing for the computer but retries that are held back.
+spec fn Schedule.has_only_held_retries(self, computer: Str, steady: MonotonicTime) -> Bool {
   every name, _ in @shots {
-    not @has_unheld_work(name, computer, steady) and not @has_join(name, computer, steady)
+    not @has_unheld_task(name, computer, steady) and not @has_join(name, computer, steady)
   }
 }
 
-// Whether the shot has something for the computer that needn't wait until it has nothing else.
-spec fn Schedule.has_ready_work(
+// Whether the shot has something for the computer, and no shot has anything of an earlier tier.
+spec fn Schedule.is_contender(
   self,
   name: Str,
   computer: Str,
   now: Moment,
   steady: MonotonicTime,
 ) -> Bool {
-  @has_pressing_work(name, computer, now, steady)
-    or (@has_join(name, computer, steady) and @has_nothing_pressing(computer, now, steady))
-    or (@has_work(name, computer, steady) and @has_only_held_work(computer, steady))
+  @has_first_tier_work(name, computer, now, steady)
+    or (@has_join(name, computer, steady) and @has_no_first_tier_work(computer, now, steady))
+    or (@has_work(name, computer, steady) and @has_only_held_retries(computer, steady))
 }
 
 spec fn Tracked.work_left(self) -> Duration { @load?.estimate.work else 0s }
@@ -176,7 +180,7 @@ spec fn Schedule.passes_over(
   steady: MonotonicTime,
 ) -> Bool {
   @is_out_of_reach(tracked, now) and any name, other in @shots {
-    @has_ready_work(name, computer, now, steady)
+    @is_contender(name, computer, now, steady)
       and @is_at_risk(other, now)
       and not @is_out_of_reach(other, now)
       and other.work_left() < tracked.work_left()
@@ -200,7 +204,7 @@ spec fn Schedule.has_reached(
   }
 }
 
-// The same, by how the shot's tasks rank among other shots'.
+// The same, by how the shot's tasks tier among other shots'.
 spec fn Schedule.has_nothing_above(
   self,
   name: Str,
@@ -210,7 +214,7 @@ spec fn Schedule.has_nothing_above(
 ) -> Bool {
   every task: Task {
     if @has_task(name, task, computer, steady) and @shots.get(name) is some(tracked) {
-      Int(standing) <= Int(task.standing(tracked.shot))
+      Int(standing) <= Int(task.pass_across_shots(tracked.shot))
         or (tracked.setbacks.get(computer) is some(history) and history.has_failed(task))
     }
   }
@@ -237,19 +241,19 @@ spec fn Schedule.is_next(
 ) -> Bool {
   (name, task) = (next.render.shot_name, next.render.task())
   @can_start(next.render, computer, steady)
-    and @has_nothing_above(name, next.offer.pass, computer, steady)
+    and @has_nothing_above(name, next.offer.pass_across_shots, computer, steady)
     and @shots.get(name) is some(tracked)
     and @has_reached(name, task.pass(tracked.shot), computer, steady)
     and next.offer.due == tracked.shot.details.due
-    and next.offer.pass == task.standing(tracked.shot)
+    and next.offer.pass_across_shots == task.pass_across_shots(tracked.shot)
     and next.offer.work_left == tracked.work_left()
-    and (next.rank is :work)
-      == (@has_unheld_work(name, computer, steady)
+    and (next.tier is :first)
+      == (@has_unheld_task(name, computer, steady)
         or (@has_join(name, computer, steady) and is_at_risk))
     and (not @is_under_way(name, task) or @is_slowest_join(name, task, computer, steady))
-    and (next.rank is :held_retry) == @is_held(name, task, computer, steady)
+    and (next.tier is :held_retry) == @is_held(name, task, computer, steady)
     and @is_under_way(name, task)
-      == (@has_join(name, computer, steady) and not @has_unheld_work(name, computer, steady))
-    and (next.rank is :held_retry)
-      == (not @has_join(name, computer, steady) and not @has_unheld_work(name, computer, steady))
+      == (@has_join(name, computer, steady) and not @has_unheld_task(name, computer, steady))
+    and (next.tier is :held_retry)
+      == (not @has_join(name, computer, steady) and not @has_unheld_task(name, computer, steady))
 }
