@@ -98,10 +98,10 @@ pub fn Schedule.start_next(
   // shot, going by the passes across shots.
   claim if result is some(render) {
     (task, shot) = (render.task(), was.shots[render.shot_name].shot)
-    was.has_reached(render.shot_name, task.pass(shot), computer, steady)
+    was.has_reached(render.shot_name, task.pass(shot), :within_shot, computer, steady)
       and if every _, tracked in was.shots { not was.is_at_risk(tracked, now) } {
         every name, _ in was.shots {
-          was.has_nothing_above(name, task.pass_across_shots(shot), computer, steady)
+          was.has_reached(name, task.pass_across_shots(shot), :across_shots, computer, steady)
         }
       }
   }
@@ -133,7 +133,7 @@ pub fn Schedule.start_next(
 
   prove if is_calm {
     every name, _ in @shots {
-      @has_nothing_above(name, chosen.offer.pass_across_shots, computer, steady)
+      @has_reached(name, chosen.offer.pass_across_shots, :across_shots, computer, steady)
     }
   }
 
@@ -171,7 +171,7 @@ fn Schedule.contenders(
 ) -> List<Candidate> {
   proved require every name, tracked in @shots { at_risk.has(name) == @is_at_risk(tracked, now) }
   claim every next in result {
-    @is_next(next, computer, at_risk.has(next.render.shot_name), steady)
+    @is_right_candidate(next, computer, at_risk.has(next.render.shot_name), steady)
       and @is_contender(next.render.shot_name, computer, now, steady)
   }
 
@@ -194,7 +194,7 @@ fn Schedule.candidates(
   steady: MonotonicTime,
 ) -> List<Candidate> {
   claim every next in result {
-    @is_next(next, computer, at_risk.has(next.render.shot_name), steady)
+    @is_right_candidate(next, computer, at_risk.has(next.render.shot_name), steady)
   }
 
   claim every name, _ in @shots {
@@ -214,7 +214,7 @@ fn Schedule.candidate(
   steady: MonotonicTime,
 ) -> Candidate? {
   claim if result is some(next) {
-    next.render.shot_name == name and @is_next(next, computer, is_at_risk, steady)
+    next.render.shot_name == name and @is_right_candidate(next, computer, is_at_risk, steady)
   } else {
     not @has_work(name, computer, steady) and not @has_join(name, computer, steady)
   }

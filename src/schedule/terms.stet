@@ -187,34 +187,27 @@ spec fn Schedule.passes_over(
   }
 }
 
+// Which of its two passes a task is compared by.
+type Scope = within_shot | across_shots
+
 // Whether the shot has no task for the computer in an earlier pass, but for those that failed
 // there.
 spec fn Schedule.has_reached(
   self,
   name: Str,
   pass: Pass,
+  scope: Scope,
   computer: Str,
   steady: MonotonicTime,
 ) -> Bool {
   every task: Task {
     if @has_task(name, task, computer, steady) and @shots.get(name) is some(tracked) {
-      Int(pass) <= Int(task.pass(tracked.shot))
-        or (tracked.setbacks.get(computer) is some(history) and history.has_failed(task))
-    }
-  }
-}
+      its = match scope {
+        :within_shot => task.pass(tracked.shot)
+        :across_shots => task.pass_across_shots(tracked.shot)
+      }
 
-// The same, by how the shot's tasks tier among other shots'.
-spec fn Schedule.has_nothing_above(
-  self,
-  name: Str,
-  standing: Pass,
-  computer: Str,
-  steady: MonotonicTime,
-) -> Bool {
-  every task: Task {
-    if @has_task(name, task, computer, steady) and @shots.get(name) is some(tracked) {
-      Int(standing) <= Int(task.pass_across_shots(tracked.shot))
+      Int(pass) <= Int(its)
         or (tracked.setbacks.get(computer) is some(history) and history.has_failed(task))
     }
   }
@@ -232,28 +225,59 @@ spec fn Schedule.can_start(self, render: Render, computer: Str, steady: Monotoni
     and not render.is_recalled
 }
 
-spec fn Schedule.is_next(
+// Whether this is the candidate that its shot should put forward.
+spec fn Schedule.is_right_candidate(
   self,
   next: Candidate,
   computer: Str,
   is_at_risk: Bool,
   steady: MonotonicTime,
 ) -> Bool {
-  (name, task) = (next.render.shot_name, next.render.task())
   @can_start(next.render, computer, steady)
-    and @has_nothing_above(name, next.offer.pass_across_shots, computer, steady)
-    and @shots.get(name) is some(tracked)
-    and @has_reached(name, task.pass(tracked.shot), computer, steady)
-    and next.offer.due == tracked.shot.details.due
-    and next.offer.pass_across_shots == task.pass_across_shots(tracked.shot)
-    and next.offer.work_left == tracked.work_left()
-    and (next.tier is :first)
-      == (@has_unheld_task(name, computer, steady)
-        or (@has_join(name, computer, steady) and is_at_risk))
-    and (not @is_under_way(name, task) or @is_slowest_join(name, task, computer, steady))
-    and (next.tier is :held_retry) == @is_held(name, task, computer, steady)
-    and @is_under_way(name, task)
+    and @is_first_in_shot(next.render, computer, steady)
+    and @has_right_offer(next)
+    and @has_right_tier(next, computer, is_at_risk, steady)
+}
+
+// Whether the render's shot has nothing that the computer should do before it.
+spec fn Schedule.is_first_in_shot(
+  self,
+  render: Render,
+  computer: Str,
+  steady: MonotonicTime,
+) -> Bool {
+  (name, task) = (render.shot_name, render.task())
+  is_join = @is_under_way(name, task)
+  @shots.get(name) is some(tracked)
+    // No earlier pass has work left.
+    and @has_reached(name, task.pass(tracked.shot), :within_shot, computer, steady)
+    and @has_reached(name, task.pass_across_shots(tracked.shot), :across_shots, computer, steady)
+    // It joins exactly when it can and any tasks are held back, and then it joins the slowest.
+    and is_join
       == (@has_join(name, computer, steady) and not @has_unheld_task(name, computer, steady))
-    and (next.tier is :held_retry)
-      == (not @has_join(name, computer, steady) and not @has_unheld_task(name, computer, steady))
+    and (not is_join or @is_slowest_join(name, task, computer, steady))
+}
+
+// Whether the offer tells `deadlines.choose` the truth about the render and its shot.
+spec fn Schedule.has_right_offer(self, next: Candidate) -> Bool {
+  @shots.get(next.render.shot_name) is some(tracked)
+    and next.offer.due == tracked.shot.details.due
+    and next.offer.pass_across_shots == next.render.task().pass_across_shots(tracked.shot)
+    and next.offer.work_left == tracked.work_left()
+}
+
+// Whether the tier is the best that the shot has for the computer, and is the render's own.
+spec fn Schedule.has_right_tier(
+  self,
+  next: Candidate,
+  computer: Str,
+  is_at_risk: Bool,
+  steady: MonotonicTime,
+) -> Bool {
+  name = next.render.shot_name
+  has_task = @has_unheld_task(name, computer, steady)
+  has_join = @has_join(name, computer, steady)
+  (next.tier is :first) == (has_task or (has_join and is_at_risk))
+    and (next.tier is :held_retry) == (not has_task and not has_join)
+    and (next.tier is :held_retry) == @is_held(name, next.render.task(), computer, steady)
 }
