@@ -1,34 +1,54 @@
 # roughly
 
-Renders animation shots on a few computers while you keep editing them. You get widely spaced rough frames first, then the gaps, and then final frames, and you can play the shot at any time. An edit costs only the frames that it changed.
+roughly is for an animator who keeps editing shots while two or three computers render them. It renders widely spaced rough frames first, then fills the gaps, and then makes the final frames, so you can play a shot at any time. When you submit a new version, you say which frames changed, and only those are rendered again.
+
+It keeps your shots in a folder, which is called the *farm*. You hand them in with `roughly submit`, and a *worker*, `roughly work`, runs your own render program on them.
 
 ## Try it
-Build it with `stet build`, which writes tmp/main, and put that on your PATH as `roughly`. The toy renderer, demo/render, needs Python 3.
+You need Stet to build it, and Python 3 for the toy renderer, demo/render. Run all of these commands in one shell, starting at the top of the checkout. The first ones build the program, and move to tmp/, which git ignores.
+
+    stet build
+    cp tmp/main tmp/roughly
+    cd tmp
+    export PATH="$PWD:$PATH"
+
+Submit a shot of a red ball, and start a worker in the background. The toy renderer only pretends to use the three computers.
 
     echo '1-48 e63946' > ball.txt
     roughly submit farm ball ball.txt --frames 1-48 --due 10m
-    roughly work farm --renderer demo/render --on desk --on laptop --on tower
+    roughly work farm --renderer ../demo/render --on desk --on laptop --on tower 2> worker.log &
 
-While that runs, edit the shot from another terminal:
+After a few seconds, make the ball blue in frames 20 to 30, and see how the shot stands.
 
+    sleep 6
     echo '20-30 457b9d' >> ball.txt
     roughly submit farm ball ball.txt --changed 20-30
     roughly status farm
 
-Status shows each shot from left to right, with `#` for final frames, `+` for rough ones, `:` for a stretch with gaps and `.` for nothing yet. WORK LEFT is for one computer at speed 100.
+The last two commands print something like this. The counts of pictures, the marks under FRAMES and all the times will vary with your machine, and with how soon you type.
 
+    ball v2: kept 37 pictures, discarded 11
     SHOT     FRAMES                    FINAL  ROUGH  WORK LEFT       DUE  STATE
-    ball v2  +++++++++:.....+++++++++   7/48     30        51s  in 9m52s  unfinished
+    ball v2  +++++++++:.....+++++++++   3/48     34        51s  in 9m54s  unfinished
 
     desk: speed 100, on
     laptop: speed 100, on
     tower: speed 100, on
     all done in 17s
 
-The worker logs `ball v2: finished` when it's done, and waits for more. Ctrl-C stops it, and the next one carries on from there.
+FRAMES shows the shot from left to right, with `#` for final frames, `+` for rough ones, `:` for a stretch with gaps and `.` for nothing yet. WORK LEFT is for one computer at speed 100.
+
+The worker logs `ball v2: finished` when it's done, and then waits for more. Wait for that line, and stop the worker.
+
+    until grep 'ball v2: finished' worker.log; do sleep 1; done
+    kill $!
+
+The 48 pictures are now in farm/shots/ball/final/. You can stop a worker at any time, with Ctrl-C if it's in the foreground, and the next one carries on from there.
 
 ## Submitting
-`submit` copies the scene, so you can go on saving over yours. Pack its assets, or refer to them by absolute paths. A new shot is refused if farm/shots/NAME already has anything in it.
+    roughly submit FARM SHOT SCENE [OPTIONS]
+
+Each submission makes a new version of the shot. It copies the scene, so you can go on saving over yours. Pack the scene's assets, or refer to them by absolute paths. A new shot is refused if farm/shots/NAME already has anything in it.
 
 A shot's submissions become versions in the order that you started them, even if they have to wait. If one is frozen in its first moment, for so long that a later one has landed, it's refused.
 
@@ -39,27 +59,36 @@ A shot's submissions become versions in the order that you started them, even if
 | `--due` | A deadline, as in `6h` or `2027-01-15T17:00:00+01:00`, or `none` |
 | `--fps` | The playlist's speed, as a whole number. It's 24 at first |
 
+If you leave out `--frames`, `--due` or `--fps`, the shot keeps what it had.
+
+## Your pictures
 In farm/shots/NAME, play.ffconcat lists the best pictures for FFmpeg and its player, and holds each one over the gap after it. A player may drop frames above 25 fps. final/ is a numbered sequence of PNG files. Copy them out and don't move them, since a missing picture is rendered again. To drop a shot, remove its folder.
 
 A missing final counts again if its file turns up before that frame is edited or gets another final, as when you move a shot back from another disk. A running worker notices within a minute. **Such a file is known only by its name,** so whatever you put there counts, even a part of a picture or one from an older version.
 
-Every shot gets its previews before any gets final frames, unless a deadline is at risk. It is when the work that's due by then, with one slow render and a quarter to spare, no longer fits. The shots that are due by then go first, soonest first. But one that's late, or couldn't be in time even with every computer, is passed over for a smaller shot at risk that could. A final frame is expected to cost its own rough time, scaled up as its finished neighbors' were. Until a final has been made, it's guessed at ten roughs. While a shot with a deadline has no render timed, all its rough frames rank with the other shots' widely spaced ones, so it's soon timed.
+## Deadlines
+Within a shot, every eighth rough frame comes first, then the other rough ones, and then the finals. The same order holds across shots, so every shot gets its previews before any gets final frames. While a shot with a deadline has no render timed, all its rough frames go with the other shots' widely spaced ones, so that it's soon timed.
 
-Estimates don't allow for your renderer's start-up time. That's in both of a frame's times, so a light frame makes the heavy ones look cheaper than they are. If starting up is a large part of a rough render, a shot with uneven frames may be found to be at risk too late, and miss a deadline that it could have met.
+That order gives way when a deadline is *at risk*, which means that the work that's due by then no longer fits, with one slow render and a quarter to spare. The shots that are due by then go first, soonest first. But a shot is *out of reach* if it's late, or couldn't be in time even with every computer. Such a shot is passed over for a smaller one that's at risk and can still be saved.
+
+A final frame is expected to cost its own rough time, scaled up as its finished neighbors' were. Until a final has been made, it's guessed at ten roughs.
 
 ## Importing finals
 Finals that you rendered elsewhere count once they're imported. If you copy them into the shot yourself, they're removed, unless they have the names of missing finals.
 
-    $ roughly import farm ball ~/from-the-cloud --version 2
-    ball v3: imported 1 picture, skipped 2
+    roughly import FARM SHOT FOLDER --version N
 
-`--version` is the one that they were rendered from, as `submit` printed it. A picture is a file directly in the folder whose name ends in its frame and `.png`, as in `0012.png` or `ball_v2.12.png`. Everything else is ignored, including links and names that begin with a dot. Two pictures of one frame are refused, and so is a folder that the import writes to, such as the shot's own final/.
+`--version` is the one that they were rendered from, as `submit` printed it. The command says how many pictures it imported, and how many it skipped.
+
+A picture is a file directly in the folder whose name ends in its frame and `.png`, as in `0012.png` or `ball_v2.12.png`. Everything else is ignored, including links and names that begin with a dot. Two pictures of one frame are refused, and so is a folder that the import writes to, such as the shot's own final/.
 
 A picture is skipped if it's empty, or if its frame is outside the shot, already has a final, or **has been in a `--changed` since that version**. The rest are copied, so your folder stays as it is, and you can remove it afterward. A running worker cancels those frames' renders within a second. Imported finals have no render time, so estimates go by the other frames.
 
 Wait for a download to finish first, since a part of a picture looks like any other file. If an import is interrupted, run it again.
 
 ## Your computers
+You can tell the worker how fast each computer is, and switch one off while you need it yourself.
+
     roughly computer farm tower --speed 120
     roughly computer farm laptop --speed 20 --off
 
@@ -72,21 +101,63 @@ The fastest free computer chooses first. It may also join a final that's under w
 Status lists the last worker's computers. One that's `failing` has failed at every unfinished shot, and like one that's off, it isn't counted on for deadlines or for `all done in`.
 
 ## Your renderer
+    roughly work FARM --renderer PROGRAM [--on COMPUTER]... [--timeout DURATION]
+
 For each picture, the worker runs `PROGRAM COMPUTER SCENE FRAME QUALITY OUTPUT` on its own machine, one at a time for each `--on`. QUALITY is `rough` or `final`. The program is usually a script that reaches COMPUTER by ssh and starts your renderer there. It has to write a PNG to OUTPUT before it exits with 0, and should stop the remote render when it gets SIGTERM. If the worker itself is killed, its renders get no SIGTERM, so remote ones can outlive it. Their pictures are never used, but their computers stay busy.
 
 The worker removes old copies of the scene, but not folders beside them. If your renderer unpacks a scene there, it has to clear that folder itself.
 
 A render that fails, or runs past `--timeout`, is tried again, by another computer if there's one free. If it fails again on the same computer, that computer puts other work before the shot's retries for nine times as long as it ran. What it printed is in farm/logs/COMPUTER.failed.
 
+## What's proved, and what's only tested
+A promise that's proved holds for every input, and one that's tested has held in the cases that were tried. In short, the main rules for keeping pictures and for choosing renders are proved. What roughly then does with your files and your computers is only tested, and so are its estimates.
+
+### Proved
+These are about each shot's *record*, which lists its edits and the pictures that count:
+- **An edit costs only the frames that you list.** It discards their pictures and outdates their renders, and no others.
+- **An outdated picture never counts.** No picture is from before the last edit of its frame.
+- **A final is never replaced,** by a rough picture or by another final, for as long as it counts.
+- **A missing final is remembered,** until its frame is edited or gets another final.
+- **A finished render is kept** if it's up to date and improves its frame.
+- **Finished means finished.** Status says so exactly when every frame has an up-to-date final, and the worker never logs it sooner.
+- **The playlist covers the whole shot,** once there's a picture. It's timed for the shot's frame rate, and each frame that has a picture shows its own.
+- **An import takes only the finals that the shot still needs,** and none whose frame has been edited since its version.
+
+These are about what the worker chooses:
+- **Previews are started first,** in the order that's given under Deadlines. That holds across shots too, unless one is at risk.
+- **A shot at risk is favored.** While it has work for a free computer, that computer doesn't go to a shot that can wait. Nor does it go to one that's due later, unless the sooner one is out of reach and a smaller one can be saved.
+- **There's a render for each free computer that's on,** whenever any shot has work for it.
+- **A computer that's off gets no render.**
+- **A computer joins a render only if that's a final,** and it's at least twice as fast as those that are on it.
+- **The right renders are canceled.** Each time that it checks, the worker cancels those that are no longer needed, or whose computers were switched off. It cancels no others, except for `--timeout` or when it's stopped.
+
+### Where the proofs stop
+- They take your word for `--changed` and `--version`, and they don't promise that a disk will save anything.
+- The worker's choices are proved for the shots and settings as it last read them.
+- The promises about previews, shots at risk and free computers leave out a shot that's paused by trouble with its files, and work that a computer puts off after failing at that shot.
+
+### Only tested
+- **Your files match the record.** That covers reading it back, saving and removing the right pictures, and rendering each from the right copy of the scene. It's tested with kills, power cuts, a full disk, read-only folders, older farms, and commands that race with the worker.
+- **Your own files are left alone** by a new shot and by an import.
+- **An import finds the right files,** copies them whole, overwrites no final and counts them correctly.
+- **Submissions become versions in the order that you started them.**
+- **A deadline is seen to be at risk in time.** This rests on estimates, and Limits says when they fall short. All the times in status are only tested too.
+- **The worker keeps up.** It notices a change within a second, offers work to every free computer, fastest first, and starts nothing on one once `--off` has returned.
+- **Renders are started, stopped and retried as described,** and the frames within each pass are spread evenly.
+- **Your options are read and saved correctly,** and a mistaken command is refused. Only parts of this are proved, such as the reading of the ranges after `--changed`.
+
+The playlist hasn't been tried in a real player, nor the worker on a network drive.
+
 ## Limits
-Pictures and scenes:
+### Pictures and scenes
 - No file's contents are checked. A picture that's cut short counts as a final until you remove it from final/, and a scene that's still being saved may be submitted in part.
 - A shot that's dropped and submitted anew starts again at v1, so its namesake's pictures can be imported into it.
 - An edit of a frame that's outside the shot is recorded only by `--changed all` or a range that reaches into the shot. Otherwise that frame's older picture can be imported once the shot has grown.
 - Keep nothing of yours in the farm's .submitting/, .importing/ or .rendering/, which are emptied. That goes even for a folder that you're importing from.
 - A shot's folder can't be a link to anywhere outside farm/shots/, not even to farm/kept. Its final/ can't be a link to anywhere outside the shot's folder. The farm itself can be a link.
 
-Deadlines:
+### Meeting deadlines
+- Estimates don't allow for your renderer's start-up time. That's in both of a frame's times, so a light frame makes the heavy ones look cheaper than they are. If starting up is a large part of a rough render, a shot with uneven frames may be found to be at risk too late, and miss a deadline that it could have met.
 - If a final costs far more than ten roughs, a shot may be found to be at risk too late.
 - A computer that's down is counted on until it has failed at every unfinished shot, which can take long. Switch it `--off`.
 - An edit of a finished shot keeps its deadline even if that has passed, and the shot then goes first as a late one. Give `--due none` or a new one.
@@ -94,56 +165,11 @@ Deadlines:
 - Without `--timeout`, a render that hangs is waited for forever, and status doesn't show it.
 - Time that the worker spends suspended counts as render time, and inflates the estimates.
 
-Commands:
+### Commands
 - `submit`, `work` and `computer` create a farm that doesn't exist, so a mistyped one is no error.
 - Some large counts are printed with commas, and some without.
 
-## What's proved
-The proofs are about each shot's *record*, which lists its edits and its valid pictures, and about the worker's choices. They take your word for `--changed` and `--version`. Reading a record back, choosing the right file to read or write, and keeping the pictures' files in step with the record are only tested.
+## Working on it
+`stet prove --thorough` proves the claims, which stand at the top of the functions that they're about, and `stet test --thorough --scripts` runs the tests. NOTES.md has the rules that must always hold, and the details that this page leaves out.
 
-Of a submission:
-- It discards exactly the pictures of the frames that you typed after `--changed`, and outdates exactly their renders.
-- Unless a later one has landed first, a resubmission is accepted exactly when it says what changed, each range touches the shot, and each frame that it cuts is listed. So `all` is always enough.
-- The new version has the frames, frame rate and deadline that you gave, or else the earlier ones. Reading `--due`, saving those details, and splitting the command line into options are only tested.
-- Before it's recorded, it has looked for an earlier submission of the shot that's waiting, and for a later one that has landed. That it finds them, and so the order of versions, is only tested. So is that a new shot leaves your files alone.
-
-Of a shot's record:
-- No edit is ever forgotten, and no picture is from before the last edit of its frame. The second is also checked whenever a record is read. That a picture really comes from its version's copy of the scene is only tested.
-- A final picture is never replaced, by a rough one or any other. Once it's kept, the shot wants no other render of its frame.
-- A final whose file is missing is remembered until its frame is edited or gets another final. When a record is read, a final counts exactly if it's remembered and its file's name was listed.
-- A finished render is kept exactly when the shot still wants it, unless the disk fails, and no other is moved into the shot. A shot wants any render that improves a frame and was made since that frame's last edit.
-- A shot counts as finished, and status says so, exactly when every frame has a final picture made since the last edit affecting it. The worker logs it only then.
-- The playlist and the record are saved before any picture is removed, and tidying up removes no picture that the record has, nor a missing final that has turned up.
-
-Of an import:
-- Of the pictures that it finds, it picks exactly those that aren't empty, and whose frames are in the shot, have no final, and haven't been edited since `--version`. While it copies them, it doesn't hold the lock that the worker needs.
-- The record gains a final for each of those that the shot still wants by then, and its other pictures, its edits and its times stay as they were. Each has no render time, and keeps its frame's rough time.
-- Everything about the files is only tested: finding them and their frames, that they arrive whole, that they overwrite no final, and that your folder is left alone. So are the refusals and the counts.
-
-Of the playlist's text:
-- Once there's a picture, it covers the shot from end to end, and each frame that has a picture shows its own.
-- It plays at the shot's frame rate: each entry ends within a microsecond of when its last frame should.
-
-Of the computers:
-- A change of settings keeps what it leaves out, and every other computer's. Reading its options is only tested.
-- No render starts on a computer that's off, and the render that it has is no longer wanted.
-
-Of what a free computer is given. Here a shot *has work* for it if the shot needs a render that no other computer is on. A shot that's paused by trouble with its files has none, nor does one that this computer is resting from after a failure.
-- It gets only a render that its shot needs, from the latest version.
-- If it's on, there's a render for it whenever any shot has work for it, or a final that it may join. That the worker offers every free computer one is only tested.
-- It joins other computers only on a final, and only if it's at least twice as fast as each of them, isn't resting from the shot and hasn't failed at that render. So equal computers never share one. Within a shot, it joins the slowest first.
-- It joins only if that shot has no work for it and, unless the shot is at risk, no other shot has any. In a shot at risk, a final to join counts as work for the rules on deadlines below.
-- A retry that's held back comes after all other work and all joining, and until then doesn't count as work. That a hold begins and ends when it should is only tested.
-- Within a shot, every eighth rough frame comes first, then the other rough ones, and then the finals. If no shot is at risk, that order holds across shots too, except that all the rough frames of a shot with a deadline rank first until it has a render timed. Renders that have failed on this computer are left out of it.
-
-Of deadlines. A shot is *out of reach* if it's late, or couldn't be in time even with every computer.
-- A shot that's out of reach is always passed over while a smaller one has work, is at risk and is still in reach.
-- Otherwise, a shot that's late or at risk, and has work, never waits for one that's due later or not at all. Even one that's passed over waits only for shots that are due by a deadline that's at risk.
-- It isn't proved that a shot is found to be at risk before it's late. That judgment, the estimates of work left and the adding up of speeds are only tested. A shot with no render timed yet counts as having no work left.
-
-Of canceling:
-- Apart from `--timeout` and its own stop, the worker cancels a render only if its shot is gone or no longer wants it, or its computer was switched off. Each time that it looks, it cancels all such renders, however many are on a frame.
-
-The worker's rules hold for the shots and settings as it last read them. That it notices a change within a second, and that a computer can't be switched off between that reading and a start, is only tested.
-
-The rest is only tested too: how evenly the frames are spread, that the fastest computer chooses first, the list of computers in status and its `all done in`, retries, running and stopping processes, and locking. The tests cover older farms, kills, power cuts, a full disk, read-only folders, scenes that are slow to copy, submissions that wait or are held up, finals that arrive late, and edits, imports and removals that race with renders. The playlist hasn't been tried in a real player, nor the worker on a network drive.
+Start reading at src/main.stet. src/shot.stet decides which pictures count, src/schedule/choice.stet decides what's rendered next, and src/farm.stet describes the folders and the locks. A module's own tests are beside it. Those in src/end_to_end/ run the whole program on a simulated machine, and the scripts in test/ run it for real.
